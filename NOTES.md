@@ -1,0 +1,35 @@
+# Notes
+
+## Open questions
+The brief leaves these open. Each says what the app does today.
+
+- **May the host see who has an account?** Yes: names and email addresses, since someone has to let people in. Of the matchmaking they see one number, and not even who is single.
+- **Do singles learn who gave each reason?** No. The brief gives them the reasons, so each is from "a friend of yours" or "a friend of Sam's". A matchmaker may sign theirs.
+- **Does a matchmaker learn what came of a suggestion?** No, since an introduction would tell them that someone else had suggested it too. So a suggestion of a couple who have declined is taken like any other, and leads to nothing.
+- **Does a single learn the other's answer?** Only after saying yes themselves.
+- **What if one person has two accounts?** The app takes them for two people, and takes a date of birth on trust. The host has to know whom they let in.
+
+## Rules that must always hold
+
+### Who may see and do what
+- **A visitor** can ask to join. Until the host lets them in, they see nothing of the circle.
+- **A member** sees the other members' names. They may be a single, a matchmaker, both or neither.
+- **A single** is a member with a profile. They choose their matchmakers, and see and answer their own introductions. Being single doesn't let them browse.
+- **A matchmaker** is a member whom a single has chosen. They browse the profiles for that friend, suggest couples that the friend is half of, and see their own suggestions.
+- **The host** lets people in and removes them, and sees how many introductions have been made. A host's account is never a single or a matchmaker.
+
+### Introductions
+1. I'm only introduced to someone when two different people have suggested us: one whom I chose, and one whom they chose. A friend of us both counts once, for either side.
+2. As soon as that's so, and neither of us is on a break, we both get the introduction and the two reasons.
+3. I'm never introduced to the same person twice, so a couple that has been declined is never offered again.
+4. Only I can give my answer, and nobody can change it.
+5. Nobody learns my answer unless they've said yes to me, or gets my contact details unless we both have.
+
+### Suggestions
+6. Only a matchmaker of one of us can suggest us, and they have to give a reason. Nobody suggests themselves.
+7. No other matchmaker can see my suggestion, change it or tell that I made it. The couple see its reason if they're introduced, and nothing before.
+
+### Profiles and people
+8. Nobody under 18 has a profile.
+9. Only I can change my profile or choose my matchmakers. Others see my age, and never my date of birth.
+10. Only a host lets someone in or removes them.
