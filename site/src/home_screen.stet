@@ -1,0 +1,23 @@
+// The first screen, which is different for a member, a host and someone who is waiting.
+import icons
+import ../../src/account
+import ./layout { Shell }
+import ./parts { Empty, Heading }
+
+view HomeScreen() at "/" in Shell {
+  live me = await Server.account.me()
+
+  match @me.standing {
+    :member => <Heading title="Introductions">"You're in the circle."</Heading>
+    :host => <Heading title="The circle">"You keep the door."</Heading>
+    :waiting | :removed => <Waiting/>
+  }
+}
+
+view Waiting() {
+  <Empty icon={icons.door_closed} title="You're on the doorstep">
+    <p>
+      "The host lets each person in by hand, so that profiles stay among friends. Tell them that you've joined, and this page will open when they have."
+    </p>
+  </Empty>
+}
