@@ -32,3 +32,12 @@ pub fn State.own_account(self, user: User) -> Person {
 
 // This is all that a host may see of anyone.
 pub fn State.person_for_host(self, _host: Staff, id: Str) -> Person? { @people.get(id) }
+
+// ## Profiles
+
+pub fn State.own_profile(self, member: Member) -> Profile? { @profiles.get(member.id) }
+
+pub fn State.profile_to_change(self, tx: Tx) -> Profile {
+  @check_member(tx.user_id)
+  @profiles.get(tx.user_id) else fail calls.invalid("You need to write a profile first.")
+}

@@ -2,6 +2,7 @@ import server/access_test { Customer }
 import server/scenarios { anonymous }
 import server/two_worlds
 import ./account { joined, signed_in }
+import ./circle { single }
 import ./main { play }
 import ./people { invited }
 
@@ -37,7 +38,7 @@ const closed_while_waiting = """
 
 // This is called for each of two users, on one server.
 fn set_up_users(name: Str) -> Customer {
-  ((user, _), (leaver, leaver_id)) = (invited(name), invited("left-{name}"))
+  (user, (leaver, leaver_id)) = (single(name).client, invited("left-{name}"))
   (host, waiting, signed_out) = (signed_in("host"), joined("new-{name}"), joined("old-{name}"))
   expect signed_out.post("/_calls/sign_out", "").status() == 204
   Customer {

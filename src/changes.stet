@@ -28,3 +28,38 @@ fn State.put_person(edit self, id: Str, take person: Person) {
 
   @people.put(id, person)
 }
+
+// ## Profiles
+
+pub fn State.add_profile(edit self, tx: Tx, take details: Details) {
+  @check_member(tx.user_id)
+  if @profiles.has(tx.user_id) { fail calls.invalid("You already have a profile.") }
+  check_age(details, tx.now)
+  @profiles.insert(tx.user_id, Profile { details })
+}
+
+pub fn State.set_details(edit self, tx: Tx, take details: Details) {
+  profile = @profile_to_change(tx)
+  check_age(details, tx.now)
+  @profiles.put(tx.user_id, Profile { ..profile, details })
+}
+
+fn check_age(details: Details, now: Moment) {
+  if not age.is_adult(details.born, now) {
+    fail calls.invalid("You have to be 18 or older to have a profile.", field: "born")
+  }
+
+  if age.years(details.born, now) > 120 {
+    fail calls.invalid("Check the year of your birth.", field: "born")
+  }
+}
+
+pub fn State.set_break(edit self, tx: Tx, is_on_break: Bool) {
+  profile = @profile_to_change(tx)
+  @profiles.put(tx.user_id, Profile { ..profile, is_on_break })
+}
+
+pub fn State.remove_profile(edit self, tx: Tx) {
+  @check_member(tx.user_id)
+  @profiles.remove(tx.user_id)
+}

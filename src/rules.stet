@@ -16,3 +16,20 @@ fn hosts_stay_hosts(before: State, after: State) -> Bool {
     was?.standing != :host or now?.standing == :host
   })
 }
+
+// ## Profiles
+
+fn only_own_profile(before: State, after: State, tx: Tx) -> Bool {
+  after.profiles.all_changes(
+    before.profiles,
+    (id, _, _) => id == tx.user_id and before.is_member(id),
+  )
+}
+
+fn only_adults(before: State, after: State, tx: Tx) -> Bool {
+  after.profiles.all_new_values(
+    before.profiles,
+    profile => profile.details.born,
+    born => age.is_adult(born, tx.now),
+  )
+}

@@ -11,11 +11,15 @@ import server/members
 import server/saved_state { Tx }
 import server/store
 import ./person { Name, Person, PersonIndexes, Standing }
+import ./age
+import ./profile { Details, Profile }
 import ./roles { Role }
 
 pub type State {
   // By account id.
   people: store.Table<Text, Person, store.InMemory, PersonIndexes> = store.Table(),
+
+  profiles: store.Table<Text, Profile> = store.Table(),  // by account id
 }
 
 pub State is store.Tables
@@ -40,7 +44,7 @@ pub State is saved_state.Stored {
   // also has `stet prove` show that no mutation can break its rule.
   fn rules(before: State, after: State, edit tx: Tx) {
     // A new table won't compile until it's listed here, which is a reminder to give it a rule.
-    State { people: _ } = after
+    State { people: _, profiles: _ } = after
 
     kept_standings = tx.keeps_rule(
       "only a host lets someone in or removes them",
@@ -50,5 +54,14 @@ pub State is saved_state.Stored {
 
     kept_hosts = tx.keeps_rule("a host never becomes a member", hosts_stay_hosts(before, after))
     proved require kept_hosts
+
+    kept_profiles = tx.keeps_rule(
+      "only a member has a profile, and only they can change it",
+      only_own_profile(before, after, tx),
+    )
+    proved require kept_profiles
+
+    kept_adults = tx.keeps_rule("nobody under 18 has a profile", only_adults(before, after, tx))
+    proved require kept_adults
   }
 }

@@ -1,12 +1,14 @@
 // These tests break each rule in `State.rules` on purpose. The mutations never do, so nothing else
 // would notice if a rule were weakened or removed.
+import ./circle { date, details_of }
 
-// Hal is the host, Wes is waiting, and the rest are members.
+// Hal is the host, Wes is waiting, and the rest are members. Ann, Bo and Cy are single.
 fn sample() -> State {
   var db = State {}
   for id in ["ann", "bo", "cy", "fay", "gus", "mo"] { force_person(edit db, id, :member) }
   force_person(edit db, "hal", :host)
   force_person(edit db, "wes", :waiting)
+  for id in ["ann", "bo", "cy"] { db.profiles.put(id, Profile { details: details_of(id) }) }
   db
 }
 
@@ -17,7 +19,8 @@ fn force_person(edit db: State, id: Str, standing: Standing) {
 // Returns the name of the rule that the edit would break if `user_id` made it.
 fn broken_by(user_id: Str, before: State, make_edit: fn(edit State)) -> Text? {
   role: Role = if user_id == "hal" { :host } else { :member }
-  var after = copy before, tx = saved_state.fake_tx(user_id, Moment.epoch(), role.rank())
+  var after = copy before
+  var tx = saved_state.fake_tx(user_id, date("2027-03-01").start_of_day(), role.rank())
   make_edit(edit after)
   saved_state.run_rules(before, after, edit tx)
   tx.broken_rule.map(rule => "{rule.text()}")
@@ -36,4 +39,22 @@ test "only a host lets someone in or removes them" {
 test "a host never becomes a member" {
   expect broken_by("hal", sample(), db => force_person(edit db, "hal", :member))
     == "a host never becomes a member"
+}
+
+test "only a member has a profile, and only they can change it" {
+  rule = "only a member has a profile, and only they can change it"
+  profile = Profile { details: details_of("someone") }
+  expect broken_by("ann", sample(), db => db.profiles.put("ann", profile)) is none
+  expect broken_by(each("bo", "hal"), sample(), db => db.profiles.put("ann", profile)) == rule
+  expect broken_by("bo", sample(), db => db.profiles.remove("ann")) == rule
+  for id in ["hal", "wes"] {
+    expect broken_by(id, sample(), db => db.profiles.put(id, profile)) == rule
+  }
+}
+
+test "nobody under 18 has a profile" {
+  child = Profile { details: Details { ..details_of("child"), born: date("2009-03-02") } }
+  id = each("ann", "fay")
+  expect broken_by(id, sample(), db => db.profiles.put(id, child))
+    == "nobody under 18 has a profile"
 }

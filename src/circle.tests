@@ -1,0 +1,37 @@
+// Helpers that give a scene its people.
+import time
+import server/scenarios { TestClient }
+import ./my_profile
+import ./people { invited }
+import ./profile { Details }
+
+pub data Friend { client: TestClient, id: Text }
+
+pub fn member(name: Str) -> Friend {
+  (client, id) = invited(name)
+  Friend { client, id }
+}
+
+pub fn single(name: Str) -> Friend { single_with(name, details_of(name)) }
+
+pub fn single_with(name: Str, details: Details) -> Friend {
+  friend = member(name)
+  friend.client.send(Server.my_profile.create(details))
+  friend
+}
+
+// A scene starts on 2027-03-01, when this person is 34.
+pub fn details_of(name: Str) -> Details {
+  Details {
+    born: date("1992-07-04"),
+    gender: :woman,
+    seeking: [:woman, :man],
+    place: "Leith",
+    about: "All about {name}.",
+    hoping_for: "",
+    interests: [],
+    contact: "Ring {name}",
+  }
+}
+
+pub fn date(text: Str) -> time.Date { time.Date.parse(text) else panic("not a date") }
