@@ -7,12 +7,12 @@
   --radius: 0.75rem;
   --font-size: 1rem;
   --font-heading: "Iowan Old Style", "Palatino Linotype", Palatino, Georgia, "Liberation Serif", serif;
-  --paper: light-dark(#fdf8f3, #1a1516);
+  --spacing: 4.5px;
+  --background: light-dark(#fdf8f3, #1a1516);
   --honey: light-dark(#fdeccb, #3d2f17);
   --rose: light-dark(#fce1e4, #42212a);
 }
 
-body, .shell { background: var(--paper) }
 main { overflow-wrap: anywhere }
 h1, h2, h3 { font-family: var(--font-heading); letter-spacing: -0.01em }
 h1 { font-size: 2.125rem }
@@ -31,6 +31,19 @@ h3 { font-size: 1.25rem }
 
 .top { align-items: start }
 .field { display: grid; gap: 0.35rem; align-content: start }
+
+.with-aside { display: grid; gap: 2rem; grid-template-columns: minmax(0, 1fr); align-items: start }
+@media (min-width: 56rem) {
+  .with-aside { grid-template-columns: minmax(0, 1fr) 24rem }
+}
+
+.eyebrow {
+  margin: 0;
+  color: var(--primary-text);
+  font: 600 0.75rem var(--font-sans);
+  letter-spacing: 0.08em;
+  text-transform: uppercase;
+}
 
 .emblem {
   display: grid;

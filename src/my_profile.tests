@@ -1,3 +1,4 @@
+import test_tabs { BrowserTab, css }
 import server/scenarios { wait }
 import ./account { joined, signed_in }
 import ./circle { date, details_of, member, single }
@@ -48,5 +49,64 @@ test "neither a host nor someone who is waiting can be a single" with scenarios 
     creating = Server.my_profile.create(details_of("Ann"))
     expect signed_in("host").send(creating) fails e and e.message.contains("takes no part")
     expect joined("Wes").send(creating) fails e and e.message.contains("hasn't let you in")
+  })
+}
+
+// ## Through the page
+
+fn fill_in_profile(tab: BrowserTab) {
+  tab.type("Gender", "Nonbinary")
+  tab.type("Town or neighborhood", "Oban")
+  tab.click("men")
+  tab.click("women")
+  tab.type("About you", "I mend boats.")
+  tab.type("Hoping for", "A crew.")
+  tab.paste(css("#interests"), "sailing, jazz,")
+  tab.type("Date of birth", "1990-12-25")
+  tab.type("How to reach you", "555 0100")
+}
+
+test "a member writes a profile, edits it, takes a break and deletes it" with scenarios, test_tabs {
+  play(() => {
+    tab = member("Ann").client.open_tab("/profile")
+    fill_in_profile(tab)
+    tab.click("Create my profile")
+    expect tab.texts(css(".profile :is(h3, p, li)")) == [
+      "Ann, 36",
+      "Oban · Nonbinary seeking women or men",
+      "I mend boats.",
+      "Hoping for: A crew.",
+      "sailing",
+      "jazz",
+    ]
+
+    tab.type("About you", "I sink boats.")
+    tab.click("Save changes")
+    expect tab.texts(css(".about")) == ["I sink boats."]
+
+    tab.click("Take a break")
+    expect tab.is_visible("You're on a break. Matchmakers can't see your profile.")
+    tab.click("End my break")
+    tab.click("Delete my profile")
+    tab.click("Delete")
+    expect tab.is_visible("Create my profile") and tab.count(css(".profile")) == 0
+  })
+}
+
+test "a mistake in a profile is explained, and what was typed stays" with scenarios, test_tabs {
+  play(() => {
+    tab = member("Ann").client.open_tab("/profile")
+    fill_in_profile(tab)
+    tab.type("Date of birth", "2012-01-01")
+    tab.click("Create my profile")
+    expect tab.is_visible("You have to be 18 or older to have a profile.")
+
+    tab.click("men")
+    tab.click("women")
+    tab.paste(css("#interests"), "a, b, c, d, e,")
+    tab.click("Create my profile")
+    expect tab.is_visible("Choose at least one.")
+    expect tab.is_visible("List up to 6, of up to 24 characters each.")
+    expect tab.value("About you") == "I mend boats."
   })
 }

@@ -43,6 +43,11 @@ pub view Shell(children: view()) in Layout {
           <NavLink to="/" icon={icons.heart_handshake} label="The circle"/>
           <NavLink to="/people" icon={icons.users} label="People"/>
         </nav>
+      } else if @me.standing is :member {
+        <nav>
+          <NavLink to="/" icon={icons.heart_handshake} label="Introductions"/>
+          <NavLink to="/profile" icon={icons.user_round} label="My profile"/>
+        </nav>
       }
       <AccountMenu name={@me.name}/>
     </header>

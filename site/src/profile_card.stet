@@ -1,0 +1,49 @@
+// A profile as others read it.
+import avatar { Avatar }
+import unicode
+import ../../src/profile { Card, Gender }
+
+pub table one_of(gender: Gender) -> Str {
+  :woman     => "Woman"
+  :man       => "Man"
+  :nonbinary => "Nonbinary"
+}
+
+pub table many_of(gender: Gender) -> Str {
+  :woman     => "women"
+  :man       => "men"
+  :nonbinary => "nonbinary people"
+}
+
+// Any interests that are also in `compared_with` stand out.
+pub view ProfileCard(card: Card, compared_with: [Text] = []) {
+  live their_keys = compared_with.map(interest => unicode.name_key(interest))
+  live sought = Gender.all.filter(it => card.seeking.has(it)).map(it => Text(many_of(it)))
+
+  <div class="profile">
+    <div class="who">
+      <Portrait card={card}/>
+      <div>
+        <h3>"{card.name}, {card.age}"</h3>
+        <p class="facts">"{card.place} · {one_of(card.gender)} seeking {@sought.join(" or ")}"</p>
+      </div>
+    </div>
+    <p class="about">{card.about}</p>
+    if not card.hoping_for.is_blank() {
+      <p class="hope"><b>"Hoping for: "</b>{card.hoping_for}</p>
+    }
+    if not card.interests.is_empty() {
+      <ul aria-label="Interests">
+        for i, interest in card.interests key i {
+          if @their_keys.has(unicode.name_key(interest)) {
+            <li class="badge primary">"Both: {interest}"</li>
+          } else {
+            <li class="badge">{interest}</li>
+          }
+        }
+      </ul>
+    }
+  </div>
+}
+
+pub view Portrait(card: Card) { <Avatar name={card.name} class="portrait"/> }
