@@ -31,6 +31,7 @@ h3 { font-size: 1.25rem }
 
 .top { align-items: start }
 .field { display: grid; gap: 0.35rem; align-content: start }
+.field-and-button { display: grid; grid-template-columns: 1fr auto; gap: 0.5rem; align-items: start }
 
 .with-aside { display: grid; gap: 2rem; grid-template-columns: minmax(0, 1fr); align-items: start }
 @media (min-width: 56rem) {

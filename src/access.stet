@@ -33,6 +33,13 @@ pub fn State.own_account(self, user: User) -> Person {
 // This is all that a host may see of anyone.
 pub fn State.person_for_host(self, _host: Staff, id: Str) -> Person? { @people.get(id) }
 
+// They're in the order of their names.
+pub fn State.other_members(self, member: Member) -> List<Named> {
+  everyone =
+    @people.all_by(it => it.member_name).map(row => Named { id: row.key(), name: row.value().name })
+  everyone.filter(it => it.id != member.id)
+}
+
 // ## Profiles
 
 pub fn State.own_profile(self, member: Member) -> Profile? { @profiles.get(member.id) }
@@ -40,4 +47,10 @@ pub fn State.own_profile(self, member: Member) -> Profile? { @profiles.get(membe
 pub fn State.profile_to_change(self, tx: Tx) -> Profile {
   @check_member(tx.user_id)
   @profiles.get(tx.user_id) else fail calls.invalid("You need to write a profile first.")
+}
+
+// ## Matchmakers
+
+pub fn State.has_chosen(self, member: Member, friend_id: Str) -> Bool {
+  @choices.has((member.id, friend_id))
 }

@@ -13,6 +13,10 @@ test "each route keeps users apart" with scenarios {
   access_test.run(play, set_up_users, [
     :shared("/_calls/account/join"),
     :shared("/_calls/reset/*"),
+
+    // Any member may see another's name, and choose them.
+    :shared_reply("/_calls/matchmakers/list"),
+    :shared_input("/_calls/matchmakers/choose", "friend_id"),
   ])
 }
 

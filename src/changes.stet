@@ -62,4 +62,20 @@ pub fn State.set_break(edit self, tx: Tx, is_on_break: Bool) {
 pub fn State.remove_profile(edit self, tx: Tx) {
   @check_member(tx.user_id)
   @profiles.remove(tx.user_id)
+  _ = @choices.remove_range(:under(tx.user_id))
+}
+
+// ## Matchmakers
+
+pub fn State.add_choice(edit self, tx: Tx, friend_id: Str) {
+  _ = @profile_to_change(tx)
+  if friend_id == tx.user_id { fail calls.invalid("You can't be your own matchmaker.") }
+  if not @is_member(friend_id) { fail calls.not_found("They aren't in the circle.") }
+  if @choices.has((tx.user_id, friend_id)) { return }
+  @choices.insert((tx.user_id, friend_id), Choice { made_at: tx.now })
+}
+
+pub fn State.dismiss(edit self, tx: Tx, friend_id: Str) {
+  @check_member(tx.user_id)
+  @choices.remove((tx.user_id, friend_id))
 }

@@ -1,6 +1,7 @@
 // Helpers that give a scene its people.
 import time
 import server/scenarios { TestClient }
+import ./matchmakers
 import ./my_profile
 import ./people { invited }
 import ./profile { Details }
@@ -35,3 +36,7 @@ pub fn details_of(name: Str) -> Details {
 }
 
 pub fn date(text: Str) -> time.Date { time.Date.parse(text) else panic("not a date") }
+
+pub fn Friend.choose(self, matchmaker: Friend) {
+  @client.send(Server.matchmakers.choose(matchmaker.id))
+}

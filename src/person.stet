@@ -11,6 +11,9 @@ pub type Standing = waiting | member | removed | host
 
 pub data Person { name: Name, standing: Standing }
 
+// All that any member may know of another.
+pub data Named { key id: Text, name: Text }
+
 pub data PersonIndexes { member_name: store.Index<Text> }
 
 pub PersonIndexes is store.Indexes<Text, Person> {

@@ -4,6 +4,7 @@ import server/http
 import ./account
 import ./account_mail
 import ./my_profile
+import ./matchmakers
 import ./people
 import ./reset
 import ./state { database }
@@ -15,6 +16,7 @@ pub fn config() -> http.Config { http.Config {} }
 pub fn add(edit router: backend.Router) {
   account.add_routes(edit router)
   my_profile.add_routes(edit router)
+  matchmakers.add_routes(edit router)
   people.add_routes(edit router)
   reset.add_routes(edit router)
   backend.add_sign_out(edit router, database)

@@ -33,3 +33,17 @@ fn only_adults(before: State, after: State, tx: Tx) -> Bool {
     born => age.is_adult(born, tx.now),
   )
 }
+
+// ## Matchmakers
+
+// Either of the two may end the arrangement.
+fn only_singles_choose(before: State, after: State, tx: Tx) -> Bool {
+  after.choices.all_changes(before.choices, (key, _, choice) => {
+    (single, matchmaker) = key
+    if choice is none { return tx.user_id == single or tx.user_id == matchmaker }
+    tx.user_id == single
+      and matchmaker != single
+      and after.profiles.has(single)
+      and after.is_member(matchmaker)
+  })
+}

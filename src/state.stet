@@ -10,7 +10,8 @@ import server/backend { Staff, User }
 import server/members
 import server/saved_state { Tx }
 import server/store
-import ./person { Name, Person, PersonIndexes, Standing }
+import ./choice { Choice, ChoiceIndexes, ChoiceKey }
+import ./person { Name, Named, Person, PersonIndexes, Standing }
 import ./age
 import ./profile { Details, Profile }
 import ./roles { Role }
@@ -20,6 +21,8 @@ pub type State {
   people: store.Table<Text, Person, store.InMemory, PersonIndexes> = store.Table(),
 
   profiles: store.Table<Text, Profile> = store.Table(),  // by account id
+
+  choices: store.Table<ChoiceKey, Choice, store.InMemory, ChoiceIndexes> = store.Table(),
 }
 
 pub State is store.Tables
@@ -44,7 +47,7 @@ pub State is saved_state.Stored {
   // also has `stet prove` show that no mutation can break its rule.
   fn rules(before: State, after: State, edit tx: Tx) {
     // A new table won't compile until it's listed here, which is a reminder to give it a rule.
-    State { people: _, profiles: _ } = after
+    State { people: _, profiles: _, choices: _ } = after
 
     kept_standings = tx.keeps_rule(
       "only a host lets someone in or removes them",
@@ -63,5 +66,11 @@ pub State is saved_state.Stored {
 
     kept_adults = tx.keeps_rule("nobody under 18 has a profile", only_adults(before, after, tx))
     proved require kept_adults
+
+    kept_choices = tx.keeps_rule(
+      "only a single chooses their matchmakers",
+      only_singles_choose(before, after, tx),
+    )
+    proved require kept_choices
   }
 }

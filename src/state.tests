@@ -2,14 +2,21 @@
 // would notice if a rule were weakened or removed.
 import ./circle { date, details_of }
 
-// Hal is the host, Wes is waiting, and the rest are members. Ann, Bo and Cy are single.
+// Hal is the host, Wes is waiting, and the rest are members. Ann, Bo and Cy are single. Ann has
+// chosen Fay, Bo has chosen Gus, and both have chosen Mo.
 fn sample() -> State {
   var db = State {}
   for id in ["ann", "bo", "cy", "fay", "gus", "mo"] { force_person(edit db, id, :member) }
   force_person(edit db, "hal", :host)
   force_person(edit db, "wes", :waiting)
   for id in ["ann", "bo", "cy"] { db.profiles.put(id, Profile { details: details_of(id) }) }
+  for friend in ["fay", "mo"] { force_choice(edit db, "ann", friend) }
+  for friend in ["gus", "mo"] { force_choice(edit db, "bo", friend) }
   db
+}
+
+fn force_choice(edit db: State, single: Str, matchmaker: Str) {
+  db.choices.put((single, matchmaker), Choice { made_at: Moment.epoch() })
 }
 
 fn force_person(edit db: State, id: Str, standing: Standing) {
@@ -57,4 +64,17 @@ test "nobody under 18 has a profile" {
   id = each("ann", "fay")
   expect broken_by(id, sample(), db => db.profiles.put(id, child))
     == "nobody under 18 has a profile"
+}
+
+test "only a single chooses their matchmakers" {
+  rule = "only a single chooses their matchmakers"
+  expect broken_by("ann", sample(), db => force_choice(edit db, "ann", "gus")) is none
+  expect broken_by("gus", sample(), db => force_choice(edit db, "ann", "gus")) == rule
+  expect broken_by("fay", sample(), db => force_choice(edit db, "fay", "gus")) == rule
+  for id in ["ann", "hal", "wes"] {
+    expect broken_by("ann", sample(), db => force_choice(edit db, "ann", id)) == rule
+  }
+
+  expect broken_by(each("ann", "fay"), sample(), db => db.choices.remove(("ann", "fay"))) is none
+  expect broken_by(each("mo", "hal"), sample(), db => db.choices.remove(("ann", "fay"))) == rule
 }

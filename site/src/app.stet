@@ -3,6 +3,7 @@ import calls { CallError }
 import ./layout { Brand, Layout }
 import ./account_screen
 import ./home_screen
+import ./matchmakers_screen
 import ./people_screen
 import ./profile_screen
 import ./reset_screens

@@ -47,6 +47,7 @@ pub view Shell(children: view()) in Layout {
         <nav>
           <NavLink to="/" icon={icons.heart_handshake} label="Introductions"/>
           <NavLink to="/profile" icon={icons.user_round} label="My profile"/>
+          <NavLink to="/matchmakers" icon={icons.users_round} label="My matchmakers"/>
         </nav>
       }
       <AccountMenu name={@me.name}/>

@@ -1,0 +1,98 @@
+// Where a single chooses the friends who may act for them.
+import avatar { Avatar }
+import icons
+import text_search
+import widgets/combobox { Option, SearchableSelect }
+import widgets/dialog
+import ../../src/matchmakers
+import ../../src/person { Named }
+import ./layout { Shell }
+import ./parts { Empty, Heading }
+
+view MatchmakersScreen() at "/matchmakers" in Shell {
+  live friends = await Server.matchmakers.list()
+
+  <Heading title="My matchmakers">"The friends whom you trust to look on your behalf."</Heading>
+  if @friends.is_single {
+    <div class="with-aside">
+      <div class="card stack">
+        <ChooseForm others={@friends.others}/>
+        if @friends.chosen.is_empty() {
+          <p class="alert warning">"You can't be introduced until you've chosen someone."</p>
+        } else {
+          <ul class="list">
+            for friend in @friends.chosen { <MatchmakerRow friend={friend}/> }
+          </ul>
+        }
+      </div>
+      <aside class="stack">
+        <h3>"Choose a few"</h3>
+        <p class="muted">
+          "An introduction takes one of your matchmakers and one of the other person's. A friend of you both counts only once."
+        </p>
+        <h3>"Friend not listed?"</h3>
+        <p class="muted">
+          "Send them this site's address. You can choose them once the host has let them in."
+        </p>
+      </aside>
+    </div>
+  } else {
+    <Empty icon={icons.pen_line} title="Your profile comes first">
+      <p>
+        "If you're single, write a few lines about yourself. Then choose your matchmakers here."
+      </p>
+      <a class="button primary" href="/profile">"Write my profile"</a>
+    </Empty>
+  }
+}
+
+view ChooseForm(others: [Named]) {
+  var typed = ""
+  live options = others
+    .filter(it => text_search.contains(it.name, @typed))
+    .map(it => Option { value: it.id, label: it.name })
+
+  <form
+    class="field"
+    on.submit={
+      // allow(unchecked-edit): The form only adds a matchmaker, and replaces nothing.
+      await Server.matchmakers.choose(form)
+      form.reset()
+      @typed = ""
+    }
+  >
+    <label for="friend">"Add a friend from the circle"</label>
+    <div class="field-and-button">
+      <div>
+        <SearchableSelect
+          id="friend"
+          name="friend_id"
+          placeholder="Start typing a name"
+          options={@options}
+          no_options="Nobody by that name"
+          not_an_option="Choose a name from the list."
+          on.search={@typed = value}
+          required
+        />
+      </div>
+      <button class="primary">"Choose"</button>
+    </div>
+  </form>
+}
+
+view MatchmakerRow(friend: Named) {
+  <li>
+    <Avatar name={friend.name}/>
+    <p>{friend.name}</p>
+    <button class="ghost" aria-label="Remove {friend.name}" on.click={await dismiss(friend)}>
+      "Remove"
+    </button>
+  </li>
+}
+
+fn dismiss(friend: Named) {
+  detail = "Anything that they've suggested will stop counting for your side."
+  if await dialog.confirm("Remove {friend.name}?", detail, accept: "Remove", is_destructive: true) {
+    await Server.matchmakers.dismiss(friend.id)
+  }
+}
