@@ -38,6 +38,15 @@ h3 { font-size: 1.25rem }
   .with-aside { grid-template-columns: minmax(0, 1fr) 24rem }
 }
 
+.cards {
+  display: grid;
+  grid-template-columns: repeat(auto-fill, minmax(min(19rem, 100%), 1fr));
+  gap: 1.25rem;
+  padding: 0;
+  list-style: none;
+}
+.cards > li { display: grid; align-content: space-between; gap: 1.25rem; margin: 0 }
+
 .eyebrow {
   margin: 0;
   color: var(--primary-text);

@@ -54,3 +54,49 @@ pub fn State.profile_to_change(self, tx: Tx) -> Profile {
 pub fn State.has_chosen(self, member: Member, friend_id: Str) -> Bool {
   @choices.has((member.id, friend_id))
 }
+
+pub fn State.singles_who_chose(self, member: Member) -> List<Named> {
+  @other_members(member).filter(it => @acts_for(member.id, it.id))
+}
+
+fn State.acts_for(self, matchmaker: Str, single: Str) -> Bool {
+  @is_member(matchmaker) and @choices.has((single, matchmaker))
+}
+
+// Whether someone can be browsed, suggested and introduced.
+fn State.is_looking(self, id: Str) -> Bool {
+  @is_member(id) and @profiles.get(id)?.is_on_break == false
+}
+
+fn State.check_matchmaker(self, matchmaker: Str, friend_id: Str) {
+  @check_member(matchmaker)
+  if not @acts_for(matchmaker, friend_id) {
+    fail calls.forbidden("You aren't one of their matchmakers.")
+  }
+
+  if not @is_looking(friend_id) {
+    fail calls.forbidden("Your friend isn't looking at the moment.")
+  }
+}
+
+// ## Browsing
+
+pub fn State.friends_card(self, member: Member, friend_id: Str, now: Moment) -> Card? {
+  if @acts_for(member.id, friend_id) and @is_looking(friend_id) {
+    @card(friend_id, now)
+  } else {
+    none
+  }
+}
+
+// Everyone whom the member could suggest for this friend.
+pub fn State.cards_to_browse(self, member: Member, friend_id: Str, now: Moment) -> List<Card> {
+  @check_matchmaker(member.id, friend_id)
+  others = @other_members(member).filter(it => it.id != friend_id and @is_looking(it.id))
+  others.filter_map(it => @card(it.id, now))
+}
+
+fn State.card(self, id: Str, now: Moment) -> Card? {
+  (person, profile) = (try @people.get(id), try @profiles.get(id))
+  profile.card(id, person.name, now)
+}

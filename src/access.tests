@@ -2,6 +2,7 @@ import server/access_test { Customer }
 import server/scenarios { anonymous }
 import server/two_worlds
 import ./account { joined, signed_in }
+import ./browsing
 import ./circle { single }
 import ./main { play }
 import ./people { invited }
@@ -17,6 +18,10 @@ test "each route keeps users apart" with scenarios {
     // Any member may see another's name, and choose them.
     :shared_reply("/_calls/matchmakers/list"),
     :shared_input("/_calls/matchmakers/choose", "friend_id"),
+
+    // Whoever is chosen then reads that friend's profile, and browses the others.
+    :shared_reply("/_calls/browsing/friends"),
+    :shared_reply("/_calls/browsing/board"),
   ])
 }
 
@@ -42,14 +47,17 @@ const closed_while_waiting = """
 
 // This is called for each of two users, on one server.
 fn set_up_users(name: Str) -> Customer {
-  (user, (leaver, leaver_id)) = (single(name).client, invited("left-{name}"))
+  (user, friend, leaver) = (single(name), single("friend-{name}"), single("left-{name}"))
+  friend.choose(user)
+  friend.choose(leaver)
+  _ = user.client.send(Server.browsing.board(friend.id))
   (host, waiting, signed_out) = (signed_in("host"), joined("new-{name}"), joined("old-{name}"))
   expect signed_out.post("/_calls/sign_out", "").status() == 204
   Customer {
-    people: [user],
+    people: [user.client, friend.client],
     staff: [copy host],
     staff_only: ["/_calls/people/*"],
     refused: [(signed_out, "/_calls/account/me"), (waiting, closed_while_waiting)],
-    leavers: [(leaver, host.new_call(Server.people.remove(leaver_id)))],
+    leavers: [(leaver.client, host.new_call(Server.people.remove(leaver.id)))],
   }
 }

@@ -79,3 +79,8 @@ pub fn State.dismiss(edit self, tx: Tx, friend_id: Str) {
   @check_member(tx.user_id)
   @choices.remove((tx.user_id, friend_id))
 }
+
+pub fn State.step_down(edit self, tx: Tx, friend_id: Str) {
+  @check_member(tx.user_id)
+  @choices.remove((friend_id, tx.user_id))
+}

@@ -5,6 +5,7 @@ import ./account
 import ./account_mail
 import ./my_profile
 import ./matchmakers
+import ./browsing
 import ./people
 import ./reset
 import ./state { database }
@@ -17,6 +18,7 @@ pub fn add(edit router: backend.Router) {
   account.add_routes(edit router)
   my_profile.add_routes(edit router)
   matchmakers.add_routes(edit router)
+  browsing.add_routes(edit router)
   people.add_routes(edit router)
   reset.add_routes(edit router)
   backend.add_sign_out(edit router, database)

@@ -13,7 +13,7 @@ import server/store
 import ./choice { Choice, ChoiceIndexes, ChoiceKey }
 import ./person { Name, Named, Person, PersonIndexes, Standing }
 import ./age
-import ./profile { Details, Profile }
+import ./profile { Card, Details, Profile }
 import ./roles { Role }
 
 pub type State {

@@ -2,6 +2,8 @@
 import calls { CallError }
 import ./layout { Brand, Layout }
 import ./account_screen
+import ./board_screen
+import ./friends_screen
 import ./home_screen
 import ./matchmakers_screen
 import ./people_screen

@@ -48,6 +48,7 @@ pub view Shell(children: view()) in Layout {
           <NavLink to="/" icon={icons.heart_handshake} label="Introductions"/>
           <NavLink to="/profile" icon={icons.user_round} label="My profile"/>
           <NavLink to="/matchmakers" icon={icons.users_round} label="My matchmakers"/>
+          <NavLink to="/friends" icon={icons.binoculars} label="Matchmaking"/>
         </nav>
       }
       <AccountMenu name={@me.name}/>

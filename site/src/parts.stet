@@ -24,3 +24,5 @@ pub view Empty(icon: icons.Drawing, title: Str, children: view()) {
     children()
   </div>
 }
+
+pub fn first_name(name: Str) -> Text { name.trim().cut(' ').0 }

@@ -1,0 +1,27 @@
+// A matchmaker's friends, and the profiles that they can browse for each.
+import server/backend { Now, Tx, User }
+import ./profile { Card }
+import ./state { State }
+
+// `card` is none while they're on a break.
+pub data SingleFriend { key id: Text, name: Text, card: Card? }
+
+pub data Candidate { card: Card }
+pub data Board { friend: Card, candidates: List<Candidate> }
+
+export query friends(user: User, db: State, now: Now) -> List<SingleFriend> {
+  member = db.member(user)
+  db.singles_who_chose(member)
+    .map(it => SingleFriend { id: it.id, name: it.name, card: db.friends_card(member, it.id, now) })
+}
+
+export query board(user: User, db: State, now: Now, friend_id: Text) -> Board {
+  member = db.member(user)
+  candidates = db.cards_to_browse(member, friend_id, now).map(card => Candidate { card })
+  friend = db.friends_card(member, friend_id, now) else panic("browsing has checked the friend")
+  Board { friend, candidates }
+}
+
+export mutation step_down(edit db: State, edit tx: Tx, friend_id: Text) {
+  db.step_down(tx, friend_id)
+}
