@@ -40,6 +40,10 @@ pub fn State.other_members(self, member: Member) -> List<Named> {
   everyone.filter(it => it.id != member.id)
 }
 
+pub fn State.named(self, _member: Member, id: Str) -> Named {
+  Named { id, name: @people.get(id)?.name else panic("a person's row is never deleted") }
+}
+
 // ## Profiles
 
 pub fn State.own_profile(self, member: Member) -> Profile? { @profiles.get(member.id) }
@@ -53,6 +57,10 @@ pub fn State.profile_to_change(self, tx: Tx) -> Profile {
 
 pub fn State.has_chosen(self, member: Member, friend_id: Str) -> Bool {
   @choices.has((member.id, friend_id))
+}
+
+pub fn State.was_chosen_by(self, member: Member, friend_id: Str) -> Bool {
+  @acts_for(member.id, friend_id)
 }
 
 pub fn State.singles_who_chose(self, member: Member) -> List<Named> {
@@ -99,4 +107,29 @@ pub fn State.cards_to_browse(self, member: Member, friend_id: Str, now: Moment) 
 fn State.card(self, id: Str, now: Moment) -> Card? {
   (person, profile) = (try @people.get(id), try @profiles.get(id))
   profile.card(id, person.name, now)
+}
+
+// ## Suggestions
+// A matchmaker sees only their own.
+
+pub fn State.own_suggestion(self, member: Member, couple: Couple) -> Suggestion? {
+  @suggestions.get(key_of(couple, member.id))
+}
+
+pub fn State.own_suggestions(self, member: Member) -> List<(Couple, Suggestion)> {
+  rows = @suggestions.all_with_key(it => it.matchmaker, member.id).to_list()
+  rows.map(((key, saved)) => ((key.0, key.1), saved))
+}
+
+pub fn State.suggestion_to_change(self, tx: Tx, couple: Couple) -> Suggestion {
+  @check_member(tx.user_id)
+  @suggestions.get(key_of(couple, tx.user_id))
+    else fail calls.not_found("You have no suggestion for these two.")
+}
+
+pub fn State.could_suggest(self, member: Member, couple: Couple) -> Bool {
+  (first, second) = couple
+  (@acts_for(member.id, first) or @acts_for(member.id, second))
+    and @is_looking(first)
+    and @is_looking(second)
 }

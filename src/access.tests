@@ -22,6 +22,7 @@ test "each route keeps users apart" with scenarios {
     // Whoever is chosen then reads that friend's profile, and browses the others.
     :shared_reply("/_calls/browsing/friends"),
     :shared_reply("/_calls/browsing/board"),
+    :shared_input("/_calls/suggesting/suggest", "other_id"),
   ])
 }
 
@@ -51,6 +52,8 @@ fn set_up_users(name: Str) -> Customer {
   friend.choose(user)
   friend.choose(leaver)
   _ = user.client.send(Server.browsing.board(friend.id))
+  user.suggest(friend, leaver, "So says {name}.")
+  leaver.suggest(friend, user, "So says left-{name}.")
   (host, waiting, signed_out) = (signed_in("host"), joined("new-{name}"), joined("old-{name}"))
   expect signed_out.post("/_calls/sign_out", "").status() == 204
   Customer {

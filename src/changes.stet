@@ -84,3 +84,28 @@ pub fn State.step_down(edit self, tx: Tx, friend_id: Str) {
   @check_member(tx.user_id)
   @choices.remove((friend_id, tx.user_id))
 }
+
+// ## Suggestions
+
+pub fn State.add_suggestion(edit self, tx: Tx, friend_id: Str, other_id: Str, reason: Reason) {
+  @check_matchmaker(tx.user_id, friend_id)
+  if other_id == friend_id { fail calls.invalid("A couple takes two people.") }
+  if friend_id == tx.user_id or other_id == tx.user_id {
+    fail calls.forbidden("You can't suggest yourself.")
+  }
+
+  if not @is_looking(other_id) { fail calls.invalid("They aren't looking at the moment.") }
+
+  key = key_of(couple_of(friend_id, other_id), tx.user_id)
+  if @suggestions.has(key) { fail calls.invalid("You've already suggested these two.") }
+  @suggestions.insert(key, Suggestion { reason, made_at: tx.now })
+}
+
+pub fn State.set_reason(edit self, tx: Tx, couple: Couple, reason: Reason) {
+  saved = @suggestion_to_change(tx, couple)
+  @suggestions.put(key_of(couple, tx.user_id), Suggestion { ..saved, reason })
+}
+
+pub fn State.remove_suggestion(edit self, tx: Tx, couple: Couple) {
+  @suggestions.remove(key_of(couple, tx.user_id))
+}

@@ -5,6 +5,7 @@ import ./matchmakers
 import ./my_profile
 import ./people { invited }
 import ./profile { Details }
+import ./suggesting
 
 pub data Friend { client: TestClient, id: Text }
 
@@ -39,4 +40,21 @@ pub fn date(text: Str) -> time.Date { time.Date.parse(text) else panic("not a da
 
 pub fn Friend.choose(self, matchmaker: Friend) {
   @client.send(Server.matchmakers.choose(matchmaker.id))
+}
+
+pub fn Friend.suggest(self, friend: Friend, other: Friend, reason: Str = "A hunch.") {
+  @client.send(Server.suggesting.suggest(friend.id, other.id, reason))
+}
+
+// Ann and Bo are single. Ann has chosen Fay, Bo has chosen Gus, and both have chosen Mo.
+pub data Cast { ann: Friend, bo: Friend, fay: Friend, gus: Friend, mo: Friend }
+
+pub fn cast() -> Cast {
+  (ann, bo) = (single("Ann"), single("Bo"))
+  (fay, gus, mo) = (member("Fay"), member("Gus"), member("Mo"))
+  ann.choose(fay)
+  ann.choose(mo)
+  bo.choose(gus)
+  bo.choose(mo)
+  Cast { ann, bo, fay, gus, mo }
 }

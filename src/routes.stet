@@ -6,6 +6,7 @@ import ./account_mail
 import ./my_profile
 import ./matchmakers
 import ./browsing
+import ./suggesting
 import ./people
 import ./reset
 import ./state { database }
@@ -19,6 +20,7 @@ pub fn add(edit router: backend.Router) {
   my_profile.add_routes(edit router)
   matchmakers.add_routes(edit router)
   browsing.add_routes(edit router)
+  suggesting.add_routes(edit router)
   people.add_routes(edit router)
   reset.add_routes(edit router)
   backend.add_sign_out(edit router, database)

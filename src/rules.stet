@@ -47,3 +47,18 @@ fn only_singles_choose(before: State, after: State, tx: Tx) -> Bool {
       and after.is_member(matchmaker)
   })
 }
+
+// ## Suggestions
+
+fn only_own_suggestions(before: State, after: State, tx: Tx) -> Bool {
+  after.suggestions.all_changes(before.suggestions, (key, _, _) => key.2 == tx.user_id)
+}
+
+fn only_matchmakers_suggest(before: State, after: State) -> Bool {
+  after.suggestions.all_changes(before.suggestions, (key, was, _) => {
+    (first, second, matchmaker) = key
+    is_chosen = after.choices.has((first, matchmaker)) or after.choices.has((second, matchmaker))
+    was is not none
+      or (is_chosen and first < second and matchmaker != first and matchmaker != second)
+  })
+}

@@ -15,6 +15,9 @@ import ./person { Name, Named, Person, PersonIndexes, Standing }
 import ./age
 import ./profile { Card, Details, Profile }
 import ./roles { Role }
+import ./suggestion {
+  Couple, Reason, Suggestion, SuggestionIndexes, SuggestionKey, couple_of, key_of,
+}
 
 pub type State {
   // By account id.
@@ -23,6 +26,9 @@ pub type State {
   profiles: store.Table<Text, Profile> = store.Table(),  // by account id
 
   choices: store.Table<ChoiceKey, Choice, store.InMemory, ChoiceIndexes> = store.Table(),
+
+  suggestions: store.Table<SuggestionKey, Suggestion, store.InMemory, SuggestionIndexes> =
+    store.Table(),
 }
 
 pub State is store.Tables
@@ -47,7 +53,7 @@ pub State is saved_state.Stored {
   // also has `stet prove` show that no mutation can break its rule.
   fn rules(before: State, after: State, edit tx: Tx) {
     // A new table won't compile until it's listed here, which is a reminder to give it a rule.
-    State { people: _, profiles: _, choices: _ } = after
+    State { people: _, profiles: _, choices: _, suggestions: _ } = after
 
     kept_standings = tx.keeps_rule(
       "only a host lets someone in or removes them",
@@ -72,5 +78,15 @@ pub State is saved_state.Stored {
       only_singles_choose(before, after, tx),
     )
     proved require kept_choices
+
+    kept_authors =
+      tx.keeps_rule("only its author changes a suggestion", only_own_suggestions(before, after, tx))
+    proved require kept_authors
+
+    kept_suggestions = tx.keeps_rule(
+      "only a matchmaker of one of them suggests a couple",
+      only_matchmakers_suggest(before, after),
+    )
+    proved require kept_suggestions
   }
 }

@@ -78,3 +78,32 @@ test "only a single chooses their matchmakers" {
   expect broken_by(each("ann", "fay"), sample(), db => db.choices.remove(("ann", "fay"))) is none
   expect broken_by(each("mo", "hal"), sample(), db => db.choices.remove(("ann", "fay"))) == rule
 }
+
+fn force_suggestion(edit db: State, couple: Couple, matchmaker: Str) {
+  saved = Suggestion { reason: "So says {matchmaker}.", made_at: Moment.epoch() }
+  db.suggestions.put(key_of(couple, matchmaker), saved)
+}
+
+// Fay, Gus and Mo have each suggested Ann and Bo.
+fn suggested() -> State {
+  var db = sample()
+  for matchmaker in ["fay", "gus", "mo"] { force_suggestion(edit db, ("ann", "bo"), matchmaker) }
+  db
+}
+
+test "only its author changes a suggestion" {
+  (rule, other) = ("only its author changes a suggestion", each("gus", "ann", "hal"))
+  expect broken_by("fay", suggested(), db => db.suggestions.remove(("ann", "bo", "fay"))) is none
+  expect broken_by(other, suggested(), db => db.suggestions.remove(("ann", "bo", "fay"))) == rule
+  expect broken_by(other, sample(), db => force_suggestion(edit db, ("ann", "bo"), "fay")) == rule
+}
+
+test "only a matchmaker of one of them suggests a couple" {
+  rule = "only a matchmaker of one of them suggests a couple"
+  var before = sample()
+  force_choice(edit before, "ann", "cy")
+  expect broken_by("cy", before, db => force_suggestion(edit db, ("ann", "bo"), "cy")) is none
+  expect broken_by("cy", before, db => force_suggestion(edit db, ("ann", "cy"), "cy")) == rule
+  expect broken_by("fay", before, db => force_suggestion(edit db, ("bo", "cy"), "fay")) == rule
+  expect broken_by("fay", before, db => force_suggestion(edit db, ("bo", "ann"), "fay")) == rule
+}

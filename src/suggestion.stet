@@ -1,0 +1,25 @@
+// A matchmaker's private suggestion that two singles should meet.
+import server/store
+
+// Two account ids, with the lesser first.
+pub type Couple = (Text, Text)
+
+pub fn couple_of(one: Str, other: Str) -> Couple {
+  if one < other { (one, other) } else { (other, one) }
+}
+
+// The couple, and then the matchmaker. So nobody can suggest a couple twice, even from both sides.
+pub type SuggestionKey = (Text, Text, Text)
+
+pub fn key_of(couple: Couple, matchmaker: Str) -> SuggestionKey { (couple.0, couple.1, matchmaker) }
+
+pub type Reason = Text
+  where not it.is_blank() and it.char_count() <= 400, "Give a reason, in up to 400 characters."
+
+pub data Suggestion { reason: Reason, made_at: Moment }
+
+pub data SuggestionIndexes { matchmaker: store.Index<Text> }
+
+pub SuggestionIndexes is store.Indexes<SuggestionKey, Suggestion> {
+  fn add_keys(edit self, key: SuggestionKey, _suggestion: Suggestion) { @matchmaker.add(key.2) }
+}
