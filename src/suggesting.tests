@@ -1,4 +1,5 @@
-import server/scenarios { kill, start }
+import test_tabs { css }
+import server/scenarios { kill, start, wait }
 import ./circle { Cast, Friend, cast, single }
 import ./main { play }
 import ./my_profile
@@ -55,5 +56,54 @@ test "a suggestion is saved once, even if it's sent again after a crash" with sc
     start([])
     same_call.suggest(ann, bo, "Jazz")
     expect reasons_of(fay) == ["Jazz"]
+  })
+}
+
+// ## Through the page
+
+test "a matchmaker suggests two couples, rewords one and withdraws it" with scenarios, test_tabs {
+  play(() => {
+    Cast { ann, bo, fay, mo, .. } = cast()
+    cy = single("Cy")
+    mo.suggest(ann, bo, "Mo's own")
+    tab = fay.client.open_tab("/friends/{ann.id}")
+    for name in ["Bo", "Cy"] {
+      tab.click("Suggest {name}")
+      tab.type("Your reason", "{name} likes jazz.")
+      tab.click("Suggest them")
+      expect tab.is_visible("You've suggested {name}")
+      wait(1s)
+    }
+
+    cy.client.send(Server.my_profile.set_break(true))
+    tab.click("Matchmaking")
+    expect tab.texts(css(".suggestion h3")) == ["Ann and Cy", "Ann and Bo"]
+    expect tab.texts(css(".suggestion:has(.alert) h3")) == ["Ann and Cy"]
+    tab.click("Reword Ann and Bo")
+    tab.type("Your reason", "Blues, really.")
+    tab.click("Save")
+    expect tab.texts(css("blockquote")) == ["Cy likes jazz.", "Blues, really."]
+
+    tab.click("Withdraw Ann and Bo")
+    tab.click(css("dialog button", text: "Withdraw"))
+    expect reasons_of(fay) == ["Cy likes jazz."] and reasons_of(mo) == ["Mo's own"]
+  })
+}
+
+test "a suggestion needs a reason, and is made once whatever the network does"
+    with scenarios, test_tabs {
+  play(() => {
+    Cast { ann, fay, .. } = cast()
+    tab = fay.client.open_tab("/friends/{ann.id}")
+    tab.click("Suggest Bo")
+    tab.type("Your reason", "  ")
+    tab.click("Suggest them")
+    expect tab.is_visible("Give a reason, in up to 400 characters.")
+
+    tab.type("Your reason", "Jazz")
+    tab.set_network(each(:lost_request(1), :lost_reply(1), :repeat(5s)))
+    tab.click("Suggest them")
+    wait(45s)
+    expect reasons_of(fay) == ["Jazz"] and not tab.is_visible("Suggest them")
   })
 }

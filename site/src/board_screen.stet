@@ -1,11 +1,12 @@
 // Where a matchmaker browses the circle's singles, with one friend in mind.
-import icons
+import icons { Icon }
 import text_search
 import ../../src/browsing { Candidate }
 import ../../src/profile { Card }
 import ./layout { Shell }
 import ./parts { Empty, Heading, first_name }
 import ./profile_card { ProfileCard }
+import ./suggestion_dialogs { SuggestDialog }
 
 view BoardScreen(
   friend_id: Text,
@@ -70,7 +71,22 @@ fn mentions(card: Card, search: Str) -> Bool {
 }
 
 view CandidateCard(friend: Card, candidate: Candidate) {
+  live card = candidate.card
+  var is_suggesting = false
+
   <li class="card">
-    <ProfileCard card={candidate.card} compared_with={friend.interests}/>
+    <ProfileCard card={@card} compared_with={friend.interests}/>
+    <div class="row">
+      if candidate.is_suggested_by_me {
+        <p class="status success">"You've suggested {first_name(@card.name)}"</p>
+      } else {
+        <button aria-label="Suggest {@card.name}" on.click={@is_suggesting = true}>
+          <Icon name={icons.sparkles}/>"Suggest {first_name(@card.name)}"
+        </button>
+      }
+    </div>
+    if @is_suggesting {
+      <SuggestDialog friend={friend} other={@card} on.close={@is_suggesting = false}/>
+    }
   </li>
 }

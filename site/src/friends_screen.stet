@@ -2,12 +2,15 @@
 import icons
 import widgets/dialog
 import ../../src/browsing { SingleFriend }
+import ../../src/suggesting
 import ./layout { Shell }
 import ./parts { Empty, Heading, first_name }
 import ./profile_card { ProfileCard }
+import ./suggestion_list { SuggestionList }
 
 view FriendsScreen() at "/friends" in Shell {
   live friends = await Server.browsing.friends()
+  live suggestions = await Server.suggesting.mine()
 
   <Heading title="Matchmaking">"The friends who have asked you to look on their behalf."</Heading>
   if @friends.is_empty() {
@@ -21,6 +24,7 @@ view FriendsScreen() at "/friends" in Shell {
       for friend in @friends { <FriendCard friend={friend}/> }
     </ul>
   }
+  if not @suggestions.is_empty() { <SuggestionList suggestions={@suggestions}/> }
 }
 
 view FriendCard(friend: SingleFriend) {
