@@ -133,3 +133,7 @@ pub fn State.could_suggest(self, member: Member, couple: Couple) -> Bool {
     and @is_looking(first)
     and @is_looking(second)
 }
+
+// ## Introductions
+
+pub fn State.introduction_count(self, _host: Staff) -> Int { @introductions.size() }

@@ -59,7 +59,7 @@ fn set_up_users(name: Str) -> Customer {
   Customer {
     people: [user.client, friend.client],
     staff: [copy host],
-    staff_only: ["/_calls/people/*"],
+    staff_only: ["/_calls/people/*", "/_calls/introductions/count"],
     refused: [(signed_out, "/_calls/account/me"), (waiting, closed_while_waiting)],
     leavers: [(leaver.client, host.new_call(Server.people.remove(leaver.id)))],
   }

@@ -12,9 +12,10 @@ pub fn State.rename(edit self, tx: Tx, name: Name) {
 }
 
 // A host's standing never changes. Removing one only disables their account.
-pub fn State.set_standing(edit self, _host: Staff, id: Str, standing: Standing) {
+pub fn State.set_standing(edit self, _host: Staff, tx: Tx, id: Str, standing: Standing) {
   person = @people.get(id) else fail calls.not_found("There's no such person.")
   if person.standing is not :host { @put_person(id, Person { ..person, standing }) }
+  @introduce_around(tx, id)
 }
 
 // Someone who is waiting may have any name, or they could use this to find out who is a member.
@@ -57,6 +58,7 @@ fn check_age(details: Details, now: Moment) {
 pub fn State.set_break(edit self, tx: Tx, is_on_break: Bool) {
   profile = @profile_to_change(tx)
   @profiles.put(tx.user_id, Profile { ..profile, is_on_break })
+  @introduce_around(tx, tx.user_id)
 }
 
 pub fn State.remove_profile(edit self, tx: Tx) {
@@ -73,6 +75,7 @@ pub fn State.add_choice(edit self, tx: Tx, friend_id: Str) {
   if not @is_member(friend_id) { fail calls.not_found("They aren't in the circle.") }
   if @choices.has((tx.user_id, friend_id)) { return }
   @choices.insert((tx.user_id, friend_id), Choice { made_at: tx.now })
+  @introduce_around(tx, friend_id)
 }
 
 pub fn State.dismiss(edit self, tx: Tx, friend_id: Str) {
@@ -96,9 +99,11 @@ pub fn State.add_suggestion(edit self, tx: Tx, friend_id: Str, other_id: Str, re
 
   if not @is_looking(other_id) { fail calls.invalid("They aren't looking at the moment.") }
 
-  key = key_of(couple_of(friend_id, other_id), tx.user_id)
+  couple = couple_of(friend_id, other_id)
+  key = key_of(couple, tx.user_id)
   if @suggestions.has(key) { fail calls.invalid("You've already suggested these two.") }
   @suggestions.insert(key, Suggestion { reason, made_at: tx.now })
+  @introduce_around(tx, tx.user_id)
 }
 
 pub fn State.set_reason(edit self, tx: Tx, couple: Couple, reason: Reason) {

@@ -70,25 +70,25 @@ Invitation is backend.Change {
 
     members.set_role(edit tx, account.id, @role.rank(), members.as_staff(host), database)
     db.add_person(account.id, Person { name: @name, standing: :waiting })
-    db.set_standing(host, account.id, if @role is :host { :host } else { :member })
+    db.set_standing(host, tx, account.id, if @role is :host { :host } else { :member })
   }
 }
 
 // For someone who hasn't accepted. This ends their link, and frees their address and their name.
 export mutation withdraw(host: Staff, edit db: State, edit tx: Tx, id: Text) {
   members.withdraw_invitation(edit tx, id, members.as_staff(host), database)
-  db.set_standing(host, id, :removed)
+  db.set_standing(host, tx, id, :removed)
 }
 
 // For someone who is waiting, or who was removed.
 export mutation let_in(host: Staff, edit db: State, edit tx: Tx, id: Text) {
   members.enable(edit tx, id, members.as_staff(host), database)
-  db.set_standing(host, id, :member)
+  db.set_standing(host, tx, id, :member)
 }
 
 // They're signed out and can't sign in. Their rows stay, but count for nothing until they're let
 // back in.
 export mutation remove(host: Staff, edit db: State, edit tx: Tx, id: Text) {
   members.disable(edit tx, id, members.as_staff(host), database)
-  db.set_standing(host, id, :removed)
+  db.set_standing(host, tx, id, :removed)
 }

@@ -25,7 +25,8 @@ test "a newcomer waits until the host lets them in" with scenarios, test_tabs {
     expect newcomer.is_visible("You're on the doorstep")
 
     _ = invited("Bo")
-    door = signed_in("host").open_tab("/people")
+    door = signed_in("host").open_tab("/")
+    door.click("1 person is waiting to be let in")
     expect door.texts(css("tbody .badge")) == ["waiting", "member", "host"]
     door.click("Let in zoe@example.com")
     expect door.texts(css("tbody .badge")) == ["member", "member", "host"]

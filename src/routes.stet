@@ -7,6 +7,7 @@ import ./my_profile
 import ./matchmakers
 import ./browsing
 import ./suggesting
+import ./introductions
 import ./people
 import ./reset
 import ./state { database }
@@ -21,6 +22,7 @@ pub fn add(edit router: backend.Router) {
   matchmakers.add_routes(edit router)
   browsing.add_routes(edit router)
   suggesting.add_routes(edit router)
+  introductions.add_routes(edit router)
   people.add_routes(edit router)
   reset.add_routes(edit router)
   backend.add_sign_out(edit router, database)

@@ -62,3 +62,43 @@ fn only_matchmakers_suggest(before: State, after: State) -> Bool {
       or (is_chosen and first < second and matchmaker != first and matchmaker != second)
   })
 }
+
+// ## Introductions
+
+fn two_friends_thought_so(before: State, after: State) -> Bool {
+  after.introductions.all_changes(before.introductions, (couple, was, now) => {
+    if was is none and now is some(made) { after.justifies(couple, made) } else { true }
+  })
+}
+
+fn State.justifies(self, couple: Couple, made: Introduction) -> Bool {
+  @agree(couple, made.first.matchmaker, made.second.matchmaker)
+    and @quotes_its_matchmaker(couple, made.first)
+    and @quotes_its_matchmaker(couple, made.second)
+    and @is_looking(couple.0)
+    and @is_looking(couple.1)
+}
+
+// This spells out the brief's rule from the tables, and shares no helper with the code that makes
+// introductions, so that one slip can't change both.
+fn State.agree(self, couple: Couple, for_first: Str, for_second: Str) -> Bool {
+  (first, second) = couple
+  for_first != for_second
+    and @choices.has((first, for_first))
+    and @choices.has((second, for_second))
+    and @suggestions.has((first, second, for_first))
+    and @suggestions.has((first, second, for_second))
+    and @people.get(for_first)?.standing == :member
+    and @people.get(for_second)?.standing == :member
+}
+
+fn State.quotes_its_matchmaker(self, couple: Couple, side: Side) -> Bool {
+  @suggestions.get((couple.0, couple.1, side.matchmaker))?.reason == side.reason
+}
+
+// A couple has only one possible key, and the row under it is never removed or replaced.
+fn offered_only_once(before: State, after: State) -> Bool {
+  after.introductions.all_changes(before.introductions, (couple, was, _) => {
+    was is none and couple.0 < couple.1
+  })
+}

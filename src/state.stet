@@ -1,8 +1,9 @@
 // What the server saves. Who suggested whom can be read from a key alone, so the tables themselves
 // are private, and only this module's parts can touch them.
-part access   // who may see what
-part changes  // how rows are changed
-part rules    // what every change has to keep true
+part access    // who may see what
+part changes   // how rows are changed
+part matching  // when suggestions become an introduction
+part rules     // what every change has to keep true
 
 import calls
 import unicode
@@ -11,6 +12,7 @@ import server/members
 import server/saved_state { Tx }
 import server/store
 import ./choice { Choice, ChoiceIndexes, ChoiceKey }
+import ./introduction { Introduction, Side }
 import ./person { Name, Named, Person, PersonIndexes, Standing }
 import ./age
 import ./profile { Card, Details, Profile }
@@ -29,6 +31,8 @@ pub type State {
 
   suggestions: store.Table<SuggestionKey, Suggestion, store.InMemory, SuggestionIndexes> =
     store.Table(),
+
+  introductions: store.Table<Couple, Introduction> = store.Table(),
 }
 
 pub State is store.Tables
@@ -53,7 +57,7 @@ pub State is saved_state.Stored {
   // also has `stet prove` show that no mutation can break its rule.
   fn rules(before: State, after: State, edit tx: Tx) {
     // A new table won't compile until it's listed here, which is a reminder to give it a rule.
-    State { people: _, profiles: _, choices: _, suggestions: _ } = after
+    State { people: _, profiles: _, choices: _, suggestions: _, introductions: _ } = after
 
     kept_standings = tx.keeps_rule(
       "only a host lets someone in or removes them",
@@ -88,5 +92,14 @@ pub State is saved_state.Stored {
       only_matchmakers_suggest(before, after),
     )
     proved require kept_suggestions
+
+    kept_two_friends = tx.keeps_rule(
+      "an introduction takes two matchmakers, one chosen by each single",
+      two_friends_thought_so(before, after),
+    )
+    proved require kept_two_friends
+
+    kept_once = tx.keeps_rule("no couple is offered twice", offered_only_once(before, after))
+    proved require kept_once
   }
 }

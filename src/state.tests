@@ -107,3 +107,45 @@ test "only a matchmaker of one of them suggests a couple" {
   expect broken_by("fay", before, db => force_suggestion(edit db, ("bo", "cy"), "fay")) == rule
   expect broken_by("fay", before, db => force_suggestion(edit db, ("bo", "ann"), "fay")) == rule
 }
+
+fn force_introduction(edit db: State, for_ann: Str, for_bo: Str) {
+  db.introductions.put(("ann", "bo"), Introduction {
+    first: Side { matchmaker: for_ann, reason: "So says {for_ann}." },
+    second: Side { matchmaker: for_bo, reason: "So says {for_bo}." },
+    made_at: Moment.epoch(),
+  })
+}
+
+// Ann and Bo have been introduced, and haven't answered.
+fn introduced() -> State {
+  var db = suggested()
+  force_introduction(edit db, "fay", "gus")
+  db
+}
+
+test "an introduction takes two matchmakers, one chosen by each single" {
+  rule = "an introduction takes two matchmakers, one chosen by each single"
+  for (one, other) in [("fay", "gus"), ("mo", "gus"), ("fay", "mo")] {
+    expect broken_by("mo", suggested(), db => force_introduction(edit db, one, other)) is none
+  }
+
+  for (one, other) in [("mo", "mo"), ("mo", "fay"), ("gus", "mo")] {
+    expect broken_by("mo", suggested(), db => force_introduction(edit db, one, other)) == rule
+  }
+
+  var spoiled = suggested()
+  match each(0..4) {
+    0 => spoiled.suggestions.remove(("ann", "bo", "gus"))
+    1 => _ = spoiled.suggestions.update(("ann", "bo", "gus"), it => { it.reason = "Other words" })
+    2 => _ = spoiled.profiles.update("bo", it => { it.is_on_break = true })
+    else => force_person(edit spoiled, "fay", :removed)
+  }
+
+  expect broken_by("mo", spoiled, db => force_introduction(edit db, "fay", "gus")) == rule
+}
+
+test "no couple is offered twice" {
+  rule = "no couple is offered twice"
+  expect broken_by("ann", introduced(), db => db.introductions.remove(("ann", "bo"))) == rule
+  expect broken_by("mo", introduced(), db => force_introduction(edit db, "fay", "mo")) == rule
+}

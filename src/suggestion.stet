@@ -18,8 +18,14 @@ pub type Reason = Text
 
 pub data Suggestion { reason: Reason, made_at: Moment }
 
-pub data SuggestionIndexes { matchmaker: store.Index<Text> }
+pub data SuggestionIndexes { matchmaker: store.Index<Text>, involved: store.Index<Text> }
 
 pub SuggestionIndexes is store.Indexes<SuggestionKey, Suggestion> {
-  fn add_keys(edit self, key: SuggestionKey, _suggestion: Suggestion) { @matchmaker.add(key.2) }
+  fn add_keys(edit self, key: SuggestionKey, _suggestion: Suggestion) {
+    (first, second, matchmaker) = key
+    @matchmaker.add(matchmaker)
+    @involved.add(first)
+    @involved.add(second)
+    @involved.add(matchmaker)
+  }
 }

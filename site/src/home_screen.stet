@@ -1,6 +1,7 @@
 // The first screen, which is different for a member, a host and someone who is waiting.
 import icons
 import ../../src/account
+import ./host_home { HostHome }
 import ./layout { Shell }
 import ./parts { Empty, Heading }
 
@@ -9,7 +10,7 @@ view HomeScreen() at "/" in Shell {
 
   match @me.standing {
     :member => <Heading title="Introductions">"You're in the circle."</Heading>
-    :host => <Heading title="The circle">"You keep the door."</Heading>
+    :host => <HostHome/>
     :waiting | :removed => <Waiting/>
   }
 }

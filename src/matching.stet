@@ -1,0 +1,94 @@
+// When suggestions become an introduction.
+part of state
+
+// Makes each introduction that's due, out of those that this person has a part in. A couple can
+// come due with no new suggestion, as when someone ends a break, is let back in or is newly chosen.
+fn State.introduce_around(edit self, tx: Tx, person_id: Str) {
+  due = @due_around(person_id, tx.now)
+  save_all(edit @introductions, due)
+}
+
+fn save_all(edit saved: store.Table<Couple, Introduction>, due: Map<Couple, Introduction>) {
+  claim every couple: Couple {
+    saved.row(couple) == (if due.has(couple) { due.get(couple) } else { (old saved).row(couple) })
+  }
+
+  for couple, made in due { saved.put(couple, made) }
+}
+
+fn State.due_around(self, person_id: Str, now: Moment) -> Map<Couple, Introduction> {
+  claim every couple, made in result { @is_due(couple, made) }
+
+  var due = Map<Couple, Introduction>()
+  for (first, second, _) in @suggestions.all_with_key(it => it.involved, person_id).keys() {
+    invariant every couple, made in due { @is_due(couple, made) }
+
+    if @due_for((first, second), now) is some(made) { due[(first, second)] = made }
+  }
+
+  due
+}
+
+spec fn State.is_due(self, couple: Couple, made: Introduction) -> Bool {
+  couple.0 < couple.1 and not @introductions.has(couple) and @justifies(couple, made)
+}
+
+fn State.due_for(self, couple: Couple, now: Moment) -> Introduction? {
+  require couple.0 < couple.1
+  claim if result is some(made) { @is_due(couple, made) }
+
+  if @introductions.has(couple) { return none }
+  if not @is_looking(couple.0) or not @is_looking(couple.1) { return none }
+  (for_first, for_second) = try @two_who_agree(couple)
+  (first, second) = (@side_from(couple, for_first), @side_from(couple, for_second))
+  Introduction { first, second, made_at: now }
+}
+
+// Finds two different people who have suggested the couple, one for each side. If there's a choice,
+// it favors the earlier suggestions.
+fn State.two_who_agree(self, couple: Couple) -> (Text, Text)? {
+  claim if result is some((one, other)) { @agree(couple, one, other) }
+
+  // The rules would all hold if nobody were ever introduced, so this says that no pair is missed.
+  claim if result is none {
+    every one: Text {
+      every other: Text { not @agree(couple, one, other) }
+    }
+  }
+
+  suggesters = @suggesters(couple)
+  two_different(
+    suggesters.filter(id => @acts_for(id, couple.0)),
+    suggesters.filter(id => @acts_for(id, couple.1)),
+  )
+}
+
+fn State.suggesters(self, couple: Couple) -> List<Text> {
+  claim every id: Text { result.has(id) == @suggestions.has(key_of(couple, id)) }
+
+  rows = @suggestions.all().under(couple).to_list()
+  rows.sorted_by(((_, saved)) => saved.made_at).map(((key, _)) => key.2)
+}
+
+fn two_different(ones: [Text], others: [Text]) -> (Text, Text)? {
+  claim match result {
+    some((one, other)) => ones.has(one) and others.has(other) and one != other
+    none => every one in ones {
+      every other in others { one == other }
+    }
+  }
+
+  for one in ones {
+    for other in others {
+      if one != other { return (one, other) }
+    }
+  }
+
+  none
+}
+
+fn State.side_from(self, couple: Couple, matchmaker: Str) -> Side {
+  saved =
+    @suggestions.get(key_of(couple, matchmaker)) else panic("they were found by this suggestion")
+  Side { matchmaker, reason: saved.reason }
+}
