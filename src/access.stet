@@ -137,3 +137,37 @@ pub fn State.could_suggest(self, member: Member, couple: Couple) -> Bool {
 // ## Introductions
 
 pub fn State.introduction_count(self, _host: Staff) -> Int { @introductions.size() }
+
+pub fn State.offers(self, member: Member, now: Moment) -> List<Offer> {
+  rows = @introductions.all_with_key(it => it.single, member.id).to_list()
+  rows.map(((couple, made)) => if couple.0 == member.id {
+    @offer(member, couple.1, made.first, made.second, made.made_at, now)
+  } else {
+    @offer(member, couple.0, made.second, made.first, made.made_at, now)
+  })
+}
+
+fn State.offer(
+  self,
+  member: Member,
+  other_id: Str,
+  mine: Side,
+  theirs: Side,
+  made_at: Moment,
+  now: Moment,
+) -> Offer {
+  claim if result.contact is not none { mine.answer == :yes and theirs.answer == :yes }
+
+  stage = stage_for(mine.answer, theirs.answer, @is_single(member.id) and @is_single(other_id))
+  Offer {
+    other: @named(member, other_id),
+    stage,
+    card: if stage is :to_answer | :waiting | :both_said_yes { @card(other_id, now) } else { none },
+    contact: if stage is :both_said_yes { @profiles.get(other_id)?.details.contact } else { none },
+    my_friends_reason: mine.reason,
+    their_friends_reason: theirs.reason,
+    made_at,
+  }
+}
+
+fn State.is_single(self, id: Str) -> Bool { @is_member(id) and @profiles.has(id) }

@@ -3,7 +3,7 @@ import server/scenarios { anonymous }
 import server/two_worlds
 import ./account { joined, signed_in }
 import ./browsing
-import ./circle { single }
+import ./circle { member, single }
 import ./main { play }
 import ./people { invited }
 
@@ -22,7 +22,10 @@ test "each route keeps users apart" with scenarios {
     // Whoever is chosen then reads that friend's profile, and browses the others.
     :shared_reply("/_calls/browsing/friends"),
     :shared_reply("/_calls/browsing/board"),
+
+    // They may suggest any single, whose name is then in their own list.
     :shared_input("/_calls/suggesting/suggest", "other_id"),
+    :shared_reply("/_calls/suggesting/mine"),
   ])
 }
 
@@ -46,18 +49,28 @@ const closed_while_waiting = """
   /* except /_calls/account/* /_calls/reset/* /_calls/session /_calls/sign_out
   """
 
-// This is called for each of two users, on one server.
+// This is called for each of two users, on one server. Each is a single who has an introduction,
+// and a matchmaker who has made a suggestion.
 fn set_up_users(name: Str) -> Customer {
-  (user, friend, leaver) = (single(name), single("friend-{name}"), single("left-{name}"))
-  friend.choose(user)
-  friend.choose(leaver)
-  _ = user.client.send(Server.browsing.board(friend.id))
-  user.suggest(friend, leaver, "So says {name}.")
-  leaver.suggest(friend, user, "So says left-{name}.")
   (host, waiting, signed_out) = (signed_in("host"), joined("new-{name}"), joined("old-{name}"))
   expect signed_out.post("/_calls/sign_out", "").status() == 204
+
+  (leaver, friend, ally) = (single("left-{name}"), single("friend-{name}"), member("ally-{name}"))
+  user = single(name)
+  user.choose(ally)
+  friend.choose(user)
+  friend.choose(leaver)
+  for matchmaker in [copy user, copy leaver] {
+    _ = matchmaker.client.send(Server.browsing.board(friend.id))
+  }
+
+  leaver.suggest(friend, user, "So says left-{name}.")
+  ally.suggest(user, friend, "So says ally-{name}.")
+  user.suggest(friend, leaver, "So says {name}.")
+  user.answer(friend, :yes)
+
   Customer {
-    people: [user.client, friend.client],
+    people: [user.client, friend.client, ally.client],
     staff: [copy host],
     staff_only: ["/_calls/people/*", "/_calls/introductions/count"],
     refused: [(signed_out, "/_calls/account/me"), (waiting, closed_while_waiting)],

@@ -114,3 +114,17 @@ pub fn State.set_reason(edit self, tx: Tx, couple: Couple, reason: Reason) {
 pub fn State.remove_suggestion(edit self, tx: Tx, couple: Couple) {
   @suggestions.remove(key_of(couple, tx.user_id))
 }
+
+// ## Introductions
+
+pub fn State.answer(edit self, tx: Tx, other_id: Str, answer: Answer) {
+  _ = @profile_to_change(tx)
+  couple = couple_of(tx.user_id, other_id)
+  var made = @introductions.get(couple) else fail calls.not_found("You haven't been introduced.")
+  if not @is_single(other_id) { fail calls.invalid("They're no longer taking part.") }
+
+  edit mine = if couple.0 == tx.user_id { made.first } else { made.second }
+  if mine.answer is some(given) { fail calls.invalid("You've already said {given.name}.") }
+  mine.answer = answer
+  @introductions.put(couple, made)
+}

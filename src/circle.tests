@@ -1,6 +1,8 @@
 // Helpers that give a scene its people.
 import time
 import server/scenarios { TestClient }
+import ./introduction { Answer, Offer }
+import ./introductions
 import ./matchmakers
 import ./my_profile
 import ./people { invited }
@@ -46,6 +48,12 @@ pub fn Friend.suggest(self, friend: Friend, other: Friend, reason: Str = "A hunc
   @client.send(Server.suggesting.suggest(friend.id, other.id, reason))
 }
 
+pub fn Friend.offers(self) -> List<Offer> { @client.send(Server.introductions.mine()) }
+
+pub fn Friend.answer(self, other: Friend, given: Answer) {
+  @client.send(Server.introductions.answer(other.id, given))
+}
+
 // Ann and Bo are single. Ann has chosen Fay, Bo has chosen Gus, and both have chosen Mo.
 pub data Cast { ann: Friend, bo: Friend, fay: Friend, gus: Friend, mo: Friend }
 
@@ -57,4 +65,12 @@ pub fn cast() -> Cast {
   bo.choose(gus)
   bo.choose(mo)
   Cast { ann, bo, fay, gus, mo }
+}
+
+// The same people, once Fay and Gus have brought Ann and Bo together.
+pub fn introduced_cast() -> Cast {
+  all = cast()
+  all.fay.suggest(all.ann, all.bo, "Fay's reason")
+  all.gus.suggest(all.bo, all.ann, "Gus's reason")
+  all
 }

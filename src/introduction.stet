@@ -1,8 +1,47 @@
 // An introduction of two singles. It's saved under the couple for good, which is what keeps them
 // from being offered again.
+import server/store
+import ./person { Named }
+import ./profile { Card }
+import ./suggestion { Couple }
+
+pub type Answer = yes | no
 
 // One single's half. The reason is a copy, so it stays as it was when they were introduced.
-pub data Side { matchmaker: Text, reason: Text }
+pub data Side { matchmaker: Text, reason: Text, answer: Answer? = none }
 
 // The sides are in the order of the couple's ids.
 pub data Introduction { first: Side, second: Side, made_at: Moment }
+
+pub data IntroductionIndexes { single: store.Index<Text> }
+
+pub IntroductionIndexes is store.Indexes<Couple, Introduction> {
+  fn add_keys(edit self, couple: Couple, _introduction: Introduction) {
+    @single.add(couple.0)
+    @single.add(couple.1)
+  }
+}
+
+// How things stand, as far as one of the two may know. It has `lapsed` while either of them has no
+// profile, or isn't in the circle.
+pub type Stage = to_answer | waiting | both_said_yes | you_said_no | they_said_no | lapsed
+
+pub table stage_for(mine: Answer?, theirs: Answer?, are_both_here: Bool) -> Stage {
+  some(:no)  | _          | _     => :you_said_no
+  some(:yes) | some(:no)  | _     => :they_said_no
+  _          | _          | false => :lapsed
+  none       | _          | true  => :to_answer
+  some(:yes) | none       | true  => :waiting
+  some(:yes) | some(:yes) | true  => :both_said_yes
+}
+
+// An introduction as one of the two sees it. They lose sight of the other's card once it's over.
+pub data Offer {
+  other: Named,
+  stage: Stage,
+  card: Card?,
+  contact: Text?,
+  my_friends_reason: Text,
+  their_friends_reason: Text,
+  made_at: Moment,
+}

@@ -1,6 +1,16 @@
-// The introductions that have been made.
-import server/backend { Staff }
+// A single's introductions and answers, and the host's count.
+import server/backend { Now, Staff, Tx, User }
+import ./introduction { Answer, Offer }
 import ./state { State }
+
+// The newest comes first.
+export query mine(user: User, db: State, now: Now) -> List<Offer> {
+  db.offers(db.member(user), now).sorted_by(it => it.made_at).reversed()
+}
+
+export mutation answer(edit db: State, edit tx: Tx, other_id: Text, given: Answer) {
+  db.answer(tx, other_id, given)
+}
 
 // This is all that a host learns of the matchmaking.
 export query count(host: Staff, db: State) -> Int { db.introduction_count(host) }

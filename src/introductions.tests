@@ -1,10 +1,10 @@
-import calls { Seen }
+import calls { Edit, Seen }
 import tasks
 import test_tabs { css }
-import server/scenarios { becomes_true }
+import server/scenarios { becomes_true, kill, start }
 import ./account { signed_in }
 import ./browsing
-import ./circle { Cast, cast, single }
+import ./circle { Cast, cast, details_of, introduced_cast, single }
 import ./main { play }
 import ./matchmakers
 import ./my_profile
@@ -78,6 +78,80 @@ test "three matchmakers who suggest a couple at once make one introduction" with
     })
 
     expect number_made() == 1
+  })
+}
+
+test "both singles get the two reasons as they were, and nobody else does" with scenarios {
+  play(() => {
+    Cast { ann, bo, fay, mo, .. } = introduced_cast()
+    mo.suggest(ann, bo, "A third reason")
+    _ = fay.client.send(Server.suggesting.reword(ann.id, bo.id, Edit.of("Fay's reason", "Oops")))
+    expect ann.offers().map(it => (it.other.name, it.my_friends_reason, it.their_friends_reason))
+      == [("Bo", "Fay's reason", "Gus's reason")]
+    expect bo.offers().map(it => (it.other.name, it.my_friends_reason, it.their_friends_reason))
+      == [("Ann", "Gus's reason", "Fay's reason")]
+    expect fay.offers().is_empty()
+  })
+}
+
+// ## Answers
+
+test "contact details are swapped after two yeses, and not before" with scenarios {
+  play(() => {
+    Cast { ann, bo, .. } = introduced_cast()
+    ann.answer(bo, :yes)
+    expect ann.offers()[0].stage is :waiting and ann.offers()[0].contact is none
+    expect bo.offers()[0].stage is :to_answer and bo.offers()[0].contact is none
+    bo.answer(ann, :yes)
+    expect ann.offers()[0].contact == "Ring Bo" and bo.offers()[0].contact == "Ring Ann"
+  })
+}
+
+test "a declined couple isn't offered again, whatever starts afresh" with scenarios {
+  play(() => {
+    Cast { ann, bo, fay, mo, .. } = introduced_cast()
+    ann.answer(bo, :no)
+    kill()
+    start([])
+    ann.client.send(Server.my_profile.delete())
+    ann.client.send(Server.my_profile.create(details_of("Ann")))
+    fay.client.send(Server.suggesting.withdraw(ann.id, bo.id, Seen.of("Fay's reason")))
+    for matchmaker in [fay, mo] {
+      ann.choose(matchmaker)
+      matchmaker.suggest(ann, bo)
+    }
+
+    expect ann.offers().map(it => it.stage) == [:you_said_no] and number_made() == 1
+    expect ann.answer(bo, :yes) fails e and e.message == "You've already said no."
+    bo.answer(ann, :yes)
+    expect bo.offers()[0] is Offer { stage: :they_said_no, card: none, contact: none, .. }
+  })
+}
+
+test "nobody answers an introduction that isn't theirs, or that has lapsed" with scenarios {
+  play(() => {
+    Cast { ann, bo, .. } = introduced_cast()
+    expect single("Cy").answer(bo, :no) fails e and e.message == "You haven't been introduced."
+    if each(true, false) {
+      bo.client.send(Server.my_profile.delete())
+    } else {
+      signed_in("host").send(Server.people.remove(bo.id))
+    }
+
+    expect ann.offers()[0] is Offer { stage: :lapsed, card: none, .. }
+    expect ann.answer(bo, :yes) fails e and e.message == "They're no longer taking part."
+  })
+}
+
+test "two answers that arrive at once are both kept" with scenarios {
+  set_time_limit(2m)
+  play(() => {
+    Cast { ann, bo, .. } = introduced_cast()
+    simulate(only: [], () => {
+      _ = tasks.map_index(2, i => if i == 0 { ann.answer(bo, :yes) } else { bo.answer(ann, :yes) })
+    })
+
+    expect ann.offers()[0].stage is :both_said_yes
   })
 }
 

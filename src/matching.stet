@@ -8,7 +8,10 @@ fn State.introduce_around(edit self, tx: Tx, person_id: Str) {
   save_all(edit @introductions, due)
 }
 
-fn save_all(edit saved: store.Table<Couple, Introduction>, due: Map<Couple, Introduction>) {
+fn save_all(
+  edit saved: store.Table<Couple, Introduction, store.InMemory, IntroductionIndexes>,
+  due: Map<Couple, Introduction>,
+) {
   claim every couple: Couple {
     saved.row(couple) == (if due.has(couple) { due.get(couple) } else { (old saved).row(couple) })
   }
@@ -30,7 +33,11 @@ fn State.due_around(self, person_id: Str, now: Moment) -> Map<Couple, Introducti
 }
 
 spec fn State.is_due(self, couple: Couple, made: Introduction) -> Bool {
-  couple.0 < couple.1 and not @introductions.has(couple) and @justifies(couple, made)
+  couple.0 < couple.1
+    and not @introductions.has(couple)
+    and @justifies(couple, made)
+    and made.first.answer is none
+    and made.second.answer is none
 }
 
 fn State.due_for(self, couple: Couple, now: Moment) -> Introduction? {

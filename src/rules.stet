@@ -96,9 +96,29 @@ fn State.quotes_its_matchmaker(self, couple: Couple, side: Side) -> Bool {
   @suggestions.get((couple.0, couple.1, side.matchmaker))?.reason == side.reason
 }
 
-// A couple has only one possible key, and the row under it is never removed or replaced.
+// A couple has only one possible key. The row under it is never removed, and only gains answers.
 fn offered_only_once(before: State, after: State) -> Bool {
-  after.introductions.all_changes(before.introductions, (couple, was, _) => {
-    was is none and couple.0 < couple.1
+  after.introductions.all_changes(before.introductions, (couple, was, now) => {
+    earlier = was else return couple.0 < couple.1
+    now is some(later) and without_answers(later) == without_answers(earlier)
   })
+}
+
+fn without_answers(made: Introduction) -> Introduction {
+  Introduction {
+    ..made,
+    first: Side { ..made.first, answer: none },
+    second: Side { ..made.second, answer: none },
+  }
+}
+
+fn only_own_answer(before: State, after: State, tx: Tx) -> Bool {
+  after.introductions.all_changes(before.introductions, (couple, was, now) => {
+    may_become(was?.first.answer, now?.first.answer, is_own: tx.user_id == couple.0)
+      and may_become(was?.second.answer, now?.second.answer, is_own: tx.user_id == couple.1)
+  })
+}
+
+fn may_become(was: Answer?, now: Answer?, is_own: Bool) -> Bool {
+  now == was or (was is none and is_own)
 }

@@ -12,7 +12,7 @@ import server/members
 import server/saved_state { Tx }
 import server/store
 import ./choice { Choice, ChoiceIndexes, ChoiceKey }
-import ./introduction { Introduction, Side }
+import ./introduction { Answer, Introduction, IntroductionIndexes, Offer, Side, stage_for }
 import ./person { Name, Named, Person, PersonIndexes, Standing }
 import ./age
 import ./profile { Card, Details, Profile }
@@ -32,7 +32,8 @@ pub type State {
   suggestions: store.Table<SuggestionKey, Suggestion, store.InMemory, SuggestionIndexes> =
     store.Table(),
 
-  introductions: store.Table<Couple, Introduction> = store.Table(),
+  introductions: store.Table<Couple, Introduction, store.InMemory, IntroductionIndexes> =
+    store.Table(),
 }
 
 pub State is store.Tables
@@ -101,5 +102,11 @@ pub State is saved_state.Stored {
 
     kept_once = tx.keeps_rule("no couple is offered twice", offered_only_once(before, after))
     proved require kept_once
+
+    kept_answers = tx.keeps_rule(
+      "only a single gives their answer, and it never changes",
+      only_own_answer(before, after, tx),
+    )
+    proved require kept_answers
   }
 }

@@ -149,3 +149,23 @@ test "no couple is offered twice" {
   expect broken_by("ann", introduced(), db => db.introductions.remove(("ann", "bo"))) == rule
   expect broken_by("mo", introduced(), db => force_introduction(edit db, "fay", "mo")) == rule
 }
+
+fn force_answers(edit db: State, anns: Answer?, bos: Answer?) {
+  _ = db.introductions.update(("ann", "bo"), made => {
+    made.first.answer = anns
+    made.second.answer = bos
+  })
+}
+
+test "only a single gives their answer, and it never changes" {
+  rule = "only a single gives their answer, and it never changes"
+  expect broken_by("ann", introduced(), db => force_answers(edit db, :no, none)) is none
+  expect broken_by("ann", introduced(), db => force_answers(edit db, none, :yes)) == rule
+  expect broken_by(each("bo", "hal"), introduced(), db => force_answers(edit db, :yes, none))
+    == rule
+
+  var declined = introduced()
+  force_answers(edit declined, :no, none)
+  expect broken_by("ann", declined, db => force_answers(edit db, :yes, none)) == rule
+  expect broken_by("ann", declined, db => force_answers(edit db, none, none)) == rule
+}
