@@ -4,7 +4,7 @@ import test_tabs { css }
 import server/scenarios { becomes_true, kill, start }
 import ./account { signed_in }
 import ./browsing
-import ./circle { Cast, cast, details_of, introduced_cast, single }
+import ./circle { Cast, cast, details_of, introduced_cast, member, single }
 import ./main { play }
 import ./matchmakers
 import ./my_profile
@@ -169,5 +169,69 @@ test "the host sees the number go up, and nobody else may ask for it" with scena
       () => tab.texts(css(".tally :is(strong, h2)")) == ["1", "introduction made"],
     )
     expect fay.client.send(Server.introductions.count()) fails e and e.kind is :forbidden
+  })
+}
+
+test "two singles read the reasons, say yes, and get each other's details"
+    with scenarios, test_tabs {
+  play(() => {
+    Cast { ann, bo, .. } = introduced_cast()
+    (anns, bos) = (ann.client.open_tab("/"), bo.client.open_tab("/"))
+    (notes, verdict) = (css(".note > *"), css(".verdict :is(h3, p)"))
+    expect anns.texts(css(".profile h3")) == ["Bo, 34"]
+    expect anns.texts(notes)
+      == ["Fay's reason", "A friend of yours", "Gus's reason", "A friend of Bo's"]
+    expect bos.texts(notes)
+      == ["Gus's reason", "A friend of yours", "Fay's reason", "A friend of Ann's"]
+
+    anns.click("Yes to Bo")
+    anns.click("Say yes")
+    expect anns.texts(verdict) == ["You said yes", "Bo hasn't answered yet."]
+    bos.click("Yes to Ann")
+    bos.click("Say yes")
+    expect bos.texts(verdict) == ["You both said yes!", "How to reach Ann: Ring Ann"]
+    expect becomes_true(5s, () => anns.is_visible("How to reach Bo: Ring Bo"))
+  })
+}
+
+test "a no moves the introduction to the past, for each of them in turn" with scenarios, test_tabs {
+  play(() => {
+    Cast { ann, bo, .. } = introduced_cast()
+    anns = ann.client.open_tab("/")
+    anns.click("No to Bo")
+    anns.click("Say no")
+    expect anns.is_visible("You said no.") and anns.count(css(".offer")) == 0
+
+    bos = bo.client.open_tab("/")
+    bos.click("Yes to Ann")
+    bos.click("Say yes")
+    expect bos.is_visible("You said yes, but it wasn't for them.") and bos.count(css(".offer")) == 0
+  })
+}
+
+test "a slow yes doesn't undo a no from another device" with scenarios, test_tabs {
+  play(() => {
+    Cast { ann, bo, .. } = introduced_cast()
+    tab = ann.client.open_tab("/")
+    tab.click("Yes to Bo")
+    tab.set_network(:late_request(2s))
+    tab.click("Say yes")
+    ann.answer(bo, :no)
+    expect becomes_true(10s, () => tab.has_text(css("body"), "You've already said no."))
+    expect ann.offers()[0].stage is :you_said_no
+  })
+}
+
+test "with no introductions, the first screen says what to do next" with scenarios, test_tabs {
+  play(() => {
+    (ann, fay) = (single("Ann"), member("Fay"))
+    (anns, fays) = (ann.client.open_tab("/"), fay.client.open_tab("/"))
+    expect anns.is_visible("Choose my matchmakers")
+    expect fays.is_visible("Write my profile") and not fays.is_visible("Start matchmaking")
+    ann.choose(fay)
+    expect becomes_true(5s, () => anns.has_text(css("main"), "You have 1 matchmaker."))
+    expect becomes_true(5s, () => fays.is_visible("1 friend has chosen you as their matchmaker."))
+    ann.client.send(Server.my_profile.set_break(true))
+    expect becomes_true(5s, () => anns.is_visible("You're on a break"))
   })
 }

@@ -3,13 +3,14 @@ import icons
 import ../../src/account
 import ./host_home { HostHome }
 import ./layout { Shell }
-import ./parts { Empty, Heading }
+import ./member_home { MemberHome }
+import ./parts { Empty }
 
 view HomeScreen() at "/" in Shell {
   live me = await Server.account.me()
 
   match @me.standing {
-    :member => <Heading title="Introductions">"You're in the circle."</Heading>
+    :member => <MemberHome/>
     :host => <HostHome/>
     :waiting | :removed => <Waiting/>
   }
