@@ -1,11 +1,15 @@
+import calls { Edit, Seen }
 import server/access_test { Customer }
 import server/scenarios { anonymous }
 import server/two_worlds
 import ./account { joined, signed_in }
 import ./browsing
-import ./circle { member, single }
+import ./circle { Cast, cast, date, details_of, introduced_cast, member, single }
 import ./main { play }
 import ./people { invited }
+import ./profile { Details }
+import ./introductions
+import ./my_profile
 
 // This fails if someone can see or change what's another's, or use what's only for a host. It finds
 // each export by itself. What the app is meant to share is listed here.
@@ -44,6 +48,81 @@ test "only a host can tell what a member's email address is" with scenarios {
   })
 }
 
+test "nobody else can tell that a lone suggestion has been made" with scenarios {
+  set_time_limit(5m)
+  two_worlds.run(play, worlds => {
+    (Cast { ann, bo, fay, gus, mo }, host) = (cast(), signed_in("host"))
+    _ = worlds.secretly(
+      owner: fay.client,
+      outsiders: [copy ann.client, copy bo.client, copy gus.client, copy mo.client, host],
+      () => fay.client.post_call(Server.suggesting.suggest(ann.id, bo.id, "Jazz")),
+    )
+  })
+}
+
+test "a matchmaker can't tell that their suggestion met another's" with scenarios {
+  set_time_limit(5m)
+  two_worlds.run(play, worlds => {
+    Cast { ann, bo, fay, gus, .. } = cast()
+    _ = worlds.secretly(
+      owner: fay.client,
+      outsiders: [copy gus.client],
+      () => fay.client.post_call(Server.suggesting.suggest(ann.id, bo.id, "Jazz")),
+    )
+    gus.suggest(bo, ann, "Blues")
+    _ = gus.client.send(Server.suggesting.reword(bo.id, ann.id, Edit.of("Blues", "Soul")))
+    gus.client.send(Server.suggesting.withdraw(bo.id, ann.id, Seen.of("Soul")))
+    gus.suggest(bo, ann, "Funk")
+  })
+}
+
+test "an answer is hidden from the host, the matchmakers and a single who says no" with scenarios {
+  set_time_limit(5m)
+
+  // Until he has declined, Bo can find out by saying yes, as he's meant to.
+  bo_declines = each(false, true)
+  meant_to_tell: List<Str> = if bo_declines { [] } else { ["POST /_calls/introductions/answer"] }
+  two_worlds.run(play, worlds => {
+    (Cast { ann, bo, fay, .. }, host) = (introduced_cast(), signed_in("host"))
+    _ = worlds.secretly_either(
+      owner: ann.client,
+      outsiders: [copy bo.client, copy fay.client, host],
+      () => ann.client.post_call(Server.introductions.answer(bo.id, :yes)),
+      () => ann.client.post_call(Server.introductions.answer(bo.id, :no)),
+    )
+    if bo_declines { bo.answer(ann, :no) }
+  }, except: meant_to_tell)
+}
+
+test "a date of birth and contact details are hidden, even from someone who says yes"
+    with scenarios {
+  set_time_limit(5m)
+  two_worlds.run(play, worlds => {
+    (Cast { ann, bo, fay, .. }, host) = (introduced_cast(), signed_in("host"))
+    secret = Details { ..details_of("Ann"), born: date("1992-11-30"), contact: "555 0199" }
+    _ = worlds.secretly(
+      owner: ann.client,
+      outsiders: [copy bo.client, copy fay.client, host],
+      () => ann.client.post_call(Server.my_profile.update(Edit.of(details_of("Ann"), secret))),
+    )
+    bo.answer(ann, :yes)
+  })
+}
+
+test "only matchmakers can tell who is single" with scenarios {
+  set_time_limit(5m)
+  two_worlds.run(play, worlds => {
+    (ann, bo, host) = (member("Ann"), single("Bo"), signed_in("host"))
+    _ = worlds.secretly(
+      owner: ann.client,
+      outsiders: [copy bo.client, host, joined("Wes"), anonymous()],
+      () => ann.client.post_call(Server.my_profile.create(details_of("Ann"))),
+    )
+    bo.choose(ann)
+    expect bo.answer(ann, :yes) fails _
+  })
+}
+
 // What's left open follows `except`, so that a route that's added later has to refuse them too.
 const closed_while_waiting = """
   /* except /_calls/account/* /_calls/reset/* /_calls/session /_calls/sign_out
@@ -63,6 +142,11 @@ fn set_up_users(name: Str) -> Customer {
   for matchmaker in [copy user, copy leaver] {
     _ = matchmaker.client.send(Server.browsing.board(friend.id))
   }
+
+  // A couple can only be suggested once, so this leaves the test one that it can suggest again.
+  spare = single("spare-{name}")
+  user.suggest(friend, spare, "Perhaps.")
+  user.client.send(Server.suggesting.withdraw(friend.id, spare.id, Seen.of("Perhaps.")))
 
   leaver.suggest(friend, user, "So says left-{name}.")
   ally.suggest(user, friend, "So says ally-{name}.")

@@ -4,19 +4,22 @@ part access    // who may see what
 part changes   // how rows are changed
 part matching  // when suggestions become an introduction
 part rules     // what every change has to keep true
+part secrets   // proofs that replies give nothing away
 
 import calls
 import unicode
-import server/backend { Staff, User }
+import server/backend { Now, Staff, User }
 import server/members
 import server/saved_state { Tx }
 import server/store
+import ./browsing
 import ./choice { Choice, ChoiceIndexes, ChoiceKey }
 import ./introduction { Answer, Introduction, IntroductionIndexes, Offer, Side, stage_for }
 import ./person { Name, Named, Person, PersonIndexes, Standing }
 import ./age
 import ./profile { Card, Details, Profile }
 import ./roles { Role }
+import ./suggesting
 import ./suggestion {
   Couple, Reason, Suggestion, SuggestionIndexes, SuggestionKey, couple_of, key_of,
 }

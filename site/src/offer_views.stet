@@ -1,6 +1,5 @@
 // An introduction, as one of the two sees it.
 import icons { Icon }
-import locale
 import widgets/dialog
 import widgets/relative_time { RelativeTime }
 import widgets/toasts
