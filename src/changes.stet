@@ -6,16 +6,25 @@ part of state
 
 pub fn State.add_person(edit self, id: Str, take person: Person) { @people.insert(id, person) }
 
+pub fn State.add_invitee(edit self, _host: Staff, id: Str, name: Name, role: Role) {
+  if @people.has(id) {
+    fail calls.invalid("They're already invited. To start again, uninvite them.", field: "email")
+  }
+
+  @put_person(id, Person { name, standing: if role is :host { :host } else { :member } })
+}
+
 pub fn State.rename(edit self, tx: Tx, name: Name) {
   person = @people.get(tx.user_id) else fail calls.not_found()
   @put_person(tx.user_id, Person { ..person, name })
 }
 
 // A host's standing never changes. Removing one only disables their account.
-pub fn State.set_standing(edit self, _host: Staff, tx: Tx, id: Str, standing: Standing) {
+pub fn State.set_standing(edit self, _host: Staff, edit tx: Tx, id: Str, standing: Standing) {
   person = @people.get(id) else fail calls.not_found("There's no such person.")
   if person.standing is not :host { @put_person(id, Person { ..person, standing }) }
-  @introduce_around(tx, id)
+  if person.standing is :waiting | :removed and standing is :member { news.tell(edit tx, id, :let_in) }
+  @introduce_around(edit tx, id)
 }
 
 // Someone who is waiting may have any name, or they could use this to find out who is a member.
@@ -55,10 +64,10 @@ fn check_age(details: Details, now: Moment) {
   }
 }
 
-pub fn State.set_break(edit self, tx: Tx, is_on_break: Bool) {
+pub fn State.set_break(edit self, edit tx: Tx, is_on_break: Bool) {
   profile = @profile_to_change(tx)
   @profiles.put(tx.user_id, Profile { ..profile, is_on_break })
-  @introduce_around(tx, tx.user_id)
+  @introduce_around(edit tx, tx.user_id)
 }
 
 pub fn State.remove_profile(edit self, tx: Tx) {
@@ -69,13 +78,14 @@ pub fn State.remove_profile(edit self, tx: Tx) {
 
 // ## Matchmakers
 
-pub fn State.add_choice(edit self, tx: Tx, friend_id: Str) {
+pub fn State.add_choice(edit self, edit tx: Tx, friend_id: Str) {
   _ = @profile_to_change(tx)
   if friend_id == tx.user_id { fail calls.invalid("You can't be your own matchmaker.") }
   if not @is_member(friend_id) { fail calls.not_found("They aren't in the circle.") }
   if @choices.has((tx.user_id, friend_id)) { return }
   @choices.insert((tx.user_id, friend_id), Choice { made_at: tx.now })
-  @introduce_around(tx, friend_id)
+  news.tell(edit tx, friend_id, :chosen)
+  @introduce_around(edit tx, friend_id)
 }
 
 pub fn State.dismiss(edit self, tx: Tx, friend_id: Str) {
@@ -90,7 +100,7 @@ pub fn State.step_down(edit self, tx: Tx, friend_id: Str) {
 
 // ## Suggestions
 
-pub fn State.add_suggestion(edit self, tx: Tx, friend_id: Str, other_id: Str, reason: Reason) {
+pub fn State.add_suggestion(edit self, edit tx: Tx, friend_id: Str, other_id: Str, reason: Reason) {
   @check_matchmaker(tx.user_id, friend_id)
   if other_id == friend_id { fail calls.invalid("A couple takes two people.") }
   if friend_id == tx.user_id or other_id == tx.user_id {
@@ -103,7 +113,7 @@ pub fn State.add_suggestion(edit self, tx: Tx, friend_id: Str, other_id: Str, re
   key = key_of(couple, tx.user_id)
   if @suggestions.has(key) { fail calls.invalid("You've already suggested these two.") }
   @suggestions.insert(key, Suggestion { reason, made_at: tx.now })
-  @introduce_around(tx, tx.user_id)
+  @introduce_around(edit tx, tx.user_id)
 }
 
 pub fn State.set_reason(edit self, tx: Tx, couple: Couple, reason: Reason) {
@@ -117,7 +127,7 @@ pub fn State.remove_suggestion(edit self, tx: Tx, couple: Couple) {
 
 // ## Introductions
 
-pub fn State.answer(edit self, tx: Tx, other_id: Str, answer: Answer) {
+pub fn State.answer(edit self, edit tx: Tx, other_id: Str, answer: Answer) {
   _ = @profile_to_change(tx)
   couple = couple_of(tx.user_id, other_id)
   var made = @introductions.get(couple) else fail calls.not_found("You haven't been introduced.")
@@ -127,4 +137,5 @@ pub fn State.answer(edit self, tx: Tx, other_id: Str, answer: Answer) {
   if mine.answer is some(given) { fail calls.invalid("You've already said {given.name}.") }
   mine.answer = answer
   @introductions.put(couple, made)
+  if made.first.answer == :yes and made.second.answer == :yes { news.tell(edit tx, other_id, :both_said_yes) }
 }

@@ -9,7 +9,7 @@ export query mine(user: User, db: State, now: Now) -> List<Offer> {
 }
 
 export mutation answer(edit db: State, edit tx: Tx, other_id: Text, given: Answer) {
-  db.answer(tx, other_id, given)
+  db.answer(edit tx, other_id, given)
 }
 
 // This is all that a host learns of the matchmaking.

@@ -3,9 +3,13 @@ part of state
 
 // Makes each introduction that's due, out of those that this person has a part in. A couple can
 // come due with no new suggestion, as when someone ends a break, is let back in or is newly chosen.
-fn State.introduce_around(edit self, tx: Tx, person_id: Str) {
+fn State.introduce_around(edit self, edit tx: Tx, person_id: Str) {
   due = @due_around(person_id, tx.now)
   save_all(edit @introductions, due)
+  for couple, _ in due {
+    news.tell(edit tx, couple.0, :introduced)
+    news.tell(edit tx, couple.1, :introduced)
+  }
 }
 
 fn save_all(

@@ -17,7 +17,7 @@ export query list(user: User, db: State) -> Matchmakers {
 }
 
 export mutation choose(edit db: State, edit tx: Tx, friend_id: Text) {
-  db.add_choice(tx, friend_id)
+  db.add_choice(edit tx, friend_id)
 }
 
 export mutation dismiss(edit db: State, edit tx: Tx, friend_id: Text) { db.dismiss(tx, friend_id) }

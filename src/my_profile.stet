@@ -24,7 +24,7 @@ export mutation update(edit db: State, edit tx: Tx, change: Edit<Details>) -> De
 }
 
 export mutation set_break(edit db: State, edit tx: Tx, is_on_break: Bool) {
-  db.set_break(tx, is_on_break)
+  db.set_break(edit tx, is_on_break)
 }
 
 export mutation delete(edit db: State, edit tx: Tx) { db.remove_profile(tx) }

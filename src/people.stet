@@ -3,7 +3,6 @@
 //
 // Nothing here sets a password or an address, since whoever can do that can sign in as anyone, and
 // read what's private to them. People choose their own passwords, by a link that's mailed to them.
-import calls
 import fields
 import server/backend { After, Staff, Tx }
 import server/members
@@ -64,31 +63,26 @@ data Invitation { name: Name, email: Text, role: Role }
 Invitation is backend.Change {
   fn save(self, host: Staff, edit db: State, edit tx: Tx) {
     account = password_reset.invite(edit tx, @email, members.as_staff(host), database)
-    if db.person_for_host(host, account.id) is not none {
-      fail calls.invalid("They're already invited. To start again, uninvite them.", field: "email")
-    }
-
+    db.add_invitee(host, account.id, @name, @role)
     members.set_role(edit tx, account.id, @role.rank(), members.as_staff(host), database)
-    db.add_person(account.id, Person { name: @name, standing: :waiting })
-    db.set_standing(host, tx, account.id, if @role is :host { :host } else { :member })
   }
 }
 
 // For someone who hasn't accepted. This ends their link, and frees their address and their name.
 export mutation withdraw(host: Staff, edit db: State, edit tx: Tx, id: Text) {
   members.withdraw_invitation(edit tx, id, members.as_staff(host), database)
-  db.set_standing(host, tx, id, :removed)
+  db.set_standing(host, edit tx, id, :removed)
 }
 
 // For someone who is waiting, or who was removed.
 export mutation let_in(host: Staff, edit db: State, edit tx: Tx, id: Text) {
   members.enable(edit tx, id, members.as_staff(host), database)
-  db.set_standing(host, tx, id, :member)
+  db.set_standing(host, edit tx, id, :member)
 }
 
 // They're signed out and can't sign in. Their rows stay, but count for nothing until they're let
 // back in.
 export mutation remove(host: Staff, edit db: State, edit tx: Tx, id: Text) {
   members.disable(edit tx, id, members.as_staff(host), database)
-  db.set_standing(host, tx, id, :removed)
+  db.set_standing(host, edit tx, id, :removed)
 }

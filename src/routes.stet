@@ -8,6 +8,7 @@ import ./matchmakers
 import ./browsing
 import ./suggesting
 import ./introductions
+import ./news
 import ./people
 import ./reset
 import ./state { database }
@@ -28,6 +29,7 @@ pub fn add(edit router: backend.Router) {
   backend.add_sign_out(edit router, database)
   router.background(() => account_mail.send_codes(database))
   router.background(() => account_mail.send_links(database))
+  router.background(() => news.send_all())
 }
 
 // Says who sent each request.

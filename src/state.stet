@@ -15,6 +15,7 @@ import server/store
 import ./browsing
 import ./choice { Choice, ChoiceIndexes, ChoiceKey }
 import ./introduction { Answer, Introduction, IntroductionIndexes, Offer, Side, stage_for }
+import ./news
 import ./person { Name, Named, Person, PersonIndexes, Standing }
 import ./age
 import ./profile { Card, Details, Profile }

@@ -45,7 +45,7 @@ export mutation suggest(
   other_id: Text,
   reason: Reason,
 ) {
-  db.add_suggestion(tx, friend_id, other_id, reason)
+  db.add_suggestion(edit tx, friend_id, other_id, reason)
 }
 
 export mutation reword(
