@@ -171,3 +171,15 @@ fn State.offer(
 }
 
 fn State.is_single(self, id: Str) -> Bool { @is_member(id) and @profiles.has(id) }
+
+// ## Photos
+
+// A photo goes to just those who may be sent its card.
+pub fn State.photo(self, member: Member, id: Str) -> Photo? {
+  friends = @choices.all_with_key(it => it.matchmaker, member.id).keys()
+  is_browsing = @is_looking(id) and friends.any(((friend_id, _)) => @is_looking(friend_id))
+
+  // The time only decides the age on a card.
+  is_offered = @offers(member, Moment.epoch()).any(offer => offer.card?.id == id)
+  if id == member.id or is_browsing or is_offered { @profiles.get(id)?.photo } else { none }
+}

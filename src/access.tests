@@ -7,6 +7,7 @@ import ./browsing
 import ./circle { Cast, cast, date, details_of, introduced_cast, member, single }
 import ./main { play }
 import ./people { invited }
+import ./photos { add_photo }
 import ./profile { Details }
 import ./introductions
 import ./my_profile
@@ -26,6 +27,7 @@ test "each route keeps users apart" with scenarios {
     // Whoever is chosen then reads that friend's profile, and browses the others.
     :shared_reply("/_calls/browsing/friends"),
     :shared_reply("/_calls/browsing/board"),
+    :shared("GET /photos/:id"),  // photos.tests has who may not.
 
     // They may suggest any single, whose name is then in their own list.
     :shared_input("/_calls/suggesting/suggest", "other_id"),
@@ -136,6 +138,7 @@ fn set_up_users(name: Str) -> Customer {
 
   (leaver, friend, ally) = (single("left-{name}"), single("friend-{name}"), member("ally-{name}"))
   user = single(name)
+  add_photo(user)
   user.choose(ally)
   friend.choose(user)
   friend.choose(leaver)
@@ -147,6 +150,9 @@ fn set_up_users(name: Str) -> Customer {
   spare = single("spare-{name}")
   user.suggest(friend, spare, "Perhaps.")
   user.client.send(Server.suggesting.withdraw(friend.id, spare.id, Seen.of("Perhaps.")))
+
+  add_photo(spare)
+  expect user.client.get("/photos/{spare.id}").status() == 200
 
   leaver.suggest(friend, user, "So says left-{name}.")
   ally.suggest(user, friend, "So says ally-{name}.")

@@ -23,7 +23,10 @@ pub fn State.rename(edit self, tx: Tx, name: Name) {
 pub fn State.set_standing(edit self, _host: Staff, edit tx: Tx, id: Str, standing: Standing) {
   person = @people.get(id) else fail calls.not_found("There's no such person.")
   if person.standing is not :host { @put_person(id, Person { ..person, standing }) }
-  if person.standing is :waiting | :removed and standing is :member { news.tell(edit tx, id, :let_in) }
+  if person.standing is :waiting | :removed and standing is :member {
+    news.tell(edit tx, id, :let_in)
+  }
+
   @introduce_around(edit tx, id)
 }
 
@@ -62,6 +65,12 @@ fn check_age(details: Details, now: Moment) {
   if age.years(details.born, now) > 120 {
     fail calls.invalid("Check the year of your birth.", field: "born")
   }
+}
+
+pub fn State.set_photo(edit self, tx: Tx, take photo: Photo?) {
+  profile = @profile_to_change(tx)
+  if photo?.file.is_picture() == false { fail calls.invalid("That isn't a picture.") }
+  @profiles.put(tx.user_id, Profile { ..profile, photo })
 }
 
 pub fn State.set_break(edit self, edit tx: Tx, is_on_break: Bool) {
@@ -137,5 +146,7 @@ pub fn State.answer(edit self, edit tx: Tx, other_id: Str, answer: Answer) {
   if mine.answer is some(given) { fail calls.invalid("You've already said {given.name}.") }
   mine.answer = answer
   @introductions.put(couple, made)
-  if made.first.answer == :yes and made.second.answer == :yes { news.tell(edit tx, other_id, :both_said_yes) }
+  if made.first.answer == :yes and made.second.answer == :yes {
+    news.tell(edit tx, other_id, :both_said_yes)
+  }
 }

@@ -1,5 +1,6 @@
 // What a single writes about themselves, and the part of it that others may read.
 import time
+import server/backend_uploads { SavedFile }
 import ./age
 
 pub type Gender = woman | man | nonbinary
@@ -34,7 +35,9 @@ pub data Details {
   contact: Contact,
 }
 
-pub data Profile { details: Details, is_on_break: Bool = false }
+pub data Photo { file: SavedFile, set_at: Moment }
+
+pub data Profile { details: Details, photo: Photo? = none, is_on_break: Bool = false }
 
 // A profile as others see it, with no date of birth and no contact details.
 pub data Card {
@@ -47,9 +50,21 @@ pub data Card {
   about: Text,
   hoping_for: Text,
   interests: List<Text>,
+  photo_set_at: Moment?,
 }
 
 pub fn Profile.card(self, id: Str, name: Str, now: Moment) -> Card {
   Details { born, gender, seeking, place, about, hoping_for, interests, contact: _ } = @details
-  Card { id, name, age: age.years(born, now), gender, seeking, place, about, hoping_for, interests }
+  Card {
+    id,
+    name,
+    age: age.years(born, now),
+    gender,
+    seeking,
+    place,
+    about,
+    hoping_for,
+    interests,
+    photo_set_at: @photo?.set_at,
+  }
 }

@@ -1,6 +1,7 @@
 // The server's routes.
 import server/backend
 import server/http
+import server/verbs { Verbs }
 import ./account
 import ./account_mail
 import ./my_profile
@@ -9,6 +10,7 @@ import ./browsing
 import ./suggesting
 import ./introductions
 import ./news
+import ./photos
 import ./people
 import ./reset
 import ./state { database }
@@ -24,8 +26,10 @@ pub fn add(edit router: backend.Router) {
   browsing.add_routes(edit router)
   suggesting.add_routes(edit router)
   introductions.add_routes(edit router)
+  photos.add_routes(edit router)
   people.add_routes(edit router)
   reset.add_routes(edit router)
+  router.stream("GET /photos/:id", photos.send)
   backend.add_sign_out(edit router, database)
   router.background(() => account_mail.send_codes(database))
   router.background(() => account_mail.send_links(database))

@@ -18,7 +18,7 @@ import ./introduction { Answer, Introduction, IntroductionIndexes, Offer, Side, 
 import ./news
 import ./person { Name, Named, Person, PersonIndexes, Standing }
 import ./age
-import ./profile { Card, Details, Profile }
+import ./profile { Card, Details, Photo, Profile }
 import ./roles { Role }
 import ./suggesting
 import ./suggestion {
@@ -56,6 +56,7 @@ pub const store_options: saved_state.Options = saved_state.Options {
 pub State is saved_state.Stored {
   keeps_members = true
   keeps_jobs = true
+  keeps_files = true
   staff_role = Role.host.rank()
 
   // This runs after every change, and nothing is saved if a rule is broken. Each `proved require`

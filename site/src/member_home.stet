@@ -25,7 +25,9 @@ view Offers(offers: [Offer]) {
   if not @past.is_empty() {
     <section>
       <h2>"Past introductions"</h2>
-      <ul class="list">for offer in @past key offer.other.id { <PastOffer offer={offer}/> }</ul>
+      <ul class="list">
+        for offer in @past key offer.other.id { <PastOffer offer={offer}/> }
+      </ul>
     </section>
   }
 }
@@ -41,6 +43,7 @@ view NextStep() {
   live my_matchmakers = Server.matchmakers.list()
 
   (some(profile), some(friends)) = (@own, @my_matchmakers) else return
+
   if profile is none {
     <NotSingle/>
   } else if profile?.is_on_break == true {

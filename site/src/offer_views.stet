@@ -56,7 +56,9 @@ view Question(other: Named) {
     <p class="muted">"{@name} learns your answer only by saying yes."</p>
   </div>
   <div class="row end">
-    <button aria-label="No to {other.name}" on.click={await answer(other, :no)}>"No, thank you"</button>
+    <button aria-label="No to {other.name}" on.click={await answer(other, :no)}>
+      "No, thank you"
+    </button>
     <button class="primary" aria-label="Yes to {other.name}" on.click={await answer(other, :yes)}>
       <Icon name={icons.heart}/>"Yes, I would"
     </button>

@@ -46,4 +46,11 @@ pub view ProfileCard(card: Card, compared_with: [Text] = []) {
   </div>
 }
 
-pub view Portrait(card: Card) { <Avatar name={card.name} class="portrait"/> }
+pub view Portrait(card: Card) {
+  if card.photo_set_at is some(set_at) {
+    // A new photo gets a new address, so that the browser loads it.
+    <img class="avatar portrait" src="/photos/{card.id}?v={set_at.ms()}" alt="" loading="lazy"/>
+  } else {
+    <Avatar name={card.name} class="portrait"/>
+  }
+}

@@ -3,6 +3,7 @@ import widgets/dialog
 import ../../src/my_profile { OwnProfile }
 import ./layout { Shell }
 import ./parts { Heading }
+import ./photo_picker { PhotoPicker }
 import ./profile_card { ProfileCard }
 import ./profile_forms { EditProfileForm, NewProfileForm }
 
@@ -17,6 +18,7 @@ view ProfileScreen() at "/profile" in Shell {
         <div class="card stack">
           <h2 class="eyebrow">"What others see"</h2>
           <ProfileCard card={own.card}/>
+          <PhotoPicker has_photo={own.card.photo_set_at is not none}/>
         </div>
         <Availability own={own}/>
       </aside>

@@ -1,0 +1,28 @@
+// A profile's photo. The page crops and shrinks it first.
+import calls
+import server/backend { After, Request, Tx, User }
+import server/backend_uploads { SavedFile }
+import server/http
+import ./profile { Photo }
+import ./state { database, State }
+
+export mutation set(_user: User, photo: calls.Upload<1_000_000>) -> After<NewPhoto, ()> {
+  After(NewPhoto { photo })
+}
+
+data NewPhoto { photo: calls.Upload<1_000_000> }
+
+NewPhoto is backend_uploads.Change {
+  fn save(self, _user: User, edit db: State, edit tx: Tx, file: SavedFile) {
+    db.set_photo(tx, Photo { file, set_at: tx.now })
+  }
+}
+
+export mutation remove(edit db: State, edit tx: Tx) { db.set_photo(tx, none) }
+
+pub fn send(caller: http.SignedIn<Text>, edit out: http.Stream, request: Request, id: Str) {
+  folder = database.upload_folder()
+  backend_uploads.send(request, caller, database.state(), folder, edit out, (db, user) => {
+    db.photo(db.member(user), id)?.file else fail calls.not_found()
+  })
+}

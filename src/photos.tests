@@ -1,0 +1,66 @@
+import test_tabs { css }
+import server/scenarios { TestClient, anonymous, becomes_true, count_files_containing }
+import ./account { signed_in }
+import ./circle { Cast, Friend, cast, single }
+import ./main { play }
+import ./my_profile
+
+// A comment inside this says that it was taken at 12 Elm Row.
+const picture: [u8] = embed "fixtures/photo.png"
+
+pub fn add_photo(friend: Friend, bytes: [u8] = picture) {
+  upload = calls.Upload<1_000_000> {
+    client_file_name: "me.png",
+    client_content_type: "image/png",
+    bytes,
+  }
+
+  friend.client.send(Server.photos.set(upload))
+}
+
+fn status_for(viewer: TestClient, owner: Friend) -> Int {
+  viewer.get("/photos/{owner.id}").status()
+}
+
+test "a photo is only sent to someone who may read its profile" with scenarios {
+  play(() => {
+    Cast { ann, bo, fay, gus, .. } = cast()
+    add_photo(ann)
+    expect [status_for(ann.client, ann), status_for(fay.client, ann), status_for(gus.client, ann)]
+      == [200, 200, 200]
+    expect status_for(bo.client, ann) == 404
+    expect status_for(signed_in("host"), ann) == 403 and status_for(anonymous(), ann) == 401
+
+    fay.suggest(ann, bo)
+    gus.suggest(bo, ann)
+    ann.client.send(Server.my_profile.set_break(true))
+    expect status_for(bo.client, ann) == 200 and status_for(gus.client, ann) == 404
+
+    // If her photo went as soon as Ann said no, that would tell Bo her answer.
+    ann.answer(bo, :no)
+    expect status_for(bo.client, ann) == 200
+    bo.answer(ann, :yes)
+    expect status_for(bo.client, ann) == 404
+  })
+}
+
+test "a file that isn't a picture is refused" with scenarios {
+  play(() => {
+    expect add_photo(single("Ann"), "<script>") fails e and e.message == "That isn't a picture."
+  })
+}
+
+test "a photo loses where it was taken, and can be removed" with scenarios, test_tabs {
+  play(() => {
+    tab = single("Ann").client.open_tab("/profile")
+    tab.add_file("me.png", "image/png", picture)
+    tab.drop_files(css(".drop-zone"), ["me.png"])
+    tab.click("Use this photo")
+    photo = css("img.portrait")
+    expect becomes_true(10s, () => tab.count(photo) == 1 and tab.count(css("dialog")) == 0)
+    expect count_files_containing("Elm Row") == 0
+
+    tab.click("Remove photo")
+    expect tab.count(photo) == 0
+  })
+}
