@@ -14,6 +14,7 @@
 }
 
 main { overflow-wrap: anywhere }
+.flow > section { border-top: 1px solid var(--border) }
 h1, h2, h3 { font-family: var(--font-heading); letter-spacing: -0.01em }
 h1 { font-size: 2.125rem }
 h2 { font-size: 1.5rem }
@@ -29,14 +30,18 @@ h3 { font-size: 1.25rem }
 }
 .brand img { width: 2.45rem; height: 1.75rem }
 
+.alert { max-width: none }
 .top { align-items: start }
 .field { display: grid; gap: 0.35rem; align-content: start }
 .field-and-button { display: grid; grid-template-columns: 1fr auto; gap: 0.5rem; align-items: start }
+.field-and-button input { width: 100% }
 
 .with-aside { display: grid; gap: 2rem; grid-template-columns: minmax(0, 1fr); align-items: start }
 @media (min-width: 56rem) {
   .with-aside { grid-template-columns: minmax(0, 1fr) 24rem }
 }
+.tips h3 { margin: 0 0 0.3rem }
+.tips p { margin: 0 0 1.5rem; color: var(--muted-foreground) }
 
 .cards {
   display: grid;
@@ -70,12 +75,15 @@ h3 { font-size: 1.25rem }
 .nothing-yet {
   display: grid;
   justify-items: center;
+  align-content: start;
   gap: 0.75rem;
   padding: 3rem 1.5rem;
-  border: 1px dashed var(--input);
-  border-radius: var(--radius);
+  border: 1px solid var(--border);
+  border-radius: 1.25rem;
+  background: var(--card);
   text-align: center;
 }
+.nothing-yet h2 { margin: 0 }
 .nothing-yet p { max-width: 32rem; color: var(--muted-foreground) }
 
 /* A matchmaker's reason is drawn as a note that they've passed. */

@@ -80,6 +80,9 @@ test "a member writes a profile, edits it, takes a break and deletes it" with sc
       "jazz",
     ]
 
+    tab.click("Choose matchmakers")
+    expect tab.address() == "/matchmakers"
+    tab.back()
     tab.type("About you", "I sink boats.")
     tab.click("Save changes")
     expect tab.texts(css(".about")) == ["I sink boats."]

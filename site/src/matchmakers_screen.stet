@@ -25,13 +25,13 @@ view MatchmakersScreen() at "/matchmakers" in Shell {
           </ul>
         }
       </div>
-      <aside class="stack">
+      <aside class="tips">
         <h3>"Choose a few"</h3>
-        <p class="muted">
+        <p>
           "An introduction takes one of your matchmakers and one of the other person's. A friend of you both counts only once."
         </p>
         <h3>"Friend not listed?"</h3>
-        <p class="muted">
+        <p>
           "Send them this site's address. You can choose them once the host has let them in."
         </p>
       </aside>

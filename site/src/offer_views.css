@@ -17,3 +17,7 @@
 }
 .verdict > div:has(h3) { flex: 1 1 14rem }
 .verdict :is(h3, p) { margin: 0 }
+
+@media (min-width: 56rem) {
+  .case :global(.profile .portrait) { width: 8rem; height: 8rem; font-size: 2.5rem }
+}

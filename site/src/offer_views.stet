@@ -16,7 +16,7 @@ pub view OpenOffer(offer: Offer, card: Card) {
   <article class="card offer">
     <div class="row">
       <h2 class="eyebrow">"Two friends thought you should meet"</h2>
-      <small class="muted end"><RelativeTime at={offer.made_at} is_past={true}/></small>
+      <small class="muted end wide-only"><RelativeTime at={offer.made_at} is_past={true}/></small>
     </div>
     <div class="case">
       <ProfileCard card={card}/>

@@ -15,17 +15,22 @@ pub table many_of(gender: Gender) -> Str {
   :nonbinary => "nonbinary people"
 }
 
+fn sought(card: Card) -> Text {
+  genders = Gender.all.filter(it => card.seeking.has(it))
+  if genders.size == Gender.all.size { return "anyone" }
+  genders.map(it => Text(many_of(it))).join(" or ")
+}
+
 // Any interests that are also in `compared_with` stand out.
 pub view ProfileCard(card: Card, compared_with: [Text] = []) {
   live their_keys = compared_with.map(interest => unicode.name_key(interest))
-  live sought = Gender.all.filter(it => card.seeking.has(it)).map(it => Text(many_of(it)))
 
   <div class="profile">
     <div class="who">
       <Portrait card={card}/>
       <div>
         <h3>"{card.name}, {card.age}"</h3>
-        <p class="facts">"{card.place} · {one_of(card.gender)} seeking {@sought.join(" or ")}"</p>
+        <p class="facts">"{card.place} · {one_of(card.gender)} seeking {sought(card)}"</p>
       </div>
     </div>
     <p class="about">{card.about}</p>

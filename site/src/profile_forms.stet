@@ -1,6 +1,7 @@
 // The forms that write a profile and edit one.
 import editing { Draft }
 import icons { Icon }
+import router
 import widgets/combobox { MultiSelect, Option }
 import widgets/toasts
 import ../../src/my_profile
@@ -11,10 +12,22 @@ import ./profile_card { many_of, one_of }
 pub view NewProfileForm() {
   var draft = Draft<Details>.blank()
 
-  <form class="card" edits={edit @draft} key={1} on.submit={await Server.my_profile.create(form)}>
+  <form class="card" edits={edit @draft} key={1} on.submit={
+    await Server.my_profile.create(form)
+    offer_next_step()
+  }>
     <ProfileFields draft={edit @draft}/>
     <button class="primary">"Create my profile"</button>
   </form>
+}
+
+// This is an action of the page's, since the form has gone by the time that they press.
+action offer_next_step() {
+  restart if running
+
+  if await toasts.show_with_button("Your profile is ready.", "Choose matchmakers", kind: :success) {
+    router.push("/matchmakers")
+  }
 }
 
 pub view EditProfileForm(details: Details) {

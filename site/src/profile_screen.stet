@@ -24,13 +24,13 @@ view ProfileScreen() at "/profile" in Shell {
       </aside>
     } else {
       <NewProfileForm/>
-      <aside class="stack">
+      <aside class="tips">
         <h3>"Who reads this?"</h3>
-        <p class="muted">
+        <p>
           "The circle's matchmakers, and anyone whom you're introduced to. The host can't."
         </p>
         <h3>"Not single?"</h3>
-        <p class="muted">"You don't need a profile to be a friend's matchmaker."</p>
+        <p>"You don't need a profile to be a friend's matchmaker."</p>
       </aside>
     }
   </div>

@@ -31,10 +31,10 @@ view SuggestionNote(own: OwnSuggestion) {
 
   <li class="card suggestion">
     <div class="stack">
-      <div>
+      <hgroup>
         <h3>{@couple}</h3>
         <small class="muted"><RelativeTime at={own.made_at} is_past={true}/></small>
-      </div>
+      </hgroup>
       <blockquote>{own.reason}</blockquote>
       if own.is_on_hold {
         <p class="alert warning">
