@@ -52,12 +52,15 @@ test "a file that isn't a picture is refused" with scenarios {
 
 test "a photo loses where it was taken, and can be removed" with scenarios, test_tabs {
   play(() => {
-    tab = single("Ann").client.open_tab("/profile")
+    ann = single("Ann").client
+    tab = ann.open_tab("/profile")
     tab.add_file("me.png", "image/png", picture)
     tab.drop_files(css(".drop-zone"), ["me.png"])
     tab.click("Use this photo")
     photo = css("img.portrait")
     expect becomes_true(10s, () => tab.count(photo) == 1 and tab.count(css("dialog")) == 0)
+    served = ann.get(tab.attribute(photo, "src") else panic("it has no address"))
+    expect served.status() == 200 and served.header("content-type") == "image/jpeg"
     expect count_files_containing("Elm Row") == 0
 
     tab.click("Remove photo")
