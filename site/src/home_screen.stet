@@ -19,7 +19,7 @@ view HomeScreen() at "/" in Shell {
 view Waiting() {
   <Empty icon={icons.door_closed} title="You're on the doorstep">
     <p>
-      "The host lets each person in by hand, so that profiles stay among friends. Tell them that you've joined, and this page will open when they have."
+      "The host lets each person in by hand, so that profiles stay among friends. Tell them that you've joined, and we'll email you once you're in."
     </p>
   </Empty>
 }

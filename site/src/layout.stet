@@ -58,7 +58,9 @@ pub view Shell(children: view()) in Layout {
 }
 
 pub view Brand() {
-  <a class="brand" href="/"><img src="/logo.svg" alt=""/>"Two Friends Thought So"</a>
+  <a class="brand" href="/" aria-label="Two Friends Thought So">
+    <img src="/logo.svg" alt=""/><span>"Two Friends Thought So"</span>
+  </a>
 }
 
 view NavLink(to: Href, icon: icons.Drawing, label: Str) {
@@ -73,7 +75,7 @@ view AccountMenu(name: Str) {
   <menus.Menu class="ghost end" aria-label="Your account">
     view label() {
       <Avatar name={name}/>
-      <span class="wide-only">{name}</span>
+      <span class="own-name">{name}</span>
     }
     <menus.MenuLink href="/account">"Name and password"</menus.MenuLink>
     <menus.MenuItem on.click={Server.sign_out("/")}>"Sign out"</menus.MenuItem>

@@ -31,9 +31,7 @@ view MatchmakersScreen() at "/matchmakers" in Shell {
           "An introduction takes one of your matchmakers and one of the other person's. A friend of you both counts only once."
         </p>
         <h3>"Friend not listed?"</h3>
-        <p>
-          "Send them this site's address. You can choose them once the host has let them in."
-        </p>
+        <p>"Send them this site's address. You can choose them once the host has let them in."</p>
       </aside>
     </div>
   } else {

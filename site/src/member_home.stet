@@ -59,7 +59,7 @@ view NextStep() {
   } else {
     <Empty icon={icons.mailbox} title="Leave it to your friends">
       <p>
-        "You have {friends.chosen.size.with_noun("matchmaker", "matchmakers")}. When a friend of yours and a friend of someone else's both think of the two of you, it will show up here."
+        "You have {friends.chosen.size.with_noun("matchmaker", "matchmakers")}. When a friend of yours and a friend of someone else's both think of the two of you, it will show up here, and we'll email you."
       </p>
     </Empty>
   }

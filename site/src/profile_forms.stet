@@ -12,10 +12,15 @@ import ./profile_card { many_of, one_of }
 pub view NewProfileForm() {
   var draft = Draft<Details>.blank()
 
-  <form class="card" edits={edit @draft} key={1} on.submit={
-    await Server.my_profile.create(form)
-    offer_next_step()
-  }>
+  <form
+    class="card"
+    edits={edit @draft}
+    key={1}
+    on.submit={
+      await Server.my_profile.create(form)
+      offer_next_step()
+    }
+  >
     <ProfileFields draft={edit @draft}/>
     <button class="primary">"Create my profile"</button>
   </form>

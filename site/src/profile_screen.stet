@@ -26,9 +26,7 @@ view ProfileScreen() at "/profile" in Shell {
       <NewProfileForm/>
       <aside class="tips">
         <h3>"Who reads this?"</h3>
-        <p>
-          "The circle's matchmakers, and anyone whom you're introduced to. The host can't."
-        </p>
+        <p>"The circle's matchmakers, and anyone whom you're introduced to. The host can't."</p>
         <h3>"Not single?"</h3>
         <p>"You don't need a profile to be a friend's matchmaker."</p>
       </aside>
