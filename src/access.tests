@@ -59,6 +59,7 @@ test "nobody else can tell that a lone suggestion has been made" with scenarios 
       outsiders: [copy ann.client, copy bo.client, copy gus.client, copy mo.client, host],
       () => fay.client.post_call(Server.suggesting.suggest(ann.id, bo.id, "Jazz")),
     )
+    expect ann.answer(bo, :yes) fails _
   })
 }
 

@@ -1,7 +1,7 @@
 import calls { Edit, Seen }
 import tasks
 import test_tabs { css }
-import server/scenarios { becomes_true, kill, start }
+import server/scenarios { becomes_true, kill, start, wait }
 import ./account { signed_in }
 import ./browsing
 import ./circle { Cast, cast, details_of, introduced_cast, member, single }
@@ -233,5 +233,22 @@ test "with no introductions, the first screen says what to do next" with scenari
     expect becomes_true(5s, () => fays.is_visible("1 friend has chosen you as their matchmaker."))
     ann.client.send(Server.my_profile.set_break(true))
     expect becomes_true(5s, () => anns.is_visible("You're on a break"))
+  })
+}
+
+test "those that need an answer come first, and then the newest" with scenarios, test_tabs {
+  play(() => {
+    Cast { ann, fay, gus, .. } = introduced_cast()
+    for name in ["Cy", "Di"] {
+      wait(1h)
+      other = single(name)
+      other.choose(gus)
+      fay.suggest(ann, other)
+      gus.suggest(other, ann)
+      if name == "Di" { ann.answer(other, :yes) }
+    }
+
+    expect ann.client.open_tab("/").texts(css(".profile h3")) == ["Cy, 34", "Bo, 34", "Di, 34"]
+    expect number_made() == 3
   })
 }

@@ -3,6 +3,7 @@ import server/scenarios { kill, start, wait }
 import ./circle { Cast, Friend, cast, single }
 import ./main { play }
 import ./my_profile
+import ./matchmakers
 
 fn reasons_of(matchmaker: Friend) -> List<Text> {
   matchmaker.client.send(Server.suggesting.mine()).map(it => Text(it.reason))
@@ -44,6 +45,18 @@ test "only its author can reword or withdraw a suggestion, as they last saw it" 
     _ = fay.client.send(rewording)
     expect fay.client.send(withdrawing) fails e and e.code == "changed_elsewhere"
     expect reasons_of(fay) == ["Blues"] and reasons_of(mo).is_empty()
+  })
+}
+
+test "a suggestion names the friend first, and is on hold once they let go" with scenarios {
+  play(() => {
+    Cast { ann, bo, gus, .. } = cast()
+    gus.suggest(bo, ann)
+    listing = Server.suggesting.mine()
+    expect gus.client.send(listing).map(it => (it.friend.name, it.other.name, it.is_on_hold))
+      == [("Bo", "Ann", false)]
+    bo.client.send(Server.matchmakers.dismiss(gus.id))
+    expect gus.client.send(listing)[0].is_on_hold
   })
 }
 
