@@ -33,3 +33,17 @@ The brief leaves these open. Each says what the app does today.
 8. Nobody under 18 has a profile.
 9. Only I can change my profile or choose my matchmakers. Others see my age, and never my date of birth.
 10. Only a host lets someone in or removes them.
+
+## Other rules that a user would notice
+- Whoever asks to join has to say that they're 18 or older. The host vouches for anyone whom they invite.
+- No two members share a name, whatever its capitals. The host can't let in a namesake until one of the two has changed theirs.
+- A matchmaker isn't asked first, but can step down.
+- A suggestion only counts for a side while its author is that single's matchmaker, and is in the circle. It counts again if they come back.
+- If more than two have suggested a couple, earlier suggestions are favored for the two reasons. Rewording or withdrawing one doesn't change an introduction that's been made.
+- Whom a single would like to meet only filters the browsing, and a matchmaker can turn that off.
+- A break hides a profile from matchmakers and holds new introductions. Those already made can still be answered.
+- If one says no, the other's introduction stays open until they answer too.
+- Deleting a profile lets its matchmakers go. Its introductions lapse, as do a removed member's, and pick up where they were if the person returns. A no is still remembered.
+- A birthday counts from noon UTC, when it has begun everywhere. February 29 counts as March 1 in other years.
+- People are mailed when they're let in, chosen or introduced, and when their yes is returned. No mail names anyone, and none is sent for a no.
+- The page redraws a photo before sending it, which drops any record of where it was taken.

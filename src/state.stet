@@ -12,12 +12,12 @@ import server/backend { Now, Staff, User }
 import server/members
 import server/saved_state { Tx }
 import server/store
+import ./age
 import ./browsing
 import ./choice { Choice, ChoiceIndexes, ChoiceKey }
 import ./introduction { Answer, Introduction, IntroductionIndexes, Offer, Side, stage_for }
 import ./news
 import ./person { Name, Named, Person, PersonIndexes, Standing }
-import ./age
 import ./profile { Card, Details, Photo, Profile }
 import ./roles { Role }
 import ./suggesting
