@@ -26,7 +26,7 @@ The proofs take Stet's store and accounts on trust.
 ## What's only tested
 Everything else, by `stet test --scripts`, including the page, the mail and who may read a profile or a photo.
 - src/model.tests has five members act at random, and compares their introductions with a plain model of the brief.
-- src/access.tests plays scenes with a secret and without it, and compares what outsiders are sent. That's what covers the host's view, and that a matchmaker's own list and saves give away nobody else's suggestion.
+- src/access.tests plays scenes with a secret and without it, and compares what outsiders are sent. That's what covers the host's view, and that a matchmaker's own list and saves give away nobody else's suggestion. It doesn't try every write in every scene, and never a photo's upload.
 
 These secrets are kept from the app's users. Whoever runs the machine can read its data, and its log says who made each kind of call.
 
