@@ -1,10 +1,11 @@
 // What the server saves. Who suggested whom can be read from a key alone, so the tables themselves
 // are private, and only this module's parts can touch them.
-part access    // who may see what
-part changes   // how rows are changed
-part matching  // when suggestions become an introduction
-part rules     // what every change has to keep true
-part secrets   // proofs that replies give nothing away
+part access      // who may see what
+part changes     // how rows are changed
+part matching    // when suggestions become an introduction
+part rules       // what every change has to keep true
+part invariants  // what is true of the rows at all times
+part secrets     // proofs that replies give nothing away
 
 import calls
 import unicode
@@ -113,5 +114,23 @@ pub State is saved_state.Stored {
       only_own_answer(before, after, tx),
     )
     proved require kept_answers
+  }
+
+  // These are true of the rows themselves, so a start also checks those that another release saved.
+  fn invariants(before: State, after: State, edit checks: saved_state.Checks) {
+    are_admitted = only_admitted_take_part(before, after)
+    kept_admitted = checks.keeps_rule(
+      "every single and matchmaker has been let in, and none is a host",
+      are_admitted,
+    )
+    proved require kept_admitted
+
+    are_singles = only_singles_have_matchmakers(before, after)
+    kept_singles = checks.keeps_rule("only a single has matchmakers", are_singles)
+    proved require kept_singles
+
+    // A start's proof needs to be told what the guards have shown.
+    prove if checks.have_passed() { are_admitted and are_singles }
+    proved require if before.is_valid() and checks.have_passed() { after.is_valid() }
   }
 }

@@ -1,5 +1,5 @@
-// These tests break each rule in `State.rules` on purpose. The mutations never do, so nothing else
-// would notice if a rule were weakened or removed.
+// These tests break each rule in `State.rules` and `State.invariants` on purpose. The mutations
+// never do, so nothing else would notice if a rule were weakened or removed.
 import ./circle { date, details_of }
 
 // Hal is the host, Wes is waiting, and the rest are members. Ann, Bo and Cy are single. Ann has
@@ -77,6 +77,21 @@ test "only a single chooses their matchmakers" {
 
   expect broken_by(each("ann", "fay"), sample(), db => db.choices.remove(("ann", "fay"))) is none
   expect broken_by(each("mo", "hal"), sample(), db => db.choices.remove(("ann", "fay"))) == rule
+}
+
+test "every single and matchmaker has been let in, and none is a host" {
+  rule = "every single and matchmaker has been let in, and none is a host"
+  id = each("cy", "fay")
+  expect broken_by("hal", sample(), db => force_person(edit db, id, :removed)) is none
+  expect broken_by("hal", sample(), db => force_person(edit db, id, :host)) == rule
+  expect broken_by("hal", sample(), db => force_person(edit db, id, :waiting)) == rule
+  expect broken_by("hal", sample(), db => db.people.remove(id)) == rule
+}
+
+test "only a single has matchmakers" {
+  expect broken_by("cy", sample(), db => db.profiles.remove("cy")) is none
+  expect broken_by("ann", sample(), db => db.profiles.remove("ann"))
+    == "only a single has matchmakers"
 }
 
 fn force_suggestion(edit db: State, couple: Couple, matchmaker: Str) {

@@ -1,0 +1,50 @@
+// How the tables agree with one another. `State.invariants` checks the rows that a change edits,
+// and proves that this is enough to keep the whole State valid.
+part of state
+
+spec fn State.is_valid(self) -> Bool {
+  profiles_fit = every id: Text {
+    if @profiles.row(id) is not none { is_admitted(@people.row(id)) }
+  }
+
+  choices_fit = every key: ChoiceKey {
+    if @choices.row(key) is not none {
+      @profiles.row(key.0) is not none and is_admitted(@people.row(key.1))
+    }
+  }
+
+  profiles_fit and choices_fit
+}
+
+pub proof fn new_state_is_valid() { claim State {}.is_valid() }
+
+// A removed member's rows stay, in case they come back.
+fn is_admitted(person: Person?) -> Bool { person?.standing is some(:member | :removed) }
+
+fn only_admitted_take_part(before: State, after: State) -> Bool {
+  new_singles_are = after.profiles.all_changes(before.profiles, (id, was, _) => {
+    was is not none or is_admitted(after.people.get(id))
+  })
+
+  new_matchmakers_are = after.choices.all_changes(before.choices, (key, was, _) => {
+    was is not none or is_admitted(after.people.get(key.1))
+  })
+
+  all_stay_so = after.people.all_changes(before.people, (_, was, now) => {
+    not is_admitted(was) or is_admitted(now)
+  })
+
+  new_singles_are and new_matchmakers_are and all_stay_so
+}
+
+fn only_singles_have_matchmakers(before: State, after: State) -> Bool {
+  choosers_are_single = after.choices.all_changes(before.choices, (key, _, now) => {
+    now is none or after.profiles.has(key.0)
+  })
+
+  none_are_left_over = after.profiles.all_changes(before.profiles, (id, _, now) => {
+    now is not none or after.choices.count_under(id) == 0
+  })
+
+  choosers_are_single and none_are_left_over
+}
