@@ -25,15 +25,52 @@ fn save_all(
 
 fn State.due_around(self, person_id: Str, now: Moment) -> Map<Couple, Introduction> {
   claim every couple, made in result { @is_due(couple, made) }
+  claim every couple: Couple {
+    every one: Text {
+      every other: Text {
+        if @is_owed(couple, one, other) and has_a_part(person_id, couple, one, other) {
+          result.has(couple)
+        }
+      }
+    }
+  }
 
   var due = Map<Couple, Introduction>()
-  for (first, second, _) in @suggestions.all_with_key(it => it.involved, person_id).keys() {
+  keys = @suggestions.all_with_key(it => it.involved, person_id).keys()
+  prove every key: SuggestionKey {
+    if @suggestions.has(key) and (person_id == key.0 or person_id == key.1 or person_id == key.2) {
+      keys.has(key)
+    }
+  }
+
+  for done, (first, second, _) in keys {
     invariant every couple, made in due { @is_due(couple, made) }
+    invariant every key in keys[..done] {
+      every one: Text {
+        every other: Text {
+          if @is_owed((key.0, key.1), one, other) { due.has((key.0, key.1)) }
+        }
+      }
+    }
 
     if @due_for((first, second), now) is some(made) { due[(first, second)] = made }
   }
 
+  prove every couple: Couple {
+    every one: Text {
+      every other: Text {
+        if @is_owed(couple, one, other) and has_a_part(person_id, couple, one, other) {
+          keys.has((couple.0, couple.1, one)) or keys.has((couple.0, couple.1, other))
+        }
+      }
+    }
+  }
+
   due
+}
+
+spec fn has_a_part(id: Str, couple: Couple, for_first: Str, for_second: Str) -> Bool {
+  id == couple.0 or id == couple.1 or id == for_first or id == for_second
 }
 
 spec fn State.is_due(self, couple: Couple, made: Introduction) -> Bool {
@@ -47,6 +84,11 @@ spec fn State.is_due(self, couple: Couple, made: Introduction) -> Bool {
 fn State.due_for(self, couple: Couple, now: Moment) -> Introduction? {
   require couple.0 < couple.1
   claim if result is some(made) { @is_due(couple, made) }
+  claim every one: Text {
+    every other: Text {
+      if @is_owed(couple, one, other) { result is not none }
+    }
+  }
 
   if @introductions.has(couple) { return none }
   if not @is_looking(couple.0) or not @is_looking(couple.1) { return none }

@@ -75,8 +75,15 @@ fn State.justifies(self, couple: Couple, made: Introduction) -> Bool {
   @agree(couple, made.first.matchmaker, made.second.matchmaker)
     and @quotes_its_matchmaker(couple, made.first)
     and @quotes_its_matchmaker(couple, made.second)
-    and @is_looking(couple.0)
-    and @is_looking(couple.1)
+    and @is_free_to_meet(couple.0)
+    and @is_free_to_meet(couple.1)
+}
+
+// This doesn't call `is_looking`, for the same reason as `agree` calls no helper.
+fn State.is_free_to_meet(self, id: Str) -> Bool {
+  @people.get(id)?.standing == :member
+    and @profiles.get(id) is some(profile)
+    and not profile.is_on_break
 }
 
 // This spells out the brief's rule from the tables, and shares no helper with the code that makes
@@ -95,6 +102,26 @@ fn State.agree(self, couple: Couple, for_first: Str, for_second: Str) -> Bool {
 fn State.quotes_its_matchmaker(self, couple: Couple, side: Side) -> Bool {
   @suggestions.get((couple.0, couple.1, side.matchmaker))?.reason == side.reason
 }
+
+// The other rules would all hold if nobody were ever introduced.
+spec fn State.leaves_nobody_waiting(self) -> Bool {
+  every couple: Couple {
+    every one: Text {
+      every other: Text { not @is_owed(couple, one, other) }
+    }
+  }
+}
+
+// Whether these two matchmakers call for an introduction that hasn't been made.
+spec fn State.is_owed(self, couple: Couple, for_first: Str, for_second: Str) -> Bool {
+  couple.0 < couple.1
+    and @agree(couple, for_first, for_second)
+    and @is_free_to_meet(couple.0)
+    and @is_free_to_meet(couple.1)
+    and not @introductions.has(couple)
+}
+
+pub proof fn new_state_leaves_nobody_waiting() { claim State {}.leaves_nobody_waiting() }
 
 // A couple has only one possible key. The row under it is never removed, and only gains answers.
 fn offered_only_once(before: State, after: State) -> Bool {

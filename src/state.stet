@@ -114,6 +114,13 @@ pub State is saved_state.Stored {
       only_own_answer(before, after, tx),
     )
     proved require kept_answers
+
+    // This one is only proved, since checking it would mean searching again at every save.
+    if not tx.skips_proof {
+      proved require if before.is_valid() and before.leaves_nobody_waiting() {
+        after.leaves_nobody_waiting()
+      }
+    }
   }
 
   // These are true of the rows themselves, so a start also checks those that another release saved.
