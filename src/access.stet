@@ -139,12 +139,41 @@ pub fn State.could_suggest(self, member: Member, couple: Couple) -> Bool {
 pub fn State.introduction_count(self, _host: Staff) -> Int { @introductions.size() }
 
 pub fn State.offers(self, member: Member, now: Moment) -> List<Offer> {
-  rows = @introductions.all_with_key(it => it.single, member.id).to_list()
-  rows.map(((couple, made)) => if couple.0 == member.id {
+  claim every offer in result { @is_offer_for(member.id, offer) }
+  claim @has_every_offer_for(member.id, result)
+  claim if @is_valid() { result.all_distinct(offer => offer.other.id) }
+
+  rows = @own_introductions(member)
+  offers = rows.map(((couple, made)) => if couple.0 == member.id {
     @offer(member, couple.1, made.first, made.second, made.made_at, now)
   } else {
     @offer(member, couple.0, made.second, made.first, made.made_at, now)
   })
+
+  prove every i in 0..rows.size {
+    rows[i].0 == (member.id, offers[i].other.id) or rows[i].0 == (offers[i].other.id, member.id)
+  }
+
+  offers
+}
+
+fn State.own_introductions(self, member: Member) -> List<(Couple, Introduction)> {
+  claim every (couple, made) in result {
+    (couple.0 == member.id or couple.1 == member.id)
+      and identical(@introductions.row(couple), some(made))
+  }
+
+  claim every couple: Couple {
+    if (couple.0 == member.id or couple.1 == member.id) and @introductions.has(couple) {
+      any row in result { row.0 == couple }
+    }
+  }
+
+  claim every j in 0..result.size {
+    every i in 0..j { result[i].0 < result[j].0 }
+  }
+
+  @introductions.all_with_key(it => it.single, member.id).to_list()
 }
 
 fn State.offer(

@@ -5,6 +5,14 @@ import ./state { State }
 
 // The newest comes first.
 export query mine(user: User, db: State, now: Now) -> List<Offer> {
+  claim succeeds == db.has_member(user.id)
+  claim if succeeds {
+    every offer in result { db.is_offer_for(user.id, offer) }
+  }
+
+  claim if succeeds { db.has_every_offer_for(user.id, result) }
+  claim if succeeds and db.is_valid() { result.all_distinct(offer => offer.other.id) }
+
   db.offers(db.member(user), now).sorted_by(it => it.made_at).reversed()
 }
 

@@ -2,7 +2,7 @@
 // and proves that this is enough to keep the whole State valid.
 part of state
 
-spec fn State.is_valid(self) -> Bool {
+pub spec fn State.is_valid(self) -> Bool {
   profiles_fit = every id: Text {
     if @profiles.row(id) is not none { is_admitted(@people.row(id)) }
   }
@@ -13,7 +13,11 @@ spec fn State.is_valid(self) -> Bool {
     }
   }
 
-  profiles_fit and choices_fit
+  introductions_fit = every couple: Couple {
+    if @introductions.row(couple) is not none { couple.0 < couple.1 }
+  }
+
+  profiles_fit and choices_fit and introductions_fit
 }
 
 pub proof fn new_state_is_valid() { claim State {}.is_valid() }
@@ -47,4 +51,10 @@ fn only_singles_have_matchmakers(before: State, after: State) -> Bool {
   })
 
   choosers_are_single and none_are_left_over
+}
+
+fn couples_are_in_order(before: State, after: State) -> Bool {
+  after.introductions.all_changes(before.introductions, (couple, was, _) => {
+    was is not none or couple.0 < couple.1
+  })
 }

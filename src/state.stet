@@ -5,6 +5,7 @@ part changes     // how rows are changed
 part matching    // when suggestions become an introduction
 part rules       // what every change has to keep true
 part invariants  // what is true of the rows at all times
+part replies     // what the queries' claims say that people are shown
 part secrets     // proofs that replies give nothing away
 
 import calls
@@ -136,8 +137,12 @@ pub State is saved_state.Stored {
     kept_singles = checks.keeps_rule("only a single has matchmakers", are_singles)
     proved require kept_singles
 
+    are_in_order = couples_are_in_order(before, after)
+    kept_order = checks.keeps_rule("a couple is only saved one way round", are_in_order)
+    proved require kept_order
+
     // A start's proof needs to be told what the guards have shown.
-    prove if checks.have_passed() { are_admitted and are_singles }
+    prove if checks.have_passed() { are_admitted and are_singles and are_in_order }
     proved require if before.is_valid() and checks.have_passed() { after.is_valid() }
   }
 }

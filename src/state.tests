@@ -165,6 +165,20 @@ test "no couple is offered twice" {
   expect broken_by("mo", introduced(), db => force_introduction(edit db, "fay", "mo")) == rule
 }
 
+test "a couple isn't offered again the other way round" {
+  var before = introduced()
+  for matchmaker in ["fay", "gus"] { force_suggestion(edit before, ("bo", "ann"), matchmaker) }
+  made = before.introductions.get(("ann", "bo")) else panic("they were introduced")
+  mirrored = Introduction { ..made, first: made.second, second: made.first }
+  expect broken_by("mo", before, db => db.introductions.put(("bo", "ann"), mirrored))
+    == "no couple is offered twice"
+
+  // That rule is named first, but a start has only the invariant.
+  var after = copy before
+  after.introductions.put(("bo", "ann"), mirrored)
+  expect not couples_are_in_order(before, after)
+}
+
 fn force_answers(edit db: State, anns: Answer?, bos: Answer?) {
   _ = db.introductions.update(("ann", "bo"), made => {
     made.first.answer = anns

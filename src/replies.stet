@@ -1,0 +1,53 @@
+// What each query's reply has to hold, for the claims on the exports. These spell it out from the
+// tables, and call nothing in access.stet, so that one slip can't change both.
+part of state
+
+pub spec fn State.has_member(self, id: Str) -> Bool { @people.row(id)?.standing == :member }
+
+// ## Introductions
+
+pub spec fn State.has_every_offer_for(self, me: Str, offers: [Offer]) -> Bool {
+  every id: Text {
+    if @introductions.has((me, id)) or @introductions.has((id, me)) {
+      any offer in offers { offer.other.id == id }
+    }
+  }
+}
+
+// Whether this is one of my introductions, seen from my side.
+pub spec fn State.is_offer_for(self, me: Str, offer: Offer) -> Bool {
+  (@introductions.row((me, offer.other.id)) is some(made)
+      and @shows(offer, me, made.first, made.second))
+    or (@introductions.row((offer.other.id, me)) is some(made)
+      and @shows(offer, me, made.second, made.first))
+}
+
+spec fn State.shows(self, offer: Offer, me: Str, mine: Side, theirs: Side) -> Bool {
+  them = offer.other.id
+  are_both_here =
+    @has_member(me) and @profiles.has(me) and @has_member(them) and @profiles.has(them)
+  is_match = are_both_here and mine.answer == :yes and theirs.answer == :yes
+  is_stage_true = match offer.stage {
+    :to_answer => are_both_here and mine.answer is none
+    :waiting => are_both_here and mine.answer == :yes and theirs.answer is none
+    :both_said_yes => is_match
+    :you_said_no => mine.answer == :no
+    :they_said_no => mine.answer == :yes and theirs.answer == :no
+    :lapsed => not are_both_here
+  }
+
+  is_stage_true
+    and @people.row(them)?.name == offer.other.name
+    and offer.my_friends_reason == mine.reason
+    and offer.their_friends_reason == theirs.reason
+    and (if offer.stage is :to_answer | :waiting | :both_said_yes {
+      offer.card?.id == them
+    } else {
+      offer.card is none
+    })
+    and (if is_match {
+      offer.contact is some(contact) and @profiles.row(them)?.details.contact == contact
+    } else {
+      offer.contact is none
+    })
+}
