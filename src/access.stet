@@ -117,6 +117,20 @@ pub fn State.own_suggestion(self, member: Member, couple: Couple) -> Suggestion?
 }
 
 pub fn State.own_suggestions(self, member: Member) -> List<(Couple, Suggestion)> {
+  claim every (couple, saved) in result {
+    identical(@suggestions.row((couple.0, couple.1, member.id)), some(saved))
+  }
+
+  claim every couple: Couple {
+    if @suggestions.row((couple.0, couple.1, member.id)) is some(saved) {
+      result.has((couple, saved))
+    }
+  }
+
+  claim every j in 0..result.size {
+    every i in 0..j { result[i].0 < result[j].0 }
+  }
+
   rows = @suggestions.all_with_key(it => it.matchmaker, member.id).to_list()
   rows.map(((key, saved)) => ((key.0, key.1), saved))
 }

@@ -4,6 +4,13 @@ part of state
 
 pub spec fn State.has_member(self, id: Str) -> Bool { @people.row(id)?.standing == :member }
 
+// ## Suggestions
+
+pub spec fn State.has_suggested(self, me: Str, one: Str, other: Str, reason: Reason) -> Bool {
+  @suggestions.row((one, other, me))?.reason == reason
+    or @suggestions.row((other, one, me))?.reason == reason
+}
+
 // ## Introductions
 
 pub spec fn State.has_every_offer_for(self, me: Str, offers: [Offer]) -> Bool {

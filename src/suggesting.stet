@@ -16,6 +16,13 @@ pub data OwnSuggestion {
 
 // The newest comes first.
 export query mine(user: User, db: State) -> List<OwnSuggestion> {
+  claim succeeds == db.has_member(user.id)
+  claim if succeeds {
+    every it in result {
+      db.has_suggested(user.id, it.friend.id, it.other.id, it.reason)
+    }
+  }
+
   member = db.member(user)
   described =
     db.own_suggestions(member).map(((couple, saved)) => describe(db, member, couple, saved))
