@@ -219,6 +219,8 @@ fn State.is_single(self, id: Str) -> Bool { @is_member(id) and @profiles.has(id)
 
 // A photo goes to just those who may be sent its card.
 pub fn State.photo(self, member: Member, id: Str) -> Photo? {
+  claim if @is_valid() and @has_member(member.id) { identical(result, @photo_for(member.id, id)) }
+
   friends = @choices.all_with_key(it => it.matchmaker, member.id).keys()
   is_browsing = @is_looking(id) and friends.any(((friend_id, _)) => @is_looking(friend_id))
 

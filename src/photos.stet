@@ -22,7 +22,21 @@ export mutation remove(edit db: State, edit tx: Tx) { db.set_photo(tx, none) }
 
 pub fn send(caller: http.SignedIn<Text>, edit out: http.Stream, request: Request, id: Str) {
   folder = database.upload_folder()
-  backend_uploads.send(request, caller, database.state(), folder, edit out, (db, user) => {
-    db.photo(db.member(user), id)?.file else fail calls.not_found()
-  })
+  backend_uploads.send(
+    request,
+    caller,
+    database.state(),
+    folder,
+    edit out,
+    (db, user) => file_for(db, user, id),
+  )
+}
+
+pub fn file_for(db: State, user: User, id: Str) -> SavedFile {
+  claim if db.is_valid() { succeeds == (db.photo_for(user.id, id) is not none) }
+  claim if db.is_valid() and succeeds {
+    db.photo_for(user.id, id) is some(photo) and identical(photo.file, result)
+  }
+
+  db.photo(db.member(user), id)?.file else fail calls.not_found()
 }

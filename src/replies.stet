@@ -4,6 +4,8 @@ part of state
 
 pub spec fn State.has_member(self, id: Str) -> Bool { @people.row(id)?.standing == :member }
 
+spec fn State.has_single(self, id: Str) -> Bool { @has_member(id) and @profiles.has(id) }
+
 // ## Suggestions
 
 pub spec fn State.has_suggested(self, me: Str, one: Str, other: Str, reason: Reason) -> Bool {
@@ -31,8 +33,7 @@ pub spec fn State.is_offer_for(self, me: Str, offer: Offer) -> Bool {
 
 spec fn State.shows(self, offer: Offer, me: Str, mine: Side, theirs: Side) -> Bool {
   them = offer.other.id
-  are_both_here =
-    @has_member(me) and @profiles.has(me) and @has_member(them) and @profiles.has(them)
+  are_both_here = @has_single(me) and @has_single(them)
   is_match = are_both_here and mine.answer == :yes and theirs.answer == :yes
   is_stage_true = match offer.stage {
     :to_answer => are_both_here and mine.answer is none
@@ -57,4 +58,24 @@ spec fn State.shows(self, offer: Offer, me: Str, mine: Side, theirs: Side) -> Bo
     } else {
       offer.contact is none
     })
+}
+
+// ## Photos
+
+// Their photo, if they have one and I may see it.
+pub spec fn State.photo_for(self, me: Str, them: Str) -> Photo? {
+  is_browsing = @is_free_to_meet(them)
+    and any friend: Text { @choices.has((friend, me)) and @is_free_to_meet(friend) }
+  is_open = (@introductions.row((me, them)) is some(made) and is_open_for(made.first, made.second))
+    or (@introductions.row((them, me)) is some(made) and is_open_for(made.second, made.first))
+  is_offered = is_open and @has_single(me) and @has_single(them)
+  if @has_member(me) and (me == them or is_browsing or is_offered) {
+    @profiles.row(them)?.photo
+  } else {
+    none
+  }
+}
+
+spec fn is_open_for(mine: Side, theirs: Side) -> Bool {
+  mine.answer is none or (mine.answer == :yes and theirs.answer != :no)
 }
