@@ -18,8 +18,10 @@ import ./age
 import ./browsing
 import ./choice { Choice, ChoiceIndexes, ChoiceKey }
 import ./introduction { Answer, Introduction, IntroductionIndexes, Offer, Side, stage_for }
+import ./introductions
 import ./news
 import ./person { Name, Named, Person, PersonIndexes, Standing }
+import ./photos
 import ./profile { Card, Details, Photo, Profile }
 import ./roles { Role }
 import ./suggesting
