@@ -3,13 +3,15 @@ import time
 
 // Someone born on February 29 has their birthday on March 1 in other years.
 pub fn years(born: time.Date, now: Moment) -> Int {
+  // With dates written as numbers such as 20270301, a year is 10,000.
+  claim result == (as_number(date_everywhere(now)) - as_number(born)).floor_div(10_000)
+
   today = date_everywhere(now)
   had_birthday = today.month > born.month or (today.month == born.month and today.day >= born.day)
   Int(today.year) - Int(born.year) - (if had_birthday { 0 } else { 1 })
 }
 
 pub fn is_adult(born: time.Date, now: Moment) -> Bool {
-  // With dates written as numbers such as 20270301, eighteen years are 180,000.
   claim result == (as_number(date_everywhere(now)) - as_number(born) >= 180_000)
 
   years(born, now) >= 18

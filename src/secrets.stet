@@ -10,44 +10,144 @@ fn outcome<T, E>(call: fn() -> T fails E) -> Outcome<T, E> {
   :replied(call() catch refusal { return :refused(refusal) })
 }
 
-// ## Suggestions
+// ## Suggestions, choices and private details
 
-// Everyone else's suggestions may differ, and so may all the introductions.
-spec fn are_alike_to_matchmaker(one: State, other: State, me: Str) -> Bool {
-  identical(one.people, other.people)
-    and identical(one.profiles, other.profiles)
-    and identical(one.choices, other.choices)
-    and every key: SuggestionKey {
-      if key.2 == me {
-        identical(one.suggestions.row(key), other.suggestions.row(key))
-      }
+// Everyone else's suggestions and private details may differ, and so may all the introductions, and
+// any choice of a matchmaker that I'm no part of.
+spec fn are_alike_to_matchmaker(one: State, other: State, me: Str, now: Moment) -> Bool {
+  same_cards = every id: Text {
+    have_same_card(one.profiles.row(id), other.profiles.row(id), now)
+  }
+
+  same_choices = every key: ChoiceKey {
+    if key.0 == me or key.1 == me { identical(one.choices.row(key), other.choices.row(key)) }
+  }
+
+  same_suggestions = every key: SuggestionKey {
+    if key.2 == me {
+      identical(one.suggestions.row(key), other.suggestions.row(key))
     }
+  }
+
+  identical(one.people, other.people)
+    and identical(one.profiles.row(me), other.profiles.row(me))
+    and same_cards
+    and same_choices
+    and same_suggestions
 }
 
-pub fn browsing_hides_others_suggestions(
+// The contact details may differ, and so may the date of birth, if it gives the same age.
+spec fn have_same_card(one: Profile?, other: Profile?, now: Moment) -> Bool {
+  first = one else return other is none
+  second = other else return false
+  Details { born, contact, .. } = second.details
+  identical(Profile { ..first, details: Details { ..first.details, born, contact } }, second)
+    and age.years(first.details.born, now) == age.years(born, now)
+}
+
+pub fn own_screens_hide_secrets(one: State, other: State, user: User, now: Now) -> ProofOnly<Bool>
+    fails nothing {
+  proved require are_alike_to_matchmaker(one, other, user.id, now)
+  claim result
+
+  first = (
+    outcome(() => account.me(user, one)),
+    outcome(() => my_profile.get(user, one, now)),
+    outcome(() => matchmakers.list(user, one)),
+  )
+  second = (
+    outcome(() => account.me(user, other)),
+    outcome(() => my_profile.get(user, other, now)),
+    outcome(() => matchmakers.list(user, other)),
+  )
+  proof_only(identical(first, second))
+}
+
+proof fn cards_agree(one: State, other: State, me: Str, now: Moment) {
+  require are_alike_to_matchmaker(one, other, me, now)
+  claim every id: Text { identical(one.card(id, now), other.card(id, now)) }
+  claim every id: Text { one.is_looking(id) == other.is_looking(id) }
+  claim every id: Text { one.is_single(id) == other.is_single(id) }
+}
+
+proof fn card_lists_agree(one: State, other: State, people: [Named], now: Moment) {
+  require every id: Text { identical(one.card(id, now), other.card(id, now)) }
+  claim identical(
+    people.filter_map(it => one.card(it.id, now)),
+    people.filter_map(it => other.card(it.id, now)),
+  )
+
+  if people.size > 0 { card_lists_agree(one, other, people[..people.size - 1], now) }
+}
+
+pub fn my_friends_hide_secrets(one: State, other: State, user: User, now: Now) -> ProofOnly<Bool>
+    fails nothing {
+  proved require are_alike_to_matchmaker(one, other, user.id, now)
+  claim result
+
+  proof cards_agree(one, other, user.id, now)
+  member = Member { id: user.id }
+  everyone = one.other_members(member)
+  prove identical(everyone, other.other_members(member))
+  proof filter_same(
+    everyone,
+    it => one.acts_for(member.id, it.id),
+    it => other.acts_for(member.id, it.id),
+  )
+  prove identical(one.singles_who_chose(member), other.singles_who_chose(member))
+  prove every id: Text {
+    identical(one.friends_card(member, id, now), other.friends_card(member, id, now))
+  }
+
+  first = outcome(() => browsing.friends(user, one, now))
+  second = outcome(() => browsing.friends(user, other, now))
+  proof_only(identical(first, second))
+}
+
+pub fn browsing_hides_secrets(
   one: State,
   other: State,
   user: User,
   now: Now,
   friend_id: Text,
 ) -> ProofOnly<Bool> fails nothing {
-  proved require are_alike_to_matchmaker(one, other, user.id)
+  proved require are_alike_to_matchmaker(one, other, user.id, now)
   claim result
 
-  first = (
-    outcome(() => browsing.friends(user, one, now)),
-    outcome(() => browsing.board(user, one, now, friend_id)),
+  proof cards_agree(one, other, user.id, now)
+  member = Member { id: user.id }
+  everyone = one.other_members(member)
+  prove identical(everyone, other.other_members(member))
+  proof filter_same(
+    everyone,
+    it => it.id != friend_id and one.is_looking(it.id),
+    it => it.id != friend_id and other.is_looking(it.id),
   )
-  second = (
-    outcome(() => browsing.friends(user, other, now)),
-    outcome(() => browsing.board(user, other, now, friend_id)),
+  proof card_lists_agree(
+    one,
+    other,
+    everyone.filter(it => it.id != friend_id and one.is_looking(it.id)),
+    now,
   )
+  ones = outcome(() => one.cards_to_browse(member, friend_id, now))
+  others = outcome(() => other.cards_to_browse(member, friend_id, now))
+  prove identical(ones, others)
+  prove identical(
+    one.friends_card(member, friend_id, now),
+    other.friends_card(member, friend_id, now),
+  )
+  first = outcome(() => browsing.board(user, one, now, friend_id))
+  second = outcome(() => browsing.board(user, other, now, friend_id))
   proof_only(identical(first, second))
 }
 
-pub fn my_list_hides_others_suggestions(one: State, other: State, user: User) -> ProofOnly<Bool>
-    fails nothing {
-  proved require are_alike_to_matchmaker(one, other, user.id)
+pub fn my_list_hides_secrets(
+  one: State,
+  other: State,
+  user: User,
+  now: Now,
+) -> ProofOnly<Bool> fails nothing {
+  proved require are_alike_to_matchmaker(one, other, user.id, now)
   claim result
 
   member = Member { id: user.id }
@@ -60,7 +160,7 @@ pub fn my_list_hides_others_suggestions(one: State, other: State, user: User) ->
 
 // Each write gets the same reply or refusal, and leaves the two still alike, so that no later call
 // can tell them apart either.
-pub fn suggesting_hides_others_suggestions(
+pub fn suggesting_hides_secrets(
   edit one: State,
   edit other: State,
   edit one_tx: Tx,
@@ -69,15 +169,18 @@ pub fn suggesting_hides_others_suggestions(
   other_id: Text,
   reason: Reason,
 ) -> ProofOnly<Bool> fails nothing {
-  proved require identical(one_tx, other_tx) and are_alike_to_matchmaker(one, other, one_tx.user_id)
+  proved require identical(one_tx, other_tx)
+    and are_alike_to_matchmaker(one, other, one_tx.user_id, one_tx.now)
   claim result
 
   first = outcome(() => suggesting.suggest(edit one, edit one_tx, friend_id, other_id, reason))
   second = outcome(() => suggesting.suggest(edit other, edit other_tx, friend_id, other_id, reason))
-  proof_only(identical(first, second) and are_alike_to_matchmaker(one, other, one_tx.user_id))
+  proof_only(
+    identical(first, second) and are_alike_to_matchmaker(one, other, one_tx.user_id, one_tx.now)
+  )
 }
 
-pub fn rewording_hides_others_suggestions(
+pub fn rewording_hides_secrets(
   edit one: State,
   edit other: State,
   edit tx: Tx,
@@ -85,15 +188,15 @@ pub fn rewording_hides_others_suggestions(
   other_id: Text,
   change: calls.Edit<Reason>,
 ) -> ProofOnly<Bool> fails nothing {
-  proved require are_alike_to_matchmaker(one, other, tx.user_id)
+  proved require are_alike_to_matchmaker(one, other, tx.user_id, tx.now)
   claim result
 
   first = outcome(() => suggesting.reword(edit one, edit tx, friend_id, other_id, change))
   second = outcome(() => suggesting.reword(edit other, edit tx, friend_id, other_id, change))
-  proof_only(identical(first, second) and are_alike_to_matchmaker(one, other, tx.user_id))
+  proof_only(identical(first, second) and are_alike_to_matchmaker(one, other, tx.user_id, tx.now))
 }
 
-pub fn withdrawing_hides_others_suggestions(
+pub fn withdrawing_hides_secrets(
   edit one: State,
   edit other: State,
   edit tx: Tx,
@@ -101,20 +204,20 @@ pub fn withdrawing_hides_others_suggestions(
   other_id: Text,
   seen: calls.Seen<Reason>,
 ) -> ProofOnly<Bool> fails nothing {
-  proved require are_alike_to_matchmaker(one, other, tx.user_id)
+  proved require are_alike_to_matchmaker(one, other, tx.user_id, tx.now)
   claim result
 
   first = outcome(() => suggesting.withdraw(edit one, edit tx, friend_id, other_id, seen))
   second = outcome(() => suggesting.withdraw(edit other, edit tx, friend_id, other_id, seen))
-  proof_only(identical(first, second) and are_alike_to_matchmaker(one, other, tx.user_id))
+  proof_only(identical(first, second) and are_alike_to_matchmaker(one, other, tx.user_id, tx.now))
 }
 
 // ## Answers
 
 // The two have the same introductions of mine, but who made them may differ, and so may the other's
-// answer until I've said yes.
-spec fn are_alike_to_single(one: State, other: State, me: Str) -> Bool {
-  are_alike_to_matchmaker(one, other, me) and every couple: Couple {
+// answer until I've said yes, and their contact details until we both have.
+spec fn are_alike_to_single(one: State, other: State, me: Str, now: Moment) -> Bool {
+  are_alike_to_matchmaker(one, other, me, now) and every couple: Couple {
     identical(known_part(one, couple, me), known_part(other, couple, me))
   }
 }
@@ -124,6 +227,7 @@ spec data Known {
   reasons: (Text, Text),
   my_answer: Answer?,
   their_answer: Answer?,
+  contact: Text?,
 }
 
 spec fn known_part(db: State, couple: Couple, me: Str) -> Known? {
@@ -135,11 +239,17 @@ spec fn known_part(db: State, couple: Couple, me: Str) -> Known? {
     (made.second, made.first)
   }
 
+  them = if couple.0 == me { couple.1 } else { couple.0 }
   Known {
     made_at: made.made_at,
     reasons: (mine.reason, theirs.reason),
     my_answer: mine.answer,
     their_answer: if mine.answer == :yes { theirs.answer } else { none },
+    contact: if mine.answer == :yes and theirs.answer == :yes {
+      db.profiles.row(them)?.details.contact
+    } else {
+      none
+    },
   }
 }
 
@@ -149,7 +259,7 @@ pub fn my_introductions_hide_secrets(
   user: User,
   now: Now,
 ) -> ProofOnly<Bool> fails nothing {
-  proved require are_alike_to_single(one, other, user.id)
+  proved require are_alike_to_single(one, other, user.id, now)
   claim result
 
   member = Member { id: user.id }
@@ -159,6 +269,11 @@ pub fn my_introductions_hide_secrets(
   proof same_members_sorted(ones.map(row => row.0), others.map(row => row.0), (a, b) => a < b)
   prove ones.size == others.size
   prove every i in 0..ones.size { ones[i].0 == others[i].0 }
+  prove every i in 0..ones.size {
+    identical(known_part(one, ones[i].0, user.id), known_part(other, ones[i].0, user.id))
+  }
+
+  proof cards_agree(one, other, user.id, now)
   (one_offers, other_offers) = (one.offers(member, now), other.offers(member, now))
   prove every i in 0..ones.size { identical(one_offers[i], other_offers[i]) }
   prove identical(one_offers, other_offers)
@@ -167,9 +282,16 @@ pub fn my_introductions_hide_secrets(
   proof_only(identical(first, second))
 }
 
-pub fn photos_hide_secrets(one: State, other: State, user: User, id: Text) -> ProofOnly<Bool>
-    fails nothing {
-  proved require one.is_valid() and other.is_valid() and are_alike_to_single(one, other, user.id)
+pub fn photos_hide_secrets(
+  one: State,
+  other: State,
+  user: User,
+  now: Now,
+  id: Text,
+) -> ProofOnly<Bool> fails nothing {
+  proved require one.is_valid()
+    and other.is_valid()
+    and are_alike_to_single(one, other, user.id, now)
   claim result
 
   prove identical(
@@ -193,7 +315,8 @@ pub fn answering_hides_secrets(
   other_id: Text,
   given: Answer,
 ) -> ProofOnly<Bool> fails nothing {
-  proved require identical(one_tx, other_tx) and are_alike_to_single(one, other, one_tx.user_id)
+  proved require identical(one_tx, other_tx)
+    and are_alike_to_single(one, other, one_tx.user_id, one_tx.now)
   claim result
 
   couple = couple_of(one_tx.user_id, other_id)
@@ -204,6 +327,7 @@ pub fn answering_hides_secrets(
   first = outcome(() => introductions.answer(edit one, edit one_tx, other_id, given))
   second = outcome(() => introductions.answer(edit other, edit other_tx, other_id, given))
   proof_only(
-    identical(first, second) and (given == :yes or are_alike_to_single(one, other, one_tx.user_id))
+    identical(first, second)
+      and (given == :yes or are_alike_to_single(one, other, one_tx.user_id, one_tx.now))
   )
 }

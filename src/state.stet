@@ -14,11 +14,14 @@ import server/backend { Now, Staff, User }
 import server/members
 import server/saved_state { Tx }
 import server/store
+import ./account
 import ./age
 import ./browsing
 import ./choice { Choice, ChoiceIndexes, ChoiceKey }
 import ./introduction { Answer, Introduction, IntroductionIndexes, Offer, Side, stage_for }
 import ./introductions
+import ./matchmakers
+import ./my_profile
 import ./news
 import ./person { Name, Named, Person, PersonIndexes, Standing }
 import ./photos
