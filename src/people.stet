@@ -39,16 +39,19 @@ table status_of(standing: Standing, is_invited: Bool, is_disabled: Bool) -> Stat
 }
 
 export query list(host: Staff) -> List<Account> {
-  database.members().list().items.filter_map(account => {
-    person = try database.state().person_for_host(host, account.id)
-    Account {
-      id: account.id,
-      name: person.name,
-      email: account.name,
-      status: status_of(person.standing, account.invited, account.disabled),
-      is_own: account.id == host.id,
-    }
-  })
+  database.members().list().items.filter_map(account => describe(host, database.state(), account))
+}
+
+// This is all that `list` reads of the tables, and host_secrets.stet has a proof about it.
+pub fn describe(host: Staff, db: State, account: members.Member) -> Account? {
+  person = try db.person_for_host(host, account.id)
+  Account {
+    id: account.id,
+    name: person.name,
+    email: account.name,
+    status: status_of(person.standing, account.invited, account.disabled),
+    is_own: account.id == host.id,
+  }
 }
 
 // Adds someone, and mails them a link. Checking the mail settings needs a port, which a transaction

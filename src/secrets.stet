@@ -141,25 +141,24 @@ pub fn browsing_hides_secrets(
   proof_only(identical(first, second))
 }
 
-pub fn my_list_hides_secrets(
-  one: State,
-  other: State,
-  user: User,
-  now: Now,
-) -> ProofOnly<Bool> fails nothing {
+pub fn my_list_hides_secrets(one: State, other: State, user: User, now: Now) -> ProofOnly<Bool>
+    fails nothing {
   proved require are_alike_to_matchmaker(one, other, user.id, now)
   claim result
 
   member = Member { id: user.id }
   (ones, others) = (one.own_suggestions(member), other.own_suggestions(member))
   proof same_members_sorted(ones, others, (a, b) => a.0 < b.0)
+  prove identical(ones, others)
+  proof cards_agree(one, other, user.id, now)
+  prove every id: Text { one.acts_for(user.id, id) == other.acts_for(user.id, id) }
   first = outcome(() => suggesting.mine(user, one))
   second = outcome(() => suggesting.mine(user, other))
   proof_only(identical(first, second))
 }
 
-// Each write gets the same reply or refusal, and leaves the two still alike, so that no later call
-// can tell them apart either.
+// Each write gets the same reply or refusal, and leaves the two still alike, so that none of the
+// queries above can tell them apart afterward.
 pub fn suggesting_hides_secrets(
   edit one: State,
   edit other: State,
@@ -210,6 +209,24 @@ pub fn withdrawing_hides_secrets(
   first = outcome(() => suggesting.withdraw(edit one, edit tx, friend_id, other_id, seen))
   second = outcome(() => suggesting.withdraw(edit other, edit tx, friend_id, other_id, seen))
   proof_only(identical(first, second) and are_alike_to_matchmaker(one, other, tx.user_id, tx.now))
+}
+
+pub fn choosing_hides_secrets(
+  edit one: State,
+  edit other: State,
+  edit one_tx: Tx,
+  edit other_tx: Tx,
+  friend_id: Text,
+) -> ProofOnly<Bool> fails nothing {
+  proved require identical(one_tx, other_tx)
+    and are_alike_to_matchmaker(one, other, one_tx.user_id, one_tx.now)
+  claim result
+
+  first = outcome(() => matchmakers.choose(edit one, edit one_tx, friend_id))
+  second = outcome(() => matchmakers.choose(edit other, edit other_tx, friend_id))
+  proof_only(
+    identical(first, second) and are_alike_to_matchmaker(one, other, one_tx.user_id, one_tx.now)
+  )
 }
 
 // ## Answers

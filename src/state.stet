@@ -1,14 +1,16 @@
 // What the server saves. Who suggested whom can be read from a key alone, so the tables themselves
 // are private, and only this module's parts can touch them.
-part access      // who may see what
-part changes     // how rows are changed
-part matching    // when suggestions become an introduction
-part rules       // what every change has to keep true
-part invariants  // what is true of the rows at all times
-part replies     // what the queries' claims say that people are shown
-part secrets     // proofs that replies give nothing away
+part access        // who may see what
+part changes       // how rows are changed
+part matching      // when suggestions become an introduction
+part rules         // what every change has to keep true
+part invariants    // what is true of the rows at all times
+part replies       // what the queries' claims say that people are shown
+part secrets       // proofs that replies give nothing away to a member
+part host_secrets  // the same for a host, and for anyone who isn't in the circle
 
 import calls
+import error
 import unicode
 import server/backend { Now, Staff, User }
 import server/members
@@ -23,6 +25,7 @@ import ./introductions
 import ./matchmakers
 import ./my_profile
 import ./news
+import ./people
 import ./person { Name, Named, Person, PersonIndexes, Standing }
 import ./photos
 import ./profile { Card, Details, Photo, Profile }
