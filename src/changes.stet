@@ -88,6 +88,10 @@ pub fn State.remove_profile(edit self, tx: Tx) {
 // ## Matchmakers
 
 pub fn State.add_choice(edit self, edit tx: Tx, friend_id: Str) {
+  spec me = old tx.user_id
+  claim succeeds == old (@has_single(me) and @has_member(friend_id) and friend_id != me)
+  claim if succeeds { @choices.has((me, friend_id)) }
+
   _ = @profile_to_change(tx)
   if friend_id == tx.user_id { fail calls.invalid("You can't be your own matchmaker.") }
   if not @is_member(friend_id) { fail calls.not_found("They aren't in the circle.") }
@@ -110,6 +114,10 @@ pub fn State.step_down(edit self, tx: Tx, friend_id: Str) {
 // ## Suggestions
 
 pub fn State.add_suggestion(edit self, edit tx: Tx, friend_id: Str, other_id: Str, reason: Reason) {
+  spec me = old tx.user_id
+  claim succeeds == (old self).may_suggest(me, friend_id, other_id)
+  claim if succeeds { @has_suggested(me, friend_id, other_id, reason) }
+
   @check_matchmaker(tx.user_id, friend_id)
   if other_id == friend_id { fail calls.invalid("A couple takes two people.") }
   if friend_id == tx.user_id or other_id == tx.user_id {
@@ -137,6 +145,11 @@ pub fn State.remove_suggestion(edit self, tx: Tx, couple: Couple) {
 // ## Introductions
 
 pub fn State.answer(edit self, edit tx: Tx, other_id: Str, answer: Answer) {
+  spec me = old tx.user_id
+  spec is_open = (old self).side_of(me, other_id) is some(side) and side.answer is none
+  claim succeeds == (is_open and @has_single(me) and @has_single(other_id))
+  claim if succeeds { @side_of(me, other_id)?.answer == answer }
+
   _ = @profile_to_change(tx)
   couple = couple_of(tx.user_id, other_id)
   var made = @introductions.get(couple) else fail calls.not_found("You haven't been introduced.")

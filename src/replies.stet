@@ -1,5 +1,5 @@
-// What each query's reply has to hold, for the claims on the exports. These spell it out from the
-// tables, and call nothing in access.stet, so that one slip can't change both.
+// What a reply has to hold, and when a change has to be accepted. These spell that out from the
+// tables for the claims, and call nothing in access.stet, so that one slip can't change both.
 part of state
 
 pub spec fn State.has_member(self, id: Str) -> Bool { @people.row(id)?.standing == :member }
@@ -13,7 +13,27 @@ pub spec fn State.has_suggested(self, me: Str, one: Str, other: Str, reason: Rea
     or @suggestions.row((other, one, me))?.reason == reason
 }
 
+spec fn State.may_suggest(self, me: Str, friend: Str, other: Str) -> Bool {
+  is_new =
+    not @suggestions.has(if friend < other { (friend, other, me) } else { (other, friend, me) })
+  are_three = friend != other and me != friend and me != other
+  is_new
+    and are_three
+    and @has_member(me)
+    and @choices.has((friend, me))
+    and @is_free_to_meet(friend)
+    and @is_free_to_meet(other)
+}
+
 // ## Introductions
+
+spec fn State.side_of(self, me: Str, them: Str) -> Side? {
+  if me <= them {
+    @introductions.row((me, them))?.first
+  } else {
+    @introductions.row((them, me))?.second
+  }
+}
 
 pub spec fn State.has_every_offer_for(self, me: Str, offers: [Offer]) -> Bool {
   every id: Text {

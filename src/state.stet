@@ -5,7 +5,7 @@ part changes       // how rows are changed
 part matching      // when suggestions become an introduction
 part rules         // what every change has to keep true
 part invariants    // what is true of the rows at all times
-part replies       // what the queries' claims say that people are shown
+part replies       // what the claims say that each call has to give
 part secrets       // proofs that replies give nothing away to a member
 part host_secrets  // the same for a host, and for anyone who isn't in the circle
 
