@@ -1,11 +1,13 @@
-// Five members act at random. After each step, their introductions have to be just those of a plain
-// model of the brief, which looks at every couple and every pair of matchmakers.
-import calls { Seen }
+// Five members act at random. After each step, what they're shown has to be just what a plain model
+// of the brief says, which looks at every couple and every pair of suggestions.
+import calls { Edit, Seen }
 import random
-import server/scenarios { TestClient }
+import server/scenarios { TestClient, wait }
 import ./account { signed_in }
 import ./browsing
 import ./circle { Friend, details_of, single }
+import ./introduction { Answer, Stage }
+import ./introductions
 import ./main { play }
 import ./matchmakers
 import ./my_profile
@@ -19,151 +21,244 @@ type Move =
   | dismiss
   | step_down
   | suggest
+  | reword
   | withdraw
+  | say_yes
+  | say_no
   | rest
   | resume
-  | rewrite
+  | delete_profile
+  | write_profile
   | remove
   | let_in
 
 // Moves that undo things have to be rare, or few couples would ever come due.
 table odds(move: Move) -> Int {
-  :suggest           => 16
-  :choose            => 8
-  :resume or :let_in => 6
-  :rest or :remove   => 2
-  else               => 1
+  :suggest                             => 20
+  :choose                              => 10
+  :resume or :write_profile or :let_in => 6
+  :reword or :say_yes                  => 3
+  :rest or :remove                     => 2
+  else                                 => 1
 }
 
 const moves: List<Move> = Move.all.flat_map(move => List.filled(odds(move), move))
 
-// People are numbered by their place in `names`.
-data Step { move: Move, who: Int, friend: Int, other: Int }
+// People are numbered by their place in `names`. No two steps have the same reason.
+data Step { move: Move, who: Int, friend: Int, other: Int, reason: Text }
+
+// ## The model
+
+data Note { author: Int, couple: (Int, Int), reason: Text }
+
+fn Note.is_about(self, one: Int, two: Int) -> Bool {
+  @couple == (one, two) or @couple == (two, one)
+}
+
+// One single's half of an introduction. If both matchmakers are friends of both singles, either
+// reason may be given as that of their own friend.
+data Half { reasons: (Text, Text), may_swap: Bool, answer: Answer? = none }
 
 data Model {
   removed: Set<Int> = Set(),
   resting: Set<Int> = Set(),
-  chosen: Set<(Int, Int)> = Set(),          // a single and their matchmaker
-  suggested: Set<(Int, Int, Int)> = Set(),  // a matchmaker and a couple, both ways round
-  introduced: Set<(Int, Int)> = Set(),
+  without_profile: Set<Int> = Set(),
+  chosen: Set<(Int, Int)> = Set(),        // a single and their matchmaker
+  notes: List<Note> = [],                 // the suggestions, oldest first
+  halves: Map<(Int, Int), Half> = Map(),  // by the single, and whom they've met
 }
 
-fn Model.is_looking(self, who: Int) -> Bool { not @removed.has(who) and not @resting.has(who) }
+fn Model.is_single(self, who: Int) -> Bool {
+  not @removed.has(who) and not @without_profile.has(who)
+}
+
+fn Model.is_looking(self, who: Int) -> Bool { @is_single(who) and not @resting.has(who) }
+
+fn Model.acts_for(self, matchmaker: Int, friend: Int) -> Bool {
+  not @removed.has(matchmaker) and @chosen.has((friend, matchmaker))
+}
+
+fn Step.concerns(self, note: Note) -> Bool {
+  note.author == @who and note.is_about(@friend, @other)
+}
 
 fn Model.allows(self, step: Step) -> Bool {
-  Step { move, who, friend, other } = step
+  Step { move, who, friend, other, .. } = step
   if @removed.has(who) { return move is :remove | :let_in }
+  has_suggested = @notes.any(note => step.concerns(note))
   match move {
-    :choose => not @removed.has(friend)
-    :withdraw => @suggested.has((who, friend, other))
-    :suggest => @chosen.has((friend, who))
-      and @is_looking(friend)
-      and @is_looking(other)
-      and not @suggested.has((who, friend, other))
-    else => true
+    :choose => @is_single(who) and not @removed.has(friend)
+    :suggest =>
+      @acts_for(who, friend) and @is_looking(friend) and @is_looking(other) and not has_suggested
+    :reword | :withdraw => has_suggested
+    :say_yes | :say_no => @is_single(who)
+      and @is_single(other)
+      and @halves.get((who, other)) is some(half)
+      and half.answer is none
+    :rest | :resume => @is_single(who)
+    :write_profile => not @is_single(who)
+    :dismiss | :step_down | :delete_profile | :remove | :let_in => true
   }
 }
 
 fn Model.apply(edit self, step: Step) {
-  Step { move, who, friend, other } = step
-  both_ways = [(who, friend, other), (who, other, friend)]
+  Step { move, who, friend, other, reason } = step
   match move {
     :choose => _ = @chosen.add((who, friend))
     :dismiss => _ = @chosen.swap_remove((who, friend))
     :step_down => _ = @chosen.swap_remove((friend, who))
-    :suggest => for entry in both_ways { _ = @suggested.add(entry) }
-    :withdraw => for entry in both_ways { _ = @suggested.swap_remove(entry) }
+    :suggest => @notes.push(Note { author: who, couple: (friend, other), reason })
+    :reword => for edit note in @notes {
+      if step.concerns(note) { note.reason = reason }
+    }
+    :withdraw => @notes.retain(note => not step.concerns(note))
+    :say_yes | :say_no => if edit @halves.get((who, other)) is some(half) {
+      half.answer = if move is :say_yes { :yes } else { :no }
+    }
     :rest => _ = @resting.add(who)
     :resume => _ = @resting.swap_remove(who)
-    :remove => _ = @removed.add(who)
-    :let_in => _ = @removed.swap_remove(who)
-    :rewrite => {
+    :delete_profile => {
+      _ = @without_profile.add(who)
       _ = @resting.swap_remove(who)
       for matchmaker in 0..names.size { _ = @chosen.swap_remove((who, matchmaker)) }
     }
+    :write_profile => _ = @without_profile.swap_remove(who)
+    :remove => _ = @removed.add(who)
+    :let_in => _ = @removed.swap_remove(who)
   }
 
   for one in 0..names.size {
     for two in 0..names.size {
-      if @should_meet(one, two) { _ = @introduced.add((one, two)) }
+      if not @halves.has((one, two)) and @half_due(one, two) is some(half) {
+        @halves[(one, two)] = half
+      }
     }
   }
 }
 
-fn Model.should_meet(self, one: Int, two: Int) -> Bool {
-  if not @is_looking(one) or not @is_looking(two) { return false }
-  for ones in 0..names.size {
-    for twos in 0..names.size {
-      if ones != twos and @backs(ones, one, two) and @backs(twos, two, one) { return true }
+// The reasons are those of the first two suggestions that are enough.
+fn Model.half_due(self, me: Int, them: Int) -> Half? {
+  if not @is_looking(me) or not @is_looking(them) { return none }
+  notes = @notes.filter(note => note.is_about(me, them))
+  for count in 0..=notes.size {
+    for mine in notes[..count] {
+      for theirs in notes[..count] {
+        if mine.author != theirs.author
+            and @acts_for(mine.author, me)
+            and @acts_for(theirs.author, them) {
+          may_swap = @acts_for(mine.author, them) and @acts_for(theirs.author, me)
+          return Half { reasons: (mine.reason, theirs.reason), may_swap }
+        }
+      }
     }
   }
 
-  false
+  none
 }
 
-fn Model.backs(self, matchmaker: Int, friend: Int, other: Int) -> Bool {
-  not @removed.has(matchmaker)
-    and @chosen.has((friend, matchmaker))
-    and @suggested.has((matchmaker, friend, other))
+fn Model.stage(self, me: Int, them: Int) -> Stage {
+  (mine, theirs) = (@halves.get((me, them))?.answer, @halves.get((them, me))?.answer)
+  if mine == :no { return :you_said_no }
+  if mine == :yes and theirs == :no { return :they_said_no }
+  if not @is_single(me) or not @is_single(them) { return :lapsed }
+  if mine is none { return :to_answer }
+  if theirs is none { :waiting } else { :both_said_yes }
 }
 
-fn send(step: Step, edit everyone: List<Friend>, host: TestClient) {
+// ## The server
+
+fn send(step: Step, edit everyone: List<Friend>, host: TestClient, model: Model) {
   (me, friend, other) =
     (copy everyone[step.who], copy everyone[step.friend], copy everyone[step.other])
+  seen = model.notes.first_where(note => step.concerns(note))?.reason else "A guess"
   match step.move {
     :choose => me.choose(friend)
     :dismiss => me.client.send(Server.matchmakers.dismiss(friend.id))
     :step_down => me.client.send(Server.browsing.step_down(friend.id))
-    :suggest => me.suggest(friend, other, "Why not?")
-    :withdraw =>
-      me.client.send(Server.suggesting.withdraw(friend.id, other.id, Seen.of("Why not?")))
+    :suggest => me.suggest(friend, other, step.reason)
+    :reword =>
+      _ = me.client.send(Server.suggesting.reword(friend.id, other.id, Edit.of(seen, step.reason)))
+    :withdraw => me.client.send(Server.suggesting.withdraw(friend.id, other.id, Seen.of(seen)))
+    :say_yes => me.answer(other, :yes)
+    :say_no => me.answer(other, :no)
     :rest | :resume => me.client.send(Server.my_profile.set_break(step.move is :rest))
+    :delete_profile => me.client.send(Server.my_profile.delete())
+    :write_profile => me.client.send(Server.my_profile.create(details_of(names[step.who])))
     :remove => host.send(Server.people.remove(me.id))
     :let_in => {
       host.send(Server.people.let_in(me.id))
       if me.offers() fails _ { everyone[step.who].client = signed_in(names[step.who]) }
     }
-    :rewrite => {
-      me.client.send(Server.my_profile.delete())
-      me.client.send(Server.my_profile.create(details_of("me")))
-    }
   }
 }
 
-test "the server makes just the introductions that the brief calls for" with scenarios {
+test "the server shows just the introductions and suggestions that the brief calls for"
+    with scenarios {
   set_time_limit(5m)
   seed = each(0..20)
   play(() => {
     host = signed_in("host")
     var everyone = names.map(name => single(name)), model = Model {}
-    var rng = random.new(u64(seed)), order = [0, 1, 2, 3, 4]
+    var rng = random.new(u64(seed)), order = [0, 1, 2, 3, 4], step_count = 0
 
-    // This goes on until seven of the ten couples have met. The model lists each both ways round.
-    while model.introduced.size < 14 {
+    // This goes on until seven of the ten couples have met.
+    while model.halves.size < 14 {
       rng.shuffle(edit order)
+      step_count += 1
       step = Step {
         move: moves[rng.below(moves.size)],
         who: order[0],
         friend: order[1],
         other: order[2],
+        reason: "Reason {step_count}",
       }
 
-      expect (send(step, edit everyone, host) fails _) != model.allows(step)
+      wait(1s)
+      expect (send(step, edit everyone, host, model) fails _) != model.allows(step)
       if not model.allows(step) { continue }
       model.apply(step)
-      expect_same_introductions(model, everyone)
+      expect host.send(Server.introductions.count()) * 2 == model.halves.size
+      for who, friend in everyone {
+        if model.removed.has(who) { continue }
+        expect_same_introductions(model, who, friend)
+        expect_same_suggestions(model, who, friend)
+      }
     }
   })
 }
 
-fn expect_same_introductions(model: Model, everyone: [Friend]) {
-  for who, friend in everyone {
-    if model.removed.has(who) { continue }
-    var expected = List<Text>()
-    for other, name in names {
-      if model.introduced.has((who, other)) { expected.push(name) }
-    }
+fn expect_same_introductions(model: Model, who: Int, friend: Friend) {
+  offers = friend.offers()
+  expect offers.size == model.halves.count((key, _) => key.0 == who)
+  for other, name in names {
+    half = model.halves.get((who, other)) else continue
+    offer = offers.first_where(it => it.other.name == name) else panic("an introduction is missing")
+    reasons = (offer.my_friends_reason, offer.their_friends_reason)
+    expect reasons == half.reasons or (half.may_swap and (reasons.1, reasons.0) == half.reasons)
 
-    expect friend.offers().map(it => it.other.name).sorted() == expected
+    stage = model.stage(who, other)
+    expect offer.stage == stage
+    expect offer.card?.about
+      == if stage is :to_answer | :waiting | :both_said_yes {
+        some("All about {name}.")
+      } else {
+        none
+      }
+
+    expect offer.contact == if stage is :both_said_yes { some("Ring {name}") } else { none }
+  }
+}
+
+fn expect_same_suggestions(model: Model, who: Int, friend: Friend) {
+  listed = friend.client.send(Server.suggesting.mine())
+  notes = model.notes.filter(note => note.author == who).reversed()
+  expect listed.map(it => Text(it.reason)) == notes.map(note => note.reason)
+  for at, note in notes {
+    (one, two) = note.couple
+    shown = (listed[at].friend.name, listed[at].other.name)
+    expect shown == (names[one], names[two]) or shown == (names[two], names[one])
+
+    is_chosen = model.acts_for(who, one) or model.acts_for(who, two)
+    expect listed[at].is_on_hold != (is_chosen and model.is_looking(one) and model.is_looking(two))
   }
 }
