@@ -39,7 +39,7 @@ The brief leaves these open. Each says what the app does today.
 - No two members share a name, whatever its capitals. The host can't let in a namesake until one of the two has changed theirs.
 - A matchmaker isn't asked first, but can step down.
 - A suggestion only counts for a side while its author is that single's matchmaker, and is in the circle. It counts again if they come back.
-- If more than two have suggested a couple, earlier suggestions are favored for the two reasons. Rewording or withdrawing one doesn't change an introduction that's been made.
+- If more than two have suggested a couple, the two reasons are those of the earliest two suggestions that are enough. Rewording or withdrawing one doesn't change an introduction that's been made.
 - Whom a single would like to meet only filters the browsing, and a matchmaker can turn that off.
 - A break hides a profile from matchmakers and holds new introductions. Those already made can still be answered.
 - If one says no, the other's introduction stays open until they answer too.

@@ -94,6 +94,28 @@ test "both singles get the two reasons as they were, and nobody else does" with 
   })
 }
 
+test "of three suggestions, the two earliest give the reasons, whoever joined first"
+    with scenarios {
+  play(() => {
+    (Cast { fay, gus, mo, .. }, cy, di) = (cast(), single("Cy"), single("Di"))
+    (one, other) = if each(true, false) { (cy, di) } else { (di, cy) }
+    for (matchmaker, reason) in [(copy mo, "First"), (copy fay, "Second"), (copy gus, "Third")] {
+      one.choose(matchmaker)
+      matchmaker.suggest(one, other, reason)
+      wait(1s)
+    }
+
+    // During a break, Gus changes sides, and Mo becomes a friend of both.
+    one.client.send(Server.my_profile.set_break(true))
+    one.client.send(Server.matchmakers.dismiss(gus.id))
+    other.choose(gus)
+    other.choose(mo)
+    one.client.send(Server.my_profile.set_break(false))
+    expect one.offers().map(it => (it.my_friends_reason, it.their_friends_reason))
+      == [("Second", "First")]
+  })
+}
+
 // ## Answers
 
 test "contact details are swapped after two yeses, and not before" with scenarios {

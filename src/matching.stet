@@ -98,7 +98,7 @@ fn State.due_for(self, couple: Couple, now: Moment) -> Introduction? {
 }
 
 // Finds two different people who have suggested the couple, one for each side. If there's a choice,
-// it favors the earlier suggestions.
+// it takes the earliest two that are enough.
 fn State.two_who_agree(self, couple: Couple) -> (Text, Text)? {
   claim if result is some((one, other)) { @agree(couple, one, other) }
 
@@ -110,34 +110,34 @@ fn State.two_who_agree(self, couple: Couple) -> (Text, Text)? {
   }
 
   suggesters = @suggesters(couple)
-  two_different(
-    suggesters.filter(id => @acts_for(id, couple.0)),
-    suggesters.filter(id => @acts_for(id, couple.1)),
-  )
+  for at, later in suggesters {
+    invariant every one in suggesters[..at] {
+      every other in suggesters[..at] { not @agree(couple, one, other) }
+    }
+
+    for done, earlier in suggesters[..at] {
+      invariant every id in suggesters[..done] {
+        not @agree(couple, id, later) and not @agree(couple, later, id)
+      }
+
+      if @can_pair(couple, earlier, later) { return (earlier, later) }
+      if @can_pair(couple, later, earlier) { return (later, earlier) }
+    }
+  }
+
+  none
 }
 
+fn State.can_pair(self, couple: Couple, for_first: Str, for_second: Str) -> Bool {
+  for_first != for_second and @acts_for(for_first, couple.0) and @acts_for(for_second, couple.1)
+}
+
+// They're in the order in which they suggested the couple.
 fn State.suggesters(self, couple: Couple) -> List<Text> {
   claim every id: Text { result.has(id) == @suggestions.has(key_of(couple, id)) }
 
   rows = @suggestions.all().under(couple).to_list()
   rows.sorted_by(((_, saved)) => saved.made_at).map(((key, _)) => key.2)
-}
-
-fn two_different(ones: [Text], others: [Text]) -> (Text, Text)? {
-  claim match result {
-    some((one, other)) => ones.has(one) and others.has(other) and one != other
-    none => every one in ones {
-      every other in others { one == other }
-    }
-  }
-
-  for one in ones {
-    for other in others {
-      if one != other { return (one, other) }
-    }
-  }
-
-  none
 }
 
 fn State.side_from(self, couple: Couple, matchmaker: Str) -> Side {
