@@ -1,13 +1,13 @@
 import calls { Edit, Seen }
 import server/access_test { Customer }
-import server/scenarios { anonymous }
+import server/scenarios { TestClient, anonymous }
 import server/two_worlds
 import ./account { joined, signed_in }
 import ./browsing
-import ./circle { Cast, cast, date, details_of, introduced_cast, member, single }
+import ./circle { Cast, Friend, cast, date, details_of, introduced_cast, member, single }
 import ./main { play }
 import ./people { invited }
-import ./photos { add_photo }
+import ./photos { add_photo, upload_of }
 import ./profile { Details }
 import ./introductions
 import ./my_profile
@@ -50,6 +50,15 @@ test "only a host can tell what a member's email address is" with scenarios {
   })
 }
 
+// two_worlds can't make up an upload, nor an answer for someone who has no introduction.
+fn try_photo_and_answer(outsiders: [TestClient], subject: Friend) {
+  for outsider in outsiders {
+    _ = outsider.get("/photos/{subject.id}")
+    _ = outsider.post_call(Server.photos.set(upload_of()))
+    _ = outsider.post_call(Server.introductions.answer(subject.id, :no))
+  }
+}
+
 test "nobody else can tell that a lone suggestion has been made" with scenarios {
   set_time_limit(5m)
   two_worlds.run(play, worlds => {
@@ -60,6 +69,8 @@ test "nobody else can tell that a lone suggestion has been made" with scenarios 
       () => fay.client.post_call(Server.suggesting.suggest(ann.id, bo.id, "Jazz")),
     )
     expect ann.answer(bo, :yes) fails _
+    add_photo(ann)
+    try_photo_and_answer([bo.client, gus.client, mo.client, host], ann)
   })
 }
 
@@ -87,13 +98,21 @@ test "an answer is hidden from the host, the matchmakers and a single who says n
   meant_to_tell: List<Str> = if bo_declines { [] } else { ["POST /_calls/introductions/answer"] }
   two_worlds.run(play, worlds => {
     (Cast { ann, bo, fay, .. }, host) = (introduced_cast(), signed_in("host"))
+    add_photo(ann)
     _ = worlds.secretly_either(
       owner: ann.client,
       outsiders: [copy bo.client, copy fay.client, host],
       () => ann.client.post_call(Server.introductions.answer(bo.id, :yes)),
       () => ann.client.post_call(Server.introductions.answer(bo.id, :no)),
     )
-    if bo_declines { bo.answer(ann, :no) }
+    add_photo(bo)
+    expect bo.client.get("/photos/{ann.id}").status() == 200
+    if bo_declines {
+      bo.answer(ann, :no)
+      expect bo.client.get("/photos/{ann.id}").status() == 404
+    }
+
+    try_photo_and_answer([fay.client, host], ann)
   }, except: meant_to_tell)
 }
 
@@ -102,6 +121,7 @@ test "a date of birth and contact details are hidden, even from someone who says
   set_time_limit(5m)
   two_worlds.run(play, worlds => {
     (Cast { ann, bo, fay, .. }, host) = (introduced_cast(), signed_in("host"))
+    add_photo(ann)
     secret = Details { ..details_of("Ann"), born: date("1992-11-30"), contact: "555 0199" }
     _ = worlds.secretly(
       owner: ann.client,
@@ -109,6 +129,7 @@ test "a date of birth and contact details are hidden, even from someone who says
       () => ann.client.post_call(Server.my_profile.update(Edit.of(details_of("Ann"), secret))),
     )
     bo.answer(ann, :yes)
+    try_photo_and_answer([bo.client, fay.client, host], ann)
   })
 }
 
@@ -123,6 +144,49 @@ test "only matchmakers can tell who is single" with scenarios {
     )
     bo.choose(ann)
     expect bo.answer(ann, :yes) fails _
+    _ = ann.client.post_call(Server.photos.set(upload_of()))
+    try_photo_and_answer([bo.client, host], ann)
+  })
+}
+
+test "neither the host nor a matchmaker can tell which couple was introduced" with scenarios {
+  set_time_limit(5m)
+  two_worlds.run(play, worlds => {
+    (Cast { ann, bo, fay, gus, .. }, cy, host) = (cast(), single("Cy"), signed_in("host"))
+    cy.choose(gus)
+    add_photo(bo)
+    fay.suggest(ann, bo)
+    fay.suggest(ann, cy)
+    _ = worlds.secretly_either(
+      owner: gus.client,
+      outsiders: [copy fay.client, host],
+      () => gus.client.post_call(Server.suggesting.suggest(bo.id, ann.id, "Jazz")),
+      () => gus.client.post_call(Server.suggesting.suggest(cy.id, ann.id, "Jazz")),
+    )
+    _ = fay.client.send(Server.suggesting.reword(ann.id, bo.id, Edit.of("A hunch.", "Soul")))
+    fay.client.send(Server.suggesting.withdraw(ann.id, cy.id, Seen.of("A hunch.")))
+    try_photo_and_answer([fay.client, copy host], bo)
+
+    // If the count left out those that have lapsed, removing someone would tell.
+    host.send(Server.people.remove(bo.id))
+    expect host.send(Server.introductions.count()) == 1
+    host.send(Server.people.let_in(bo.id))
+  })
+}
+
+test "nobody else can tell whom a single chose" with scenarios {
+  set_time_limit(5m)
+  two_worlds.run(play, worlds => {
+    (Cast { ann, bo, fay, gus, .. }, cy, host) = (cast(), member("Cy"), signed_in("host"))
+    add_photo(ann)
+    _ = worlds.secretly_either(
+      owner: ann.client,
+      outsiders: [copy bo.client, copy fay.client, host],
+      () => ann.client.post_call(Server.matchmakers.choose(gus.id)),
+      () => ann.client.post_call(Server.matchmakers.choose(cy.id)),
+    )
+    fay.suggest(ann, bo)
+    try_photo_and_answer([bo.client, fay.client, host], ann)
   })
 }
 

@@ -9,13 +9,11 @@ import ./my_profile
 const picture: [u8] = embed "fixtures/photo.png"
 
 pub fn add_photo(friend: Friend, bytes: [u8] = picture) {
-  upload = calls.Upload<1_000_000> {
-    client_file_name: "me.png",
-    client_content_type: "image/png",
-    bytes,
-  }
+  friend.client.send(Server.photos.set(upload_of(bytes)))
+}
 
-  friend.client.send(Server.photos.set(upload))
+pub fn upload_of(bytes: [u8] = picture) -> calls.Upload<1_000_000> {
+  calls.Upload<1_000_000> { client_file_name: "me.png", client_content_type: "image/png", bytes }
 }
 
 fn status_for(viewer: TestClient, owner: Friend) -> Int {
