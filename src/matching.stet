@@ -37,6 +37,8 @@ fn State.due_around(self, person_id: Str, now: Moment) -> Map<Couple, Introducti
 
   var due = Map<Couple, Introduction>()
   keys = @suggestions.all_with_key(it => it.involved, person_id).keys()
+
+  // The index finds a suggestion by any of its three people.
   prove every key: SuggestionKey {
     if @suggestions.has(key) and (person_id == key.0 or person_id == key.1 or person_id == key.2) {
       keys.has(key)
@@ -44,6 +46,7 @@ fn State.due_around(self, person_id: Str, now: Moment) -> Map<Couple, Introducti
   }
 
   for done, (first, second, _) in keys {
+    // All that it has found are due, and of the couples that it has looked at, it has missed none.
     invariant every couple, made in due { @is_due(couple, made) }
     invariant every key in keys[..done] {
       every one: Text {
@@ -54,16 +57,6 @@ fn State.due_around(self, person_id: Str, now: Moment) -> Map<Couple, Introducti
     }
 
     if @due_for((first, second), now) is some(made) { due[(first, second)] = made }
-  }
-
-  prove every couple: Couple {
-    every one: Text {
-      every other: Text {
-        if @is_owed(couple, one, other) and has_a_part(person_id, couple, one, other) {
-          keys.has((couple.0, couple.1, one)) or keys.has((couple.0, couple.1, other))
-        }
-      }
-    }
   }
 
   due

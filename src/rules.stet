@@ -79,7 +79,7 @@ fn State.justifies(self, couple: Couple, made: Introduction) -> Bool {
     and @is_free_to_meet(couple.1)
 }
 
-// This doesn't call `is_looking`, for the same reason as `agree` calls no helper.
+// This doesn't call `is_looking`, so that one slip can't change both the rule and the code.
 fn State.is_free_to_meet(self, id: Str) -> Bool {
   @people.get(id)?.standing == :member
     and @profiles.get(id) is some(profile)

@@ -85,10 +85,8 @@ pub fn my_friends_hide_secrets(one: State, other: State, user: User, now: Now) -
   proved require are_alike_to_matchmaker(one, other, user.id, now)
   claim result
 
-  proof cards_agree(one, other, user.id, now)
   member = Member { id: user.id }
   everyone = one.other_members(member)
-  prove identical(everyone, other.other_members(member))
   proof filter_same(
     everyone,
     it => one.acts_for(member.id, it.id),
@@ -146,6 +144,7 @@ pub fn my_list_hides_secrets(one: State, other: State, user: User, now: Now) -> 
   proved require are_alike_to_matchmaker(one, other, user.id, now)
   claim result
 
+  // Two walks of an index agree if they find the same rows, since each is in order.
   member = Member { id: user.id }
   (ones, others) = (one.own_suggestions(member), other.own_suggestions(member))
   proof same_members_sorted(ones, others, (a, b) => a.0 < b.0)
@@ -279,6 +278,7 @@ pub fn my_introductions_hide_secrets(
   proved require are_alike_to_single(one, other, user.id, now)
   claim result
 
+  // The two walks find the same couples in the same order.
   member = Member { id: user.id }
   (ones, others) = (one.own_introductions(member), other.own_introductions(member))
   prove every row in ones { known_part(other, row.0, user.id) is not none }
@@ -290,6 +290,7 @@ pub fn my_introductions_hide_secrets(
     identical(known_part(one, ones[i].0, user.id), known_part(other, ones[i].0, user.id))
   }
 
+  // Each offer is made from just the known part and a card.
   proof cards_agree(one, other, user.id, now)
   (one_offers, other_offers) = (one.offers(member, now), other.offers(member, now))
   prove every i in 0..ones.size { identical(one_offers[i], other_offers[i]) }
@@ -311,19 +312,12 @@ pub fn photos_hide_secrets(
     and are_alike_to_single(one, other, user.id, now)
   claim result
 
-  prove identical(
-    known_part(one, (user.id, id), user.id),
-    known_part(other, (user.id, id), user.id),
-  )
-  prove identical(
-    known_part(one, (id, user.id), user.id),
-    known_part(other, (id, user.id), user.id),
-  )
   first = outcome(() => photos.file_for(one, user, id))
   second = outcome(() => photos.file_for(other, user, id))
   proof_only(identical(first, second))
 }
 
+// No refusal tells me their answer, and nor does anything that I'm shown after saying no.
 pub fn answering_hides_secrets(
   edit one: State,
   edit other: State,
