@@ -7,6 +7,8 @@ The brief leaves these open. Each says what the app does today.
 - **Do singles learn who gave each reason?** No. The brief gives them the reasons, so each is from "a friend of yours" or "a friend of Sam's". A matchmaker may sign theirs.
 - **Does a matchmaker learn what came of a suggestion?** No, since an introduction would tell them that someone else had suggested it too. So a suggestion of a couple who have declined is taken like any other, and leads to nothing.
 - **Does a single learn the other's answer?** Only after saying yes themselves.
+- **May an age give away a birthday?** Today it can. No reply has a date of birth, but a matchmaker who looks every day sees when an age goes up, and can work the date out. Changing every age on the same day would stop that, but would show some ages wrong.
+- **May people guess from when things happen?** Today they can. If the count goes up just as the host lets someone back in, that person probably had a part in the introduction. A single who is introduced just as they choose a matchmaker, or who has only one, can tell whose reason it is.
 - **What if one person has two accounts?** The app takes them for two people, and takes a date of birth on trust. The host has to know whom they let in.
 
 ## Rules that must always hold

@@ -15,18 +15,29 @@ NOTES.md has the rules. In the code, start at src/state.stet, whose parts hold t
 - Only a matchmaker of one of the two suggests a couple, never with themselves in it, and nobody else changes that suggestion.
 - Only its owner changes a profile or chooses matchmakers, and the date of birth that they give makes them 18 or older.
 - Only a host lets someone in or removes them, and a host never becomes a member.
+- Every single and matchmaker was let in, and none is a host. Only a single has matchmakers, and a couple is only saved one way round. A new release also checks these of the rows that it starts on.
 
-It also shows that:
-- The search of one couple's suggestions never misses two matchmakers who agree. That it's run at each moment when it should be is only tested.
-- What a matchmaker browses doesn't depend on anyone else's suggestions. Neither that nor their list of suggestions depends on any introduction or answer.
-- The function that shows me an introduction gives nothing of the other's answer until I've said yes, and no contact details until we both have. That it's handed my introductions, the right way round, is only tested.
+It shows that the app does its job. These aren't checked again at run time:
+- No change leaves a couple without their introduction, if two matchmakers agree and both singles are looking. That holds from an empty circle onward, and says nothing of rows that another release saved.
+- A choice of matchmaker, a suggestion or an answer is accepted just when the rules allow it, and is saved as it was given. This stops at the functions in src/changes.stet, to which those exports pass their arguments.
+- I'm sent all of my introductions, each once, and nobody else's. Each has the two reasons the right way round and its true stage, and has the other's contact details just when we've both said yes and are both still taking part.
+- My list of suggestions has only my own.
+- A photo goes to just its owner, a matchmaker who could browse their profile, and a single who has been introduced to them and doesn't know it to be over. This stops at the function that picks the route's file.
 
-The proofs take Stet's store and accounts on trust.
+It shows that secrets are kept, by comparing one call's reply or refusal in any two circles that differ only in them (src/secrets.stet and src/host_secrets.stet):
+- No query of a member's, and no request for a photo, depends on anyone else's suggestions, introductions or date of birth, or on whom else a single has chosen. Nor does it depend on who gave the reasons for my introductions, on the other's answer until I've said yes, or on their contact details until we both have. It does depend on people's ages.
+- The same goes for the replies to suggesting, rewording, withdrawing, choosing and answering. None of the first four makes a secret show in my browsing or my list of suggestions, and saying no never shows me the other's answer.
+- The host's count is the number of introductions. Their list of people doesn't depend on any profile, choice, suggestion or introduction, and nor does the result of inviting, letting in or removing. This stops at the three functions by which src/people.stet's exports reach the tables.
+- A host, or someone who is waiting or removed, is refused every member's query but their own account, every photo, and every member's write that names another person. The refusal says nothing of the circle.
+
+Those proofs list today's calls by hand, so a new call isn't covered until it's added. They say nothing of timing or mail, or of a write that would copy its own caller's secret to where others may read it. NOTES.md has what can be guessed from what people are meant to see.
+
+All the proofs take Stet's store and accounts on trust, and say nothing of a call that panics.
 
 ## What's only tested
-Everything else, by `stet test --scripts`, including the page, the mail and who may read a profile or a photo.
-- src/model.tests has five members act at random, and compares their introductions with a plain model of the brief.
-- src/access.tests plays scenes with a secret and without it, and compares what outsiders are sent. That's what covers the host's view, and that a matchmaker's own list and saves give away nobody else's suggestion. It doesn't try every write in every scene, and never a photo's upload.
+Everything else, by `stet test --scripts`. That includes the page, the mail, who may browse whose profile, the hour at which a birthday counts, which two reasons are given when there are more, and that my list has all of my suggestions.
+- src/model.tests has five members choose, suggest, reword, answer, rest, leave and come back at random. After each step it compares a plain model of the brief with their introductions, reasons, stages, contact details and suggestions, and with the host's count.
+- src/access.tests plays scenes that differ in one secret on the whole server, and compares what outsiders are sent, including photos. The secrets are an email address, a suggestion, an answer, private details, who is single, which couple was introduced and whom a single chose. It doesn't try every write in every scene, and the gate lists those that it leaves out.
 
 These secrets are kept from the app's users. Whoever runs the machine can read its data, and its log says who made each kind of call.
 
