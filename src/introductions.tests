@@ -150,6 +150,27 @@ test "a declined couple isn't offered again, whatever starts afresh" with scenar
   })
 }
 
+test "a new profile isn't offered to someone whom its owner declined" with scenarios {
+  play(() => {
+    Cast { ann, bo, .. } = introduced_cast()
+    ann.answer(bo, :no)
+    ann.client.send(Server.my_profile.delete())
+    ann.client.send(Server.my_profile.create(details_of("the new Ann")))
+    expect bo.offers()[0] is Offer { stage: :lapsed, card: none, .. }
+  })
+}
+
+test "a new profile's contact details don't go to an old match" with scenarios {
+  play(() => {
+    Cast { ann, bo, .. } = introduced_cast()
+    ann.answer(bo, :yes)
+    bo.answer(ann, :yes)
+    ann.client.send(Server.my_profile.delete())
+    ann.client.send(Server.my_profile.create(details_of("the new Ann")))
+    expect bo.offers()[0] is Offer { stage: :lapsed, card: none, contact: none, .. }
+  })
+}
+
 test "nobody answers an introduction that isn't theirs, or that has lapsed" with scenarios {
   play(() => {
     Cast { ann, bo, .. } = introduced_cast()
