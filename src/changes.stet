@@ -147,7 +147,7 @@ pub fn State.remove_suggestion(edit self, tx: Tx, couple: Couple) {
 pub fn State.answer(edit self, edit tx: Tx, other_id: Str, answer: Answer) {
   spec me = old tx.user_id
   spec is_open = (old self).side_of(me, other_id) is some(side) and side.answer is none
-  claim succeeds == (is_open and @has_single(me) and @has_single(other_id))
+  claim succeeds == (is_open and (old self).are_both_here(me, other_id))
   claim if succeeds { @side_of(me, other_id)?.answer == answer }
 
   _ = @profile_to_change(tx)

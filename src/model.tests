@@ -57,7 +57,7 @@ fn Note.is_about(self, one: Int, two: Int) -> Bool {
 
 // One single's half of an introduction. If both matchmakers are friends of both singles, either
 // reason may be given as that of their own friend.
-data Half { reasons: (Text, Text), may_swap: Bool, answer: Answer? = none }
+data Half { reasons: (Text, Text), may_swap: Bool, answer: Answer? = none, is_over: Bool = false }
 
 data Model {
   removed: Set<Int> = Set(),
@@ -95,6 +95,7 @@ fn Model.allows(self, step: Step) -> Bool {
       and @is_single(other)
       and @halves.get((who, other)) is some(half)
       and half.answer is none
+      and not half.is_over
     :rest | :resume => @is_single(who)
     :write_profile => not @is_single(who)
     :dismiss | :step_down | :delete_profile | :remove | :let_in => true
@@ -121,6 +122,9 @@ fn Model.apply(edit self, step: Step) {
       _ = @without_profile.add(who)
       _ = @resting.swap_remove(who)
       for matchmaker in 0..names.size { _ = @chosen.swap_remove((who, matchmaker)) }
+      for (one, two), edit half in @halves {
+        if one == who or two == who { half.is_over = true }
+      }
     }
     :write_profile => _ = @without_profile.swap_remove(who)
     :remove => _ = @removed.add(who)
@@ -161,6 +165,7 @@ fn Model.stage(self, me: Int, them: Int) -> Stage {
   if mine == :no { return :you_said_no }
   if mine == :yes and theirs == :no { return :they_said_no }
   if not @is_single(me) or not @is_single(them) { return :lapsed }
+  if @halves.get((me, them))?.is_over == true { return :lapsed }
   if mine is none { return :to_answer }
   if theirs is none { :waiting } else { :both_said_yes }
 }

@@ -35,6 +35,11 @@ spec fn State.side_of(self, me: Str, them: Str) -> Side? {
   }
 }
 
+spec fn State.are_both_here(self, me: Str, them: Str) -> Bool {
+  couple = if me <= them { (me, them) } else { (them, me) }
+  @has_single(me) and @has_single(them) and not @is_over(couple)
+}
+
 pub spec fn State.has_every_offer_for(self, me: Str, offers: [Offer]) -> Bool {
   every id: Text {
     if @introductions.has((me, id)) or @introductions.has((id, me)) {
@@ -53,7 +58,7 @@ pub spec fn State.is_offer_for(self, me: Str, offer: Offer) -> Bool {
 
 spec fn State.shows(self, offer: Offer, me: Str, mine: Side, theirs: Side) -> Bool {
   them = offer.other.id
-  are_both_here = @has_single(me) and @has_single(them)
+  are_both_here = @are_both_here(me, them)
   is_match = are_both_here and mine.answer == :yes and theirs.answer == :yes
   is_stage_true = match offer.stage {
     :to_answer => are_both_here and mine.answer is none
@@ -88,7 +93,7 @@ pub spec fn State.photo_for(self, me: Str, them: Str) -> Photo? {
     and any friend: Text { @choices.has((friend, me)) and @is_free_to_meet(friend) }
   is_open = (@introductions.row((me, them)) is some(made) and is_open_for(made.first, made.second))
     or (@introductions.row((them, me)) is some(made) and is_open_for(made.second, made.first))
-  is_offered = is_open and @has_single(me) and @has_single(them)
+  is_offered = is_open and @are_both_here(me, them)
   if @has_member(me) and (me == them or is_browsing or is_offered) {
     @profiles.row(them)?.photo
   } else {

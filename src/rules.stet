@@ -139,6 +139,18 @@ fn without_answers(made: Introduction) -> Introduction {
   }
 }
 
+// This goes for every introduction. If only a declined one stayed over, that would tell the answer.
+spec fn nothing_reopens(before: State, after: State) -> Bool {
+  every couple: Couple {
+    if before.is_over(couple) { after.is_over(couple) }
+  }
+}
+
+// Whether they were introduced, and either has since deleted their profile.
+spec fn State.is_over(self, couple: Couple) -> Bool {
+  @introductions.has(couple) and not (@profiles.has(couple.0) and @profiles.has(couple.1))
+}
+
 fn only_own_answer(before: State, after: State, tx: Tx) -> Bool {
   after.introductions.all_changes(before.introductions, (couple, was, now) => {
     may_become(was?.first.answer, now?.first.answer, is_own: tx.user_id == couple.0)

@@ -124,8 +124,9 @@ pub State is saved_state.Stored {
     )
     proved require kept_answers
 
-    // This one is only proved, since checking it would mean searching again at every save.
+    // These are only proved, since checking them would mean searching again at every save.
     if not tx.skips_proof {
+      proved require nothing_reopens(before, after)
       proved require if before.is_valid() and before.leaves_nobody_waiting() {
         after.leaves_nobody_waiting()
       }
