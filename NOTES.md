@@ -23,7 +23,7 @@ The brief leaves these open. Each says what the app does today.
 ### Introductions
 1. I'm only introduced to someone when two different people have suggested us: one whom I chose, and one whom they chose. A friend of us both counts once, for either side.
 2. As soon as that's so, and neither of us is on a break, we both get the introduction and the two reasons.
-3. I'm never introduced to the same person twice, so a couple that has been declined is never offered again.
+3. I'm never introduced to the same person twice, so a couple that has been declined is never offered again. Deleting my profile ends my introductions for good, and none of them shows a later one.
 4. Only I can give my answer, and nobody can change it.
 5. Nobody learns my answer unless they've said yes to me, or gets my contact details unless we both have.
 
@@ -45,7 +45,8 @@ The brief leaves these open. Each says what the app does today.
 - Whom a single would like to meet only filters the browsing, and a matchmaker can turn that off.
 - A break hides a profile from matchmakers and holds new introductions. Those already made can still be answered.
 - If one says no, the other's introduction stays open until they answer too.
-- Deleting a profile lets its matchmakers go. Its introductions lapse, as do a removed member's, and pick up where they were if the person returns. A no is still remembered.
+- Deleting a profile lets its matchmakers go.
+- A removed member's introductions lapse, and pick up where they were if the host lets them back in.
 - A birthday counts from noon UTC, when it has begun everywhere. February 29 counts as March 1 in other years.
 - People are mailed when they're let in, chosen or introduced, and when their yes is returned. No mail names anyone, and none is sent for a no.
 - The page redraws a photo before sending it, which drops any record of where it was taken.

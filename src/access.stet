@@ -166,9 +166,9 @@ pub fn State.offers(self, member: Member, now: Moment) -> List<Offer> {
 
   rows = @own_introductions(member)
   offers = rows.map(((couple, made)) => if couple.0 == member.id {
-    @offer(member, couple.1, made.first, made.second, made.made_at, now)
+    @offer(member, couple.1, made.first, made.second, made, now)
   } else {
-    @offer(member, couple.0, made.second, made.first, made.made_at, now)
+    @offer(member, couple.0, made.second, made.first, made, now)
   })
 
   prove every i in 0..rows.size {
@@ -203,12 +203,13 @@ fn State.offer(
   other_id: Str,
   mine: Side,
   theirs: Side,
-  made_at: Moment,
+  made: Introduction,
   now: Moment,
 ) -> Offer {
   claim if result.contact is not none { mine.answer == :yes and theirs.answer == :yes }
 
-  stage = stage_for(mine.answer, theirs.answer, @is_single(member.id) and @is_single(other_id))
+  are_both_here = not made.is_outdated and @is_single(member.id) and @is_single(other_id)
+  stage = stage_for(mine.answer, theirs.answer, are_both_here)
   Offer {
     other: @named(member, other_id),
     stage,
@@ -216,7 +217,7 @@ fn State.offer(
     contact: if stage is :both_said_yes { @profiles.get(other_id)?.details.contact } else { none },
     my_friends_reason: mine.reason,
     their_friends_reason: theirs.reason,
-    made_at,
+    made_at: made.made_at,
   }
 }
 

@@ -49,6 +49,15 @@ pub fn State.add_profile(edit self, tx: Tx, take details: Details) {
   if @profiles.has(tx.user_id) { fail calls.invalid("You already have a profile.") }
   check_age(details, tx.now)
   @profiles.insert(tx.user_id, Profile { details })
+  outdated = @outdated_copies(Member { id: tx.user_id })
+  save_all(edit @introductions, outdated)
+}
+
+fn State.outdated_copies(self, member: Member) -> Map<Couple, Introduction> {
+  Map.of(
+    @own_introductions(member),
+    ((couple, made)) => (couple, Introduction { ..made, is_outdated: true }),
+  )
 }
 
 pub fn State.set_details(edit self, tx: Tx, take details: Details) {
@@ -147,16 +156,17 @@ pub fn State.remove_suggestion(edit self, tx: Tx, couple: Couple) {
 pub fn State.answer(edit self, edit tx: Tx, other_id: Str, answer: Answer) {
   spec me = old tx.user_id
   spec is_open = (old self).side_of(me, other_id) is some(side) and side.answer is none
-  claim succeeds == (is_open and (old self).are_both_here(me, other_id))
+  claim succeeds == (is_open and (old self).are_both_here(couple_of(me, other_id)))
   claim if succeeds { @side_of(me, other_id)?.answer == answer }
 
   _ = @profile_to_change(tx)
   couple = couple_of(tx.user_id, other_id)
   var made = @introductions.get(couple) else fail calls.not_found("You haven't been introduced.")
-  if not @is_single(other_id) { fail calls.invalid("They're no longer taking part.") }
+  has_lapsed = made.is_outdated or not @is_single(other_id)
 
   edit mine = if couple.0 == tx.user_id { made.first } else { made.second }
   if mine.answer is some(given) { fail calls.invalid("You've already said {given.name}.") }
+  if has_lapsed { fail calls.invalid("They're no longer taking part.") }
   mine.answer = answer
   @introductions.put(couple, made)
   if made.first.answer == :yes and made.second.answer == :yes {

@@ -10,8 +10,9 @@ pub type Answer = yes | no
 // One single's half. The reason is a copy, so it stays as it was when they were introduced.
 pub data Side { matchmaker: Text, reason: Text, answer: Answer? = none }
 
-// The sides are in the order of the couple's ids.
-pub data Introduction { first: Side, second: Side, made_at: Moment }
+// The sides are in the order of the couple's ids. It `is_outdated` once either of them has written
+// a new profile, in place of the one that was introduced.
+pub data Introduction { first: Side, second: Side, made_at: Moment, is_outdated: Bool = false }
 
 pub data IntroductionIndexes { single: store.Index<Text> }
 
@@ -22,8 +23,8 @@ pub IntroductionIndexes is store.Indexes<Couple, Introduction> {
   }
 }
 
-// How things stand, as far as one of the two may know. It has `lapsed` while either of them has no
-// profile, or isn't in the circle.
+// How things stand, as far as one of the two may know. It has `lapsed` while either of them isn't
+// in the circle, and for good once either has deleted their profile.
 pub type Stage = to_answer | waiting | both_said_yes | you_said_no | they_said_no | lapsed
 
 pub table stage_for(mine: Answer?, theirs: Answer?, are_both_here: Bool) -> Stage {

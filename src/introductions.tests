@@ -145,8 +145,8 @@ test "a declined couple isn't offered again, whatever starts afresh" with scenar
 
     expect ann.offers().map(it => it.stage) == [:you_said_no] and number_made() == 1
     expect ann.answer(bo, :yes) fails e and e.message == "You've already said no."
-    bo.answer(ann, :yes)
-    expect bo.offers()[0] is Offer { stage: :they_said_no, card: none, contact: none, .. }
+    expect bo.answer(ann, :yes) fails e and e.message == "They're no longer taking part."
+    expect bo.offers()[0] is Offer { stage: :lapsed, card: none, contact: none, .. }
   })
 }
 

@@ -35,9 +35,8 @@ spec fn State.side_of(self, me: Str, them: Str) -> Side? {
   }
 }
 
-spec fn State.are_both_here(self, me: Str, them: Str) -> Bool {
-  couple = if me <= them { (me, them) } else { (them, me) }
-  @has_single(me) and @has_single(them) and not @is_over(couple)
+spec fn State.are_both_here(self, couple: Couple) -> Bool {
+  @has_single(couple.0) and @has_single(couple.1) and not @is_over(couple)
 }
 
 pub spec fn State.has_every_offer_for(self, me: Str, offers: [Offer]) -> Bool {
@@ -51,14 +50,14 @@ pub spec fn State.has_every_offer_for(self, me: Str, offers: [Offer]) -> Bool {
 // Whether this is one of my introductions, seen from my side.
 pub spec fn State.is_offer_for(self, me: Str, offer: Offer) -> Bool {
   (@introductions.row((me, offer.other.id)) is some(made)
-      and @shows(offer, me, made.first, made.second))
+      and @shows(offer, (me, offer.other.id), made.first, made.second))
     or (@introductions.row((offer.other.id, me)) is some(made)
-      and @shows(offer, me, made.second, made.first))
+      and @shows(offer, (offer.other.id, me), made.second, made.first))
 }
 
-spec fn State.shows(self, offer: Offer, me: Str, mine: Side, theirs: Side) -> Bool {
+spec fn State.shows(self, offer: Offer, couple: Couple, mine: Side, theirs: Side) -> Bool {
   them = offer.other.id
-  are_both_here = @are_both_here(me, them)
+  are_both_here = @are_both_here(couple)
   is_match = are_both_here and mine.answer == :yes and theirs.answer == :yes
   is_stage_true = match offer.stage {
     :to_answer => are_both_here and mine.answer is none
@@ -91,9 +90,8 @@ spec fn State.shows(self, offer: Offer, me: Str, mine: Side, theirs: Side) -> Bo
 pub spec fn State.photo_for(self, me: Str, them: Str) -> Photo? {
   is_browsing = @is_free_to_meet(them)
     and any friend: Text { @choices.has((friend, me)) and @is_free_to_meet(friend) }
-  is_open = (@introductions.row((me, them)) is some(made) and is_open_for(made.first, made.second))
-    or (@introductions.row((them, me)) is some(made) and is_open_for(made.second, made.first))
-  is_offered = is_open and @are_both_here(me, them)
+  is_offered = (@introductions.row((me, them)) is some(made) and is_open_for(made.first, made.second) and @are_both_here((me, them)))
+    or (@introductions.row((them, me)) is some(made) and is_open_for(made.second, made.first) and @are_both_here((them, me)))
   if @has_member(me) and (me == them or is_browsing or is_offered) {
     @profiles.row(them)?.photo
   } else {

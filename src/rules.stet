@@ -123,19 +123,20 @@ spec fn State.is_owed(self, couple: Couple, for_first: Str, for_second: Str) -> 
 
 pub proof fn new_state_leaves_nobody_waiting() { claim State {}.leaves_nobody_waiting() }
 
-// A couple has only one possible key. The row under it is never removed, and only gains answers.
+// A couple has only one possible key. The row under it is never removed or made afresh.
 fn offered_only_once(before: State, after: State) -> Bool {
   after.introductions.all_changes(before.introductions, (couple, was, now) => {
     earlier = was else return couple.0 < couple.1
-    now is some(later) and without_answers(later) == without_answers(earlier)
+    now is some(later) and as_first_made(later) == as_first_made(earlier)
   })
 }
 
-fn without_answers(made: Introduction) -> Introduction {
+fn as_first_made(made: Introduction) -> Introduction {
   Introduction {
     ..made,
     first: Side { ..made.first, answer: none },
     second: Side { ..made.second, answer: none },
+    is_outdated: false,
   }
 }
 
@@ -148,7 +149,19 @@ spec fn nothing_reopens(before: State, after: State) -> Bool {
 
 // Whether they were introduced, and either has since deleted their profile.
 spec fn State.is_over(self, couple: Couple) -> Bool {
-  @introductions.has(couple) and not (@profiles.has(couple.0) and @profiles.has(couple.1))
+  @introductions.row(couple) is some(made) and (made.is_outdated or @lacks_a_profile(couple))
+}
+
+fn State.lacks_a_profile(self, couple: Couple) -> Bool {
+  not @profiles.has(couple.0) or not @profiles.has(couple.1)
+}
+
+fn only_deleting_ends_one(before: State, after: State) -> Bool {
+  after.introductions.all_changes(before.introductions, (couple, was, now) => {
+    earlier = was else return now?.is_outdated != true
+    now?.is_outdated == earlier.is_outdated
+      or (now?.is_outdated == true and before.lacks_a_profile(couple))
+  })
 }
 
 fn only_own_answer(before: State, after: State, tx: Tx) -> Bool {

@@ -118,6 +118,12 @@ pub State is saved_state.Stored {
     kept_once = tx.keeps_rule("no couple is offered twice", offered_only_once(before, after))
     proved require kept_once
 
+    kept_open = tx.keeps_rule(
+      "only deleting a profile ends an introduction, and that's for good",
+      only_deleting_ends_one(before, after),
+    )
+    proved require kept_open
+
     kept_answers = tx.keeps_rule(
       "only a single gives their answer, and it never changes",
       only_own_answer(before, after, tx),

@@ -179,6 +179,26 @@ test "a couple isn't offered again the other way round" {
   expect not couples_are_in_order(before, after)
 }
 
+fn force_outdated(edit db: State, is_outdated: Bool) {
+  _ = db.introductions.update(("ann", "bo"), made => { made.is_outdated = is_outdated })
+}
+
+test "only deleting a profile ends an introduction, and that's for good" {
+  rule = "only deleting a profile ends an introduction, and that's for good"
+  var before = introduced()
+  expect broken_by("ann", before, db => force_outdated(edit db, true)) == rule
+  expect broken_by("mo", suggested(), db => {
+    force_introduction(edit db, "fay", "gus")
+    force_outdated(edit db, true)
+  }) == rule
+
+  before.profiles.remove("ann")
+  _ = before.choices.remove_range(:under("ann"))
+  expect broken_by("ann", before, db => force_outdated(edit db, true)) is none
+  force_outdated(edit before, true)
+  expect broken_by("ann", before, db => force_outdated(edit db, false)) == rule
+}
+
 fn force_answers(edit db: State, anns: Answer?, bos: Answer?) {
   _ = db.introductions.update(("ann", "bo"), made => {
     made.first.answer = anns

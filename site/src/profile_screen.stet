@@ -56,7 +56,7 @@ view Availability(own: OwnProfile) {
 }
 
 fn delete_profile() {
-  detail = "Nobody will be able to read it or suggest you. You can still be a matchmaker."
+  detail = "Your introductions will end for good, even if you write another profile. To keep them, take a break instead. You can still be a matchmaker."
   if await dialog.confirm("Delete your profile?", detail, accept: "Delete", is_destructive: true) {
     await Server.my_profile.delete()
   }
