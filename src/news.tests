@@ -1,6 +1,6 @@
 import server/scenarios { Checkpoint, checkpoint, last_as_reply, wait }
 import ./account { address_of, joined, signed_in }
-import ./circle { Cast, cast, introduced_cast, single }
+import ./circle { Cast, cast, introduced_cast, member, single }
 import ./main { play }
 import ./matchmakers
 import ./people { id_of }
@@ -57,5 +57,18 @@ test "someone hears once that they're in, and once that they've been chosen" wit
 
     expect mail_to("Wes", since).sorted()
       == ["A friend has chosen you as their matchmaker.", "The host has let you into the circle."]
+  })
+}
+
+test "choosing and dismissing a friend over and over mails them once" with scenarios {
+  play(() => {
+    (ann, fay) = (single("Ann"), member("Fay"))
+    since = once_mail_has_gone()
+    for _ in 0..20 {
+      ann.choose(fay)
+      ann.client.send(Server.matchmakers.dismiss(fay.id))
+    }
+
+    expect mail_to("Fay", since).size == 1
   })
 }
