@@ -1,8 +1,11 @@
-import server/scenarios { Checkpoint, checkpoint, last_as_reply, wait }
+import random
+import server/scenarios { Checkpoint, checkpoint, kill, last_as_reply, start, wait }
 import ./account { address_of, joined, signed_in }
-import ./circle { Cast, cast, introduced_cast, member, single }
+import ./browsing
+import ./circle { Cast, Friend, cast, details_of, introduced_cast, member, single }
 import ./main { play }
 import ./matchmakers
+import ./my_profile
 import ./people { id_of }
 
 // The first line of each mail that they've been sent.
@@ -70,5 +73,62 @@ test "choosing and dismissing a friend over and over mails them once" with scena
     }
 
     expect mail_to("Fay", since).size == 1
+  })
+}
+
+// Each of these can be undone by another, and so done any number of times.
+type Toggle =
+  | choose
+  | dismiss
+  | step_down
+  | start_afresh
+  | rest_and_resume
+  | remove_and_let_in
+  | restart
+
+fn toggle(step: Toggle, friend: Friend, fay: Friend) {
+  match step {
+    :choose => friend.choose(fay)
+    :dismiss => friend.client.send(Server.matchmakers.dismiss(fay.id))
+    :step_down => signed_in("Fay").send(Server.browsing.step_down(friend.id))
+    :start_afresh => {
+      friend.client.send(Server.my_profile.delete())
+      friend.client.send(Server.my_profile.create(details_of("someone")))
+    }
+    :rest_and_resume => for is_on_break in [true, false] {
+      friend.client.send(Server.my_profile.set_break(is_on_break))
+    }
+    :remove_and_let_in => {
+      host = signed_in("host")
+      host.send(Server.people.remove(fay.id))
+      host.send(Server.people.let_in(fay.id))
+    }
+    :restart => {
+      kill()
+      start([])
+    }
+  }
+}
+
+test "a member is mailed once a day by each person who chooses them or lets them in"
+    with scenarios {
+  set_time_limit(2m)
+  seed = each(0..6)
+  play(() => {
+    (singles, fay) = ([single("Ann"), single("Bo")], member("Fay"))
+    var rng = random.new(u64(seed))
+    for _ in 0..2 {
+      for it in singles { toggle(:dismiss, it, fay) }
+      wait(24h)
+      since = checkpoint()
+      var senders = Set<Text>()
+      for _ in 0..25 {
+        (step, friend) = (Toggle.all[rng.below(Toggle.all.size)], singles[rng.below(2)])
+        toggle(step, friend, fay)
+        if step is :choose { _ = senders.add(friend.id) }
+        if step is :remove_and_let_in { _ = senders.add("the host") }
+        expect mail_to("Fay", since).size == senders.size
+      }
+    }
   })
 }
