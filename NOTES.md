@@ -48,5 +48,5 @@ The brief leaves these open. Each says what the app does today.
 - Deleting a profile lets its matchmakers go.
 - A removed member's introductions lapse, and pick up where they were if the host lets them back in.
 - A birthday counts from noon UTC, when it has begun everywhere. February 29 counts as March 1 in other years.
-- People are mailed when they're let in, chosen or introduced, and when their yes is returned. No mail names anyone, and none is sent for a no.
+- People are mailed when they're let in, chosen or introduced, and when their yes is returned. No mail names anyone, and none is sent for a no. Being let in or chosen again by the same person within a day sends no second mail.
 - The page redraws a photo before sending it, which drops any record of where it was taken.

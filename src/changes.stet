@@ -24,7 +24,7 @@ pub fn State.set_standing(edit self, _host: Staff, edit tx: Tx, id: Str, standin
   person = @people.get(id) else fail calls.not_found("There's no such person.")
   if person.standing is not :host { @put_person(id, Person { ..person, standing }) }
   if person.standing is :waiting | :removed and standing is :member {
-    news.tell(edit tx, id, :let_in)
+    @tell_once_a_day(edit tx, id, :let_in)
   }
 
   @introduce_around(edit tx, id)
@@ -106,7 +106,7 @@ pub fn State.add_choice(edit self, edit tx: Tx, friend_id: Str) {
   if not @is_member(friend_id) { fail calls.not_found("They aren't in the circle.") }
   if @choices.has((tx.user_id, friend_id)) { return }
   @choices.insert((tx.user_id, friend_id), Choice { made_at: tx.now })
-  news.tell(edit tx, friend_id, :chosen)
+  @tell_once_a_day(edit tx, friend_id, :chosen)
   @introduce_around(edit tx, friend_id)
 }
 
@@ -172,4 +172,14 @@ pub fn State.answer(edit self, edit tx: Tx, other_id: Str, answer: Answer) {
   if made.first.answer == :yes and made.second.answer == :yes {
     news.tell(edit tx, other_id, :both_said_yes)
   }
+}
+
+// ## Mail
+
+// For news of a change that can be undone and made again, which could otherwise flood a mailbox.
+fn State.tell_once_a_day(edit self, edit tx: Tx, person_id: Str, what: news.News) {
+  key = (tx.user_id, Text(person_id))
+  if @last_mailed.get(key) is some(mailed_at) and tx.now < mailed_at + 24h { return }
+  @last_mailed.put(key, tx.now)
+  news.tell(edit tx, person_id, what)
 }

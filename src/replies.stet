@@ -90,8 +90,12 @@ spec fn State.shows(self, offer: Offer, couple: Couple, mine: Side, theirs: Side
 pub spec fn State.photo_for(self, me: Str, them: Str) -> Photo? {
   is_browsing = @is_free_to_meet(them)
     and any friend: Text { @choices.has((friend, me)) and @is_free_to_meet(friend) }
-  is_offered = (@introductions.row((me, them)) is some(made) and is_open_for(made.first, made.second) and @are_both_here((me, them)))
-    or (@introductions.row((them, me)) is some(made) and is_open_for(made.second, made.first) and @are_both_here((them, me)))
+  is_offered = (@introductions.row((me, them)) is some(made)
+      and is_open_for(made.first, made.second)
+      and @are_both_here((me, them)))
+    or (@introductions.row((them, me)) is some(made)
+      and is_open_for(made.second, made.first)
+      and @are_both_here((them, me)))
   if @has_member(me) and (me == them or is_browsing or is_offered) {
     @profiles.row(them)?.photo
   } else {

@@ -48,6 +48,9 @@ pub type State {
 
   introductions: store.Table<Couple, Introduction, store.InMemory, IntroductionIndexes> =
     store.Table(),
+
+  // By who caused the mail, and then who was sent it.
+  last_mailed: store.Table<(Text, Text), Moment> = store.Table(),
 }
 
 pub State is store.Tables
@@ -73,7 +76,8 @@ pub State is saved_state.Stored {
   // also has `stet prove` show that no mutation can break its rule.
   fn rules(before: State, after: State, edit tx: Tx) {
     // A new table won't compile until it's listed here, which is a reminder to give it a rule.
-    State { people: _, profiles: _, choices: _, suggestions: _, introductions: _ } = after
+    State { people: _, profiles: _, choices: _, suggestions: _, introductions: _, last_mailed: _ } =
+      after
 
     kept_standings = tx.keeps_rule(
       "only a host lets someone in or removes them",
