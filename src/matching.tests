@@ -4,23 +4,23 @@
 import sim
 import ./circle { date, details_of }
 
-// Ann has chosen everyone, and each has suggested her to all the rest. Nobody is due, since nobody
-// else has a matchmaker.
-fn crowd_around_ann(size: Int) -> State {
+// The friend has chosen everyone, and each has suggested them to the first few of the rest. Nobody
+// is due, since nobody else has a matchmaker. The newcomer has no part in it yet.
+fn crowd_around(friend: Str, size: Int, suggested: Int) -> State {
   var db = State {}
   ids = List.filled_by(size, i => "m{i}")
-  for id in ids + ["ann"] {
+  for id in ids + [Text(friend), "newcomer"] {
     db.people.put(id, Person { name: id, standing: :member })
     db.profiles.put(id, Profile { details: details_of(id) })
   }
 
+  saved = Suggestion { reason: "Why not?", made_at: Moment.epoch() }
   for id in ids {
-    db.choices.put(("ann", id), Choice { made_at: Moment.epoch() })
-    for other in ids.filter(it => it != id) {
-      db.suggestions.put(("ann", other, id), Suggestion {
-        reason: "Why not?",
-        made_at: Moment.epoch(),
-      })
+    db.choices.put((friend, id), Choice { made_at: Moment.epoch() })
+    for other in ids[..suggested] {
+      if other != id {
+        db.suggestions.put(key_of(couple_of(friend, other), id), saved)
+      }
     }
   }
 
@@ -39,7 +39,32 @@ fn work_per_suggestion(
 
 test "ending a break takes no more work for each suggestion when there are more" {
   work = [10, 20].map(size => {
-    work_per_suggestion(crowd_around_ann(size), "ann", (db, tx) => db.set_break(edit tx, false))
+    work_per_suggestion(
+      crowd_around("ann", size, size),
+      "ann",
+      (db, tx) => db.set_break(edit tx, false),
+    )
+  })
+
+  expect 0 < work[1] < work[0] * 5 / 4
+}
+
+test "no search for couples who are due grows faster than the suggestions" {
+  friend = each("ann", "zoe")  // the first of each couple, or the second
+  (is_one_couple, kind) = (each(true, false), each(0..4))
+  work = [10, 30].map(size => {
+    crowd = crowd_around(friend, size, if is_one_couple { 1 } else { size })
+    match kind {
+      0 => work_per_suggestion(crowd, friend, (db, tx) => db.set_break(edit tx, false))
+      1 => work_per_suggestion(crowd, friend, (db, tx) => {
+        db.dismiss(tx, "m1")
+        db.add_choice(edit tx, "m1")
+      })
+      2 => work_per_suggestion(crowd, "m1", (db, tx) => {
+        db.add_suggestion(edit tx, friend, "newcomer", "A hunch.")
+      })
+      else => work_per_suggestion(crowd, "host", (db, tx) => db.introduce_around(edit tx, "m1"))
+    }
   })
 
   expect 0 < work[1] < work[0] * 5 / 4
