@@ -45,18 +45,19 @@ fn State.due_around(self, person_id: Str, now: Moment) -> Map<Couple, Introducti
     }
   }
 
-  for done, (first, second, _) in keys {
+  couples = Set.of(keys.map(key => (key.0, key.1)))
+  for couple in couples {
     // All that it has found are due, and of the couples that it has looked at, it has missed none.
-    invariant every couple, made in due { @is_due(couple, made) }
-    invariant every key in keys[..done] {
+    invariant every found, made in due { @is_due(found, made) }
+    invariant every seen in couples {
       every one: Text {
         every other: Text {
-          if @is_owed((key.0, key.1), one, other) { due.has((key.0, key.1)) }
+          if not _rest.has(seen) and @is_owed(seen, one, other) { due.has(seen) }
         }
       }
     }
 
-    if @due_for((first, second), now) is some(made) { due[(first, second)] = made }
+    if @due_for(couple, now) is some(made) { due[couple] = made }
   }
 
   due
@@ -104,22 +105,28 @@ fn State.two_who_agree(self, couple: Couple) -> (Text, Text)? {
   }
 
   suggesters = @suggesters(couple)
+  var for_first: Text? = none, for_second: Text? = none  // the earliest on each side
   for at, later in suggesters {
     invariant every one in suggesters[..at] {
       every other in suggesters[..at] { not @agree(couple, one, other) }
     }
 
-    for done, earlier in suggesters[..at] {
-      invariant every id in suggesters[..done] {
-        not @agree(couple, id, later) and not @agree(couple, later, id)
-      }
+    invariant @is_pick_of(for_first, suggesters[..at], couple.0)
+    invariant @is_pick_of(for_second, suggesters[..at], couple.1)
 
-      if @can_pair(couple, earlier, later) { return (earlier, later) }
-      if @can_pair(couple, later, earlier) { return (later, earlier) }
-    }
+    if for_first is some(earlier) and @can_pair(couple, earlier, later) { return (earlier, later) }
+    if for_second is some(earlier) and @can_pair(couple, later, earlier) { return (later, earlier) }
+    if for_first is none and @acts_for(later, couple.0) { for_first = later }
+    if for_second is none and @acts_for(later, couple.1) { for_second = later }
   }
 
   none
+}
+
+// Whether `pick` is one of these people who acts for the single, or is none because nobody does.
+spec fn State.is_pick_of(self, pick: Text?, ids: [Text], single: Str) -> Bool {
+  id = pick else return every other in ids { not @acts_for(other, single) }
+  ids.has(id) and @acts_for(id, single)
 }
 
 fn State.can_pair(self, couple: Couple, for_first: Str, for_second: Str) -> Bool {
