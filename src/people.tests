@@ -92,6 +92,14 @@ test "no two members share a name" with scenarios, test_tabs {
   })
 }
 
+test "nobody passes for another member by adding a space" with scenarios {
+  play(() => {
+    (_, (mal, _)) = (invited("Fay Cole"), invited("Mal"))
+    expect mal.send(Server.account.rename(Edit.of("Mal", "Fay  Cole"))) fails e
+      and e.message.contains("already called")
+  })
+}
+
 test "a host can remove another, but not themselves, and stays a host" with scenarios {
   play(() => {
     ((ann, ann_id), first) = (invited("Ann", :host), signed_in("host"))
