@@ -100,6 +100,52 @@ test "nobody passes for another member by adding a space" with scenarios {
   })
 }
 
+// Spaces of several widths, line breaks, joiners, direction marks, fillers and a control character.
+const unseen = " \t\n\u{a0}\u{200a}\u{3000}\u{ad}\u{34f}\u{200b}\u{200c}\u{200d}\u{200e}\u{2060}\u{2800}\u{3164}\u{fe0f}\u{feff}\u{1}"
+
+fn disguises_of_fay() -> List<Text> {
+  // The first is drawn from right to left, and the second has a mathematical letter.
+  var disguises: List<Text> = ["\u{202e}eloC yaF", "\u{1d5a5}ay Cole"]
+  for c in unseen.chars {
+    disguises += ["{c}Fay Cole", "Fay{c}Cole", "Fay {c}Cole", "Fay Co{c}le", "Fay Cole{c}"]
+  }
+
+  disguises
+}
+
+test "a name that only differs by what can't be seen gets into the circle by no route"
+    with scenarios {
+  set_time_limit(2m)
+  play(() => {
+    (_, (mal, _), wes, host) =
+      (invited("Fay Cole"), invited("Mal"), joined("Wes"), signed_in("host"))
+    for name in disguises_of_fay() {
+      expect mal.send(Server.account.rename(Edit.of("Mal", name))) fails e and e.kind is :invalid
+      expect host.send(Server.people.invite(name, "new@example.com", :member)) fails e
+        and e.kind is :invalid
+
+      renaming = Server.account.rename(Edit.of(wes.send(Server.account.me()).name, name))
+      if wes.post_call(renaming).status() == 200 {
+        expect host.send(Server.people.let_in(id_of(host, "Wes"))) fails e and e.kind is :invalid
+      }
+    }
+
+    joining =
+      Server.account.join(disguises_of_fay()[0], "new@example.com", "a-password", true, none)
+    expect anonymous().send(joining) fails e and e.kind is :invalid
+  })
+}
+
+test "names that can be told apart are all accepted, in any script" with scenarios {
+  play(() => {
+    (_, (bo, _)) = (invited("Fay Cole"), invited("Bo"))
+    for name in ["Fay Côle", "Faye Cole ", "Fay O'Cole-Li", "山田\u{3000}花子", "علی\u{200c}رضا"] {
+      _ = bo.send(Server.account.rename(Edit.of(bo.send(Server.account.me()).name, name)))
+      expect bo.send(Server.account.me()).name == name
+    }
+  })
+}
+
 test "a host can remove another, but not themselves, and stays a host" with scenarios {
   play(() => {
     ((ann, ann_id), first) = (invited("Ann", :host), signed_in("host"))
