@@ -38,7 +38,7 @@ The brief leaves these open. Each says what the app does today.
 
 ## Other rules that a user would notice
 - Whoever asks to join has to say that they're 18 or older. The host vouches for anyone whom they invite.
-- No two members share a name, whatever its capitals. The host can't let in a namesake until one of the two has changed theirs.
+- No two members share a name, whatever its capitals or spacing, and a name with a hidden character is refused. The host can't let in a namesake until one of the two has changed theirs.
 - A matchmaker isn't asked first, but can step down.
 - A suggestion only counts for a side while its author is that single's matchmaker, and is in the circle. It counts again if they come back.
 - If more than two have suggested a couple, the two reasons are those of the earliest two suggestions that are enough. Rewording or withdrawing one doesn't change an introduction that's been made.

@@ -11,11 +11,13 @@ pub fn State.add_invitee(edit self, _host: Staff, id: Str, name: Name, role: Rol
     fail calls.invalid("They're already invited. To start again, uninvite them.", field: "email")
   }
 
+  check_visible(name)
   @put_person(id, Person { name, standing: if role is :host { :host } else { :member } })
 }
 
 pub fn State.rename(edit self, tx: Tx, name: Name) {
   person = @people.get(tx.user_id) else fail calls.not_found()
+  check_visible(name)
   @put_person(tx.user_id, Person { ..person, name })
 }
 
@@ -32,8 +34,8 @@ pub fn State.set_standing(edit self, _host: Staff, edit tx: Tx, id: Str, standin
 
 // Someone who is waiting may have any name, or they could use this to find out who is a member.
 fn State.put_person(edit self, id: Str, take person: Person) {
-  namesake = @people.find(it => it.member_name, unicode.name_key(person.name))
-  if person.standing is :member and namesake is some((other_id, _)) and other_id != id {
+  namesakes = @people.all_with_key(it => it.member_likeness, likeness(person.name)).keys()
+  if person.standing is :member and namesakes.any(other_id => other_id != id) {
     fail calls.invalid(
       "Another member is already called {person.name}. One of the two needs a fuller name, so that friends can tell them apart."
     )

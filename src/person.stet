@@ -1,10 +1,30 @@
 // What's saved about everyone who has an account.
+import calls
 import unicode
+import server/account
 import server/store
 
 // A form shows the message that follows each `where`.
 pub type Name = Text
   where not it.is_blank() and it.char_count() <= 60, "Enter a name of up to 60 characters."
+
+// This isn't part of the type, so that a name that's already saved can still be read.
+pub fn check_visible(name: Name) {
+  if not unicode.words(name).all(word => account.is_visible_name(word)) {
+    fail calls.invalid("That name has a hidden character. Try typing it afresh.")
+  }
+}
+
+// Two names have the same likeness if they differ only in capitals, spacing, typeface or characters
+// that can't be seen.
+pub fn likeness(name: Str) -> Text {
+  unicode.name_key(unicode.split_where(unicode.nfkc(name), is_unseen).join(""))
+}
+
+fn is_unseen(c: Char) -> Bool {
+  blank_braille = '\u{2800}'
+  c == ' ' or c == blank_braille or not unicode.is_printable(c) or unicode.is_default_ignorable(c)
+}
 
 // Only a member takes part in the matchmaking.
 pub type Standing = waiting | member | removed | host
@@ -14,11 +34,15 @@ pub data Person { name: Name, standing: Standing }
 // All that any member may know of another.
 pub data Named { key id: Text, name: Text }
 
-pub data PersonIndexes { member_name: store.Index<Text> }
+pub data PersonIndexes { member_name: store.Index<Text>, member_likeness: store.Index<Text> }
 
 pub PersonIndexes is store.Indexes<Text, Person> {
   // Singles choose their matchmakers by name, so no two members may share one.
   fn add_keys(edit self, _id: Text, person: Person) {
-    if person.standing is :member { @member_name.add_unique(unicode.name_key(person.name)) }
+    if person.standing is not :member { return }
+    @member_name.add_unique(unicode.name_key(person.name))
+
+    // If this were unique, two look-alikes that are already saved would stop the server starting.
+    @member_likeness.add(likeness(person.name))
   }
 }

@@ -11,7 +11,6 @@ part host_secrets  // the same for a host, and for anyone who isn't in the circl
 
 import calls
 import error
-import unicode
 import server/backend { Now, Staff, User }
 import server/members
 import server/saved_state { Tx }
@@ -26,7 +25,7 @@ import ./matchmakers
 import ./my_profile
 import ./news
 import ./people
-import ./person { Name, Named, Person, PersonIndexes, Standing }
+import ./person { Name, Named, Person, PersonIndexes, Standing, check_visible, likeness }
 import ./photos
 import ./profile { Card, Details, Photo, Profile }
 import ./roles { Role }
