@@ -1,5 +1,5 @@
 import calls { Edit }
-import test_tabs { css, open_tab }
+import test_tabs { BrowserTab, css, open_tab }
 import server/scenarios { TestClient, anonymous, becomes_true, checkpoint }
 import ./account { address_of, join_by_form, joined, mailed_code, signed_in }
 import ./main { play }
@@ -155,4 +155,19 @@ test "a host can remove another, but not themselves, and stays a host" with scen
     ann.send(Server.people.let_in(id_of(ann, "host")))
     expect signed_in("host").send(Server.account.me()).standing is :host
   })
+}
+
+test "an invitation that a removed host left behind shows that it's for a host"
+    with scenarios, test_tabs {
+  play(() => {
+    ((hal, hal_id), first) = (invited("Hal", :host), signed_in("host"))
+    hal.send(Server.people.invite("Zed", "zed@example.com", :host))
+    first.send(Server.people.remove(hal_id))
+    expect row_of(first.open_tab("/people"), "Zed").contains("host")
+  })
+}
+
+fn row_of(door: BrowserTab, name: Str) -> Text {
+  rows = door.texts(css("tbody tr"))
+  copy (rows.first_where(row => row.contains(address_of(name))) else panic("not listed"))
 }
