@@ -171,3 +171,22 @@ fn row_of(door: BrowserTab, name: Str) -> Text {
   rows = door.texts(css("tbody tr"))
   copy (rows.first_where(row => row.contains(address_of(name))) else panic("not listed"))
 }
+
+test "a row says host just if its account would have a host's powers" with scenarios, test_tabs {
+  (role, status) =
+    (each(Role.member, Role.host), each(Status.invited, Status.member, Status.removed))
+  play(() => {
+    (host, since) = (signed_in("host"), checkpoint())
+    host.send(Server.people.invite("Zed", "zed@example.com", role))
+    accepting = Server.reset.set_password(mailed_code("Zed", since), "a-password")
+    if status is not :invited { anonymous().send(accepting) }
+    if status is :removed { host.send(Server.people.remove(id_of(host, "Zed"))) }
+    expect row_of(host.open_tab("/people"), "Zed").contains("host") == (role is :host)
+
+    if status is :invited { anonymous().send(accepting) }
+    if status is :removed { host.send(Server.people.let_in(id_of(host, "Zed"))) }
+    zed = signed_in("Zed")
+    expect (zed.send(Server.people.list()) fails _) == (role is :member)
+    expect (zed.send(Server.account.me()).standing is :host) == (role is :host)
+  })
+}
