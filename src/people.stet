@@ -26,7 +26,7 @@ pub fn add_first_host() {
 
 pub type Status = waiting | invited | member | host | removed
 
-pub data Account { key id: Text, name: Text, email: Text, status: Status, is_own: Bool }
+pub data Account { key id: Text, name: Text, email: Text, role: Role, status: Status, is_own: Bool }
 pub Account is fields.Fields
 
 table status_of(standing: Standing, is_invited: Bool, is_disabled: Bool) -> Status {
@@ -49,6 +49,7 @@ pub fn describe(host: Staff, db: State, account: members.Member) -> Account? {
     id: account.id,
     name: person.name,
     email: account.name,
+    role: if account.role >= Role.host.rank() { :host } else { :member },
     status: status_of(person.standing, account.invited, account.disabled),
     is_own: account.id == host.id,
   }

@@ -169,7 +169,7 @@ test "an invitation that a removed host left behind shows that it's for a host"
 
 fn row_of(door: BrowserTab, name: Str) -> Text {
   rows = door.texts(css("tbody tr"))
-  copy (rows.first_where(row => row.contains(address_of(name))) else panic("not listed"))
+  (rows.first_where(row => row.contains(address_of(name))) else panic("not listed")).lower_ascii()
 }
 
 test "a row says host just if its account would have a host's powers" with scenarios, test_tabs {

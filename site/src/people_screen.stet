@@ -12,6 +12,7 @@ view PeopleScreen() at "/people" in Shell {
   live columns = [
     data_table.column("name", "Name"),
     data_table.column("email", "Email"),
+    data_table.column("role", "Role"),
     data_table.column("status", "Status"),
     data_table.actions_column("Actions", 220),
   ]
