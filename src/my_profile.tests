@@ -1,6 +1,6 @@
 import test_tabs { BrowserTab, css }
 import server/scenarios { wait }
-import ./account { joined, signed_in }
+import ./account { joined, sign_in_by_form, signed_in }
 import ./circle { date, details_of, member, single }
 import ./main { play }
 
@@ -111,5 +111,30 @@ test "a mistake in a profile is explained, and what was typed stays" with scenar
     expect tab.is_visible("Choose at least one.")
     expect tab.is_visible("List up to 6, of up to 24 characters each.")
     expect tab.value("About you") == "I mend boats."
+  })
+}
+
+test "a profile that's half written comes back whole, until a sign-out" with scenarios, test_tabs {
+  (is_new, reloads) = (each(true, false), each(true, false))
+  play(() => {
+    tab = (if is_new { member("Ann") } else { single("Ann") }).client.open_tab("/profile")
+    tab.type("About you", "I mend boats.")
+    tab.click("nonbinary people")
+    tab.paste(css("#interests"), "sailing, jazz,")
+    if reloads {
+      tab.reload()
+    } else {
+      tab.click("My matchmakers")
+      tab.click("My profile")
+    }
+
+    expect tab.is_visible("sailing") and tab.is_visible("jazz")
+    expect tab.value("About you") == "I mend boats." and tab.is_checked("nonbinary people")
+
+    tab.click("Your account")
+    tab.click("Sign out")
+    sign_in_by_form(tab, "Ann", "a-password")
+    tab.visit("/profile")
+    expect tab.is_visible("Kept private") and not tab.screen().contains("I mend boats.")
   })
 }
