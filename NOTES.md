@@ -50,3 +50,4 @@ The brief leaves these open. Each says what the app does today.
 - A birthday counts from noon UTC, when it has begun everywhere. February 29 counts as March 1 in other years.
 - People are mailed when they're let in, chosen or introduced, and when their yes is returned. No mail names anyone, and none is sent for a no. Being let in or chosen again by the same person within a day sends no second mail.
 - The page redraws a photo before sending it, which drops any record of where it was taken.
+- A profile that's half written stays on that device until it's saved, or its owner signs out.

@@ -1,5 +1,6 @@
 // The page. Each screen is a view with an address, in one of the files that's imported here.
 import calls { CallError }
+import site
 import ./layout { Brand, Layout }
 import ./account_screen
 import ./board_screen
@@ -10,6 +11,9 @@ import ./people_screen
 import ./profile_screen
 import ./reset_screens
 import ./welcome { Welcome }
+
+// A profile's draft has a date of birth and contact details, and the device may be shared.
+const config = site.Config { erase_unsent_at_sign_out: true }
 
 // This takes a screen's place if there's no such address, or if a query that the screen awaits is
 // refused.

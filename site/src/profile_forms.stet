@@ -1,4 +1,5 @@
 // The forms that write a profile and edit one.
+import drafts
 import editing { Draft }
 import icons { Icon }
 import router
@@ -22,6 +23,7 @@ pub view NewProfileForm() {
     }
   >
     <ProfileFields draft={edit @draft}/>
+    <drafts.Autosave name="new profile"/>
     <button class="primary">"Create my profile"</button>
   </form>
 }
@@ -48,6 +50,7 @@ pub view EditProfileForm(details: Details) {
     }
   >
     <ProfileFields draft={edit @draft}/>
+    <drafts.Autosave name="profile"/>
     <button class="primary">"Save changes"</button>
   </form>
 }
