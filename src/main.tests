@@ -1,7 +1,7 @@
 // Scenes run the real main on a simulated network, disk and clock.
 import test_tabs { css }
 import server/scenarios { anonymous }
-import ./circle { member }
+import ./circle { Cast, cast, member, single }
 
 // Starts the server and runs a scene.
 pub fn play(scene: fn()) {
@@ -29,5 +29,15 @@ test "the top bar fits a phone, a tablet and a laptop" with scenarios, test_tabs
       expect not tab.overflows_horizontally(css(".shell nav"))
       expect tab.bounding_box(css(".brand")).height < 45.0
     }
+  })
+}
+
+test "a long first name doesn't push the board off a phone" with scenarios, test_tabs {
+  play(() => {
+    Cast { ann, fay, .. } = cast()
+    _ = single("Maria-Magdalena-Konstantina-Papadopoulou")
+    tab = fay.client.open_tab("/friends/{ann.id}")
+    tab.resize(340, 800)
+    expect not tab.overflows_horizontally(css("html"))
   })
 }
