@@ -1,7 +1,11 @@
 // Scenes run the real main on a simulated network, disk and clock.
+import calls { Edit }
 import test_tabs { css }
 import server/scenarios { anonymous }
-import ./circle { Cast, cast, member, single }
+import ./account
+import ./circle { Cast, Friend, cast, details_of, member, single }
+import ./my_profile
+import ./profile { Details }
 
 // Starts the server and runs a scene.
 pub fn play(scene: fn()) {
@@ -40,4 +44,43 @@ test "a long first name doesn't push the board off a phone" with scenarios, test
     tab.resize(340, 800)
     expect not tab.overflows_horizontally(css("html"))
   })
+}
+
+test "each of a member's screens fits a phone, with every text at its longest"
+    with scenarios, test_tabs {
+  set_time_limit(2m)
+  play(() => {
+    Cast { ann, bo, fay, gus, mo } = cast()
+    longest = Details {
+      ..details_of("Bo"),
+      place: "W".repeat(40),
+      about: "W".repeat(300),
+      hoping_for: "W".repeat(150),
+      interests: List.filled(6, "W".repeat(24)),
+      contact: "W".repeat(150),
+    }
+
+    _ = bo.client.send(Server.account.rename(Edit.of("Bo", "W".repeat(60))))
+    _ = bo.client.send(Server.my_profile.update(Edit.of(details_of("Bo"), longest)))
+    fay.suggest(ann, bo, "W".repeat(400))
+    gus.suggest(bo, ann, "W".repeat(400))
+    expect_to_fit(ann, ["/", "/matchmakers"])
+    expect_to_fit(bo, ["/profile", "/account"])
+    expect_to_fit(fay, ["/friends/{ann.id}"])
+    expect_to_fit(gus, ["/friends", "/friends/{bo.id}"])
+    expect_to_fit(mo, ["/friends/{ann.id}"])
+
+    ann.answer(bo, :yes)
+    bo.answer(ann, :yes)
+    expect_to_fit(ann, ["/"])
+  })
+}
+
+fn expect_to_fit(viewer: Friend, paths: [Text]) {
+  for path in paths {
+    tab = viewer.client.open_tab(path)
+    tab.resize(340, 800)
+    expect not tab.overflows_horizontally(css("html"))
+    tab.close()
+  }
 }
