@@ -52,6 +52,9 @@ h3 { font-size: 1.25rem }
 }
 .cards > li { display: grid; align-content: space-between; gap: 1.25rem; margin: 0 }
 
+/* These have people's own words in them, which may be wider than the card. */
+.cards :is(button, .button, .status), .profile .badge { max-width: 100%; height: auto; white-space: normal }
+
 .eyebrow {
   margin: 0;
   color: var(--primary-text);

@@ -56,7 +56,7 @@ test "each of a member's screens fits a phone, with every text at its longest"
       place: "W".repeat(40),
       about: "W".repeat(300),
       hoping_for: "W".repeat(150),
-      interests: List.filled(6, "W".repeat(24)),
+      interests: List.filled_by(6, i => "W".repeat(23) + "{i}"),
       contact: "W".repeat(150),
     }
 
