@@ -11,12 +11,23 @@ pub data Candidate { card: Card, is_suggested_by_me: Bool }
 pub data Board { friend: Card, candidates: List<Candidate> }
 
 export query friends(user: User, db: State, now: Now) -> List<SingleFriend> {
+  claim if succeeds {
+    every friend in result {
+      if friend.card is some(card) { db.may_browse_for(user.id, card.id) }
+    }
+  }
+
   member = db.member(user)
   db.singles_who_chose(member)
     .map(it => SingleFriend { id: it.id, name: it.name, card: db.friends_card(member, it.id, now) })
 }
 
 export query board(user: User, db: State, now: Now, friend_id: Text) -> Board {
+  claim succeeds == db.may_browse_for(user.id, friend_id)
+  claim if succeeds {
+    result.friend.id == friend_id and every it in result.candidates { db.may_be_browsed(it.card) }
+  }
+
   member = db.member(user)
   candidates = db.cards_to_browse(member, friend_id, now).map(card => Candidate {
     card,

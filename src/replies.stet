@@ -6,6 +6,15 @@ pub spec fn State.has_member(self, id: Str) -> Bool { @people.row(id)?.standing 
 
 spec fn State.has_single(self, id: Str) -> Bool { @has_member(id) and @profiles.has(id) }
 
+// ## Browsing
+
+pub spec fn State.may_browse_for(self, me: Str, friend: Str) -> Bool {
+  @has_member(me) and @choices.has((friend, me)) and @is_free_to_meet(friend)
+}
+
+// Matchmakers are shown nobody who is on a break, or has been removed.
+pub spec fn State.may_be_browsed(self, card: Card) -> Bool { @is_free_to_meet(card.id) }
+
 // ## Suggestions
 
 pub spec fn State.has_suggested(self, me: Str, one: Str, other: Str, reason: Reason) -> Bool {
