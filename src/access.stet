@@ -133,8 +133,10 @@ pub fn State.own_suggestions(self, member: Member) -> List<(Couple, Suggestion)>
 
   rows = @suggestions.all_with_key(it => it.matchmaker, member.id).to_list()
 
-  // The keys all end alike, so they're still in order without that part. This speeds the proof up.
+  // The keys all end alike.
   prove every i in 0..rows.size { rows[i].0.2 == member.id }
+
+  // So they're still in order without that part. This speeds the proof up.
   prove every j in 0..rows.size {
     every i in 0..j { (rows[i].0.0, rows[i].0.1) < (rows[j].0.0, rows[j].0.1) }
   }

@@ -51,6 +51,8 @@ pub fn State.add_profile(edit self, tx: Tx, take details: Details) {
   if @profiles.has(tx.user_id) { fail calls.invalid("You already have a profile.") }
   check_age(details, tx.now)
   @profiles.insert(tx.user_id, Profile { details })
+
+  // Any introductions that they have were of a profile that they deleted.
   outdated = @outdated_copies(Member { id: tx.user_id })
   save_all(edit @introductions, outdated)
 }
