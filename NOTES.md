@@ -3,13 +3,24 @@
 ## Open questions
 The brief leaves these open. Each says what the app does today.
 
+### To settle before a release
+Each of these lets someone be harmed.
+
+- **May a suggestion count for a single who chooses its author later?** Today it does. If two of Ann's friends suggest her and Cy, he can choose and dismiss each member in turn until the introduction appears. He then meets her though no friend of his thought so, and knows who wrote one reason. It could count only for those who had chosen its author when it was made, but then a friend of both who is chosen late would have to suggest again.
+- **May someone whom I've declined go on reading my profile?** Today they can until they answer, with each edit and new photo, and even during my break. Someone with whom I've swapped yeses sees my new contact details too. My only way out is to delete my profile, which ends all my introductions. An introduction could instead show the profile as it was, or either single could be allowed to end it.
+- **Should a removal end someone's introductions for good?** Today it only suspends them, so when they're let back in, a single whom they had declined is asked again. Ending them would make a mistaken removal final. Ending only the declined ones would give the answer away.
+- **What if one person has two accounts?** The app takes them for two people, and takes a date of birth on trust. The host has to know whom they let in. A host who invites two addresses of their own can browse every profile. Having members vouch for newcomers would hinder that.
+- **May the host also run the machine?** Nothing stops it, and they can then read every suggestion and answer. The brief's "sees only how many" needs someone else to run it.
+- **May a member change their name unchecked?** Today they can. One who spells a friend's name with a Cyrillic letter may be chosen in that friend's place. The host could approve each change.
+- **Should a removed host's invitations end with them?** Today they still work, so one could come back as a host and remove the rest. People shows each invitation's role, and whoever removes a host has to look there.
+- **May an age give away a birthday?** Today it can. No reply has a date of birth, but whoever reads a profile every day sees when the age goes up, and can work the date out. Changing every age on the same day would stop that, but would show some ages wrong.
+- **May people guess from when things happen?** Today they can. If the count goes up just as the host lets someone back in, that person probably had a part in the introduction. A single who has only one matchmaker knows whose reason it is. Updating the count once a week would hide the first.
+
+### Others
 - **May the host see who has an account?** Yes: names and email addresses, since someone has to let people in. Of the matchmaking they see one number, and not even who is single.
 - **Do singles learn who gave each reason?** No. The brief gives them the reasons, so each is from "a friend of yours" or "a friend of Sam's". A matchmaker may sign theirs.
 - **Does a matchmaker learn what came of a suggestion?** No, since an introduction would tell them that someone else had suggested it too. So a suggestion of a couple who have declined is taken like any other, and leads to nothing.
 - **Does a single learn the other's answer?** Only after saying yes themselves.
-- **May an age give away a birthday?** Today it can. No reply has a date of birth, but a matchmaker who looks every day sees when an age goes up, and can work the date out. Changing every age on the same day would stop that, but would show some ages wrong.
-- **May people guess from when things happen?** Today they can. If the count goes up just as the host lets someone back in, that person probably had a part in the introduction. A single who is introduced just as they choose a matchmaker, or who has only one, can tell whose reason it is.
-- **What if one person has two accounts?** The app takes them for two people, and takes a date of birth on trust. The host has to know whom they let in.
 
 ## Rules that must always hold
 
@@ -49,5 +60,5 @@ The brief leaves these open. Each says what the app does today.
 - A removed member's introductions lapse, and pick up where they were if the host lets them back in.
 - A birthday counts from noon UTC, when it has begun everywhere. February 29 counts as March 1 in other years.
 - People are mailed when they're let in, chosen or introduced, and when their yes is returned. No mail names anyone, and none is sent for a no. Being let in or chosen again by the same person within a day sends no second mail.
-- The page redraws a photo before sending it, which drops any record of where it was taken.
+- The page redraws a photo before sending it, which drops any record of where it was taken. One that's sent by another program is served as it came.
 - A profile that's half written stays on that device until it's saved, or its owner signs out.

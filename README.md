@@ -12,15 +12,18 @@ NOTES.md has the rules. In the code, start at src/state.stet, whose parts hold t
 `stet prove` shows that no mutation can break these, and the server checks them again at every save:
 - A couple is only introduced when two different members, one chosen by each single, have both suggested them. The saved reasons are theirs.
 - A couple is introduced at most once. Only a single gives their own answer, and it never changes, so a no is for good.
+- An introduction is only marked as ended after one of the two has deleted their profile, and the mark never comes off.
 - Only a matchmaker of one of the two suggests a couple, never with themselves in it, and nobody else changes that suggestion.
 - Only its owner changes a profile or chooses matchmakers, and the date of birth that they give makes them 18 or older.
 - Only a host lets someone in or removes them, and a host never becomes a member.
-- Every single and matchmaker was let in, and none is a host. Only a single has matchmakers, and a couple is only saved one way round. A new release also checks these of the rows that it starts on.
+- Every single and matchmaker was let in, and none is a host. Only a single has matchmakers, and a couple is only saved one way round. A new release also checks these of the rows that it starts on. That only hosts' accounts are given a host's powers is only tested.
 
 It shows that the app does its job. These aren't checked again at run time:
 - No change leaves a couple without their introduction, if two matchmakers agree and both singles are looking. That holds from an empty circle onward, and says nothing of rows that another release saved.
 - A choice of matchmaker, a suggestion or an answer is accepted just when the rules allow it, and is saved as it was given. This stops at the functions in src/changes.stet, to which those exports pass their arguments.
-- I'm sent all of my introductions, each once, and nobody else's. Each has the two reasons the right way round and its true stage, and has the other's contact details just when we've both said yes and are both still taking part.
+- I'm sent all of my introductions, each once, and nobody else's. Each has the two reasons the right way round and its true stage, and has the other's contact details just when we've both said yes and are both still taking part. That its card has the words of the right profile is only tested.
+- Once either of us has deleted their profile, no change brings our introduction back. It can't be answered, and gives no card, photo or contact details.
+- I can browse for a friend just when they've chosen me and are looking. My friends and their boards show no card of anyone who is on a break or has been removed.
 - My list of suggestions has only my own.
 - A photo goes to just its owner, a matchmaker who could browse their profile, and a single who has been introduced to them and doesn't know it to be over. This stops at the function that picks the route's file.
 
@@ -30,19 +33,20 @@ It shows that secrets are kept, by comparing one call's reply or refusal in any 
 - The host's count is the number of introductions. Their list of people doesn't depend on any profile, choice, suggestion or introduction, and nor does the result of inviting, letting in or removing. This stops at the three functions by which src/people.stet's exports reach the tables.
 - A host, or someone who is waiting or removed, is refused every member's query but their own account, every photo, and every member's write that names another person. The refusal says nothing of the circle.
 
-Those proofs list today's calls by hand, so a new call isn't covered until it's added. They say nothing of timing or mail, or of a write that would copy its own caller's secret to where others may read it. NOTES.md has what can be guessed from what people are meant to see.
+Those proofs list today's calls by hand, so a new call isn't covered until it's added. They take the cards to be the same in both circles, so it's only tested that a member's other queries don't show who is single. They say nothing of timing or mail, or of a write that would copy its own caller's secret to where others may read it. NOTES.md has what can be guessed from what people are meant to see.
 
 All the proofs take Stet's store and accounts on trust, and say nothing of a call that panics.
 
 ## What's only tested
-Everything else, by `stet test --scripts`. That includes the page, the mail, who may browse whose profile, the hour at which a birthday counts, which two reasons are given when there are more, and that my list has all of my suggestions.
+Everything else, by `stet test --scripts`. That includes the page, the mail and its daily limit, telling names apart, that a board leaves nobody out, the hour at which a birthday counts, which two reasons are given when there are more, and that my list has all of my suggestions.
 - src/model.tests has five members choose, suggest, reword, answer, rest, leave and come back at random. After each step it compares a plain model of the brief with their introductions, reasons, stages, contact details and suggestions, and with the host's count.
+- src/matching.tests has the search for due couples grow no faster than the suggestions.
 - src/access.tests plays scenes that differ in one secret on the whole server, and compares what outsiders are sent, including photos. The secrets are an email address, a suggestion, an answer, private details, who is single, which couple was introduced and whom a single chose. It doesn't try every write in every scene, and the gate lists those that it leaves out.
 
 These secrets are kept from the app's users. Whoever runs the machine can read its data, and its log says who made each kind of call.
 
 ## Stet's parts
-The page uses the look, data_table, zoomable's cropper, uploads, icons, avatar, dialog, toasts, menus, combobox and relative_time. It leaves out tabs, since each section is a screen with its own address, and the upload queue, since there's only one small photo. Profiles are cards and not a data_table, since they're prose to read.
+The page uses the look, data_table, zoomable's cropper, uploads, icons, avatar, dialog, toasts, menus, combobox, drafts and relative_time. It leaves out tabs, since each section is a screen with its own address, and the upload queue, since there's only one small photo. Profiles are cards and not a data_table, since they're prose to read.
 
 ## Putting it online
 Stet's pages are experimental. After changing a saved type, run `stet accept`.
