@@ -7,10 +7,20 @@ import ./reset
 
 // Returns someone whom the host has invited, and their account's id.
 pub fn invited(name: Str, role: Role = :member) -> (TestClient, Text) {
-  (host, since) = (signed_in("host"), checkpoint())
-  host.send(Server.people.invite(name, address_of(name), role))
-  anonymous().send(Server.reset.set_password(mailed_code(name, since), "a-password"))
+  host = signed_in("host")
+  accept(send_invitation(host, name, role))
   (signed_in(name), id_of(host, name))
+}
+
+// Returns the code in their link.
+fn send_invitation(host: TestClient, name: Str, role: Role = :member) -> Text {
+  since = checkpoint()
+  host.send(Server.people.invite(name, address_of(name), role))
+  mailed_code(name, since)
+}
+
+fn accept(code: Str) {
+  anonymous().send(Server.reset.set_password(code, "a-password"))
 }
 
 pub fn id_of(host: TestClient, name: Str) -> Text {
@@ -188,5 +198,27 @@ test "a row says host just if its account would have a host's powers" with scena
     zed = signed_in("Zed")
     expect (zed.send(Server.people.list()) fails _) == (role is :member)
     expect (zed.send(Server.account.me()).standing is :host) == (role is :host)
+  })
+}
+
+// ## A removed host's invitations
+
+test "removing a host withdraws their unaccepted invitations, for good" with scenarios {
+  play(() => {
+    ((hal, hal_id), first) = (invited("Hal", :host), signed_in("host"))
+    unused = [send_invitation(hal, "Ivy", :host), send_invitation(hal, "Jo")]
+    accept(send_invitation(hal, "Kit"))
+    lus = send_invitation(first, "Lu")
+
+    first.send(Server.people.remove(hal_id))
+    for code in unused { expect accept(code) fails _ }
+    first.send(Server.people.let_in(hal_id))
+    for code in unused { expect accept(code) fails _ }
+
+    accept(lus)
+    accept(send_invitation(first, "Jo"))
+    for name in ["Kit", "Lu", "Jo"] {
+      expect signed_in(name).send(Server.account.me()).standing is :member
+    }
   })
 }
