@@ -1,4 +1,6 @@
 import calls { Edit }
+import random
+import tasks
 import test_tabs { BrowserTab, css, open_tab }
 import server/scenarios { TestClient, anonymous, becomes_true, checkpoint }
 import ./account { address_of, join_by_form, joined, mailed_code, signed_in }
@@ -220,5 +222,81 @@ test "removing a host withdraws their unaccepted invitations, for good" with sce
     for name in ["Kit", "Lu", "Jo"] {
       expect signed_in(name).send(Server.account.me()).standing is :member
     }
+  })
+}
+
+// Hosts are numbered.
+data Link { name: Text, sender: Int, code: Text, fate: Fate = :open }
+type Fate = open | accepted | withdrawn
+
+test "an invitation stands just until its own sender is removed" with scenarios {
+  set_time_limit(2m)
+  seed = each(0..6)
+  play(() => {
+    (first, hosts) = (signed_in("host"), ["Hal", "Hope"])
+    (host_ids, (_, member_id)) = (hosts.map(name => invited(name, :host).1), invited("Mo"))
+    var rng = random.new(u64(seed)), links = List<Link>()
+    for step in 0..30 {
+      sender = rng.below(hosts.size)
+      match rng.below(6) {
+        0 => {
+          remove_and_let_in(first, host_ids[sender])
+          for edit link in links {
+            if link.sender == sender and link.fate is :open { link.fate = :withdrawn }
+          }
+        }
+        1 => remove_and_let_in(first, member_id)
+        2 if not links.is_empty() => {
+          edit link = links[rng.below(links.size)]
+          expect (accept(link.code) fails _) == (link.fate is not :open)
+          if link.fate is :open { link.fate = :accepted }
+        }
+        else => {
+          name: Text = "Guest{step}"
+          code = send_invitation(signed_in(hosts[sender]), name, Role.all[rng.below(2)])
+          links.push(Link { name, sender, code })
+        }
+      }
+
+      listed = first.send(Server.people.list()).map(it => it.name)
+      expect listed.filter(name => name.starts_with("Guest"))
+        == links.filter(it => it.fate is not :withdrawn).map(it => it.name)
+    }
+
+    for link in links {
+      expect (accept(link.code) fails _) == (link.fate is not :open)
+    }
+  })
+}
+
+pub fn remove_and_let_in(host: TestClient, id: Str) {
+  host.send(Server.people.remove(id))
+  host.send(Server.people.let_in(id))
+}
+
+test "an invitation that's sent just as its sender is removed doesn't stand" with scenarios {
+  set_time_limit(2m)
+  play(() => {
+    ((hal, hal_id), first) = (invited("Hal", :host), signed_in("host"))
+    simulate(only: [], () => {
+      _ = tasks.map_index(2, i => if i == 0 {
+        _ = hal.post_call(Server.people.invite("Ivy", address_of("Ivy"), :host))
+      } else {
+        first.send(Server.people.remove(hal_id))
+      })
+    })
+
+    expect first.send(Server.people.list()).map(it => it.name) == ["Host", "Hal"]
+  })
+}
+
+test "a host can't save an invitation by removing its invitee first" with scenarios {
+  play(() => {
+    ((hal, hal_id), first) = (invited("Hal", :host), signed_in("host"))
+    _ = send_invitation(hal, "Ivy", each(Role.member, Role.host))
+    hal.send(Server.people.remove(id_of(hal, "Ivy")))
+    if each(true, false) { hal.send(Server.people.let_in(id_of(hal, "Ivy"))) }
+    first.send(Server.people.remove(hal_id))
+    expect first.send(Server.people.list()).map(it => it.name) == ["Host", "Hal"]
   })
 }
