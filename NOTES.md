@@ -12,7 +12,6 @@ Each of these lets someone be harmed.
 - **What if one person has two accounts?** The app takes them for two people, and takes a date of birth on trust. The host has to know whom they let in. A host who invites two addresses of their own can browse every profile. Having members vouch for newcomers would hinder that.
 - **May the host also run the machine?** Nothing stops it, and they can then read every suggestion and answer. The brief's "sees only how many" needs someone else to run it.
 - **May a member change their name unchecked?** Today they can. One who spells a friend's name with a Cyrillic letter may be chosen in that friend's place. The host could approve each change.
-- **Should a removed host's invitations end with them?** Today they still work, so one could come back as a host and remove the rest. People shows each invitation's role, and whoever removes a host has to look there.
 - **May an age give away a birthday?** Today it can. No reply has a date of birth, but whoever reads a profile every day sees when the age goes up, and can work the date out. Changing every age on the same day would stop that, but would show some ages wrong.
 - **May people guess from when things happen?** Today they can. If the count goes up just as the host lets someone back in, that person probably had a part in the introduction. A single who has only one matchmaker knows whose reason it is. Updating the count once a week would hide the first.
 
@@ -49,6 +48,7 @@ Each of these lets someone be harmed.
 
 ## Other rules that a user would notice
 - Whoever asks to join has to say that they're 18 or older. The host vouches for anyone whom they invite.
+- Removing a host withdraws each unaccepted invitation that they sent, of either role, and any whose sender wasn't saved. Letting them back in restores none.
 - No two members share a name, whatever its capitals or spacing, and a name with a hidden character is refused. The host can't let in a namesake until one of the two has changed theirs.
 - A matchmaker isn't asked first, but can step down.
 - A suggestion only counts for a side while its author is that single's matchmaker, and is in the circle. It counts again if they come back.

@@ -8,7 +8,7 @@ import ./state { database, State }
 pub data Me { name: Name, standing: Standing }
 
 export query me(user: User, db: State) -> Me {
-  Person { name, standing } = db.own_account(user)
+  Person { name, standing, .. } = db.own_account(user)
   Me { name, standing }
 }
 

@@ -6,13 +6,14 @@ part of state
 
 pub fn State.add_person(edit self, id: Str, take person: Person) { @people.insert(id, person) }
 
-pub fn State.add_invitee(edit self, _host: Staff, id: Str, name: Name, role: Role) {
+pub fn State.add_invitee(edit self, host: Staff, id: Str, name: Name, role: Role) {
   if @people.has(id) {
     fail calls.invalid("They're already invited. To start again, uninvite them.", field: "email")
   }
 
   check_visible(name)
-  @put_person(id, Person { name, standing: if role is :host { :host } else { :member } })
+  standing: Standing = if role is :host { :host } else { :member }
+  @put_person(id, Person { name, standing, invited_by: host.id })
 }
 
 pub fn State.rename(edit self, tx: Tx, name: Name) {

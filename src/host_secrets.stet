@@ -22,7 +22,7 @@ pub fn host_sees_only_the_count(
   )
 }
 
-// `let_in`, `remove` and `withdraw` reach the tables by this call alone.
+// `let_in`, `remove` and `withdraw` reach the tables by these two calls alone.
 pub fn setting_a_standing_hides_secrets(
   edit one: State,
   edit other: State,
@@ -37,7 +37,13 @@ pub fn setting_a_standing_hides_secrets(
 
   first = outcome(() => one.set_standing(host, edit one_tx, id, standing))
   second = outcome(() => other.set_standing(host, edit other_tx, id, standing))
-  proof_only(identical(first, second) and are_alike_to_host(one, other))
+  proof_only(
+    identical(first, second)
+      and are_alike_to_host(one, other)
+      and every anyone: Text {
+        identical(one.person_for_host(host, anyone), other.person_for_host(host, anyone))
+      }
+  )
 }
 
 pub fn inviting_hides_secrets(

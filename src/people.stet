@@ -74,6 +74,10 @@ Invitation is backend.Change {
 
 // For someone who hasn't accepted. This ends their link, and frees their address and their name.
 export mutation withdraw(host: Staff, edit db: State, edit tx: Tx, id: Text) {
+  uninvite(host, edit db, edit tx, id)
+}
+
+fn uninvite(host: Staff, edit db: State, edit tx: Tx, id: Str) {
   members.withdraw_invitation(edit tx, id, members.as_staff(host), database)
   db.set_standing(host, edit tx, id, :removed)
 }
@@ -89,4 +93,17 @@ export mutation let_in(host: Staff, edit db: State, edit tx: Tx, id: Text) {
 export mutation remove(host: Staff, edit db: State, edit tx: Tx, id: Text) {
   members.disable(edit tx, id, members.as_staff(host), database)
   db.set_standing(host, edit tx, id, :removed)
+  if db.person_for_host(host, id)?.standing == :host {
+    withdraw_invitations_from(host, edit db, edit tx, id)
+  }
+}
+
+// Otherwise a removed host could come back by an invitation that they'd sent to themselves.
+fn withdraw_invitations_from(host: Staff, edit db: State, edit tx: Tx, sender_id: Str) {
+  invitees = tx.members.list().items.filter(account => account.invited)
+  for invitee in invitees {
+    if db.person_for_host(host, invitee.id)?.may_be_invitee_of(sender_id) == true {
+      uninvite(host, edit db, edit tx, invitee.id)
+    }
+  }
 }

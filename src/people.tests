@@ -169,13 +169,16 @@ test "a host can remove another, but not themselves, and stays a host" with scen
   })
 }
 
-test "an invitation that a removed host left behind shows that it's for a host"
+test "another host's invitation shows that it's for a host, and goes when they do"
     with scenarios, test_tabs {
   play(() => {
-    ((hal, hal_id), first) = (invited("Hal", :host), signed_in("host"))
-    hal.send(Server.people.invite("Zed", "zed@example.com", :host))
-    first.send(Server.people.remove(hal_id))
-    expect row_of(first.open_tab("/people"), "Zed").contains("host")
+    _ = send_invitation(invited("Hal", :host).0, "Zed", :host)
+    door = signed_in("host").open_tab("/people")
+    expect row_of(door, "Zed").contains("host")
+    door.click("Remove hal@example.com")
+    expect door.has_text(css("dialog"), "Their unaccepted invitations will be withdrawn.")
+    door.click(css("dialog button", text: "Remove"))
+    expect door.texts(css("tbody .badge")) == ["host", "removed"]
   })
 }
 
@@ -299,4 +302,8 @@ test "a host can't save an invitation by removing its invitee first" with scenar
     first.send(Server.people.remove(hal_id))
     expect first.send(Server.people.list()).map(it => it.name) == ["Host", "Hal"]
   })
+}
+
+test "an invitation that was saved with no sender may be any host's" {
+  expect Person { name: "Ivy", standing: :host }.may_be_invitee_of(each("hal", "hope"))
 }

@@ -29,7 +29,13 @@ fn is_unseen(c: Char) -> Bool {
 // Only a member takes part in the matchmaking.
 pub type Standing = waiting | member | removed | host
 
-pub data Person { name: Name, standing: Standing }
+// `invited_by` is a host's id. It's none if they asked to join, or if their invitation was saved
+// with no sender.
+pub data Person { name: Name, standing: Standing, invited_by: Text? = none }
+
+pub fn Person.may_be_invitee_of(self, host_id: Str) -> Bool {
+  @invited_by is none or @invited_by == host_id
+}
 
 // All that any member may know of another.
 pub data Named { key id: Text, name: Text }

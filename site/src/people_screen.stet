@@ -77,7 +77,8 @@ view Actions(account: Account) {
 }
 
 fn remove(account: Account) {
-  detail = "They'll be signed out, and take no part in the circle unless you let them in again."
+  var detail = "They'll be signed out, and take no part in the circle unless you let them in again."
+  if account.role is :host { detail += " Their unaccepted invitations will be withdrawn." }
   if await dialog.confirm(
     "Remove {account.name}?",
     detail,
