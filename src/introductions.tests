@@ -36,6 +36,38 @@ test "two from the same side aren't enough, until the other single chooses one" 
   })
 }
 
+test "a single can't get an introduction by choosing someone who has already suggested them"
+    with scenarios {
+  play(() => {
+    (Cast { ann, fay, gus, .. }, cy) = (cast(), single("Cy"))
+    ann.choose(gus)
+    fay.suggest(ann, cy, "Fay's reason")
+    gus.suggest(ann, cy, "First")
+    cy.choose(gus)
+    _ = gus.client.send(Server.suggesting.reword(cy.id, ann.id, Edit.of("First", "Second")))
+    expect number_made() == 0
+
+    gus.client.send(Server.suggesting.withdraw(ann.id, cy.id, Seen.of("Second")))
+    gus.suggest(ann, cy, "Newest")
+    expect cy.offers().map(it => (it.my_friends_reason, it.their_friends_reason))
+      == [("Newest", "Fay's reason")]
+  })
+}
+
+test "a suggestion counts again once its author is chosen again" with scenarios {
+  play(() => {
+    (Cast { ann, fay, gus, .. }, cy) = (cast(), single("Cy"))
+    cy.choose(gus)
+    gus.suggest(cy, ann)
+    cy.client.send(Server.matchmakers.dismiss(gus.id))
+    fay.suggest(ann, cy)
+    expect number_made() == 0
+    wait(1h)
+    cy.choose(gus)
+    expect number_made() == 1
+  })
+}
+
 test "a suggestion stops counting once it's withdrawn, or its matchmaker has gone" with scenarios {
   play(() => {
     Cast { ann, bo, fay, gus, .. } = cast()
