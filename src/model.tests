@@ -37,7 +37,7 @@ table odds(move: Move) -> Int {
   :suggest                             => 20
   :choose                              => 10
   :resume or :write_profile or :let_in => 6
-  :reword or :say_yes                  => 3
+  :reword or :withdraw or :say_yes     => 3
   :rest or :remove                     => 2
   else                                 => 1
 }
@@ -49,7 +49,8 @@ data Step { move: Move, who: Int, friend: Int, other: Int, reason: Text }
 
 // ## The model
 
-data Note { author: Int, couple: (Int, Int), reason: Text }
+// `made_for` has those of the couple who had chosen the author when it was made.
+data Note { author: Int, couple: (Int, Int), reason: Text, made_for: List<Int> }
 
 fn Note.is_about(self, one: Int, two: Int) -> Bool {
   @couple == (one, two) or @couple == (two, one)
@@ -76,6 +77,10 @@ fn Model.is_looking(self, who: Int) -> Bool { @is_single(who) and not @resting.h
 
 fn Model.acts_for(self, matchmaker: Int, friend: Int) -> Bool {
   not @removed.has(matchmaker) and @chosen.has((friend, matchmaker))
+}
+
+fn Model.counts_for(self, note: Note, friend: Int) -> Bool {
+  note.made_for.has(friend) and @acts_for(note.author, friend)
 }
 
 fn Step.concerns(self, note: Note) -> Bool {
@@ -108,7 +113,10 @@ fn Model.apply(edit self, step: Step) {
     :choose => _ = @chosen.add((who, friend))
     :dismiss => _ = @chosen.swap_remove((who, friend))
     :step_down => _ = @chosen.swap_remove((friend, who))
-    :suggest => @notes.push(Note { author: who, couple: (friend, other), reason })
+    :suggest => {
+      made_for = [friend, other].filter(it => @acts_for(who, it))
+      @notes.push(Note { author: who, couple: (friend, other), reason, made_for })
+    }
     :reword => for edit note in @notes {
       if step.concerns(note) { note.reason = reason }
     }
@@ -147,10 +155,8 @@ fn Model.half_due(self, me: Int, them: Int) -> Half? {
   for count in 0..=notes.size {
     for mine in notes[..count] {
       for theirs in notes[..count] {
-        if mine.author != theirs.author
-            and @acts_for(mine.author, me)
-            and @acts_for(theirs.author, them) {
-          may_swap = @acts_for(mine.author, them) and @acts_for(theirs.author, me)
+        if mine.author != theirs.author and @counts_for(mine, me) and @counts_for(theirs, them) {
+          may_swap = @counts_for(mine, them) and @counts_for(theirs, me)
           return Half { reasons: (mine.reason, theirs.reason), may_swap }
         }
       }
