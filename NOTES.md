@@ -6,7 +6,6 @@ The brief leaves these open. Each says what the app does today.
 ### To settle before a release
 Each of these lets someone be harmed.
 
-- **May a suggestion count for a single who chooses its author later?** Today it does. If two of Ann's friends suggest her and Cy, he can choose and dismiss each member in turn until the introduction appears. He then meets her though no friend of his thought so, and knows who wrote one reason. It could count only for those who had chosen its author when it was made, but then a friend of both who is chosen late would have to suggest again.
 - **May someone whom I've declined go on reading my profile?** Today they can until they answer, with each edit and new photo, and even during my break. Someone with whom I've swapped yeses sees my new contact details too. My only way out is to delete my profile, which ends all my introductions. An introduction could instead show the profile as it was, or either single could be allowed to end it.
 - **Should a removal end someone's introductions for good?** Today it only suspends them, so when they're let back in, a single whom they had declined is asked again. Ending them would make a mistaken removal final. Ending only the declined ones would give the answer away.
 - **What if one person has two accounts?** The app takes them for two people, and takes a date of birth on trust. The host has to know whom they let in. A host who invites two addresses of their own can browse every profile. Having members vouch for newcomers would hinder that.
@@ -38,7 +37,7 @@ Each of these lets someone be harmed.
 5. Nobody learns my answer unless they've said yes to me, or gets my contact details unless we both have.
 
 ### Suggestions
-6. Only a matchmaker of one of us can suggest us, and they have to give a reason. Nobody suggests themselves.
+6. Only a matchmaker of one of us can suggest us, and they have to give a reason. Nobody suggests themselves. A new suggestion never counts for me unless I had chosen its author when they made it.
 7. No other matchmaker can see my suggestion, change it or tell that I made it. The couple see its reason if they're introduced, and nothing before.
 
 ### Profiles and people
@@ -52,6 +51,7 @@ Each of these lets someone be harmed.
 - No two members share a name, whatever its capitals or spacing, and a name with a hidden character is refused. The host can't let in a namesake until one of the two has changed theirs.
 - A matchmaker isn't asked first, but can step down.
 - A suggestion only counts for a side while its author is that single's matchmaker, and is in the circle. It counts again if they come back.
+- Rewording a suggestion doesn't change whom it counts for. Someone who is chosen late is told, beside their suggestion, to withdraw it and suggest it again. One that was saved with no record of who had chosen its author counts for a late choice too.
 - If more than two have suggested a couple, the two reasons are those of the earliest two suggestions that are enough. Rewording or withdrawing one doesn't change an introduction that's been made.
 - Whom a single would like to meet only filters the browsing, and a matchmaker can turn that off.
 - A break hides a profile from matchmakers and holds new introductions. Those already made can still be answered.

@@ -143,7 +143,13 @@ pub fn State.add_suggestion(edit self, edit tx: Tx, friend_id: Str, other_id: St
   couple = couple_of(friend_id, other_id)
   key = key_of(couple, tx.user_id)
   if @suggestions.has(key) { fail calls.invalid("You've already suggested these two.") }
-  @suggestions.insert(key, Suggestion { reason, made_at: tx.now })
+  @suggestions.insert(key, Suggestion {
+    reason,
+    made_at: tx.now,
+    is_for_first: @acts_for(tx.user_id, couple.0),
+    is_for_second: @acts_for(tx.user_id, couple.1),
+  })
+
   @introduce_around(edit tx, tx.user_id)
 }
 

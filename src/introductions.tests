@@ -25,13 +25,15 @@ test "a friend of both counts once, for whichever side needs them" with scenario
   })
 }
 
-test "two from the same side aren't enough, until the other single chooses one" with scenarios {
+test "two from the same side aren't enough, until one suggests them for the other" with scenarios {
   play(() => {
     (Cast { ann, fay, mo, .. }, cy) = (cast(), single("Cy"))
     fay.suggest(ann, cy)
     mo.suggest(ann, cy)
     expect number_made() == 0
     cy.choose(mo)
+    mo.client.send(Server.suggesting.withdraw(ann.id, cy.id, Seen.of("A hunch.")))
+    mo.suggest(cy, ann)
     expect number_made() == 1
   })
 }
@@ -87,8 +89,10 @@ test "a suggestion stops counting once it's withdrawn, or its matchmaker has gon
 test "an introduction waits for a break to end" with scenarios {
   play(() => {
     (Cast { ann, fay, mo, .. }, cy) = (cast(), single("Cy"))
-    fay.suggest(ann, cy)
+    cy.choose(mo)
     mo.suggest(ann, cy)
+    cy.client.send(Server.matchmakers.dismiss(mo.id))
+    fay.suggest(ann, cy)
     ann.client.send(Server.my_profile.set_break(true))
     cy.choose(mo)
     expect number_made() == 0
@@ -133,13 +137,19 @@ test "of three suggestions, the two earliest give the reasons, whoever joined fi
     (one, other) = if each(true, false) { (cy, di) } else { (di, cy) }
     for (matchmaker, reason) in [(copy mo, "First"), (copy fay, "Second"), (copy gus, "Third")] {
       one.choose(matchmaker)
+      other.choose(matchmaker)
       matchmaker.suggest(one, other, reason)
+      for friend in [copy one, copy other] {
+        friend.client.send(Server.matchmakers.dismiss(matchmaker.id))
+      }
+
       wait(1s)
     }
 
-    // During a break, Gus changes sides, and Mo becomes a friend of both.
+    // During a break, Fay and Gus are each chosen again by one of them, and Mo by both.
     one.client.send(Server.my_profile.set_break(true))
-    one.client.send(Server.matchmakers.dismiss(gus.id))
+    one.choose(fay)
+    one.choose(mo)
     other.choose(gus)
     other.choose(mo)
     one.client.send(Server.my_profile.set_break(false))

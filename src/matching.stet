@@ -95,6 +95,7 @@ fn State.due_for(self, couple: Couple, now: Moment) -> Introduction? {
 // Finds two different people who have suggested the couple, one for each side. If there's a choice,
 // it takes the earliest two that are enough.
 fn State.two_who_agree(self, couple: Couple) -> (Text, Text)? {
+  require couple.0 < couple.1
   claim if result is some((one, other)) { @agree(couple, one, other) }
 
   // The rules would all hold if nobody were ever introduced, so this says that no pair is missed.
@@ -111,26 +112,35 @@ fn State.two_who_agree(self, couple: Couple) -> (Text, Text)? {
       every other in suggesters[..at] { not @agree(couple, one, other) }
     }
 
-    invariant @is_pick_of(for_first, suggesters[..at], couple.0)
-    invariant @is_pick_of(for_second, suggesters[..at], couple.1)
+    invariant @is_pick_of(for_first, suggesters[..at], couple.0, couple)
+    invariant @is_pick_of(for_second, suggesters[..at], couple.1, couple)
 
     if for_first is some(earlier) and @can_pair(couple, earlier, later) { return (earlier, later) }
     if for_second is some(earlier) and @can_pair(couple, later, earlier) { return (later, earlier) }
-    if for_first is none and @acts_for(later, couple.0) { for_first = later }
-    if for_second is none and @acts_for(later, couple.1) { for_second = later }
+    if for_first is none and @counts_for(later, couple.0, couple) { for_first = later }
+    if for_second is none and @counts_for(later, couple.1, couple) { for_second = later }
   }
 
   none
 }
 
-// Whether `pick` is one of these people who acts for the single, or is none because nobody does.
-spec fn State.is_pick_of(self, pick: Text?, ids: [Text], single: Str) -> Bool {
-  id = pick else return every other in ids { not @acts_for(other, single) }
-  ids.has(id) and @acts_for(id, single)
+// Whether `pick` is one of these people who counts for the single, or is none because nobody does.
+spec fn State.is_pick_of(self, pick: Text?, ids: [Text], single: Str, couple: Couple) -> Bool {
+  id = pick else return every other in ids { not @counts_for(other, single, couple) }
+  ids.has(id) and @counts_for(id, single, couple)
 }
 
 fn State.can_pair(self, couple: Couple, for_first: Str, for_second: Str) -> Bool {
-  for_first != for_second and @acts_for(for_first, couple.0) and @acts_for(for_second, couple.1)
+  for_first != for_second
+    and @counts_for(for_first, couple.0, couple)
+    and @counts_for(for_second, couple.1, couple)
+}
+
+// Whether they act for the single now, and did when they suggested the couple.
+fn State.counts_for(self, matchmaker: Str, single: Str, couple: Couple) -> Bool {
+  @acts_for(matchmaker, single)
+    and @suggestions.get(key_of(couple, matchmaker)) is some(saved)
+    and saved.is_for(single, couple)
 }
 
 // They're in the order in which they suggested the couple.

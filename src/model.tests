@@ -271,5 +271,10 @@ fn expect_same_suggestions(model: Model, who: Int, friend: Friend) {
 
     is_chosen = model.acts_for(who, one) or model.acts_for(who, two)
     expect listed[at].is_on_hold != (is_chosen and model.is_looking(one) and model.is_looking(two))
+
+    for it in [one, two] {
+      is_late = model.acts_for(who, it) and not note.made_for.has(it)
+      expect (listed[at].chosen_late_by?.name == names[it]) == is_late
+    }
   }
 }

@@ -63,6 +63,19 @@ fn only_matchmakers_suggest(before: State, after: State) -> Bool {
   })
 }
 
+fn only_for_who_had_chosen(before: State, after: State) -> Bool {
+  after.suggestions.all_changes(before.suggestions, (key, was, now) => {
+    (first, second, author) = key
+    saved = now else return true
+    if was is some(earlier) {
+      saved.is_for_first == earlier.is_for_first and saved.is_for_second == earlier.is_for_second
+    } else {
+      saved.is_for_first == before.choices.has((first, author))
+        and saved.is_for_second == before.choices.has((second, author))
+    }
+  })
+}
+
 // ## Introductions
 
 fn two_friends_thought_so(before: State, after: State) -> Bool {
@@ -93,8 +106,8 @@ fn State.agree(self, couple: Couple, for_first: Str, for_second: Str) -> Bool {
   for_first != for_second
     and @choices.has((first, for_first))
     and @choices.has((second, for_second))
-    and @suggestions.has((first, second, for_first))
-    and @suggestions.has((first, second, for_second))
+    and @suggestions.get((first, second, for_first))?.is_for_first == true
+    and @suggestions.get((first, second, for_second))?.is_for_second == true
     and @people.get(for_first)?.standing == :member
     and @people.get(for_second)?.standing == :member
 }

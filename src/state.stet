@@ -112,6 +112,12 @@ pub State is saved_state.Stored {
     )
     proved require kept_suggestions
 
+    kept_sides = tx.keeps_rule(
+      "a suggestion is for just those who had chosen its author when it was made",
+      only_for_who_had_chosen(before, after),
+    )
+    proved require kept_sides
+
     kept_two_friends = tx.keeps_rule(
       "an introduction takes two matchmakers, one chosen by each single",
       two_friends_thought_so(before, after),

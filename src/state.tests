@@ -95,7 +95,13 @@ test "only a single has matchmakers" {
 }
 
 fn force_suggestion(edit db: State, couple: Couple, matchmaker: Str) {
-  saved = Suggestion { reason: "So says {matchmaker}.", made_at: Moment.epoch() }
+  saved = Suggestion {
+    reason: "So says {matchmaker}.",
+    made_at: Moment.epoch(),
+    is_for_first: db.choices.has((couple.0, matchmaker)),
+    is_for_second: db.choices.has((couple.1, matchmaker)),
+  }
+
   db.suggestions.put(key_of(couple, matchmaker), saved)
 }
 
@@ -121,6 +127,28 @@ test "only a matchmaker of one of them suggests a couple" {
   expect broken_by("cy", before, db => force_suggestion(edit db, ("ann", "cy"), "cy")) == rule
   expect broken_by("fay", before, db => force_suggestion(edit db, ("bo", "cy"), "fay")) == rule
   expect broken_by("fay", before, db => force_suggestion(edit db, ("bo", "ann"), "fay")) == rule
+}
+
+test "a suggestion is for just those who had chosen its author when it was made" {
+  rule = "a suggestion is for just those who had chosen its author when it was made"
+  (is_for_first, is_for_second) = (each(true, false), each(true, false))
+  saved = Suggestion { reason: "Jazz", made_at: Moment.epoch(), is_for_first, is_for_second }
+  var chosen_late = suggested()
+  force_choice(edit chosen_late, "bo", "fay")
+  for before in [sample(), chosen_late] {
+    broken = broken_by("fay", before, db => db.suggestions.put(("ann", "bo", "fay"), saved))
+    if is_for_first and not is_for_second { expect broken is none } else { expect broken == rule }
+  }
+}
+
+test "a suggestion that was saved with no record of whom it's for counts after a late choice" {
+  var db = sample(), tx = saved_state.fake_tx("cy", Moment.epoch())
+  for author in ["fay", "mo"] {
+    db.suggestions.put(("ann", "cy", author), Suggestion { reason: "Jazz", made_at: Moment.epoch() })
+  }
+
+  db.add_choice(edit tx, "mo")
+  expect db.introductions.has(("ann", "cy"))
 }
 
 fn force_introduction(edit db: State, for_ann: Str, for_bo: Str) {
@@ -149,10 +177,12 @@ test "an introduction takes two matchmakers, one chosen by each single" {
   }
 
   var spoiled = suggested()
-  match each(0..4) {
+  match each(0..6) {
     0 => spoiled.suggestions.remove(("ann", "bo", "gus"))
     1 => _ = spoiled.suggestions.update(("ann", "bo", "gus"), it => { it.reason = "Other words" })
     2 => _ = spoiled.profiles.update("bo", it => { it.is_on_break = true })
+    3 => _ = spoiled.suggestions.update(("ann", "bo", "fay"), it => { it.is_for_first = false })
+    4 => _ = spoiled.suggestions.update(("ann", "bo", "gus"), it => { it.is_for_second = false })
     else => force_person(edit spoiled, "fay", :removed)
   }
 

@@ -12,6 +12,7 @@ pub data OwnSuggestion {
   reason: Reason,
   made_at: Moment,
   is_on_hold: Bool,
+  chosen_late_by: Named?,  // a friend for whom it doesn't count
 }
 
 // The newest comes first.
@@ -36,12 +37,21 @@ fn describe(db: State, member: Member, couple: Couple, saved: Suggestion) -> Own
     (couple.1, couple.0)
   }
 
+  chosen_late_by: Named? = if not saved.is_for_first and db.was_chosen_by(member, couple.0) {
+    db.named(member, couple.0)
+  } else if not saved.is_for_second and db.was_chosen_by(member, couple.1) {
+    db.named(member, couple.1)
+  } else {
+    none
+  }
+
   OwnSuggestion {
     friend: db.named(member, friend),
     other: db.named(member, other),
     reason: saved.reason,
     made_at: saved.made_at,
     is_on_hold: not db.could_suggest(member, couple),
+    chosen_late_by,
   }
 }
 

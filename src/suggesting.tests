@@ -120,3 +120,30 @@ test "a suggestion needs a reason, and is made once whatever the network does"
     expect reasons_of(fay) == ["Jazz"] and not tab.is_visible("Suggest them")
   })
 }
+
+test "someone who is chosen late is told to suggest again" with scenarios, test_tabs {
+  play(() => {
+    Cast { ann, bo, fay, gus, .. } = cast()
+    (author, friend, late, name) = if each(true, false) {
+      (fay, ann, bo, "Bo")
+    } else {
+      (gus, bo, ann, "Ann")
+    }
+
+    author.suggest(friend, late)
+    (tab, notice) = (author.client.open_tab("/friends"), css(".suggestion .alert"))
+    expect tab.count(notice) == 0
+
+    late.choose(author)
+    _ = author.client.send(
+      Server.suggesting.reword(friend.id, late.id, Edit.of("A hunch.", "Jazz"))
+    )
+    tab.reload()
+    expect tab.has_text(notice, "won't count for {name} until you withdraw it and suggest it again")
+
+    author.client.send(Server.suggesting.withdraw(friend.id, late.id, Seen.of("Jazz")))
+    author.suggest(friend, late)
+    tab.reload()
+    expect tab.count(css(".suggestion")) == 1 and tab.count(notice) == 0
+  })
+}

@@ -16,7 +16,18 @@ pub fn key_of(couple: Couple, matchmaker: Str) -> SuggestionKey { (couple.0, cou
 pub type Reason = Text
   where not it.is_blank() and it.char_count() <= 400, "Give a reason, in up to 400 characters."
 
-pub data Suggestion { reason: Reason, made_at: Moment }
+// It's only for those of the couple who had chosen its author when it was made. One that was saved
+// with no record of that is for both.
+pub data Suggestion {
+  reason: Reason,
+  made_at: Moment,
+  is_for_first: Bool = true,
+  is_for_second: Bool = true,
+}
+
+pub fn Suggestion.is_for(self, single: Str, couple: Couple) -> Bool {
+  if single == couple.0 { @is_for_first } else { @is_for_second }
+}
 
 pub data SuggestionIndexes { matchmaker: store.Index<Text>, involved: store.Index<Text> }
 

@@ -36,6 +36,11 @@ view SuggestionNote(own: OwnSuggestion) {
         <small class="muted"><RelativeTime at={own.made_at} is_past={true}/></small>
       </hgroup>
       <blockquote>{own.reason}</blockquote>
+      if own.chosen_late_by is some(friend) {
+        <p class="alert warning">
+          "This won't count for {friend.name} until you withdraw it and suggest it again, since you weren't their matchmaker when you made it."
+        </p>
+      }
       if own.is_on_hold {
         <p class="alert warning">
           "On hold: one of them isn't looking, or you no longer act for either."
