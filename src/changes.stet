@@ -26,10 +26,8 @@ pub fn State.rename(edit self, tx: Tx, name: Name) {
 pub fn State.set_standing(edit self, _host: Staff, edit tx: Tx, id: Str, standing: Standing) {
   person = @people.get(id) else fail calls.not_found("There's no such person.")
   if person.standing is not :host { @put_person(id, Person { ..person, standing }) }
-  if person.standing is :waiting | :removed and standing is :member {
-    @tell_once_a_day(edit tx, id, :let_in)
-  }
-
+  if standing is not :member { return }
+  if person.standing is :waiting | :removed { @tell_once_a_day(edit tx, id, :let_in) }
   @introduce_around(edit tx, id)
 }
 
