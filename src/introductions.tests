@@ -5,10 +5,11 @@ import server/scenarios { becomes_true, kill, start, wait }
 import ./account { signed_in }
 import ./browsing
 import ./circle { Cast, cast, details_of, introduced_cast, member, single }
+import ./introduction { Stage }
 import ./main { play }
 import ./matchmakers
 import ./my_profile
-import ./people
+import ./people { remove_and_let_in }
 import ./suggesting
 
 fn number_made() -> Int { signed_in("host").send(Server.introductions.count()) }
@@ -238,6 +239,30 @@ test "two answers that arrive at once are both kept" with scenarios {
 
     expect ann.offers()[0].stage is :both_said_yes
   })
+}
+
+// ## Endings
+
+test "a removal ends an introduction for good, whatever was answered" with scenarios {
+  play(() => {
+    (Cast { ann, bo, .. }, anns) = (introduced_cast(), any_answer())
+    if anns is some(given) { ann.answer(bo, given) }
+    remove_and_let_in(signed_in("host"), ann.id)
+    expect bo.offers()[0] is Offer { stage: :lapsed, card: none, contact: none, .. }
+    expect bo.answer(ann, :yes) fails e and e.message == "This introduction has ended."
+
+    back = signed_in("Ann")
+    stage: Stage = if anns == :no { :you_said_no } else { :lapsed }
+    expect back.send(Server.introductions.mine()).map(it => it.stage) == [stage]
+    expect back.send(Server.my_profile.get())?.details == details_of("Ann")
+    expect back.send(Server.matchmakers.list()).chosen.map(it => it.name) == ["Fay", "Mo"]
+    expect number_made() == 1
+  })
+}
+
+fn any_answer() -> Answer? {
+  answers: List<Answer?> = [none, some(:yes), some(:no)]
+  answers[each(0..3)]
 }
 
 // ## Through the page
