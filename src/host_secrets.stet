@@ -38,11 +38,9 @@ pub fn setting_a_standing_hides_secrets(
   first = outcome(() => one.set_standing(host, edit one_tx, id, standing))
   second = outcome(() => other.set_standing(host, edit other_tx, id, standing))
   proof_only(
-    identical(first, second)
-      and are_alike_to_host(one, other)
-      and every anyone: Text {
-        identical(one.person_for_host(host, anyone), other.person_for_host(host, anyone))
-      }
+    identical(first, second) and are_alike_to_host(one, other) and every anyone: Text {
+      identical(one.person_for_host(host, anyone), other.person_for_host(host, anyone))
+    }
   )
 }
 

@@ -130,12 +130,13 @@ fn Model.apply(edit self, step: Step) {
       _ = @without_profile.add(who)
       _ = @resting.swap_remove(who)
       for matchmaker in 0..names.size { _ = @chosen.swap_remove((who, matchmaker)) }
-      for (one, two), edit half in @halves {
-        if one == who or two == who { half.is_over = true }
-      }
+      @end_all_of(who)
     }
     :write_profile => _ = @without_profile.swap_remove(who)
-    :remove => _ = @removed.add(who)
+    :remove => {
+      _ = @removed.add(who)
+      @end_all_of(who)
+    }
     :let_in => _ = @removed.swap_remove(who)
   }
 
@@ -145,6 +146,12 @@ fn Model.apply(edit self, step: Step) {
         @halves[(one, two)] = half
       }
     }
+  }
+}
+
+fn Model.end_all_of(edit self, who: Int) {
+  for (one, two), edit half in @halves {
+    if one == who or two == who { half.is_over = true }
   }
 }
 

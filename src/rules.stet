@@ -160,9 +160,14 @@ spec fn nothing_reopens(before: State, after: State) -> Bool {
   }
 }
 
-// Whether they were introduced, and either has since deleted their profile.
+// Whether they were introduced, and that has since ended.
 spec fn State.is_over(self, couple: Couple) -> Bool {
-  @introductions.row(couple) is some(made) and (made.is_outdated or @lacks_a_profile(couple))
+  @introductions.row(couple) is some(made)
+    and (made.is_outdated or @lacks_a_profile(couple) or @has_one_removed(couple))
+}
+
+fn State.has_one_removed(self, couple: Couple) -> Bool {
+  @people.get(couple.0)?.standing == :removed or @people.get(couple.1)?.standing == :removed
 }
 
 fn State.lacks_a_profile(self, couple: Couple) -> Bool {

@@ -144,7 +144,10 @@ test "a suggestion is for just those who had chosen its author when it was made"
 test "a suggestion that was saved with no record of whom it's for counts after a late choice" {
   var db = sample(), tx = saved_state.fake_tx("cy", Moment.epoch())
   for author in ["fay", "mo"] {
-    db.suggestions.put(("ann", "cy", author), Suggestion { reason: "Jazz", made_at: Moment.epoch() })
+    db.suggestions.put(("ann", "cy", author), Suggestion {
+      reason: "Jazz",
+      made_at: Moment.epoch(),
+    })
   }
 
   db.add_choice(edit tx, "mo")
