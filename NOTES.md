@@ -7,7 +7,6 @@ The brief leaves these open. Each says what the app does today.
 Each of these lets someone be harmed.
 
 - **May someone whom I've declined go on reading my profile?** Today they can until they answer, with each edit and new photo, and even during my break. Someone with whom I've swapped yeses sees my new contact details too. My only way out is to delete my profile, which ends all my introductions. An introduction could instead show the profile as it was, or either single could be allowed to end it.
-- **Should a removal end someone's introductions for good?** Today it only suspends them, so when they're let back in, a single whom they had declined is asked again. Ending them would make a mistaken removal final. Ending only the declined ones would give the answer away.
 - **What if one person has two accounts?** The app takes them for two people, and takes a date of birth on trust. The host has to know whom they let in. A host who invites two addresses of their own can browse every profile. Having members vouch for newcomers would hinder that.
 - **May the host also run the machine?** Nothing stops it, and they can then read every suggestion and answer. The brief's "sees only how many" needs someone else to run it.
 - **May a member change their name unchecked?** Today they can. One who spells a friend's name with a Cyrillic letter may be chosen in that friend's place. The host could approve each change.
@@ -57,7 +56,7 @@ Each of these lets someone be harmed.
 - A break hides a profile from matchmakers and holds new introductions. Those already made can still be answered.
 - If one says no, the other's introduction stays open until they answer too.
 - Deleting a profile lets its matchmakers go.
-- A removed member's introductions lapse, and pick up where they were if the host lets them back in.
+- Removing a member ends all their introductions. The host is warned first, in the same words for every member. Their profile, choices and suggestions come back if they're let back in.
 - A birthday counts from noon UTC, when it has begun everywhere. February 29 counts as March 1 in other years.
 - People are mailed when they're let in, chosen or introduced, and when their yes is returned. No mail names anyone, and none is sent for a no. Being let in or chosen again by the same person within a day sends no second mail.
 - The page redraws a photo before sending it, which drops any record of where it was taken. One that's sent by another program is served as it came.

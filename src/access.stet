@@ -210,7 +210,7 @@ fn State.offer(
 ) -> Offer {
   claim if result.contact is not none { mine.answer == :yes and theirs.answer == :yes }
 
-  are_both_here = not made.is_outdated and @is_single(member.id) and @is_single(other_id)
+  are_both_here = not made.is_ended and @is_single(member.id) and @is_single(other_id)
   stage = stage_for(mine.answer, theirs.answer, are_both_here)
   Offer {
     other: @named(member, other_id),

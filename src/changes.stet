@@ -28,6 +28,9 @@ pub fn State.set_standing(edit self, _host: Staff, edit tx: Tx, id: Str, standin
   if person.standing is not :host { @put_person(id, Person { ..person, standing }) }
   if standing is not :member { return }
   if person.standing is :waiting | :removed { @tell_once_a_day(edit tx, id, :let_in) }
+
+  // Any introductions that they have were ended by their removal, and have to stay so.
+  if person.standing is :removed { @end_introductions_of(id) }
   @introduce_around(edit tx, id)
 }
 
@@ -52,15 +55,7 @@ pub fn State.add_profile(edit self, tx: Tx, take details: Details) {
   @profiles.insert(tx.user_id, Profile { details })
 
   // Any introductions that they have were of a profile that they deleted.
-  outdated = @outdated_copies(Member { id: tx.user_id })
-  save_all(edit @introductions, outdated)
-}
-
-fn State.outdated_copies(self, member: Member) -> Map<Couple, Introduction> {
-  Map.of(
-    @own_introductions(member),
-    ((couple, made)) => (couple, Introduction { ..made, is_outdated: true }),
-  )
+  @end_introductions_of(tx.user_id)
 }
 
 pub fn State.set_details(edit self, tx: Tx, take details: Details) {
@@ -171,16 +166,28 @@ pub fn State.answer(edit self, edit tx: Tx, other_id: Str, answer: Answer) {
   _ = @profile_to_change(tx)
   couple = couple_of(tx.user_id, other_id)
   var made = @introductions.get(couple) else fail calls.not_found("You haven't been introduced.")
-  has_lapsed = made.is_outdated or not @is_single(other_id)
+  has_lapsed = made.is_ended or not @is_single(other_id)
 
   edit mine = if couple.0 == tx.user_id { made.first } else { made.second }
   if mine.answer is some(given) { fail calls.invalid("You've already said {given.name}.") }
-  if has_lapsed { fail calls.invalid("They're no longer taking part.") }
+  if has_lapsed { fail calls.invalid("This introduction has ended.") }
   mine.answer = answer
   @introductions.put(couple, made)
   if made.first.answer == :yes and made.second.answer == :yes {
     news.tell(edit tx, other_id, :both_said_yes)
   }
+}
+
+fn State.end_introductions_of(edit self, id: Str) {
+  ended = @ended_copies(Member { id })
+  save_all(edit @introductions, ended)
+}
+
+fn State.ended_copies(self, member: Member) -> Map<Couple, Introduction> {
+  Map.of(
+    @own_introductions(member),
+    ((couple, made)) => (couple, Introduction { ..made, is_ended: true }),
+  )
 }
 
 // ## Mail

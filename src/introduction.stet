@@ -10,9 +10,11 @@ pub type Answer = yes | no
 // One single's half. The reason is a copy, so it stays as it was when they were introduced.
 pub data Side { matchmaker: Text, reason: Text, answer: Answer? = none }
 
-// The sides are in the order of the couple's ids. It `is_outdated` once either of them has written
-// a new profile, in place of the one that was introduced.
-pub data Introduction { first: Side, second: Side, made_at: Moment, is_outdated: Bool = false }
+// The sides are in the order of the couple's ids. An introduction is also over while either of them
+// is removed or has no profile, and is marked `is_ended` when they come back.
+pub data Introduction { first: Side, second: Side, made_at: Moment, is_ended: Bool = false }
+
+pub Introduction is store.Row { is_ended as "is_outdated" }
 
 pub data IntroductionIndexes { single: store.Index<Text> }
 
@@ -23,8 +25,8 @@ pub IntroductionIndexes is store.Indexes<Couple, Introduction> {
   }
 }
 
-// How things stand, as far as one of the two may know. It has `lapsed` while either of them isn't
-// in the circle, and for good once either has deleted their profile.
+// How things stand, as far as one of the two may know. Once it has ended it's `lapsed`, unless they
+// already knew of a no.
 pub type Stage = to_answer | waiting | both_said_yes | you_said_no | they_said_no | lapsed
 
 pub table stage_for(mine: Answer?, theirs: Answer?, are_both_here: Bool) -> Stage {

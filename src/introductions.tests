@@ -188,7 +188,7 @@ test "a declined couple isn't offered again, whatever starts afresh" with scenar
 
     expect ann.offers().map(it => it.stage) == [:you_said_no] and number_made() == 1
     expect ann.answer(bo, :yes) fails e and e.message == "You've already said no."
-    expect bo.answer(ann, :yes) fails e and e.message == "They're no longer taking part."
+    expect bo.answer(ann, :yes) fails e and e.message == "This introduction has ended."
     expect bo.offers()[0] is Offer { stage: :lapsed, card: none, contact: none, .. }
   })
 }
@@ -225,7 +225,7 @@ test "nobody answers an introduction that isn't theirs, or that has lapsed" with
     }
 
     expect ann.offers()[0] is Offer { stage: :lapsed, card: none, .. }
-    expect ann.answer(bo, :yes) fails e and e.message == "They're no longer taking part."
+    expect ann.answer(bo, :yes) fails e and e.message == "This introduction has ended."
   })
 }
 
@@ -360,5 +360,24 @@ test "those that need an answer come first, and then the newest" with scenarios,
 
     expect ann.client.open_tab("/").texts(css(".profile h3")) == ["Cy, 34", "Bo, 34", "Di, 34"]
     expect number_made() == 3
+  })
+}
+
+test "the host is warned alike for every member, and the other single reads that it has ended"
+    with scenarios, test_tabs {
+  play(() => {
+    Cast { bo, .. } = introduced_cast()
+    door = signed_in("host").open_tab("/people")
+    for name in ["ann", "fay"] {
+      door.click("Remove {name}@example.com")
+      expect door.is_visible(
+        "They'll be signed out, and take no part in the circle unless you let them in again. Any introductions that they have will end for good, even if you do."
+      )
+      door.click(css("dialog button", text: "Remove"))
+      door.click("Let in {name}@example.com")
+    }
+
+    bos = bo.client.open_tab("/")
+    expect bos.is_visible("This introduction has ended.") and bos.count(css(".offer")) == 0
   })
 }

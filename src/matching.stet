@@ -73,7 +73,7 @@ spec fn State.is_due(self, couple: Couple, made: Introduction) -> Bool {
     and @justifies(couple, made)
     and made.first.answer is none
     and made.second.answer is none
-    and not made.is_outdated
+    and not made.is_ended
 }
 
 fn State.due_for(self, couple: Couple, now: Moment) -> Introduction? {

@@ -149,7 +149,7 @@ fn as_first_made(made: Introduction) -> Introduction {
     ..made,
     first: Side { ..made.first, answer: none },
     second: Side { ..made.second, answer: none },
-    is_outdated: false,
+    is_ended: false,
   }
 }
 
@@ -163,7 +163,7 @@ spec fn nothing_reopens(before: State, after: State) -> Bool {
 // Whether they were introduced, and that has since ended.
 spec fn State.is_over(self, couple: Couple) -> Bool {
   @introductions.row(couple) is some(made)
-    and (made.is_outdated or @lacks_a_profile(couple) or @has_one_removed(couple))
+    and (made.is_ended or @lacks_a_profile(couple) or @has_one_removed(couple))
 }
 
 fn State.has_one_removed(self, couple: Couple) -> Bool {
@@ -174,11 +174,11 @@ fn State.lacks_a_profile(self, couple: Couple) -> Bool {
   not @profiles.has(couple.0) or not @profiles.has(couple.1)
 }
 
-fn only_deleting_ends_one(before: State, after: State) -> Bool {
+fn only_marked_once_over(before: State, after: State) -> Bool {
   after.introductions.all_changes(before.introductions, (couple, was, now) => {
-    earlier = was else return now?.is_outdated != true
-    now?.is_outdated == earlier.is_outdated
-      or (now?.is_outdated == true and before.lacks_a_profile(couple))
+    earlier = was else return now?.is_ended != true
+    now?.is_ended == earlier.is_ended
+      or (now?.is_ended == true and (before.lacks_a_profile(couple) or before.has_one_removed(couple)))
   })
 }
 

@@ -240,7 +240,7 @@ spec fn are_alike_to_single(one: State, other: State, me: Str, now: Moment) -> B
 
 spec data Known {
   made_at: Moment,
-  is_outdated: Bool,
+  is_ended: Bool,
   reasons: (Text, Text),
   my_answer: Answer?,
   their_answer: Answer?,
@@ -259,7 +259,7 @@ spec fn known_part(db: State, couple: Couple, me: Str) -> Known? {
   them = if couple.0 == me { couple.1 } else { couple.0 }
   Known {
     made_at: made.made_at,
-    is_outdated: made.is_outdated,
+    is_ended: made.is_ended,
     reasons: (mine.reason, theirs.reason),
     my_answer: mine.answer,
     their_answer: if mine.answer == :yes { theirs.answer } else { none },

@@ -128,8 +128,8 @@ pub State is saved_state.Stored {
     proved require kept_once
 
     kept_open = tx.keeps_rule(
-      "only deleting a profile ends an introduction, and that's for good",
-      only_deleting_ends_one(before, after),
+      "only its singles or a removal end an introduction, and that's for good",
+      only_marked_once_over(before, after),
     )
     proved require kept_open
 

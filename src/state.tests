@@ -212,24 +212,29 @@ test "a couple isn't offered again the other way round" {
   expect not couples_are_in_order(before, after)
 }
 
-fn force_outdated(edit db: State, is_outdated: Bool) {
-  _ = db.introductions.update(("ann", "bo"), made => { made.is_outdated = is_outdated })
+fn force_ended(edit db: State, is_ended: Bool) {
+  _ = db.introductions.update(("ann", "bo"), made => { made.is_ended = is_ended })
 }
 
-test "only deleting a profile ends an introduction, and that's for good" {
-  rule = "only deleting a profile ends an introduction, and that's for good"
+test "only its singles or a removal end an introduction, and that's for good" {
+  rule = "only its singles or a removal end an introduction, and that's for good"
   var before = introduced()
-  expect broken_by("ann", before, db => force_outdated(edit db, true)) == rule
+  expect broken_by("ann", before, db => force_ended(edit db, true)) == rule
   expect broken_by("mo", suggested(), db => {
     force_introduction(edit db, "fay", "gus")
-    force_outdated(edit db, true)
+    force_ended(edit db, true)
   }) == rule
 
-  before.profiles.remove("ann")
-  _ = before.choices.remove_range(:under("ann"))
-  expect broken_by("ann", before, db => force_outdated(edit db, true)) is none
-  force_outdated(edit before, true)
-  expect broken_by("ann", before, db => force_outdated(edit db, false)) == rule
+  if each(true, false) {
+    before.profiles.remove("ann")
+    _ = before.choices.remove_range(:under("ann"))
+  } else {
+    force_person(edit before, "bo", :removed)
+  }
+
+  expect broken_by(each("ann", "hal"), before, db => force_ended(edit db, true)) is none
+  force_ended(edit before, true)
+  expect broken_by("ann", before, db => force_ended(edit db, false)) == rule
 }
 
 fn force_answers(edit db: State, anns: Answer?, bos: Answer?) {

@@ -87,5 +87,5 @@ pub view PastOffer(offer: Offer) {
 table ending(stage: Stage) -> Str {
   :you_said_no  => "You said no."
   :they_said_no => "You said yes, but it wasn't for them."
-  else          => "One of you stopped taking part."
+  else          => "This introduction has ended."
 }

@@ -4,6 +4,7 @@ import extra/data_table { DataTable }
 import widgets/dialog
 import widgets/toasts
 import ../../src/people { Account, Status }
+import ../../src/roles { Role }
 import ./layout { Shell }
 import ./parts { Field, Heading }
 
@@ -76,9 +77,14 @@ view Actions(account: Account) {
   </div>
 }
 
+// A host isn't told who has introductions, so every member gets the same words.
+table lost_by_removal(role: Role) -> Str {
+  :member => "Any introductions that they have will end for good, even if you do."
+  :host   => "Their unaccepted invitations will be withdrawn."
+}
+
 fn remove(account: Account) {
-  var detail = "They'll be signed out, and take no part in the circle unless you let them in again."
-  if account.role is :host { detail += " Their unaccepted invitations will be withdrawn." }
+  detail = "They'll be signed out, and take no part in the circle unless you let them in again. {lost_by_removal(account.role)}"
   if await dialog.confirm(
     "Remove {account.name}?",
     detail,
