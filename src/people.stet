@@ -88,8 +88,8 @@ export mutation let_in(host: Staff, edit db: State, edit tx: Tx, id: Text) {
   db.set_standing(host, edit tx, id, :member)
 }
 
-// They're signed out and can't sign in, and their introductions end for good. Their other rows stay,
-// but count for nothing until they're let back in.
+// They're signed out and can't sign in, and their introductions end for good. Their other rows
+// stay, but count for nothing until they're let back in.
 export mutation remove(host: Staff, edit db: State, edit tx: Tx, id: Text) {
   members.disable(edit tx, id, members.as_staff(host), database)
   db.set_standing(host, edit tx, id, :removed)

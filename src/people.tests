@@ -112,6 +112,14 @@ test "nobody passes for another member by adding a space" with scenarios {
   })
 }
 
+test "nobody passes for another member by a Cyrillic letter" with scenarios {
+  play(() => {
+    (_, (gus, _)) = (invited("Fay Cole"), invited("Gus"))
+    expect gus.send(Server.account.rename(Edit.of("Gus", "Fay \u{421}ole"))) fails e
+      and e.message.contains("mixes")
+  })
+}
+
 // Spaces of several widths, line breaks, joiners, direction marks, fillers and a control character.
 const unseen = " \t\n\u{a0}\u{200a}\u{3000}\u{ad}\u{34f}\u{200b}\u{200c}\u{200d}\u{200e}\u{2060}\u{2800}\u{3164}\u{fe0f}\u{feff}\u{1}"
 
