@@ -166,6 +166,52 @@ test "names that can be told apart are all accepted, in any script" with scenari
   })
 }
 
+test "a word that mixes Latin letters with Greek or Cyrillic ones is refused by every route"
+    with scenarios {
+  set_time_limit(2m)
+  var names: List<Text> = [
+    "Fay \u{421}ole",
+    "Fay C\u{3bf}le",
+    "Ольга-Smith",
+    "Ольгa",
+    "Ольгë",
+    "Fay \u{421}\u{301}ole",
+    "Fay \u{421}\u{feff}ole",
+    "Fay C\u{1d6d0}le",
+  ]
+
+  for letter in "\u{430}\u{501}\u{a647}\u{391}\u{1f40}".chars {
+    for at in [0, 1, 2, 4, 5, 6, 7] {
+      (before, after) = ("Fay Cole"[..at], "Fay Cole"[at + 1..])
+      names.push("{before}{letter}{after}")
+    }
+  }
+
+  play(() => {
+    ((gus, _), host) = (invited("Gus"), signed_in("host"))
+    for name in names {
+      joining = Server.account.join(name, "new@example.com", "a-password", true, none)
+      expect anonymous().send(joining) fails e and e.message.contains("mixes")
+      inviting = Server.people.invite(name, "new@example.com", :member)
+      expect host.send(inviting) fails e and e.message.contains("mixes")
+      renaming = Server.account.rename(Edit.of("Gus", name))
+      expect gus.send(renaming) fails e and e.message.contains("mixes")
+    }
+  })
+}
+
+test "a name whose words each keep to Latin or leave it out is accepted by every route"
+    with scenarios {
+  name = each("Ольга Smith", "Ольга\u{a0}Smith", "Νίκος", "Zoë", "Zoe\u{308}", "Мар'яна №2", "Li明")
+  play(() => {
+    ((gus, _), host) = (invited("Gus"), signed_in("host"))
+    anonymous().send(Server.account.join(name, "wes@example.com", "a-password", true, none))
+    host.send(Server.people.invite(name, "new@example.com", :member))
+    host.send(Server.people.withdraw(id_of(host, "new")))
+    expect gus.send(Server.account.rename(Edit.of("Gus", name))) == name
+  })
+}
+
 test "a host can remove another, but not themselves, and stays a host" with scenarios {
   play(() => {
     ((ann, ann_id), first) = (invited("Ann", :host), signed_in("host"))
