@@ -9,7 +9,6 @@ Each of these lets someone be harmed.
 - **May someone whom I've declined go on reading my profile?** Today they can until they answer, with each edit and new photo, and even during my break. Someone with whom I've swapped yeses sees my new contact details too. My only way out is to delete my profile, which ends all my introductions. An introduction could instead show the profile as it was, or either single could be allowed to end it.
 - **What if one person has two accounts?** The app takes them for two people, and takes a date of birth on trust. The host has to know whom they let in. A host who invites two addresses of their own can browse every profile. Having members vouch for newcomers would hinder that.
 - **May the host also run the machine?** Nothing stops it, and they can then read every suggestion and answer. The brief's "sees only how many" needs someone else to run it.
-- **May a member change their name unchecked?** Today they can. One who spells a friend's name with a Cyrillic letter may be chosen in that friend's place. The host could approve each change.
 - **May an age give away a birthday?** Today it can. No reply has a date of birth, but whoever reads a profile every day sees when the age goes up, and can work the date out. Changing every age on the same day would stop that, but would show some ages wrong.
 - **May people guess from when things happen?** Today they can. If the count goes up just as the host lets someone back in, that person probably had a part in the introduction. A single who has only one matchmaker knows whose reason it is. Updating the count once a week would hide the first.
 
@@ -48,6 +47,7 @@ Each of these lets someone be harmed.
 - Whoever asks to join has to say that they're 18 or older. The host vouches for anyone whom they invite.
 - Removing a host withdraws each unaccepted invitation that they sent, of either role, and any whose sender wasn't saved. Letting them back in restores none.
 - No two members share a name, whatever its capitals or spacing, and a name with a hidden character is refused. The host can't let in a namesake until one of the two has changed theirs.
+- On joining, inviting and renaming, a name is refused if one word, between spaces, mixes Latin letters with Greek or Cyrillic ones. Saved names stay.
 - A matchmaker isn't asked first, but can step down.
 - A suggestion only counts for a side while its author is that single's matchmaker, and is in the circle. It counts again if they come back.
 - Rewording a suggestion doesn't change whom it counts for. Someone who is chosen late is told, beside their suggestion, to withdraw it and suggest it again. One that was saved with no record of who had chosen its author counts for a late choice too.

@@ -34,7 +34,7 @@ export mutation join(
     fail calls.invalid("The circle is only for adults.", field: "is_adult")
   }
 
-  person.check_visible(name)
+  person.check_new_name(name)
   account_mail.check_can_send()
   backend.sign_up_with_code(edit session, email, password, code, database, (draft, user) => {
     draft.state.add_person(user.id, Person { name, standing: :waiting })

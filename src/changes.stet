@@ -11,14 +11,14 @@ pub fn State.add_invitee(edit self, host: Staff, id: Str, name: Name, role: Role
     fail calls.invalid("They're already invited. To start again, uninvite them.", field: "email")
   }
 
-  check_visible(name)
+  check_new_name(name)
   standing: Standing = if role is :host { :host } else { :member }
   @put_person(id, Person { name, standing, invited_by: host.id })
 }
 
 pub fn State.rename(edit self, tx: Tx, name: Name) {
   person = @people.get(tx.user_id) else fail calls.not_found()
-  check_visible(name)
+  check_new_name(name)
   @put_person(tx.user_id, Person { ..person, name })
 }
 

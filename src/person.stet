@@ -9,10 +9,28 @@ pub type Name = Text
   where not it.is_blank() and it.char_count() <= 60, "Enter a name of up to 60 characters."
 
 // This isn't part of the type, so that a name that's already saved can still be read.
-pub fn check_visible(name: Name) {
+pub fn check_new_name(name: Name) {
   if not unicode.words(name).all(word => account.is_visible_name(word)) {
     fail calls.invalid("That name has a hidden character. Try typing it afresh.")
   }
+
+  // `unicode.words` would also split at a byte order mark, which leaves no gap on the screen.
+  words = unicode.split_where(name, c => unicode.category(c) is :space_separator)
+  if words.any(word => mixes_alphabets(word)) {
+    fail calls.invalid(
+      "A word in that name mixes Latin letters with Greek or Cyrillic ones. Write each word in one alphabet."
+    )
+  }
+}
+
+fn mixes_alphabets(word: Str) -> Bool {
+  letters = unicode.split_where(word, c => not unicode.is_letter(c)).join("")
+
+  // A letter in a mathematical typeface only has a script once it's made plain.
+  plain = unicode.nfkc(letters)
+  var scripts = List<unicode.Script>()
+  for letter in plain.chars { scripts.push(unicode.script(letter)) }
+  scripts.has(:latin) and (scripts.has(:greek) or scripts.has(:cyrillic))
 }
 
 // Two names have the same likeness if they differ only in capitals, spacing, typeface or characters

@@ -25,7 +25,7 @@ import ./matchmakers
 import ./my_profile
 import ./news
 import ./people
-import ./person { Name, Named, Person, PersonIndexes, Standing, check_visible, likeness }
+import ./person { Name, Named, Person, PersonIndexes, Standing, check_new_name, likeness }
 import ./photos
 import ./profile { Card, Details, Photo, Profile }
 import ./roles { Role }
