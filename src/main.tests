@@ -84,3 +84,9 @@ fn expect_to_fit(viewer: Friend, paths: [Text]) {
     tab.close()
   }
 }
+
+test "a member who is refused People sees the logo once" with scenarios, test_tabs {
+  play(() => {
+    expect member("Ann").client.open_tab("/people").count(css(".brand img")) == 1
+  })
+}
