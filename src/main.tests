@@ -2,7 +2,7 @@
 import calls { Edit }
 import test_tabs { css }
 import server/scenarios { anonymous }
-import ./account
+import ./account { joined, signed_in }
 import ./circle { Cast, Friend, cast, details_of, member, single }
 import ./my_profile
 import ./profile { Details }
@@ -88,5 +88,24 @@ fn expect_to_fit(viewer: Friend, paths: [Text]) {
 test "a member who is refused People sees the logo once" with scenarios, test_tabs {
   play(() => {
     expect member("Ann").client.open_tab("/people").count(css(".brand img")) == 1
+  })
+}
+
+test "every address shows the logo once, whether or not it's refused" with scenarios, test_tabs {
+  set_time_limit(2m)
+  play(() => {
+    client = match each(0..4) {
+      0 => member("Ann").client
+      1 => signed_in("host")
+      2 => joined("Wes")
+      else => anonymous()
+    }
+
+    tab = client.open_tab("/")
+    paths = "/people /nowhere /profile /matchmakers /friends /friends/nobody /account /reset /"
+    for path in paths.words() {
+      tab.visit(path)
+      expect tab.count(css(".brand img")) == 1
+    }
   })
 }
