@@ -178,7 +178,8 @@ fn only_marked_once_over(before: State, after: State) -> Bool {
   after.introductions.all_changes(before.introductions, (couple, was, now) => {
     earlier = was else return now?.is_ended != true
     now?.is_ended == earlier.is_ended
-      or (now?.is_ended == true and (before.lacks_a_profile(couple) or before.has_one_removed(couple)))
+      or (now?.is_ended == true
+        and (before.lacks_a_profile(couple) or before.has_one_removed(couple)))
   })
 }
 

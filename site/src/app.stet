@@ -21,11 +21,15 @@ view ErrorPage(error: CallError) at else in Layout {
   // If a session has just ended, the layout is already offering a sign-in.
   if error.kind is :signed_out and not Server.session_ended {
     <Welcome/>
+  } else if layout.is_shell_drawn {
+    // A screen that's refused keeps its layouts, so the logo is already in the top bar.
+    <ErrorMessage error={error}/>
   } else {
-    <main class="flow narrow">
-      <Brand/>
-      <h1>{error.message}</h1>
-      <a href="/">"Back to the circle"</a>
-    </main>
+    <main class="flow narrow"><Brand/><ErrorMessage error={error}/></main>
   }
+}
+
+view ErrorMessage(error: CallError) {
+  <h1>{error.message}</h1>
+  <a href="/">"Back to the circle"</a>
 }

@@ -30,11 +30,20 @@ pub view Doorstep(children: view()) in Layout {
   <main class="flow narrow"><Brand/> children()</main>
 }
 
+// Whether the Shell is on the screen, which a view inside it can't otherwise tell.
+pub var is_shell_drawn = false
+
 // Goes around the screens that need an account.
 pub view Shell(children: view()) in Layout {
   live me = await Server.account.me()
 
   task live { await Server.follow_changes() }
+
+  task mark_as_drawn {
+    @is_shell_drawn = true
+    on_exit(() => { @is_shell_drawn = false })
+    await until false
+  }
 
   <div class="shell">
     <header>
