@@ -22,16 +22,22 @@ pub fn State.rename(edit self, tx: Tx, name: Name) {
   @put_person(tx.user_id, Person { ..person, name })
 }
 
-// A host's standing never changes. Removing one only disables their account.
-pub fn State.set_standing(edit self, _host: Staff, edit tx: Tx, id: Str, standing: Standing) {
+pub fn State.let_in(edit self, _host: Staff, edit tx: Tx, id: Str) {
   person = @people.get(id) else fail calls.not_found("There's no such person.")
-  if person.standing is not :host { @put_person(id, Person { ..person, standing }) }
-  if standing is not :member { return }
-  if person.standing is :waiting | :removed { @tell_once_a_day(edit tx, id, :let_in) }
+  if person.standing is :waiting | :removed {
+    @put_person(id, Person { ..person, standing: :member })
+    @tell_once_a_day(edit tx, id, :let_in)
+  }
 
   // Any introductions that they have were ended by their removal, and have to stay so.
   if person.standing is :removed { @end_introductions_of(id) }
   @introduce_around(edit tx, id)
+}
+
+// A host's standing never changes. Removing one only disables their account.
+pub fn State.set_removed(edit self, _host: Staff, id: Str) {
+  person = @people.get(id) else fail calls.not_found("There's no such person.")
+  if person.standing is not :host { @people.put(id, Person { ..person, standing: :removed }) }
 }
 
 // Someone who is waiting may have any name, or they could use this to find out who is a member.

@@ -22,26 +22,37 @@ pub fn host_sees_only_the_count(
   )
 }
 
-// `let_in`, `remove` and `withdraw` reach the tables by these two calls alone.
-pub fn setting_a_standing_hides_secrets(
+// `people.let_in` reaches the tables by this call alone.
+pub fn letting_in_hides_secrets(
   edit one: State,
   edit other: State,
   edit one_tx: Tx,
   edit other_tx: Tx,
   host: Staff,
   id: Text,
-  standing: Standing,
 ) -> ProofOnly<Bool> fails nothing {
   proved require identical(one_tx, other_tx) and are_alike_to_host(one, other)
   claim result
 
-  first = outcome(() => one.set_standing(host, edit one_tx, id, standing))
-  second = outcome(() => other.set_standing(host, edit other_tx, id, standing))
-  proof_only(
-    identical(first, second) and are_alike_to_host(one, other) and every anyone: Text {
-      identical(one.person_for_host(host, anyone), other.person_for_host(host, anyone))
-    }
-  )
+  first = outcome(() => one.let_in(host, edit one_tx, id))
+  second = outcome(() => other.let_in(host, edit other_tx, id))
+  proof_only(identical(first, second) and are_alike_to_host(one, other))
+}
+
+// `people.remove` and `people.withdraw` reach the tables by these two calls alone.
+pub fn removing_hides_secrets(
+  edit one: State,
+  edit other: State,
+  host: Staff,
+  id: Text,
+) -> ProofOnly<Bool> fails nothing {
+  proved require are_alike_to_host(one, other)
+  claim result
+
+  are_read_alike = one.person_for_host(host, id) == other.person_for_host(host, id)
+  first = outcome(() => one.set_removed(host, id))
+  second = outcome(() => other.set_removed(host, id))
+  proof_only(are_read_alike and identical(first, second) and are_alike_to_host(one, other))
 }
 
 pub fn inviting_hides_secrets(

@@ -79,20 +79,20 @@ export mutation withdraw(host: Staff, edit db: State, edit tx: Tx, id: Text) {
 
 fn uninvite(host: Staff, edit db: State, edit tx: Tx, id: Str) {
   members.withdraw_invitation(edit tx, id, members.as_staff(host), database)
-  db.set_standing(host, edit tx, id, :removed)
+  db.set_removed(host, id)
 }
 
 // For someone who is waiting, or who was removed.
 export mutation let_in(host: Staff, edit db: State, edit tx: Tx, id: Text) {
   members.enable(edit tx, id, members.as_staff(host), database)
-  db.set_standing(host, edit tx, id, :member)
+  db.let_in(host, edit tx, id)
 }
 
 // They're signed out and can't sign in, and their introductions end for good. Their other rows
 // stay, but count for nothing until they're let back in.
 export mutation remove(host: Staff, edit db: State, edit tx: Tx, id: Text) {
   members.disable(edit tx, id, members.as_staff(host), database)
-  db.set_standing(host, edit tx, id, :removed)
+  db.set_removed(host, id)
   if db.person_for_host(host, id)?.standing == :host {
     withdraw_invitations_from(host, edit db, edit tx, id)
   }
