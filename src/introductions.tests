@@ -1,6 +1,6 @@
 import calls { Edit, Seen }
 import tasks
-import test_tabs { css }
+import test_tabs { BrowserTab, css }
 import server/scenarios { becomes_true, kill, start, wait }
 import ./account { signed_in }
 import ./browsing
@@ -10,6 +10,7 @@ import ./main { play }
 import ./matchmakers
 import ./my_profile
 import ./people { remove_and_let_in }
+import ./photos { add_photo }
 import ./suggesting
 
 fn number_made() -> Int { signed_in("host").send(Server.introductions.count()) }
@@ -379,5 +380,42 @@ test "the host is warned alike for every member, and the other single reads that
 
     bos = bo.client.open_tab("/")
     expect bos.is_visible("This introduction has ended.") and bos.count(css(".offer")) == 0
+  })
+}
+
+fn end_by_page(tab: BrowserTab, name: Str) {
+  tab.click("End introduction to {name}")
+  tab.click("End it")
+}
+
+test "someone who has said no ends the introduction during a break, and nothing brings it back"
+    with scenarios, test_tabs {
+  play(() => {
+    Cast { ann, bo, fay, gus, .. } = introduced_cast()
+    add_photo(ann)
+    ann.answer(bo, :no)
+    ann.client.send(Server.my_profile.set_break(true))
+    anns = ann.client.open_tab("/")
+    anns.click("End introduction to Bo")
+    anns.click("Cancel")
+    expect bo.client.get("/photos/{ann.id}").status() == 200
+
+    end_by_page(anns, "Bo")
+    expect anns.is_visible("You said no.")
+    expect bo.offers()[0] is Offer { stage: :lapsed, card: none, contact: none, .. }
+    expect bo.answer(ann, :yes) fails e and e.message == "This introduction has ended."
+    expect bo.client.get("/photos/{ann.id}").status() == 404
+    anns.close()
+
+    as_ended = (ann.offers(), bo.offers())
+    ann.client.send(Server.my_profile.set_break(false))
+    fay.client.send(Server.suggesting.withdraw(ann.id, bo.id, Seen.of("Fay's reason")))
+    gus.client.send(Server.suggesting.withdraw(bo.id, ann.id, Seen.of("Gus's reason")))
+    fay.suggest(ann, bo)
+    gus.suggest(bo, ann)
+    expect (ann.offers(), bo.offers()) == as_ended
+    kill()
+    start([])
+    expect (ann.offers(), bo.offers()) == as_ended and number_made() == 1
   })
 }
