@@ -419,3 +419,27 @@ test "someone who has said no ends the introduction during a break, and nothing 
     expect (ann.offers(), bo.offers()) == as_ended and number_made() == 1
   })
 }
+
+table words_once_ended(mine: Answer?, theirs: Answer?) -> Str {
+  some(:no)  | _         => "You said no."
+  some(:yes) | some(:no) => "You said yes, but it wasn't for them."
+  _          | _         => "This introduction has ended."
+}
+
+test "an introduction can be ended at any stage, and then shows only a no that was known"
+    with scenarios, test_tabs {
+  set_time_limit(2m)
+  (anns, bos) = (any_answer(), any_answer())
+  play(() => {
+    Cast { ann, bo, .. } = introduced_cast()
+    if anns is some(given) { ann.answer(bo, given) }
+    if bos is some(given) { bo.answer(ann, given) }
+    ender = ann.client.open_tab("/")
+    end_by_page(ender, "Bo")
+    other = bo.client.open_tab("/")
+    expect ender.is_visible(words_once_ended(anns, bos))
+    expect other.is_visible(words_once_ended(bos, anns))
+    expect ender.count(css(".offer, .list button")) == 0
+    expect other.count(css(".offer, .list button")) == 0
+  })
+}
