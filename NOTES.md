@@ -6,7 +6,6 @@ The brief leaves these open. Each says what the app does today.
 ### To settle before a release
 Each of these lets someone be harmed.
 
-- **May someone whom I've declined go on reading my profile?** Today they can until they answer, with each edit and new photo, and even during my break. Someone with whom I've swapped yeses sees my new contact details too. My only way out is to delete my profile, which ends all my introductions. An introduction could instead show the profile as it was, or either single could be allowed to end it.
 - **What if one person has two accounts?** The app takes them for two people, and takes a date of birth on trust. The host has to know whom they let in. A host who invites two addresses of their own can browse every profile. Having members vouch for newcomers would hinder that.
 - **May the host also run the machine?** Nothing stops it, and they can then read every suggestion and answer. The brief's "sees only how many" needs someone else to run it.
 - **May an age give away a birthday?** Today it can. No reply has a date of birth, but whoever reads a profile every day sees when the age goes up, and can work the date out. Changing every age on the same day would stop that, but would show some ages wrong.
@@ -30,9 +29,9 @@ Each of these lets someone be harmed.
 ### Introductions
 1. I'm only introduced to someone when two different people have suggested us: one whom I chose, and one whom they chose. A friend of us both counts once, for either side.
 2. As soon as that's so, and neither of us is on a break, we both get the introduction and the two reasons.
-3. I'm never introduced to the same person twice, so a couple that has been declined is never offered again. Deleting my profile ends my introductions for good, and none of them shows a later one.
+3. I'm never introduced to the same person twice, so a couple that has been declined is never offered again. An introduction that has ended never comes back. Only one of its two singles, or the removal of one, ends it.
 4. Only I can give my answer, and nobody can change it.
-5. Nobody learns my answer unless they've said yes to me, or gets my contact details unless we both have.
+5. Nobody learns my answer unless they've said yes to me, or gets my contact details unless we both have. Ending an introduction shows neither of us an answer that we didn't know, and shows a matchmaker or the host nothing.
 
 ### Suggestions
 6. Only a matchmaker of one of us can suggest us, and they have to give a reason. Nobody suggests themselves. A new suggestion never counts for me unless I had chosen its author when they made it.
@@ -54,8 +53,10 @@ Each of these lets someone be harmed.
 - If more than two have suggested a couple, the two reasons are those of the earliest two suggestions that are enough. Rewording or withdrawing one doesn't change an introduction that's been made.
 - Whom a single would like to meet only filters the browsing, and a matchmaker can turn that off.
 - A break hides a profile from matchmakers and holds new introductions. Those already made can still be answered.
-- If one says no, the other's introduction stays open until they answer too.
-- Deleting a profile lets its matchmakers go.
+- If one says no, the other's introduction stays open until they answer too, or it's ended.
+- Either single can end an introduction, after confirming, whatever either has answered, and also during a break. Ending it again changes nothing. Nobody is mailed, and the host's count stays.
+- An introduction that has ended has no card, photo, contact details or button to end it, and takes no more answers. A no that someone already knew of still shows. Otherwise it reads "This introduction has ended.", whatever ended it.
+- Deleting a profile ends all its introductions, and lets its matchmakers go.
 - Removing a member ends all their introductions. The host is warned first, in the same words for every member. Their profile, choices and suggestions come back if they're let back in.
 - A birthday counts from noon UTC, when it has begun everywhere. February 29 counts as March 1 in other years.
 - People are mailed when they're let in, chosen or introduced, and when their yes is returned. No mail names anyone, and none is sent for a no. Being let in or chosen again by the same person within a day sends no second mail.

@@ -215,6 +215,7 @@ fn State.offer(
   Offer {
     other: @named(member, other_id),
     stage,
+    has_ended: not are_both_here,
     card: if stage is :to_answer | :waiting | :both_said_yes { @card(other_id, now) } else { none },
     contact: if stage is :both_said_yes { @profiles.get(other_id)?.details.contact } else { none },
     my_friends_reason: mine.reason,

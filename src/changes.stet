@@ -184,6 +184,18 @@ pub fn State.answer(edit self, edit tx: Tx, other_id: Str, answer: Answer) {
   }
 }
 
+pub fn State.end_introduction(edit self, tx: Tx, other_id: Str) {
+  spec ours = couple_of(tx.user_id, other_id)
+  claim succeeds == old (@has_member(tx.user_id) and @introductions.has(ours))
+  claim if succeeds { @is_over(ours) }
+  claim @introductions.differs_only_at(old @introductions, ours)
+
+  @check_member(tx.user_id)
+  couple = couple_of(tx.user_id, other_id)
+  made = @introductions.get(couple) else fail calls.not_found("You haven't been introduced.")
+  @introductions.put(couple, Introduction { ..made, is_ended: true })
+}
+
 fn State.end_introductions_of(edit self, id: Str) {
   ended = @ended_copies(Member { id })
   save_all(edit @introductions, ended)

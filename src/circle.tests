@@ -54,6 +54,8 @@ pub fn Friend.answer(self, other: Friend, given: Answer) {
   @client.send(Server.introductions.answer(other.id, given))
 }
 
+pub fn Friend.end(self, other: Friend) { @client.send(Server.introductions.end(other.id)) }
+
 // Ann and Bo are single. Ann has chosen Fay, Bo has chosen Gus, and both have chosen Mo.
 pub data Cast { ann: Friend, bo: Friend, fay: Friend, gus: Friend, mo: Friend }
 

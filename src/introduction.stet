@@ -42,6 +42,7 @@ pub table stage_for(mine: Answer?, theirs: Answer?, are_both_here: Bool) -> Stag
 pub data Offer {
   other: Named,
   stage: Stage,
+  has_ended: Bool,
   card: Card?,
   contact: Text?,
   my_friends_reason: Text,

@@ -20,5 +20,9 @@ export mutation answer(edit db: State, edit tx: Tx, other_id: Text, given: Answe
   db.answer(edit tx, other_id, given)
 }
 
+export mutation end(edit db: State, edit tx: Tx, other_id: Text) {
+  db.end_introduction(tx, other_id)
+}
+
 // This is all that a host learns of the matchmaking.
 export query count(host: Staff, db: State) -> Int { db.introduction_count(host) }

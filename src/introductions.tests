@@ -261,6 +261,59 @@ test "a removal ends an introduction for good, whatever was answered" with scena
   })
 }
 
+test "ending a match takes back the contact details, and leaves other introductions open"
+    with scenarios {
+  play(() => {
+    (Cast { ann, bo, fay, gus, .. }, cy) = (introduced_cast(), single("Cy"))
+    cy.choose(gus)
+    fay.suggest(ann, cy)
+    gus.suggest(cy, ann)
+    ann.answer(bo, :yes)
+    bo.answer(ann, :yes)
+    ann.end(bo)
+    for offer in bo.offers() + ann.offers().filter(it => it.other.id == bo.id) {
+      expect offer is Offer { stage: :lapsed, card: none, contact: none, .. }
+    }
+
+    as_ended = (ann.offers(), bo.offers())
+    ann.end(bo)
+    bo.end(ann)
+    expect (ann.offers(), bo.offers()) == as_ended
+    ann.answer(cy, :yes)
+    expect number_made() == 2
+  })
+}
+
+test "neither a matchmaker nor the host can end an introduction" with scenarios {
+  play(() => {
+    Cast { ann, bo, fay, .. } = introduced_cast()
+    for it in [copy ann, bo] {
+      expect fay.end(it) fails e and e.message == "You haven't been introduced."
+      expect signed_in("host").send(Server.introductions.end(it.id)) fails e
+        and e.kind is :forbidden
+    }
+
+    expect ann.offers()[0].stage is :to_answer
+  })
+}
+
+test "a yes that arrives with an ending doesn't undo it" with scenarios {
+  set_time_limit(2m)
+  play(() => {
+    Cast { ann, bo, .. } = introduced_cast()
+    ann.answer(bo, :yes)
+    simulate(only: [], () => {
+      _ = tasks.map_index(2, i => if i == 0 {
+        ann.end(bo)
+      } else {
+        _ = bo.client.post_call(Server.introductions.answer(ann.id, :yes))
+      })
+    })
+
+    expect bo.offers()[0] is Offer { stage: :lapsed, card: none, contact: none, .. }
+  })
+}
+
 fn any_answer() -> Answer? {
   answers: List<Answer?> = [none, some(:yes), some(:no)]
   answers[each(0..3)]

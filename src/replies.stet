@@ -74,10 +74,11 @@ spec fn State.shows(self, offer: Offer, couple: Couple, mine: Side, theirs: Side
     :both_said_yes => is_match
     :you_said_no => mine.answer == :no
     :they_said_no => mine.answer == :yes and theirs.answer == :no
-    :lapsed => not are_both_here
+    :lapsed => not are_both_here and is_open_for(mine, theirs)
   }
 
   is_stage_true
+    and offer.has_ended != are_both_here
     and @people.row(them)?.name == offer.other.name
     and offer.my_friends_reason == mine.reason
     and offer.their_friends_reason == theirs.reason

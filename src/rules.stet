@@ -174,12 +174,12 @@ fn State.lacks_a_profile(self, couple: Couple) -> Bool {
   not @profiles.has(couple.0) or not @profiles.has(couple.1)
 }
 
-fn only_marked_once_over(before: State, after: State) -> Bool {
+// Anyone else may only mark one that a removal has already ended, as a host does by letting in.
+fn only_the_couple_mark_an_end(before: State, after: State, tx: Tx) -> Bool {
   after.introductions.all_changes(before.introductions, (couple, was, now) => {
     earlier = was else return now?.is_ended != true
-    now?.is_ended == earlier.is_ended
-      or (now?.is_ended == true
-        and (before.lacks_a_profile(couple) or before.has_one_removed(couple)))
+    may_mark = tx.user_id == couple.0 or tx.user_id == couple.1 or before.has_one_removed(couple)
+    now?.is_ended == earlier.is_ended or (now?.is_ended == true and may_mark)
   })
 }
 

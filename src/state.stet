@@ -129,7 +129,7 @@ pub State is saved_state.Stored {
 
     kept_open = tx.keeps_rule(
       "only its singles or a removal end an introduction, and that's for good",
-      only_marked_once_over(before, after),
+      only_the_couple_mark_an_end(before, after, tx),
     )
     proved require kept_open
 

@@ -219,20 +219,15 @@ fn force_ended(edit db: State, is_ended: Bool) {
 test "only its singles or a removal end an introduction, and that's for good" {
   rule = "only its singles or a removal end an introduction, and that's for good"
   var before = introduced()
-  expect broken_by("ann", before, db => force_ended(edit db, true)) == rule
+  expect broken_by(each("ann", "bo"), before, db => force_ended(edit db, true)) is none
+  expect broken_by(each("fay", "hal"), before, db => force_ended(edit db, true)) == rule
   expect broken_by("mo", suggested(), db => {
     force_introduction(edit db, "fay", "gus")
     force_ended(edit db, true)
   }) == rule
 
-  if each(true, false) {
-    before.profiles.remove("ann")
-    _ = before.choices.remove_range(:under("ann"))
-  } else {
-    force_person(edit before, "bo", :removed)
-  }
-
-  expect broken_by(each("ann", "hal"), before, db => force_ended(edit db, true)) is none
+  force_person(edit before, "bo", :removed)
+  expect broken_by("hal", before, db => force_ended(edit db, true)) is none
   force_ended(edit before, true)
   expect broken_by("ann", before, db => force_ended(edit db, false)) == rule
 }

@@ -44,6 +44,7 @@ pub view OpenOffer(offer: Offer, card: Card) {
       } else {
         <Question other={offer.other}/>
       }
+      <EndButton other={offer.other}/>
     </div>
   </article>
 }
@@ -77,9 +78,29 @@ fn answer(other: Named, given: Answer) {
   }
 }
 
+view EndButton(other: Named) {
+  <button
+    class="small ghost"
+    aria-label="End introduction to {other.name}"
+    on.click={await end_introduction(other)}
+  >
+    "End introduction"
+  </button>
+}
+
+fn end_introduction(other: Named) {
+  detail = "It will stop showing each of you the other's profile and contact details, and neither of you can answer it. Nobody is emailed. This is final."
+  title = "End your introduction to {other.name}?"
+  if await dialog.confirm(title, detail, accept: "End it", is_destructive: true) {
+    await Server.introductions.end(other.id)
+    toasts.show("Your introduction to {other.name} has ended.")
+  }
+}
+
 pub view PastOffer(offer: Offer) {
   <li>
     <div>{offer.other.name}<small>{ending(offer.stage)}</small></div>
+    if not offer.has_ended { <EndButton other={offer.other}/> }
     <small class="muted"><RelativeTime at={offer.made_at} is_past={true}/></small>
   </li>
 }
