@@ -116,6 +116,40 @@ test "an answer is hidden from the host, the matchmakers and a single who says n
   }, except: meant_to_tell)
 }
 
+test "ending an introduction doesn't show an answer, whichever of them ends it" with scenarios {
+  set_time_limit(5m)
+  bo_ends = each(true, false)
+  two_worlds.run(play, worlds => {
+    Cast { ann, bo, .. } = introduced_cast()
+    add_photo(ann)
+    _ = worlds.secretly_either(
+      owner: ann.client,
+      outsiders: [copy bo.client],
+      () => ann.client.post_call(Server.introductions.answer(bo.id, :yes)),
+      () => ann.client.post_call(Server.introductions.answer(bo.id, :no)),
+    )
+    if bo_ends { bo.end(ann) } else { ann.end(bo) }
+    expect bo.answer(ann, :yes) fails _
+    try_photo_and_answer([bo.client], ann)
+  })
+}
+
+test "neither the host nor a matchmaker can tell that an introduction was ended" with scenarios {
+  set_time_limit(5m)
+  two_worlds.run(play, worlds => {
+    (Cast { ann, bo, fay, .. }, host) = (introduced_cast(), signed_in("host"))
+    add_photo(ann)
+    _ = worlds.secretly(
+      owner: ann.client,
+      outsiders: [copy fay.client, host],
+      () => ann.client.post_call(Server.introductions.end(bo.id)),
+    )
+    expect fay.end(ann) fails _
+    expect host.send(Server.introductions.end(ann.id)) fails _
+    try_photo_and_answer([fay.client, host], ann)
+  })
+}
+
 test "a date of birth and contact details are hidden, even from someone who says yes"
     with scenarios {
   set_time_limit(5m)

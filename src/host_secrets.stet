@@ -136,6 +136,7 @@ pub fn writes_refuse_outsiders(
     refusal_of(() => suggesting.reword(edit db, edit tx, id, other_id, change)),
     refusal_of(() => suggesting.withdraw(edit db, edit tx, id, other_id, seen)),
     refusal_of(() => introductions.answer(edit db, edit tx, id, given)),
+    refusal_of(() => introductions.end(edit db, edit tx, id)),
   ]
 
   proof_only(refusal is not none and every it in refusals { identical(it, refusal) })

@@ -25,6 +25,7 @@ type Move =
   | withdraw
   | say_yes
   | say_no
+  | end
   | rest
   | resume
   | delete_profile
@@ -101,6 +102,7 @@ fn Model.allows(self, step: Step) -> Bool {
       and @halves.get((who, other)) is some(half)
       and half.answer is none
       and not half.is_over
+    :end => @halves.has((who, other))
     :rest | :resume => @is_single(who)
     :write_profile => not @is_single(who)
     :dismiss | :step_down | :delete_profile | :remove | :let_in => true
@@ -123,6 +125,9 @@ fn Model.apply(edit self, step: Step) {
     :withdraw => @notes.retain(note => not step.concerns(note))
     :say_yes | :say_no => if edit @halves.get((who, other)) is some(half) {
       half.answer = if move is :say_yes { :yes } else { :no }
+    }
+    :end => for pair in [(who, other), (other, who)] {
+      if edit @halves.get(pair) is some(half) { half.is_over = true }
     }
     :rest => _ = @resting.add(who)
     :resume => _ = @resting.swap_remove(who)
@@ -199,6 +204,7 @@ fn send(step: Step, edit everyone: List<Friend>, host: TestClient, model: Model)
     :withdraw => me.client.send(Server.suggesting.withdraw(friend.id, other.id, Seen.of(seen)))
     :say_yes => me.answer(other, :yes)
     :say_no => me.answer(other, :no)
+    :end => me.end(other)
     :rest | :resume => me.client.send(Server.my_profile.set_break(step.move is :rest))
     :delete_profile => me.client.send(Server.my_profile.delete())
     :write_profile => me.client.send(Server.my_profile.create(details_of(names[step.who])))
@@ -255,7 +261,7 @@ fn expect_same_introductions(model: Model, who: Int, friend: Friend) {
     expect reasons == half.reasons or (half.may_swap and (reasons.1, reasons.0) == half.reasons)
 
     stage = model.stage(who, other)
-    expect offer.stage == stage
+    expect offer.stage == stage and offer.has_ended == half.is_over
     expect offer.card?.about
       == if stage is :to_answer | :waiting | :both_said_yes {
         some("All about {name}.")

@@ -49,6 +49,17 @@ test "nobody is mailed when either says no" with scenarios {
   })
 }
 
+test "nobody is mailed when an introduction is ended" with scenarios {
+  play(() => {
+    Cast { ann, bo, .. } = introduced_cast()
+    ann.answer(bo, :yes)
+    if each(true, false) { bo.answer(ann, :yes) }
+    since = once_mail_has_gone()
+    ann.end(bo)
+    for name in ["Ann", "Bo", "Fay", "Gus", "host"] { expect mail_to(name, since).is_empty() }
+  })
+}
+
 test "someone hears once that they're in, and once that they've been chosen" with scenarios {
   play(() => {
     (ann, _, host) = (single("Ann"), joined("Wes"), signed_in("host"))

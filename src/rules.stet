@@ -160,6 +160,15 @@ spec fn nothing_reopens(before: State, after: State) -> Bool {
   }
 }
 
+// This covers the endings that leave no mark, too.
+spec fn nobody_else_ends_one(before: State, after: State, user_id: Str) -> Bool {
+  every couple: Couple {
+    if after.is_over(couple) and not before.is_over(couple) {
+      user_id == couple.0 or user_id == couple.1 or after.has_one_removed(couple)
+    }
+  }
+}
+
 // Whether they were introduced, and that has since ended.
 spec fn State.is_over(self, couple: Couple) -> Bool {
   @introductions.row(couple) is some(made)

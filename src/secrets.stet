@@ -344,3 +344,46 @@ pub fn answering_hides_secrets(
       and (given == :yes or are_alike_to_single(one, other, one_tx.user_id, one_tx.now))
   )
 }
+
+// ## Endings
+
+// The viewer may be either single, or anyone else. They can tell the two apart no better afterward.
+pub fn ending_hides_answers(
+  edit one: State,
+  edit other: State,
+  edit tx: Tx,
+  other_id: Text,
+  viewer: Text,
+) -> ProofOnly<Bool> fails nothing {
+  proved require are_alike_to_single(one, other, viewer, tx.now)
+  claim result
+
+  couple = couple_of(tx.user_id, other_id)
+  prove identical(known_part(one, couple, viewer), known_part(other, couple, viewer))
+  first = outcome(() => introductions.end(edit one, edit tx, other_id))
+  second = outcome(() => introductions.end(edit other, edit tx, other_id))
+  proof_only(
+    (viewer != tx.user_id or identical(first, second))
+      and are_alike_to_single(one, other, viewer, tx.now)
+  )
+}
+
+// Nobody but the two can tell the State from what it was `before`.
+pub fn ending_shows_others_nothing(
+  edit db: State,
+  before: State,
+  edit tx: Tx,
+  other_id: Text,
+  viewer: Text,
+  host: Staff,
+) -> ProofOnly<Bool> fails nothing {
+  proved require identical(db, before) and viewer != tx.user_id and viewer != other_id
+  claim result
+
+  _ = outcome(() => introductions.end(edit db, edit tx, other_id))
+  proof_only(
+    are_alike_to_single(db, before, viewer, tx.now)
+      and are_alike_to_host(db, before)
+      and introductions.count(host, db) == introductions.count(host, before)
+  )
+}

@@ -142,6 +142,7 @@ pub State is saved_state.Stored {
     // These are only proved, since checking them would mean searching again at every save.
     if not tx.skips_proof {
       proved require nothing_reopens(before, after)
+      proved require nobody_else_ends_one(before, after, tx.user_id)
       proved require if before.is_valid() and before.leaves_nobody_waiting() {
         after.leaves_nobody_waiting()
       }
