@@ -1,28 +1,14 @@
 # Notes
 
 ## Open questions
-The brief leaves these open. Each says what the app does today.
-
-### To settle before a release
-Each of these lets someone be harmed.
-
-- **What if one person has two accounts?** The app takes them for two people, and takes a date of birth on trust. The host has to know whom they let in. A host who invites two addresses of their own can browse every profile. Having members vouch for newcomers would hinder that.
-- **May the host also run the machine?** Nothing stops it, and they can then read every suggestion and answer. The brief's "sees only how many" needs someone else to run it.
-- **May an age give away a birthday?** Today it can. No reply has a date of birth, but whoever reads a profile every day sees when the age goes up, and can work the date out. Changing every age on the same day would stop that, but would show some ages wrong.
-- **May people guess from when things happen?** Today they can. If the count goes up just as the host lets someone back in, that person probably had a part in the introduction. A single who has only one matchmaker knows whose reason it is. Updating the count once a week would hide the first.
-
-### Others
-- **May the host see who has an account?** Yes: names and email addresses, since someone has to let people in. Of the matchmaking they see one number, and not even who is single.
-- **Do singles learn who gave each reason?** No. The brief gives them the reasons, so each is from "a friend of yours" or "a friend of Sam's". A matchmaker may sign theirs.
-- **Does a matchmaker learn what came of a suggestion?** No, since an introduction would tell them that someone else had suggested it too. So a suggestion of a couple who have declined is taken like any other, and leads to nothing.
-- **Does a single learn the other's answer?** Only after saying yes themselves.
+None.
 
 ## Rules that must always hold
 
 ### Who may see and do what
 - **A visitor** can ask to join. Until the host lets them in, they see nothing of the circle.
 - **A member** sees the other members' names. They may be a single, a matchmaker, both or neither.
-- **A single** is a member with a profile. They choose their matchmakers, and see and answer their own introductions. Being single doesn't let them browse.
+- **A single** is a member with a profile. They choose their matchmakers, and see, answer and end their own introductions. Being single doesn't let them browse.
 - **A matchmaker** is a member whom a single has chosen. They browse the profiles for that friend, suggest couples that the friend is half of, and see their own suggestions.
 - **The host** lets people in and removes them, and sees how many introductions have been made. A host's account is never a single or a matchmaker.
 
@@ -43,6 +29,9 @@ Each of these lets someone be harmed.
 10. Only a host lets someone in or removes them.
 
 ## Other rules that a user would notice
+- The host sees each account's name and email address, and not who is single.
+- Singles aren't told who gave each reason, so each is from "a friend of yours" or "a friend of Sam's". A matchmaker may sign theirs.
+- A matchmaker never learns what came of a suggestion. One of a couple who have already been introduced is taken like any other, and leads to nothing.
 - Whoever asks to join has to say that they're 18 or older. The host vouches for anyone whom they invite.
 - Removing a host withdraws each unaccepted invitation that they sent, of either role, and any whose sender wasn't saved. Letting them back in restores none.
 - No two members share a name, whatever its capitals or spacing, and a name with a hidden character is refused. The host can't let in a namesake until one of the two has changed theirs.
@@ -62,3 +51,11 @@ Each of these lets someone be harmed.
 - People are mailed when they're let in, chosen or introduced, and when their yes is returned. No mail names anyone, and none is sent for a no. Being let in or chosen again by the same person within a day sends no second mail.
 - The page redraws a photo before sending it, which drops any record of where it was taken. One that's sent by another program is served as it came.
 - A profile that's half written stays on that device until it's saved, or its owner signs out.
+
+### Known limits
+- The host is trusted to know whom they let in. Two accounts are taken for two people, and a date of birth on trust, so a host who invites two addresses of their own can browse every profile.
+- Whoever runs the machine can read every suggestion and answer, and nothing stops that being the host.
+- Ages are exact, so whoever reads a profile every day can work out the birthday.
+- Introductions and the count are immediate. If the count goes up just as the host lets someone back in, that person probably had a part in it. A single who has only one matchmaker knows whose reason it is.
+- Ending an introduction doesn't block anyone. If the other single is also a matchmaker, they can still browse the profile, except during a break.
+- An invitation whose sender wasn't saved works until a host is next removed, even if its sender is removed already. It can be uninvited under People.

@@ -1,6 +1,6 @@
 # Two Friends Thought So
 
-A matchmaking circle for adults. Singles write a short profile and choose friends as their matchmakers, who browse and suggest couples in secret. When a matchmaker from each side has suggested the same two people, both get the introduction and the two reasons. If both say yes, they get each other's contact details. The host lets people in, and sees only how many introductions have been made.
+A matchmaking circle for adults. Singles write a short profile and choose friends as their matchmakers, who browse and suggest couples in secret. When a matchmaker from each side has suggested the same two people, both get the introduction and the two reasons. If both say yes, they get each other's contact details. Either can end it for good. The host lets people in, and sees only how many introductions have been made.
 
     ADMIN_EMAIL=you@example.com ADMIN_PASSWORD=… stet run --watch
 
@@ -11,8 +11,9 @@ NOTES.md has the rules. In the code, start at src/state.stet, whose parts hold t
 ## What's proved
 `stet prove` shows that no mutation can break these, and the server checks them again at every save:
 - A couple is only introduced when two different members, one chosen by each single, have both suggested them. The saved reasons are theirs.
+- A new suggestion only counts for a single who had chosen its author when it was made, and rewording doesn't change that.
 - A couple is introduced at most once. Only a single gives their own answer, and it never changes, so a no is for good.
-- An introduction is only marked as ended after one of the two has deleted their profile, and the mark never comes off.
+- An introduction is only marked as ended by one of the two, or after one of them has been removed, and the mark never comes off.
 - Only a matchmaker of one of the two suggests a couple, never with themselves in it, and nobody else changes that suggestion.
 - Only its owner changes a profile or chooses matchmakers, and the date of birth that they give makes them 18 or older.
 - Only a host lets someone in or removes them, and a host never becomes a member.
@@ -20,9 +21,9 @@ NOTES.md has the rules. In the code, start at src/state.stet, whose parts hold t
 
 It shows that the app does its job. These aren't checked again at run time:
 - No change leaves a couple without their introduction, if two matchmakers agree and both singles are looking. That holds from an empty circle onward, and says nothing of rows that another release saved.
-- A choice of matchmaker, a suggestion or an answer is accepted just when the rules allow it, and is saved as it was given. This stops at the functions in src/changes.stet, to which those exports pass their arguments.
+- A choice of matchmaker, a suggestion, an answer or an ending is accepted just when the rules allow it, and is saved as it was given. This stops at the functions in src/changes.stet, to which those exports pass their arguments.
 - I'm sent all of my introductions, each once, and nobody else's. Each has the two reasons the right way round and its true stage, and has the other's contact details just when we've both said yes and are both still taking part. That its card has the words of the right profile is only tested.
-- Once either of us has deleted their profile, no change brings our introduction back. It can't be answered, and gives no card, photo or contact details.
+- Once either of us has ended our introduction, deleted their profile or been removed, no change brings it back. It can't be answered, and gives no card, photo or contact details. A no that I knew of still shows. Nobody else can end it, except by removing one of us.
 - I can browse for a friend just when they've chosen me and are looking. My friends and their boards show no card of anyone who is on a break or has been removed.
 - My list of suggestions has only my own.
 - A photo goes to just its owner, a matchmaker who could browse their profile, and a single who has been introduced to them and doesn't know it to be over. This stops at the function that picks the route's file.
@@ -30,7 +31,8 @@ It shows that the app does its job. These aren't checked again at run time:
 It shows that secrets are kept, by comparing one call's reply or refusal in any two circles that differ only in them (src/secrets.stet and src/host_secrets.stet):
 - No query of a member's, and no request for a photo, depends on anyone else's suggestions, introductions or date of birth, or on whom else a single has chosen. Nor does it depend on who gave the reasons for my introductions, on the other's answer until I've said yes, or on their contact details until we both have. It does depend on people's ages.
 - The same goes for the replies to suggesting, rewording, withdrawing, choosing and answering. None of the first four makes a secret show in my browsing or my list of suggestions, and saying no never shows me the other's answer.
-- The host's count is the number of introductions. Their list of people doesn't depend on any profile, choice, suggestion or introduction, and nor does the result of inviting, letting in or removing. This stops at the three functions by which src/people.stet's exports reach the tables.
+- Ending an introduction shows neither of the two an answer that they didn't know. It changes nothing that any other member's queries depend on, nor the host's list or count.
+- The host's count is the number of introductions. Their list of people doesn't depend on any profile, choice, suggestion or introduction, and nor does the result of inviting, letting in or removing. This stops at the four functions by which src/people.stet's exports reach the tables.
 - A host, or someone who is waiting or removed, is refused every member's query but their own account, every photo, and every member's write that names another person. The refusal says nothing of the circle.
 
 Those proofs list today's calls by hand, so a new call isn't covered until it's added. They take the cards to be the same in both circles, so it's only tested that a member's other queries don't show who is single. They say nothing of timing or mail, or of a write that would copy its own caller's secret to where others may read it. NOTES.md has what can be guessed from what people are meant to see.
@@ -38,12 +40,15 @@ Those proofs list today's calls by hand, so a new call isn't covered until it's 
 All the proofs take Stet's store and accounts on trust, and say nothing of a call that panics.
 
 ## What's only tested
-Everything else, by `stet test --scripts`. That includes the page, the mail and its daily limit, telling names apart, that a board leaves nobody out, the hour at which a birthday counts, which two reasons are given when there are more, and that my list has all of my suggestions.
-- src/model.tests has five members choose, suggest, reword, answer, rest, leave and come back at random. After each step it compares a plain model of the brief with their introductions, reasons, stages, contact details and suggestions, and with the host's count.
+Everything else, by `stet test --scripts`. That includes the page, the mail and its daily limit, telling names apart, withdrawing a removed host's invitations, telling a matchmaker that they were chosen late, that a board leaves nobody out, the hour at which a birthday counts, which two reasons are given when there are more, and that my list has all of my suggestions.
+- src/model.tests has five members choose, suggest, reword, answer, end introductions, rest, leave and come back at random. After each step it compares a plain model of the brief with their introductions, reasons, stages, contact details and suggestions, and with the host's count.
 - src/matching.tests has the search for due couples grow no faster than the suggestions.
-- src/access.tests plays scenes that differ in one secret on the whole server, and compares what outsiders are sent, including photos. The secrets are an email address, a suggestion, an answer, private details, who is single, which couple was introduced and whom a single chose. It doesn't try every write in every scene, and the gate lists those that it leaves out.
+- src/access.tests plays scenes that differ in one secret on the whole server, and compares what outsiders are sent, including photos. The secrets are an email address, a suggestion, an answer, an ending, private details, who is single, which couple was introduced and whom a single chose. It doesn't try every write in every scene, and the gate lists those that it leaves out.
 
-These secrets are kept from the app's users. Whoever runs the machine can read its data, and its log says who made each kind of call.
+## What it doesn't stop
+These secrets are kept from the app's users. Whoever runs the machine can read its data, and its log says who made each kind of call. **So have someone other than the host run the machine.**
+
+A new name is refused if one of its words mixes Latin letters with Greek or Cyrillic ones. Other look-alikes still pass, such as a word that's all in Cyrillic, a letter from another alphabet, or a capital I for a small l. NOTES.md has the other known limits.
 
 ## Stet's parts
 The page uses the look, data_table, zoomable's cropper, uploads, icons, avatar, dialog, toasts, menus, combobox, drafts and relative_time. It leaves out tabs, since each section is a screen with its own address, and the upload queue, since there's only one small photo. Profiles are cards and not a data_table, since they're prose to read.
