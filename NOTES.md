@@ -7,14 +7,14 @@ None.
 
 ### Who may see and do what
 - **A visitor** can ask to join. Until the host lets them in, they see nothing of the circle.
-- **A member** sees the other members' names. They may be a single, a matchmaker, both or neither.
+- **A member** sees the other members' names. They may be a single, a matchmaker, both or neither, and may rule out any other member.
 - **A single** is a member with a profile. They choose their matchmakers, and see, answer and end their own introductions. Being single doesn't let them browse.
 - **A matchmaker** is a member whom a single has chosen. They browse the profiles for that friend, suggest couples that the friend is half of, and see their own suggestions.
 - **The host** lets people in and removes them, and sees how many introductions have been made. A host's account is never a single or a matchmaker.
 
 ### Introductions
 1. I'm only introduced to someone when two different people have suggested us: one whom I chose, and one whom they chose. A friend of us both counts once, for either side.
-2. As soon as that's so, and neither of us is on a break, we both get the introduction and the two reasons.
+2. As soon as that's so, neither of us is on a break and rule 11 allows it, we both get the introduction and the two reasons. If a birthday clears the way, that's within an hour, or within an hour of the server's next start.
 3. I'm never introduced to the same person twice, so a couple that has been declined is never offered again. An introduction that has ended never comes back. Only one of its two singles, or the removal of one, ends it.
 4. Only I can give my answer, and nobody can change it.
 5. Nobody learns my answer unless they've said yes to me, or gets my contact details unless we both have. Ending an introduction shows neither of us an answer that we didn't know, and shows a matchmaker or the host nothing.
@@ -28,6 +28,11 @@ None.
 9. Only I can change my profile or choose my matchmakers. Others see my age, and never my date of birth.
 10. Only a host lets someone in or removes them.
 
+### Ruling out, and wishes
+11. I'm never introduced to someone while either of us has ruled out the other, or doesn't fit the other's firm wishes.
+12. Someone whom I've ruled out is sent no card, photo or contact details of mine.
+13. Only I can see or change my list. Someone on it sees only what a break, an ending and a dismissal would show them. Anyone else, including the host, sees only that an introduction is made or isn't.
+
 ## Other rules that a user would notice
 - The host sees each account's name and email address, and not who is single.
 - Singles aren't told who gave each reason, so each is from "a friend of yours" or "a friend of Sam's". A matchmaker may sign theirs.
@@ -40,7 +45,15 @@ None.
 - A suggestion only counts for a side while its author is that single's matchmaker, and is in the circle. It counts again if they come back.
 - Rewording a suggestion doesn't change whom it counts for. Someone who is chosen late is told, beside their suggestion, to withdraw it and suggest it again. One that was saved with no record of who had chosen its author counts for a late choice too.
 - If more than two have suggested a couple, the two reasons are those of the earliest two suggestions that are enough. Rewording or withdrawing one doesn't change an introduction that's been made.
-- Whom a single would like to meet only filters the browsing, and a matchmaker can turn that off.
+- A profile may give a youngest age, an oldest, both or neither. Each is a whole number from 18 to 120 and is included in the range, and the youngest can't be above the oldest. The card shows them.
+- "Fits what both seek" goes by both people's genders and ranges, and a matchmaker can turn it off. Wishes do no more than that until their owner turns on "Only introduce me to people who fit", which starts off and shows on the card.
+- A couple whose cards clash with a firm wish can still be suggested. The matchmaker is warned before sending it, and in their list unless it's on hold. The warning goes by the two cards alone, so it also shows for a couple who have already been introduced.
+- A change of wishes or age never ends an introduction.
+- Any member can rule out another, by name and after confirming, but not themselves, a host or anyone outside the circle. They can lift any entry, also after confirming. Repeating either changes nothing, and nobody is mailed about either.
+- The list outlasts a break, a deleted profile and either person's removal. It marks anyone who is no longer in the circle.
+- Ruling someone out ends any introduction to them for good, and dismisses them as a matchmaker. They aren't offered as one, and can't be chosen, until it's lifted. Lifting doesn't choose them again.
+- To someone whom I've ruled out I look as if I were on a break, and their suggestions of me are on hold and count for neither side. I can still browse their profile and be their matchmaker, and other matchmakers can still suggest us.
+- Suggestions are kept while something is in the way. If lifting an entry or editing a profile clears it, the couple are introduced at once.
 - A break hides a profile from matchmakers and holds new introductions. Those already made can still be answered.
 - If one says no, the other's introduction stays open until they answer too, or it's ended.
 - Either single can end an introduction, after confirming, whatever either has answered, and also during a break. Ending it again changes nothing. Nobody is mailed, and the host's count stays.
@@ -54,8 +67,11 @@ None.
 
 ### Known limits
 - The host is trusted to know whom they let in. Two accounts are taken for two people, and a date of birth on trust, so a host who invites two addresses of their own can browse every profile.
-- Whoever runs the machine can read every suggestion and answer, and nothing stops that being the host.
-- Ages are exact, so whoever reads a profile every day can work out the birthday.
+- Whoever runs the machine can read every suggestion, answer and list of people ruled out, and nothing stops that being the host.
+- Ages are exact, so whoever reads a profile every day can work out the birthday. An introduction that comes at noon UTC hints at one too.
 - Introductions and the count are immediate. If the count goes up just as the host lets someone back in, that person probably had a part in it. A single who has only one matchmaker knows whose reason it is.
-- Ending an introduction doesn't block anyone. If the other single is also a matchmaker, they can still browse the profile, except during a break.
+- Ending an introduction doesn't block anyone. If the other single is also a matchmaker, they can still browse the profile, unless they're ruled out or its owner is on a break.
+- Someone who is ruled out can guess it by comparing boards with a friend.
+- An introduction that follows a lifting hints at who had a part in it.
+- It's an account that's ruled out. Someone who is let in under a new one has to be ruled out again.
 - An invitation whose sender wasn't saved works until a host is next removed, even if its sender is removed already. It can be uninvited under People.
