@@ -44,6 +44,19 @@ pub fn State.named(self, _member: Member, id: Str) -> Named {
   Named { id, name: @people.get(id)?.name else panic("a person's row is never deleted") }
 }
 
+pub fn State.is_fellow_member(self, _member: Member, id: Str) -> Bool { @is_member(id) }
+
+// ## Ruling out
+// A member sees only their own list.
+
+pub fn State.own_exclusions(self, member: Member) -> List<Text> {
+  @exclusions.all().under(member.id).keys().map(key => key.1)
+}
+
+pub fn State.has_ruled_out(self, member: Member, id: Str) -> Bool {
+  @exclusions.has((member.id, id))
+}
+
 // ## Profiles
 
 pub fn State.own_profile(self, member: Member) -> Profile? { @profiles.get(member.id) }

@@ -20,9 +20,11 @@ test "each route keeps users apart" with scenarios {
     :shared("/_calls/account/join"),
     :shared("/_calls/reset/*"),
 
-    // Any member may see another's name, and choose them.
+    // Any member may see another's name, and choose them or rule them out.
     :shared_reply("/_calls/matchmakers/list"),
     :shared_input("/_calls/matchmakers/choose", "friend_id"),
+    :shared_reply("/_calls/ruling_out/list"),
+    :shared_input("/_calls/ruling_out/add", "other_id"),
 
     // Whoever is chosen then reads that friend's profile, and browses the others.
     :shared_reply("/_calls/browsing/friends"),

@@ -124,6 +124,21 @@ pub fn State.step_down(edit self, tx: Tx, friend_id: Str) {
   @choices.remove((friend_id, tx.user_id))
 }
 
+// ## Ruling out
+
+pub fn State.rule_out(edit self, tx: Tx, other_id: Str) {
+  @check_member(tx.user_id)
+  if other_id == tx.user_id { fail calls.invalid("You can't rule yourself out.") }
+  if not @is_member(other_id) { fail calls.not_found("They aren't in the circle.") }
+  if @exclusions.has((tx.user_id, other_id)) { return }
+  @exclusions.insert((tx.user_id, other_id), Exclusion { made_at: tx.now })
+}
+
+pub fn State.lift(edit self, tx: Tx, other_id: Str) {
+  @check_member(tx.user_id)
+  @exclusions.remove((tx.user_id, other_id))
+}
+
 // ## Suggestions
 
 pub fn State.add_suggestion(edit self, edit tx: Tx, friend_id: Str, other_id: Str, reason: Reason) {

@@ -7,6 +7,7 @@ import ./matchmakers
 import ./my_profile
 import ./people { invited }
 import ./profile { Details }
+import ./ruling_out
 import ./suggesting
 
 pub data Friend { client: TestClient, id: Text }
@@ -43,6 +44,10 @@ pub fn date(text: Str) -> time.Date { time.Date.parse(text) else panic("not a da
 pub fn Friend.choose(self, matchmaker: Friend) {
   @client.send(Server.matchmakers.choose(matchmaker.id))
 }
+
+pub fn Friend.rule_out(self, other: Friend) { @client.send(Server.ruling_out.add(other.id)) }
+
+pub fn Friend.lift(self, other: Friend) { @client.send(Server.ruling_out.lift(other.id)) }
 
 pub fn Friend.suggest(self, friend: Friend, other: Friend, reason: Str = "A hunch.") {
   @client.send(Server.suggesting.suggest(friend.id, other.id, reason))

@@ -6,6 +6,7 @@ import ./account
 import ./account_mail
 import ./my_profile
 import ./matchmakers
+import ./ruling_out
 import ./browsing
 import ./suggesting
 import ./introductions
@@ -23,6 +24,7 @@ pub fn add(edit router: backend.Router) {
   account.add_routes(edit router)
   my_profile.add_routes(edit router)
   matchmakers.add_routes(edit router)
+  ruling_out.add_routes(edit router)
   browsing.add_routes(edit router)
   suggesting.add_routes(edit router)
   introductions.add_routes(edit router)

@@ -48,6 +48,17 @@ fn only_singles_choose(before: State, after: State, tx: Tx) -> Bool {
   })
 }
 
+// ## Ruling out
+
+fn only_own_exclusions(before: State, after: State, tx: Tx) -> Bool {
+  after.exclusions.all_changes(before.exclusions, (key, _, now) => {
+    (owner, other) = key
+    tx.user_id == owner
+      and after.is_member(owner)
+      and (now is none or (other != owner and after.is_member(other)))
+  })
+}
+
 // ## Suggestions
 
 fn only_own_suggestions(before: State, after: State, tx: Tx) -> Bool {

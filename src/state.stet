@@ -19,6 +19,7 @@ import ./account
 import ./age
 import ./browsing
 import ./choice { Choice, ChoiceIndexes, ChoiceKey }
+import ./exclusion { Exclusion, ExclusionKey }
 import ./introduction { Answer, Introduction, IntroductionIndexes, Offer, Side, stage_for }
 import ./introductions
 import ./matchmakers
@@ -41,6 +42,8 @@ pub type State {
   profiles: store.Table<Text, Profile> = store.Table(),  // by account id
 
   choices: store.Table<ChoiceKey, Choice, store.InMemory, ChoiceIndexes> = store.Table(),
+
+  exclusions: store.Table<ExclusionKey, Exclusion> = store.Table(),
 
   suggestions: store.Table<SuggestionKey, Suggestion, store.InMemory, SuggestionIndexes> =
     store.Table(),
@@ -75,8 +78,15 @@ pub State is saved_state.Stored {
   // also has `stet prove` show that no mutation can break its rule.
   fn rules(before: State, after: State, edit tx: Tx) {
     // A new table won't compile until it's listed here, which is a reminder to give it a rule.
-    State { people: _, profiles: _, choices: _, suggestions: _, introductions: _, last_mailed: _ } =
-      after
+    State {
+      people: _,
+      profiles: _,
+      choices: _,
+      exclusions: _,
+      suggestions: _,
+      introductions: _,
+      last_mailed: _,
+    } = after
 
     kept_standings = tx.keeps_rule(
       "only a host lets someone in or removes them",
@@ -101,6 +111,12 @@ pub State is saved_state.Stored {
       only_singles_choose(before, after, tx),
     )
     proved require kept_choices
+
+    kept_lists = tx.keeps_rule(
+      "only its owner changes a list of people ruled out, and only adds another member",
+      only_own_exclusions(before, after, tx),
+    )
+    proved require kept_lists
 
     kept_authors =
       tx.keeps_rule("only its author changes a suggestion", only_own_suggestions(before, after, tx))

@@ -94,6 +94,25 @@ test "only a single has matchmakers" {
     == "only a single has matchmakers"
 }
 
+fn force_exclusion(edit db: State, owner: Str, other: Str) {
+  db.exclusions.put((owner, other), Exclusion { made_at: Moment.epoch() })
+}
+
+test "only its owner changes a list of people ruled out, and only adds another member" {
+  rule = "only its owner changes a list of people ruled out, and only adds another member"
+  expect broken_by("fay", sample(), db => force_exclusion(edit db, "fay", "bo")) is none
+  expect broken_by(each("bo", "hal"), sample(), db => force_exclusion(edit db, "fay", "bo")) == rule
+  for id in ["fay", "hal", "wes"] {
+    expect broken_by("fay", sample(), db => force_exclusion(edit db, "fay", id)) == rule
+    expect broken_by(id, sample(), db => force_exclusion(edit db, id, "fay")) == rule
+  }
+
+  var before = sample()
+  force_exclusion(edit before, "fay", "bo")
+  expect broken_by("fay", before, db => db.exclusions.remove(("fay", "bo"))) is none
+  expect broken_by(each("bo", "hal"), before, db => db.exclusions.remove(("fay", "bo"))) == rule
+}
+
 fn force_suggestion(edit db: State, couple: Couple, matchmaker: Str) {
   saved = Suggestion {
     reason: "So says {matchmaker}.",
