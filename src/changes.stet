@@ -102,12 +102,16 @@ pub fn State.remove_profile(edit self, tx: Tx) {
 
 pub fn State.add_choice(edit self, edit tx: Tx, friend_id: Str) {
   spec me = old tx.user_id
-  claim succeeds == old (@has_single(me) and @has_member(friend_id) and friend_id != me)
+  claim succeeds == (old self).may_choose(me, friend_id)
   claim if succeeds { @choices.has((me, friend_id)) }
 
   _ = @profile_to_change(tx)
   if friend_id == tx.user_id { fail calls.invalid("You can't be your own matchmaker.") }
   if not @is_member(friend_id) { fail calls.not_found("They aren't in the circle.") }
+  if @exclusions.has((tx.user_id, friend_id)) {
+    fail calls.invalid("You've ruled them out. To choose them, lift that first.")
+  }
+
   if @choices.has((tx.user_id, friend_id)) { return }
   @choices.insert((tx.user_id, friend_id), Choice { made_at: tx.now })
   @tell_once_a_day(edit tx, friend_id, :chosen)
@@ -132,11 +136,15 @@ pub fn State.rule_out(edit self, tx: Tx, other_id: Str) {
   if not @is_member(other_id) { fail calls.not_found("They aren't in the circle.") }
   if @exclusions.has((tx.user_id, other_id)) { return }
   @exclusions.insert((tx.user_id, other_id), Exclusion { made_at: tx.now })
+  @dismiss(tx, other_id)
+  if @introductions.has(couple_of(tx.user_id, other_id)) { @end_introduction(tx, other_id) }
 }
 
-pub fn State.lift(edit self, tx: Tx, other_id: Str) {
+pub fn State.lift(edit self, edit tx: Tx, other_id: Str) {
   @check_member(tx.user_id)
+  if not @exclusions.has((tx.user_id, other_id)) { return }
   @exclusions.remove((tx.user_id, other_id))
+  @introduce_around(edit tx, tx.user_id)
 }
 
 // ## Suggestions

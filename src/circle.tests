@@ -81,3 +81,21 @@ pub fn introduced_cast() -> Cast {
   all.gus.suggest(all.bo, all.ann, "Gus's reason")
   all
 }
+
+// Ann is a woman of 34 who seeks men. Bo, 36, and Cy, 40, are men who seek women. Ann has chosen
+// Fay, Bo has chosen Gus, and Cy has chosen Bo.
+pub data Neighbors { ann: Friend, bo: Friend, cy: Friend, fay: Friend, gus: Friend }
+
+pub fn neighbors() -> Neighbors {
+  ann = single_with("Ann", Details { ..details_of("Ann"), seeking: [:man] })
+  (bo, cy) = (man("Bo", born: "1990-07-04"), man("Cy", born: "1986-07-04"))
+  (fay, gus) = (member("Fay"), member("Gus"))
+  ann.choose(fay)
+  bo.choose(gus)
+  cy.choose(bo)
+  Neighbors { ann, bo, cy, fay, gus }
+}
+
+fn man(name: Str, born: Str) -> Friend {
+  single_with(name, Details { ..details_of(name), born: date(born), gender: :man, seeking: [:woman] })
+}

@@ -13,7 +13,7 @@ import ./people { remove_and_let_in }
 import ./photos { add_photo }
 import ./suggesting
 
-fn number_made() -> Int { signed_in("host").send(Server.introductions.count()) }
+pub fn number_made() -> Int { signed_in("host").send(Server.introductions.count()) }
 
 // ## When one is made
 

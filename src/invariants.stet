@@ -17,7 +17,9 @@ pub spec fn State.is_valid(self) -> Bool {
     if @introductions.row(couple) is not none { couple.0 < couple.1 }
   }
 
-  profiles_fit and choices_fit and introductions_fit
+  exclusions_fit = every key: ExclusionKey { @has_no_ties_if_ruled_out(key.0, key.1) }
+
+  profiles_fit and choices_fit and introductions_fit and exclusions_fit
 }
 
 pub proof fn new_state_is_valid() { claim State {}.is_valid() }
@@ -57,4 +59,27 @@ fn couples_are_in_order(before: State, after: State) -> Bool {
   after.introductions.all_changes(before.introductions, (couple, was, _) => {
     was is not none or couple.0 < couple.1
   })
+}
+
+fn ruling_out_cuts_ties(before: State, after: State) -> Bool {
+  new_entries_do = after.exclusions.all_changes(before.exclusions, (key, _, _) => {
+    after.has_no_ties_if_ruled_out(key.0, key.1)
+  })
+
+  none_is_chosen = after.choices.all_changes(before.choices, (key, _, _) => {
+    after.has_no_ties_if_ruled_out(key.0, key.1)
+  })
+
+  none_is_opened = after.introductions.all_changes(before.introductions, (couple, _, _) => {
+    after.has_no_ties_if_ruled_out(couple.0, couple.1)
+      and after.has_no_ties_if_ruled_out(couple.1, couple.0)
+  })
+
+  new_entries_do and none_is_chosen and none_is_opened
+}
+
+fn State.has_no_ties_if_ruled_out(self, owner: Str, other: Str) -> Bool {
+  not @exclusions.has((owner, other))
+    or (not @choices.has((owner, other))
+      and @introductions.get(couple_of(owner, other))?.is_ended != false)
 }

@@ -2,7 +2,7 @@
 part of state
 
 // Makes each introduction that's due, out of those that this person has a part in. A couple can
-// come due with no new suggestion, as when someone ends a break, is let back in or is newly chosen.
+// come due with no new suggestion, as when someone ends a break, is let back in or lifts an entry.
 fn State.introduce_around(edit self, edit tx: Tx, person_id: Str) {
   due = @due_around(person_id, tx.now)
   save_all(edit @introductions, due)
@@ -71,6 +71,7 @@ spec fn State.is_due(self, couple: Couple, made: Introduction) -> Bool {
   couple.0 < couple.1
     and not @introductions.has(couple)
     and @justifies(couple, made)
+    and @would_meet_each_other(couple)
     and made.first.answer is none
     and made.second.answer is none
     and not made.is_ended
@@ -88,6 +89,7 @@ fn State.due_for(self, couple: Couple, now: Moment) -> Introduction? {
   if @introductions.has(couple) { return none }
   if not @is_looking(couple.0) or not @is_looking(couple.1) { return none }
   (for_first, for_second) = try @two_who_agree(couple)
+  if @exclusions.has(couple) or @exclusions.has((couple.1, couple.0)) { return none }
   (first, second) = (@side_from(couple, for_first), @side_from(couple, for_second))
   Introduction { first, second, made_at: now }
 }

@@ -12,7 +12,9 @@ export query list(user: User, db: State) -> Matchmakers {
   Matchmakers {
     is_single: db.own_profile(member) is not none,
     chosen: everyone.filter(it => db.has_chosen(member, it.id)),
-    others: everyone.filter(it => not db.has_chosen(member, it.id)),
+    others: everyone.filter(
+      it => not db.has_chosen(member, it.id) and not db.has_ruled_out(member, it.id)
+    ),
   }
 }
 

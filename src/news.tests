@@ -9,13 +9,13 @@ import ./my_profile
 import ./people { id_of }
 
 // The first line of each mail that they've been sent.
-fn mail_to(name: Str, since: Checkpoint) -> List<Text> {
+pub fn mail_to(name: Str, since: Checkpoint) -> List<Text> {
   wait(1m)
   since.outgoing_calls("MAIL {address_of(name)}")
     .map(sent => Text(last_as_reply([copy sent]).body.lines()[0]))
 }
 
-fn once_mail_has_gone() -> Checkpoint {
+pub fn once_mail_has_gone() -> Checkpoint {
   wait(1m)
   checkpoint()
 }
@@ -92,6 +92,7 @@ type Toggle =
   | choose
   | dismiss
   | step_down
+  | rule_out_and_lift
   | start_afresh
   | rest_and_resume
   | remove_and_let_in
@@ -102,6 +103,10 @@ fn toggle(step: Toggle, friend: Friend, fay: Friend) {
     :choose => friend.choose(fay)
     :dismiss => friend.client.send(Server.matchmakers.dismiss(fay.id))
     :step_down => signed_in("Fay").send(Server.browsing.step_down(friend.id))
+    :rule_out_and_lift => {
+      friend.rule_out(fay)
+      friend.lift(fay)
+    }
     :start_afresh => {
       friend.client.send(Server.my_profile.delete())
       friend.client.send(Server.my_profile.create(details_of("someone")))

@@ -6,6 +6,12 @@ pub spec fn State.has_member(self, id: Str) -> Bool { @people.row(id)?.standing 
 
 spec fn State.has_single(self, id: Str) -> Bool { @has_member(id) and @profiles.has(id) }
 
+// ## Matchmakers
+
+spec fn State.may_choose(self, me: Str, friend: Str) -> Bool {
+  @has_single(me) and @has_member(friend) and friend != me and not @exclusions.has((me, friend))
+}
+
 // ## Browsing
 
 pub spec fn State.may_browse_for(self, me: Str, friend: Str) -> Bool {

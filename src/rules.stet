@@ -127,6 +127,18 @@ fn State.quotes_its_matchmaker(self, couple: Couple, side: Side) -> Bool {
   @suggestions.get((couple.0, couple.1, side.matchmaker))?.reason == side.reason
 }
 
+fn only_the_willing_meet(before: State, after: State) -> Bool {
+  after.introductions.all_changes(before.introductions, (couple, was, _) => {
+    was is not none or after.would_meet_each_other(couple)
+  })
+}
+
+fn State.would_meet_each_other(self, couple: Couple) -> Bool {
+  @would_meet(couple.0, couple.1) and @would_meet(couple.1, couple.0)
+}
+
+fn State.would_meet(self, me: Str, them: Str) -> Bool { not @exclusions.has((me, them)) }
+
 // The other rules would all hold if nobody were ever introduced.
 spec fn State.leaves_nobody_waiting(self) -> Bool {
   every couple: Couple {
@@ -142,6 +154,7 @@ spec fn State.is_owed(self, couple: Couple, for_first: Str, for_second: Str) -> 
     and @agree(couple, for_first, for_second)
     and @is_free_to_meet(couple.0)
     and @is_free_to_meet(couple.1)
+    and @would_meet_each_other(couple)
     and not @introductions.has(couple)
 }
 

@@ -26,4 +26,4 @@ export query list(user: User, db: State) -> RuledOut {
 
 export mutation add(edit db: State, edit tx: Tx, other_id: Text) { db.rule_out(tx, other_id) }
 
-export mutation lift(edit db: State, edit tx: Tx, other_id: Text) { db.lift(tx, other_id) }
+export mutation lift(edit db: State, edit tx: Tx, other_id: Text) { db.lift(edit tx, other_id) }

@@ -1,9 +1,15 @@
+import tasks
 import server/scenarios { kill, start }
 import ./account { joined, signed_in }
-import ./circle { Friend, details_of, member, single }
+import ./circle { Friend, Neighbors, details_of, member, neighbors, single }
+import ./introduction { Offer }
+import ./introductions { number_made }
 import ./main { play }
+import ./matchmakers
 import ./my_profile
+import ./news { mail_to, once_mail_has_gone }
 import ./people { id_of, remove_and_let_in }
+import ./photos { add_photo }
 
 fn names_ruled_out_by(owner: Friend) -> List<Text> {
   owner.client.send(Server.ruling_out.list()).entries.map(it => it.name)
@@ -67,5 +73,91 @@ test "the list outlasts a break, a deleted profile, either's removal and a resta
     kill()
     start([])
     expect names_ruled_out_by(Friend { ..di, client: signed_in("Di") }) == ["Bo"]
+  })
+}
+
+// ## Introductions
+
+test "a couple aren't introduced until neither has ruled out the other" with scenarios {
+  play(() => {
+    Neighbors { ann, bo, fay, gus, .. } = neighbors()
+    since = once_mail_has_gone()
+    ann.rule_out(bo)
+    fay.suggest(ann, bo)
+    gus.suggest(bo, ann)
+    expect number_made() == 0
+    bo.rule_out(ann)
+    ann.lift(bo)
+    expect number_made() == 0
+
+    bo.lift(ann)
+    expect number_made() == 1 and ann.offers().map(it => it.other.name) == ["Bo"]
+    for name in ["Ann", "Bo"] {
+      expect mail_to(name, since) == ["Two friends think you should meet someone."]
+    }
+
+    for name in ["Cy", "Fay", "Gus", "host"] { expect mail_to(name, since).is_empty() }
+  })
+}
+
+test "ruling someone out ends an introduction for good, even during a break" with scenarios {
+  both_agree = each(true, false)
+  play(() => {
+    Neighbors { ann, bo, fay, gus, .. } = neighbors()
+    add_photo(ann)
+    fay.suggest(ann, bo)
+    gus.suggest(bo, ann)
+    bo.answer(ann, if both_agree { :yes } else { :no })
+    if both_agree { ann.answer(bo, :yes) }
+    since = once_mail_has_gone()
+    ann.client.send(Server.my_profile.set_break(true))
+    ann.rule_out(bo)
+    expect bo.client.get("/photos/{ann.id}").status() == 404
+    ann.lift(bo)
+    ann.client.send(Server.my_profile.set_break(false))
+
+    for friend in [copy ann, copy bo] {
+      expect friend.offers()[0] is Offer { has_ended: true, card: none, contact: none, .. }
+    }
+
+    expect ann.offers()[0].stage is :lapsed
+    expect bo.offers()[0].stage == if both_agree { :lapsed } else { :you_said_no }
+    expect mail_to("Ann", since).is_empty() and mail_to("Bo", since).is_empty()
+    expect number_made() == 1
+  })
+}
+
+test "ruling out just as the second friend suggests leaves nothing open" with scenarios {
+  set_time_limit(2m)
+  play(() => {
+    Neighbors { ann, bo, fay, gus, .. } = neighbors()
+    fay.suggest(ann, bo)
+    simulate(only: [], () => {
+      _ = tasks.map_index(2, i => if i == 0 { ann.rule_out(bo) } else { gus.suggest(bo, ann) })
+    })
+
+    expect bo.offers().all(it => it.has_ended and it.card is none)
+  })
+}
+
+// ## Matchmakers
+
+test "a matchmaker who is ruled out is dismissed, and can't be chosen until it's lifted"
+    with scenarios {
+  play(() => {
+    Neighbors { ann, fay, gus, .. } = neighbors()
+    listing = Server.matchmakers.list()
+    ann.rule_out(fay)
+    expect ann.client.send(listing).others.map(it => it.name) == ["Bo", "Cy", "Gus"]
+    expect ann.choose(fay) fails e and e.message.contains("You've ruled them out.")
+    ann.lift(fay)
+    expect ann.client.send(listing).chosen.is_empty()
+    ann.choose(fay)
+
+    earlier = ann.client.send(listing)
+    gus.rule_out(ann)
+    expect ann.client.send(listing) == earlier
+    ann.choose(gus)
+    expect ann.client.send(listing).chosen.map(it => it.name) == ["Fay", "Gus"]
   })
 }

@@ -140,6 +140,12 @@ pub State is saved_state.Stored {
     )
     proved require kept_two_friends
 
+    kept_willing = tx.keeps_rule(
+      "nobody is introduced to someone whom they won't meet",
+      only_the_willing_meet(before, after),
+    )
+    proved require kept_willing
+
     kept_once = tx.keeps_rule("no couple is offered twice", offered_only_once(before, after))
     proved require kept_once
 
@@ -182,8 +188,18 @@ pub State is saved_state.Stored {
     kept_order = checks.keeps_rule("a couple is only saved one way round", are_in_order)
     proved require kept_order
 
+    are_cut_off = ruling_out_cuts_ties(before, after)
+    kept_apart = checks.keeps_rule(
+      "nobody has a matchmaker or an open introduction that they've ruled out",
+      are_cut_off,
+    )
+    proved require kept_apart
+
     // A start's proof needs to be told what the guards have shown.
-    prove if checks.have_passed() { are_admitted and are_singles and are_in_order }
+    prove if checks.have_passed() {
+      are_admitted and are_singles and are_in_order and are_cut_off
+    }
+
     proved require if before.is_valid() and checks.have_passed() { after.is_valid() }
   }
 }

@@ -211,6 +211,33 @@ test "an introduction takes two matchmakers, one chosen by each single" {
   expect broken_by("mo", spoiled, db => force_introduction(edit db, "fay", "gus")) == rule
 }
 
+test "nobody is introduced to someone whom either has ruled out" {
+  (owner, other) = each(("ann", "bo"), ("bo", "ann"))
+  var before = suggested()
+  force_exclusion(edit before, owner, other)
+  expect broken_by("mo", before, db => force_introduction(edit db, "fay", "gus"))
+    == "nobody is introduced to someone whom they won't meet"
+}
+
+test "nobody has a matchmaker or an open introduction that they've ruled out" {
+  rule = "nobody has a matchmaker or an open introduction that they've ruled out"
+  expect broken_by("ann", sample(), db => force_exclusion(edit db, "ann", "fay")) == rule
+  expect broken_by("fay", sample(), db => force_exclusion(edit db, "fay", "ann")) is none
+
+  (owner, other) = each(("ann", "bo"), ("bo", "ann"))
+  var before = introduced()
+  expect broken_by(owner, before, db => force_exclusion(edit db, owner, other)) == rule
+  force_ended(edit before, true)
+  expect broken_by(owner, before, db => force_exclusion(edit db, owner, other)) is none
+  force_exclusion(edit before, owner, other)
+  expect broken_by(owner, before, db => force_choice(edit db, owner, other)) == rule
+
+  // Another rule refuses this first, but a start has only the invariant.
+  var after = copy before
+  force_ended(edit after, false)
+  expect not ruling_out_cuts_ties(before, after)
+}
+
 test "no couple is offered twice" {
   rule = "no couple is offered twice"
   expect broken_by("ann", introduced(), db => db.introductions.remove(("ann", "bo"))) == rule
