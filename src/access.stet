@@ -89,13 +89,18 @@ fn State.is_looking(self, id: Str) -> Bool {
   @is_member(id) and @profiles.get(id)?.is_on_break == false
 }
 
+// To someone whom they've ruled out, a single looks as if they were on a break.
+fn State.appears_to(self, viewer: Str, id: Str) -> Bool {
+  @is_looking(id) and not @exclusions.has((id, viewer))
+}
+
 fn State.check_matchmaker(self, matchmaker: Str, friend_id: Str) {
   @check_member(matchmaker)
   if not @acts_for(matchmaker, friend_id) {
     fail calls.forbidden("You aren't one of their matchmakers.")
   }
 
-  if not @is_looking(friend_id) {
+  if not @appears_to(matchmaker, friend_id) {
     fail calls.forbidden("Your friend isn't looking at the moment.")
   }
 }
@@ -103,7 +108,7 @@ fn State.check_matchmaker(self, matchmaker: Str, friend_id: Str) {
 // ## Browsing
 
 pub fn State.friends_card(self, member: Member, friend_id: Str, now: Moment) -> Card? {
-  if @acts_for(member.id, friend_id) and @is_looking(friend_id) {
+  if @acts_for(member.id, friend_id) and @appears_to(member.id, friend_id) {
     @card(friend_id, now)
   } else {
     none
@@ -113,7 +118,7 @@ pub fn State.friends_card(self, member: Member, friend_id: Str, now: Moment) -> 
 // Everyone whom the member could suggest for this friend.
 pub fn State.cards_to_browse(self, member: Member, friend_id: Str, now: Moment) -> List<Card> {
   @check_matchmaker(member.id, friend_id)
-  others = @other_members(member).filter(it => it.id != friend_id and @is_looking(it.id))
+  others = @other_members(member).filter(it => it.id != friend_id and @appears_to(member.id, it.id))
   others.filter_map(it => @card(it.id, now))
 }
 
@@ -166,8 +171,8 @@ pub fn State.suggestion_to_change(self, tx: Tx, couple: Couple) -> Suggestion {
 pub fn State.could_suggest(self, member: Member, couple: Couple) -> Bool {
   (first, second) = couple
   (@acts_for(member.id, first) or @acts_for(member.id, second))
-    and @is_looking(first)
-    and @is_looking(second)
+    and @appears_to(member.id, first)
+    and @appears_to(member.id, second)
 }
 
 // ## Introductions
@@ -246,7 +251,8 @@ pub fn State.photo(self, member: Member, id: Str) -> Photo? {
   claim if @is_valid() and @has_member(member.id) { identical(result, @photo_for(member.id, id)) }
 
   friends = @choices.all_with_key(it => it.matchmaker, member.id).keys()
-  is_browsing = @is_looking(id) and friends.any(((friend_id, _)) => @is_looking(friend_id))
+  is_browsing = @appears_to(member.id, id)
+    and friends.any(((friend_id, _)) => @appears_to(member.id, friend_id))
 
   // The time only decides the age on a card.
   is_offered = @offers(member, Moment.epoch()).any(offer => offer.card?.id == id)

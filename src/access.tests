@@ -4,13 +4,17 @@ import server/scenarios { TestClient, anonymous }
 import server/two_worlds
 import ./account { joined, signed_in }
 import ./browsing
-import ./circle { Cast, Friend, cast, date, details_of, introduced_cast, member, single }
+import ./circle {
+  Cast, Friend, Neighbors, cast, date, details_of, introduced_cast, member, neighbors, single,
+}
 import ./main { play }
 import ./people { invited }
 import ./photos { add_photo, upload_of }
 import ./profile { Details }
 import ./introductions
+import ./matchmakers
 import ./my_profile
+import ./ruling_out
 
 // This fails if someone can see or change what's another's, or use what's only for a host. It finds
 // each export by itself. What the app is meant to share is listed here.
@@ -223,6 +227,64 @@ test "nobody else can tell whom a single chose" with scenarios {
     )
     fay.suggest(ann, bo)
     try_photo_and_answer([bo.client, fay.client, host], ann)
+  })
+}
+
+// With a second suggestion, Bo and the host would see whether an introduction is made, as they may.
+test "nobody else can tell that one single has ruled out another" with scenarios {
+  set_time_limit(5m)
+  two_worlds.run(play, worlds => {
+    (Cast { ann, bo, fay, .. }, host) = (cast(), signed_in("host"))
+    add_photo(ann)
+    _ = worlds.secretly(
+      owner: ann.client,
+      outsiders: [copy bo.client, copy fay.client, host],
+      () => ann.client.post_call(Server.ruling_out.add(bo.id)),
+    )
+    fay.suggest(ann, bo)
+    bo.rule_out(ann)
+    try_photo_and_answer([bo.client, fay.client, host], ann)
+  })
+}
+
+test "matchmakers can't tell that a ruling out stopped their introduction" with scenarios {
+  set_time_limit(5m)
+  two_worlds.run(play, worlds => {
+    Neighbors { ann, bo, fay, gus, .. } = neighbors()
+    add_photo(ann)
+    _ = worlds.secretly(
+      owner: ann.client,
+      outsiders: [copy fay.client, copy gus.client],
+      () => ann.client.post_call(Server.ruling_out.add(bo.id)),
+    )
+    fay.suggest(ann, bo)
+    gus.suggest(bo, ann)
+    try_photo_and_answer([fay.client, gus.client], ann)
+  })
+}
+
+test "being ruled out looks just like a break, an ending and a dismissal" with scenarios {
+  set_time_limit(5m)
+  is_fay = each(true, false)
+  two_worlds.run(play, worlds => {
+    Neighbors { ann, bo, cy, fay, gus } = neighbors()
+    add_photo(ann)
+    fay.suggest(ann, bo)
+    gus.suggest(bo, ann)
+    bo.suggest(cy, ann)
+    them = if is_fay { fay } else { bo }
+    _ = worlds.secretly_either(
+      owner: ann.client,
+      outsiders: [copy them.client],
+      () => ann.client.post_call(Server.ruling_out.add(them.id)),
+      () => {
+        _ = ann.client.post_call(Server.matchmakers.dismiss(them.id))
+        _ = ann.client.post_call(Server.introductions.end(them.id))
+        ann.client.post_call(Server.my_profile.set_break(true))
+      },
+    )
+    expect them.suggest(cy, ann) fails _
+    try_photo_and_answer([them.client], ann)
   })
 }
 

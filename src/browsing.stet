@@ -25,7 +25,8 @@ export query friends(user: User, db: State, now: Now) -> List<SingleFriend> {
 export query board(user: User, db: State, now: Now, friend_id: Text) -> Board {
   claim succeeds == db.may_browse_for(user.id, friend_id)
   claim if succeeds {
-    result.friend.id == friend_id and every it in result.candidates { db.may_be_browsed(it.card) }
+    result.friend.id == friend_id
+      and every it in result.candidates { db.may_be_shown(user.id, it.card.id) }
   }
 
   member = db.member(user)

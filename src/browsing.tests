@@ -8,7 +8,7 @@ import ./my_profile
 import ./people
 import ./profile { Details }
 
-fn names_on_board(matchmaker: Friend, friend: Friend) -> List<Text> {
+pub fn names_on_board(matchmaker: Friend, friend: Friend) -> List<Text> {
   matchmaker.client.send(Server.browsing.board(friend.id)).candidates.map(it => it.card.name)
 }
 

@@ -160,7 +160,9 @@ pub fn State.add_suggestion(edit self, edit tx: Tx, friend_id: Str, other_id: St
     fail calls.forbidden("You can't suggest yourself.")
   }
 
-  if not @is_looking(other_id) { fail calls.invalid("They aren't looking at the moment.") }
+  if not @appears_to(tx.user_id, other_id) {
+    fail calls.invalid("They aren't looking at the moment.")
+  }
 
   couple = couple_of(friend_id, other_id)
   key = key_of(couple, tx.user_id)

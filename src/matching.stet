@@ -138,11 +138,14 @@ fn State.can_pair(self, couple: Couple, for_first: Str, for_second: Str) -> Bool
     and @counts_for(for_second, couple.1, couple)
 }
 
-// Whether they act for the single now, and did when they suggested the couple.
+// Whether they act for the single now, and did when they suggested the couple. If either of the two
+// has ruled them out, they count for neither.
 fn State.counts_for(self, matchmaker: Str, single: Str, couple: Couple) -> Bool {
   @acts_for(matchmaker, single)
     and @suggestions.get(key_of(couple, matchmaker)) is some(saved)
     and saved.is_for(single, couple)
+    and not @exclusions.has((couple.0, matchmaker))
+    and not @exclusions.has((couple.1, matchmaker))
 }
 
 // They're in the order in which they suggested the couple.

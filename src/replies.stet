@@ -15,11 +15,13 @@ spec fn State.may_choose(self, me: Str, friend: Str) -> Bool {
 // ## Browsing
 
 pub spec fn State.may_browse_for(self, me: Str, friend: Str) -> Bool {
-  @has_member(me) and @choices.has((friend, me)) and @is_free_to_meet(friend)
+  @has_member(me) and @choices.has((friend, me)) and @may_be_shown(me, friend)
 }
 
-// Matchmakers are shown nobody who is on a break, or has been removed.
-pub spec fn State.may_be_browsed(self, card: Card) -> Bool { @is_free_to_meet(card.id) }
+// A matchmaker is shown nobody who is on a break, has been removed or has ruled them out.
+pub spec fn State.may_be_shown(self, me: Str, them: Str) -> Bool {
+  @is_free_to_meet(them) and not @exclusions.has((them, me))
+}
 
 // ## Suggestions
 
@@ -36,8 +38,8 @@ spec fn State.may_suggest(self, me: Str, friend: Str, other: Str) -> Bool {
     and are_three
     and @has_member(me)
     and @choices.has((friend, me))
-    and @is_free_to_meet(friend)
-    and @is_free_to_meet(other)
+    and @may_be_shown(me, friend)
+    and @may_be_shown(me, other)
 }
 
 // ## Introductions
@@ -104,8 +106,8 @@ spec fn State.shows(self, offer: Offer, couple: Couple, mine: Side, theirs: Side
 
 // Their photo, if they have one and I may see it.
 pub spec fn State.photo_for(self, me: Str, them: Str) -> Photo? {
-  is_browsing = @is_free_to_meet(them)
-    and any friend: Text { @choices.has((friend, me)) and @is_free_to_meet(friend) }
+  is_browsing = @may_be_shown(me, them)
+    and any friend: Text { @choices.has((friend, me)) and @may_be_shown(me, friend) }
   is_offered = (@introductions.row((me, them)) is some(made)
       and is_open_for(made.first, made.second)
       and @are_both_here((me, them)))

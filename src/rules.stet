@@ -121,6 +121,12 @@ fn State.agree(self, couple: Couple, for_first: Str, for_second: Str) -> Bool {
     and @suggestions.get((first, second, for_second))?.is_for_second == true
     and @people.get(for_first)?.standing == :member
     and @people.get(for_second)?.standing == :member
+    and not @is_ruled_out_by_either(couple, for_first)
+    and not @is_ruled_out_by_either(couple, for_second)
+}
+
+fn State.is_ruled_out_by_either(self, couple: Couple, id: Str) -> Bool {
+  @exclusions.has((couple.0, id)) or @exclusions.has((couple.1, id))
 }
 
 fn State.quotes_its_matchmaker(self, couple: Couple, side: Side) -> Bool {

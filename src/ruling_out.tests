@@ -1,7 +1,8 @@
 import tasks
 import server/scenarios { kill, start }
 import ./account { joined, signed_in }
-import ./circle { Friend, Neighbors, details_of, member, neighbors, single }
+import ./browsing { names_on_board }
+import ./circle { Cast, Friend, Neighbors, cast, details_of, member, neighbors, single }
 import ./introduction { Offer }
 import ./introductions { number_made }
 import ./main { play }
@@ -10,6 +11,7 @@ import ./my_profile
 import ./news { mail_to, once_mail_has_gone }
 import ./people { id_of, remove_and_let_in }
 import ./photos { add_photo }
+import ./suggesting
 
 fn names_ruled_out_by(owner: Friend) -> List<Text> {
   owner.client.send(Server.ruling_out.list()).entries.map(it => it.name)
@@ -159,5 +161,79 @@ test "a matchmaker who is ruled out is dismissed, and can't be chosen until it's
     expect ann.client.send(listing) == earlier
     ann.choose(gus)
     expect ann.client.send(listing).chosen.map(it => it.name) == ["Fay", "Gus"]
+  })
+}
+
+// ## What someone who is ruled out sees
+
+test "someone who is ruled out can't see or suggest me, and their suggestion waits" with scenarios {
+  play(() => {
+    Neighbors { ann, bo, cy, fay, gus } = neighbors()
+    add_photo(ann)
+    bo.suggest(cy, ann, "Bo's reason")
+    ann.rule_out(bo)
+    fay.suggest(ann, cy, "Fay's reason")
+    expect number_made() == 0
+    expect names_on_board(bo, cy).is_empty() and names_on_board(gus, bo) == ["Ann", "Cy"]
+    expect bo.client.get("/photos/{ann.id}").status() == 404
+    expect gus.client.get("/photos/{ann.id}").status() == 200
+    expect bo.client.send(Server.suggesting.mine()).map(it => it.is_on_hold) == [true]
+    expect bo.suggest(cy, ann) fails e and e.message == "They aren't looking at the moment."
+
+    ann.lift(bo)
+    expect ann.offers().map(it => (it.other.name, it.their_friends_reason))
+      == [("Cy", "Bo's reason")]
+  })
+}
+
+test "ruling out a friend of both stops them counting for the other side too" with scenarios {
+  play(() => {
+    Cast { ann, bo, fay, gus, mo } = cast()
+    mo.suggest(ann, bo)
+    if each(true, false) {
+      ann.rule_out(mo)
+      fay.suggest(ann, bo)
+    } else {
+      bo.rule_out(mo)
+      gus.suggest(bo, ann)
+    }
+
+    expect number_made() == 0
+  })
+}
+
+test "I can still browse, suggest and act for someone whom I've ruled out" with scenarios {
+  play(() => {
+    Neighbors { ann, bo, cy, fay, .. } = neighbors()
+    add_photo(ann)
+    for other in [copy ann, copy cy] { bo.rule_out(other) }
+    expect names_on_board(bo, cy) == ["Ann"] and bo.client.get("/photos/{ann.id}").status() == 200
+    bo.suggest(cy, ann)
+    fay.suggest(ann, cy)
+    expect number_made() == 1
+  })
+}
+
+test "a profile that's written later is hidden from those already ruled out" with scenarios {
+  play(() => {
+    (Neighbors { ann, bo, cy, fay, gus }, di, host) = (neighbors(), member("Di"), signed_in("host"))
+    for other in [copy bo, copy gus] { di.rule_out(other) }
+    for stage in 0..4 {
+      match stage {
+        0 | 1 => {
+          di.client.send(Server.my_profile.delete())
+          di.client.send(Server.my_profile.create(details_of("Di")))
+        }
+        2 => for id in [copy di.id, copy bo.id] { remove_and_let_in(host, id) }
+        else => {
+          kill()
+          start([])
+        }
+      }
+
+      expect names_on_board(fay, ann) == ["Bo", "Cy", "Di"]
+      expect names_on_board(Friend { ..bo, client: signed_in("Bo") }, cy) == ["Ann"]
+      expect names_on_board(gus, bo) == ["Ann", "Cy"]
+    }
   })
 }

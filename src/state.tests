@@ -199,12 +199,14 @@ test "an introduction takes two matchmakers, one chosen by each single" {
   }
 
   var spoiled = suggested()
-  match each(0..6) {
+  match each(0..8) {
     0 => spoiled.suggestions.remove(("ann", "bo", "gus"))
     1 => _ = spoiled.suggestions.update(("ann", "bo", "gus"), it => { it.reason = "Other words" })
     2 => _ = spoiled.profiles.update("bo", it => { it.is_on_break = true })
     3 => _ = spoiled.suggestions.update(("ann", "bo", "fay"), it => { it.is_for_first = false })
     4 => _ = spoiled.suggestions.update(("ann", "bo", "gus"), it => { it.is_for_second = false })
+    5 => force_exclusion(edit spoiled, "ann", "gus")
+    6 => force_exclusion(edit spoiled, "bo", "fay")
     else => force_person(edit spoiled, "fay", :removed)
   }
 
