@@ -73,6 +73,8 @@ test "each of a member's screens fits a phone, with every text at its longest"
     ann.answer(bo, :yes)
     bo.answer(ann, :yes)
     expect_to_fit(ann, ["/"])
+    ann.rule_out(bo)
+    expect_to_fit(ann, ["/ruled-out"])
   })
 }
 
@@ -102,7 +104,8 @@ test "every address shows the logo once, whether or not it's refused" with scena
     }
 
     tab = client.open_tab("/")
-    paths = "/people /nowhere /profile /matchmakers /friends /friends/nobody /account /reset /"
+    paths =
+      "/people /nowhere /profile /matchmakers /ruled-out /friends /friends/nobody /account /reset /"
     for path in paths.words() {
       tab.visit(path)
       expect tab.count(css(".brand img")) == 1

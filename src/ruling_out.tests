@@ -1,4 +1,5 @@
 import tasks
+import test_tabs { css }
 import server/scenarios { kill, start }
 import ./account { joined, signed_in }
 import ./browsing { names_on_board }
@@ -235,5 +236,32 @@ test "a profile that's written later is hidden from those already ruled out" wit
       expect names_on_board(Friend { ..bo, client: signed_in("Bo") }, cy) == ["Ann"]
       expect names_on_board(gus, bo) == ["Ann", "Cy"]
     }
+  })
+}
+
+// ## Through the page
+
+test "a member rules out two people after confirming, and lifts one" with scenarios, test_tabs {
+  play(() => {
+    (di, gus, _, _) = (member("Di"), member("Gus"), single("Bo"), single("Cy"))
+    tab = di.client.open_tab("/")
+    tab.click("Your account")
+    tab.click("People I've ruled out")
+    expect tab.is_visible("You haven't ruled anyone out.")
+    for name in ["Gus", "Cy", "Bo"] {
+      tab.type(css("#friend"), name)
+      tab.click("Rule out")
+      expect tab.is_visible("Rule out {name}?") and tab.has_text(css("dialog"), "ends for good")
+      tab.click(if name == "Cy" { "Cancel" } else { "Rule them out" })
+    }
+
+    expect tab.texts(css(".list p")) == ["Bo", "Gus"] and tab.count(css(".list small")) == 0
+    tab.click("Lift Bo")
+    tab.click("Lift it")
+    expect tab.texts(css(".list p")) == ["Gus"] and names_ruled_out_by(di) == ["Gus"]
+
+    signed_in("host").send(Server.people.remove(gus.id))
+    tab.reload()
+    expect tab.texts(css(".list small")) == ["No longer in the circle"]
   })
 }

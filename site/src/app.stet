@@ -10,6 +10,7 @@ import ./matchmakers_screen
 import ./people_screen
 import ./profile_screen
 import ./reset_screens
+import ./ruled_out_screen
 import ./welcome { Welcome }
 
 // A profile's draft has a date of birth and contact details, and the device may be shared.

@@ -61,7 +61,7 @@ pub view Shell(children: view()) in Layout {
           <NavLink to="/friends" icon={icons.binoculars} label="Matchmaking"/>
         </nav>
       }
-      <AccountMenu name={@me.name}/>
+      <AccountMenu name={@me.name} is_member={@me.standing is :member}/>
     </header>
     <main class="flow">children() <drafts.UnsavedDrafts/></main>
   </div>
@@ -81,12 +81,13 @@ view NavLink(to: Href, icon: icons.Drawing, label: Str) {
   </a>
 }
 
-view AccountMenu(name: Str) {
+view AccountMenu(name: Str, is_member: Bool) {
   <menus.Menu class="ghost end" aria-label="Your account">
     view label() {
       <Avatar name={name}/>
       <span class="own-name">{name}</span>
     }
+    if is_member { <menus.MenuLink href="/ruled-out">"People I've ruled out"</menus.MenuLink> }
     <menus.MenuLink href="/account">"Name and password"</menus.MenuLink>
     <menus.MenuItem on.click={Server.sign_out("/")}>"Sign out"</menus.MenuItem>
   </menus.Menu>

@@ -1,12 +1,11 @@
 // Where a single chooses the friends who may act for them.
 import avatar { Avatar }
 import icons
-import text_search
-import widgets/combobox { Option, SearchableSelect }
 import widgets/dialog
 import ../../src/matchmakers
 import ../../src/person { Named }
 import ./layout { Shell }
+import ./member_picker { MemberPicker }
 import ./parts { Empty, Heading }
 
 view MatchmakersScreen() at "/matchmakers" in Shell {
@@ -16,7 +15,12 @@ view MatchmakersScreen() at "/matchmakers" in Shell {
   if @friends.is_single {
     <div class="with-aside">
       <div class="card stack">
-        <ChooseForm others={@friends.others}/>
+        <MemberPicker
+          label="Add a friend from the circle"
+          button="Choose"
+          members={@friends.others}
+          on.pick={await Server.matchmakers.choose(value.id)}
+        />
         if @friends.chosen.is_empty() {
           <p class="alert warning">"You can't be introduced until you've chosen someone."</p>
         } else {
@@ -31,7 +35,11 @@ view MatchmakersScreen() at "/matchmakers" in Shell {
           "An introduction takes one of your matchmakers and one of the other person's. A friend of you both counts only once."
         </p>
         <h3>"Friend not listed?"</h3>
-        <p>"Send them this site's address. You can choose them once the host has let them in."</p>
+        <p>
+          "Send them this site's address. You can choose them once the host has let them in. Anyone whom you've "
+          <a href="/ruled-out">"ruled out"</a>
+          " isn't listed either."
+        </p>
       </aside>
     </div>
   } else {
@@ -42,40 +50,6 @@ view MatchmakersScreen() at "/matchmakers" in Shell {
       <a class="button primary" href="/profile">"Write my profile"</a>
     </Empty>
   }
-}
-
-view ChooseForm(others: [Named]) {
-  var typed = ""
-  live options = others
-    .filter(it => text_search.contains(it.name, @typed))
-    .map(it => Option { value: it.id, label: it.name })
-
-  <form
-    class="field"
-    on.submit={
-      // allow(unchecked-edit): The form only adds a matchmaker, and replaces nothing.
-      await Server.matchmakers.choose(form)
-      form.reset()
-      @typed = ""
-    }
-  >
-    <label for="friend">"Add a friend from the circle"</label>
-    <div class="field-and-button">
-      <div>
-        <SearchableSelect
-          id="friend"
-          name="friend_id"
-          placeholder="Start typing a name"
-          options={@options}
-          no_options="Nobody by that name"
-          not_an_option="Choose a name from the list."
-          on.search={@typed = value}
-          required
-        />
-      </div>
-      <button class="primary">"Choose"</button>
-    </div>
-  </form>
 }
 
 view MatchmakerRow(friend: Named) {

@@ -21,12 +21,17 @@ view ProfileScreen() at "/profile" in Shell {
           <PhotoPicker has_photo={own.card.photo_set_at is not none}/>
         </div>
         <Availability own={own}/>
+        <div class="card stack">
+          <h2 class="eyebrow">"Someone you won't meet?"</h2>
+          <p class="muted">"Rule them out in private, and they won't see your profile either."</p>
+          <div class="row"><a class="button" href="/ruled-out">"Rule someone out"</a></div>
+        </div>
       </aside>
     } else {
       <NewProfileForm/>
       <aside class="tips">
         <h3>"Who reads this?"</h3>
-        <p>"The circle's matchmakers, and anyone whom you're introduced to. The host can't."</p>
+        <p>"The circle's matchmakers, and anyone whom you're introduced to. The host can't, and nor can anyone whom you've " <a href="/ruled-out">"ruled out"</a> "."</p>
         <h3>"Not single?"</h3>
         <p>"You don't need a profile to be a friend's matchmaker."</p>
       </aside>

@@ -1,0 +1,44 @@
+// A form that picks one member by name.
+import text_search
+import widgets/combobox { Option, SearchableSelect }
+import ../../src/person { Named }
+
+pub view MemberPicker(label: Str, button: Str, members: [Named], on.pick: Named) {
+  var typed = ""
+  live options = members
+    .filter(it => text_search.contains(it.name, @typed))
+    .map(it => Option { value: it.id, label: it.name })
+
+  fn pick(member_id: Text) {
+    picked = members.first_where(it => it.id == member_id) else panic("the field offers only these")
+    await on.pick(copy picked)
+  }
+
+  // The name may be that of someone who is about to be ruled out, and the device may be shared.
+  <form
+    class="field"
+    data-never-store=""
+    on.submit={
+      await pick(form)
+      form.reset()
+      @typed = ""
+    }
+  >
+    <label for="friend">{label}</label>
+    <div class="field-and-button">
+      <div>
+        <SearchableSelect
+          id="friend"
+          name="member_id"
+          placeholder="Start typing a name"
+          options={@options}
+          no_options="Nobody by that name"
+          not_an_option="Choose a name from the list."
+          on.search={@typed = value}
+          required
+        />
+      </div>
+      <button class="primary">{button}</button>
+    </div>
+  </form>
+}
