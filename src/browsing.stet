@@ -7,7 +7,7 @@ import ./suggestion { couple_of }
 // `card` is none while they're on a break.
 pub data SingleFriend { key id: Text, name: Text, card: Card? }
 
-pub data Candidate { card: Card, is_suggested_by_me: Bool }
+pub data Candidate { card: Card, is_suggested_by_me: Bool, fits_both: Bool }
 pub data Board { friend: Card, candidates: List<Candidate> }
 
 export query friends(user: User, db: State, now: Now) -> List<SingleFriend> {
@@ -30,12 +30,14 @@ export query board(user: User, db: State, now: Now, friend_id: Text) -> Board {
   }
 
   member = db.member(user)
-  candidates = db.cards_to_browse(member, friend_id, now).map(card => Candidate {
+  cards = db.cards_to_browse(member, friend_id, now)
+  friend = db.friends_card(member, friend_id, now) else panic("browsing has checked the friend")
+  candidates = cards.map(card => Candidate {
     card,
     is_suggested_by_me: db.own_suggestion(member, couple_of(friend_id, card.id)) is not none,
+    fits_both: friend.seeks(card) and card.seeks(friend),
   })
 
-  friend = db.friends_card(member, friend_id, now) else panic("browsing has checked the friend")
   Board { friend, candidates }
 }
 

@@ -1,4 +1,5 @@
 // Helpers that give a scene its people.
+import calls { Edit }
 import time
 import server/scenarios { TestClient }
 import ./introduction { Answer, Offer }
@@ -40,6 +41,13 @@ pub fn details_of(name: Str) -> Details {
 }
 
 pub fn date(text: Str) -> time.Date { time.Date.parse(text) else panic("not a date") }
+
+pub fn Friend.edit_profile(self, change: fn(edit Details)) {
+  saved = @client.send(Server.my_profile.get())?.details else panic("they have no profile")
+  var details = copy saved
+  change(edit details)
+  _ = @client.send(Server.my_profile.update(Edit.of(saved, details)))
+}
 
 pub fn Friend.choose(self, matchmaker: Friend) {
   @client.send(Server.matchmakers.choose(matchmaker.id))

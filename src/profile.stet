@@ -7,6 +7,12 @@ pub type Gender = woman | man | nonbinary
 
 pub type Seeking = List<Gender> where 1 <= it.size <= 3, "Choose at least one."
 
+pub type Age = Int where 18 <= it <= 120, "Enter a whole number from 18 to 120."
+
+// Both ends are in the range.
+pub data AgeRange { youngest: Age? = none, oldest: Age? = none }
+  where (youngest else 18) <= (oldest else 120), "The youngest age can't be above the oldest."
+
 pub type Place = Text
   where not it.is_blank() and it.char_count() <= 40, "Say where you live, in up to 40 characters."
 
@@ -33,6 +39,7 @@ pub data Details {
   hoping_for: Hope,
   interests: Interests,
   contact: Contact,
+  ages: AgeRange = AgeRange {},  // of those whom they seek
 }
 
 pub data Photo { file: SavedFile, set_at: Moment }
@@ -46,6 +53,7 @@ pub data Card {
   age: Int,
   gender: Gender,
   seeking: List<Gender>,
+  ages: AgeRange,
   place: Text,
   about: Text,
   hoping_for: Text,
@@ -54,17 +62,25 @@ pub data Card {
 }
 
 pub fn Profile.card(self, id: Str, name: Str, now: Moment) -> Card {
-  Details { born, gender, seeking, place, about, hoping_for, interests, contact: _ } = @details
+  Details { born, gender, seeking, ages, place, about, hoping_for, interests, contact: _ } =
+    @details
   Card {
     id,
     name,
     age: age.years(born, now),
     gender,
     seeking,
+    ages,
     place,
     about,
     hoping_for,
     interests,
     photo_set_at: @photo?.set_at,
   }
+}
+
+pub fn Card.seeks(self, other: Card) -> Bool {
+  @seeking.has(other.gender)
+    and not (@ages.youngest is some(youngest) and other.age < youngest)
+    and not (@ages.oldest is some(oldest) and other.age > oldest)
 }

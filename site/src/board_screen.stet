@@ -15,7 +15,7 @@ view BoardScreen(
 ) at "/friends/{friend_id}" in Shell {
   live board = await Server.browsing.board(friend_id)
   live shown = @board.candidates.filter(it => {
-    mentions(it.card, @search) and (not @only_fitting or seek_each_other(@board.friend, it.card))
+    mentions(it.card, @search) and (not @only_fitting or it.fits_both)
   })
 
   <Heading title="Who would suit {first_name(@board.friend.name)}?">
@@ -59,10 +59,6 @@ view BoardScreen(
       </ul>
     </div>
   </div>
-}
-
-fn seek_each_other(one: Card, other: Card) -> Bool {
-  one.seeking.has(other.gender) and other.seeking.has(one.gender)
 }
 
 fn mentions(card: Card, search: Str) -> Bool {

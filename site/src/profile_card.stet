@@ -1,7 +1,7 @@
 // A profile as others read it.
 import avatar { Avatar }
 import unicode
-import ../../src/profile { Card, Gender }
+import ../../src/profile { AgeRange, Card, Gender }
 
 pub table one_of(gender: Gender) -> Str {
   :woman     => "Woman"
@@ -21,6 +21,16 @@ fn sought(card: Card) -> Text {
   genders.map(it => Text(many_of(it))).join(" or ")
 }
 
+fn aged(ages: AgeRange) -> Text {
+  match (ages.youngest, ages.oldest) {
+    (none, none) => ""
+    (some(youngest), none) => " aged {youngest} or over"
+    (none, some(oldest)) => " aged {oldest} or under"
+    (some(youngest), some(oldest)) if youngest == oldest => " aged {youngest}"
+    (some(youngest), some(oldest)) => " aged {youngest} to {oldest}"
+  }
+}
+
 // Any interests that are also in `compared_with` stand out.
 pub view ProfileCard(card: Card, compared_with: [Text] = []) {
   live their_keys = compared_with.map(interest => unicode.name_key(interest))
@@ -30,7 +40,7 @@ pub view ProfileCard(card: Card, compared_with: [Text] = []) {
       <Portrait card={card}/>
       <div>
         <h3>"{card.name}, {card.age}"</h3>
-        <p class="facts">"{card.place} · {one_of(card.gender)} seeking {sought(card)}"</p>
+        <p class="facts">"{card.place} · {one_of(card.gender)} seeking {sought(card)}{aged(card.ages)}"</p>
       </div>
     </div>
     <p class="about">{card.about}</p>

@@ -79,6 +79,10 @@ view ProfileFields(edit draft: Draft<Details>) {
       }
     </div>
   </fieldset>
+  <div class="pair">
+    <Field label="Youngest age" placeholder="Optional" inputmode="numeric" value={edit @draft.ages.youngest}/>
+    <Field label="Oldest age" placeholder="Optional" inputmode="numeric" value={edit @draft.ages.oldest}/>
+  </div>
   <div>
     <label>
       "About you"
