@@ -127,6 +127,12 @@ fn State.card(self, id: Str, now: Moment) -> Card? {
   profile.card(id, person.name, now)
 }
 
+fn State.cards_clash(self, couple: Couple, now: Moment) -> Bool {
+  @card(couple.0, now) is some(first)
+    and @card(couple.1, now) is some(second)
+    and first.clashes_with(second)
+}
+
 // ## Suggestions
 // A matchmaker sees only their own.
 

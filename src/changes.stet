@@ -64,10 +64,11 @@ pub fn State.add_profile(edit self, tx: Tx, take details: Details) {
   @end_introductions_of(tx.user_id)
 }
 
-pub fn State.set_details(edit self, tx: Tx, take details: Details) {
+pub fn State.set_details(edit self, edit tx: Tx, take details: Details) {
   profile = @profile_to_change(tx)
   check_age(details, tx.now)
   @profiles.put(tx.user_id, Profile { ..profile, details })
+  @introduce_around(edit tx, tx.user_id)
 }
 
 fn check_age(details: Details, now: Moment) {

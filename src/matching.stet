@@ -2,7 +2,7 @@
 part of state
 
 // Makes each introduction that's due, out of those that this person has a part in. A couple can
-// come due with no new suggestion, as when someone ends a break, is let back in or lifts an entry.
+// come due with no new suggestion, as when someone ends a break, lifts an entry or edits a profile.
 fn State.introduce_around(edit self, edit tx: Tx, person_id: Str) {
   due = @due_around(person_id, tx.now)
   save_all(edit @introductions, due)
@@ -24,11 +24,11 @@ fn save_all(
 }
 
 fn State.due_around(self, person_id: Str, now: Moment) -> Map<Couple, Introduction> {
-  claim every couple, made in result { @is_due(couple, made) }
+  claim every couple, made in result { @is_due(couple, made, now) }
   claim every couple: Couple {
     every one: Text {
       every other: Text {
-        if @is_owed(couple, one, other) and has_a_part(person_id, couple, one, other) {
+        if @is_owed(couple, one, other, now) and has_a_part(person_id, couple, one, other) {
           result.has(couple)
         }
       }
@@ -48,11 +48,11 @@ fn State.due_around(self, person_id: Str, now: Moment) -> Map<Couple, Introducti
   couples = Set.of(keys.map(key => (key.0, key.1)))
   for couple in couples {
     // All that it has found are due, and of the couples that it has looked at, it has missed none.
-    invariant every found, made in due { @is_due(found, made) }
+    invariant every found, made in due { @is_due(found, made, now) }
     invariant every seen in couples {
       every one: Text {
         every other: Text {
-          if not _rest.has(seen) and @is_owed(seen, one, other) { due.has(seen) }
+          if not _rest.has(seen) and @is_owed(seen, one, other, now) { due.has(seen) }
         }
       }
     }
@@ -67,11 +67,11 @@ spec fn has_a_part(id: Str, couple: Couple, for_first: Str, for_second: Str) -> 
   id == couple.0 or id == couple.1 or id == for_first or id == for_second
 }
 
-spec fn State.is_due(self, couple: Couple, made: Introduction) -> Bool {
+spec fn State.is_due(self, couple: Couple, made: Introduction, now: Moment) -> Bool {
   couple.0 < couple.1
     and not @introductions.has(couple)
     and @justifies(couple, made)
-    and @would_meet_each_other(couple)
+    and @would_meet_each_other(couple, now)
     and made.first.answer is none
     and made.second.answer is none
     and not made.is_ended
@@ -79,10 +79,10 @@ spec fn State.is_due(self, couple: Couple, made: Introduction) -> Bool {
 
 fn State.due_for(self, couple: Couple, now: Moment) -> Introduction? {
   require couple.0 < couple.1
-  claim if result is some(made) { @is_due(couple, made) }
+  claim if result is some(made) { @is_due(couple, made, now) }
   claim every one: Text {
     every other: Text {
-      if @is_owed(couple, one, other) { result is not none }
+      if @is_owed(couple, one, other, now) { result is not none }
     }
   }
 
@@ -90,6 +90,7 @@ fn State.due_for(self, couple: Couple, now: Moment) -> Introduction? {
   if not @is_looking(couple.0) or not @is_looking(couple.1) { return none }
   (for_first, for_second) = try @two_who_agree(couple)
   if @exclusions.has(couple) or @exclusions.has((couple.1, couple.0)) { return none }
+  if @cards_clash(couple, now) { return none }
   (first, second) = (@side_from(couple, for_first), @side_from(couple, for_second))
   Introduction { first, second, made_at: now }
 }

@@ -19,7 +19,7 @@ export mutation create(edit db: State, edit tx: Tx, details: Details) {
 // An Edit can't overwrite one that was made on another device.
 export mutation update(edit db: State, edit tx: Tx, change: Edit<Details>) -> Details {
   details = change.over(db.profile_to_change(tx).details)
-  db.set_details(tx, details)
+  db.set_details(edit tx, details)
   details
 }
 

@@ -40,6 +40,7 @@ pub data Details {
   interests: Interests,
   contact: Contact,
   ages: AgeRange = AgeRange {},  // of those whom they seek
+  is_firm: Bool = false,         // whether they're only introduced to people who fit
 }
 
 pub data Photo { file: SavedFile, set_at: Moment }
@@ -54,6 +55,7 @@ pub data Card {
   gender: Gender,
   seeking: List<Gender>,
   ages: AgeRange,
+  is_firm: Bool,
   place: Text,
   about: Text,
   hoping_for: Text,
@@ -62,8 +64,19 @@ pub data Card {
 }
 
 pub fn Profile.card(self, id: Str, name: Str, now: Moment) -> Card {
-  Details { born, gender, seeking, ages, place, about, hoping_for, interests, contact: _ } =
-    @details
+  Details {
+    born,
+    gender,
+    seeking,
+    ages,
+    is_firm,
+    place,
+    about,
+    hoping_for,
+    interests,
+    contact: _,
+  } = @details
+
   Card {
     id,
     name,
@@ -71,6 +84,7 @@ pub fn Profile.card(self, id: Str, name: Str, now: Moment) -> Card {
     gender,
     seeking,
     ages,
+    is_firm,
     place,
     about,
     hoping_for,
@@ -83,4 +97,9 @@ pub fn Card.seeks(self, other: Card) -> Bool {
   @seeking.has(other.gender)
     and not (@ages.youngest is some(youngest) and other.age < youngest)
     and not (@ages.oldest is some(oldest) and other.age > oldest)
+}
+
+// Whether either has a firm wish that the other doesn't fit.
+pub fn Card.clashes_with(self, other: Card) -> Bool {
+  (@is_firm and not @seeks(other)) or (other.is_firm and not other.seeks(self))
 }

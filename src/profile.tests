@@ -5,6 +5,7 @@ import ./circle { Neighbors, details_of, member, neighbors, single }
 import ./introductions { number_made }
 import ./main { play }
 import ./my_profile
+import ./news { mail_to, once_mail_has_gone }
 
 // ## Age ranges
 
@@ -80,5 +81,63 @@ test "a range that isn't firm filters both boards, and stops nothing" with scena
     }
 
     expect number_made() == 1
+  })
+}
+
+// ## Firm wishes
+
+test "a firm range holds an introduction until it's widened, and never ends one" with scenarios {
+  play(() => {
+    Neighbors { ann, bo, fay, gus, .. } = neighbors()
+    ann.edit_profile(it => {
+      it.ages = AgeRange { youngest: 30, oldest: 35 }
+      it.is_firm = true
+    })
+
+    since = once_mail_has_gone()
+    fay.suggest(ann, bo)
+    gus.suggest(bo, ann)
+    expect number_made() == 0
+    ann.edit_profile(it => { it.ages = AgeRange { youngest: 30, oldest: 36 } })
+    expect number_made() == 1
+
+    ann.edit_profile(it => { it.ages = AgeRange { youngest: 30, oldest: 35 } })
+    ann.answer(bo, :yes)
+    expect ann.offers()[0].stage is :waiting and bo.offers()[0].stage is :to_answer
+    for name in ["Ann", "Bo"] {
+      expect mail_to(name, since) == ["Two friends think you should meet someone."]
+    }
+  })
+}
+
+test "a firm gender holds an introduction until either profile is edited to fit" with scenarios {
+  play(() => {
+    Neighbors { ann, bo, fay, gus, .. } = neighbors()
+    ann.edit_profile(it => {
+      it.seeking = [:woman]
+      it.is_firm = true
+    })
+
+    fay.suggest(ann, bo)
+    gus.suggest(bo, ann)
+    expect number_made() == 0
+    if each(true, false) {
+      ann.edit_profile(it => { it.is_firm = false })
+    } else {
+      bo.edit_profile(it => { it.gender = :woman })
+    }
+
+    expect number_made() == 1
+  })
+}
+
+test "the switch starts off, and the card says when it's on" with scenarios, test_tabs {
+  play(() => {
+    (tab, switch) =
+      (single("Ann").client.open_tab("/profile"), "Only introduce me to people who fit")
+    expect not tab.is_checked(switch) and tab.count(css(".facts")) == 1
+    tab.click(switch)
+    tab.click("Save changes")
+    expect tab.texts(css(".facts"))[1] == "Only wants introductions to people who fit"
   })
 }

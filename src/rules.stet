@@ -133,38 +133,63 @@ fn State.quotes_its_matchmaker(self, couple: Couple, side: Side) -> Bool {
   @suggestions.get((couple.0, couple.1, side.matchmaker))?.reason == side.reason
 }
 
-fn only_the_willing_meet(before: State, after: State) -> Bool {
+fn only_the_willing_meet(before: State, after: State, tx: Tx) -> Bool {
   after.introductions.all_changes(before.introductions, (couple, was, _) => {
-    was is not none or after.would_meet_each_other(couple)
+    was is not none or after.would_meet_each_other(couple, tx.now)
   })
 }
 
-fn State.would_meet_each_other(self, couple: Couple) -> Bool {
-  @would_meet(couple.0, couple.1) and @would_meet(couple.1, couple.0)
+fn State.would_meet_each_other(self, couple: Couple, now: Moment) -> Bool {
+  @would_meet(couple.0, couple.1, now) and @would_meet(couple.1, couple.0, now)
 }
 
-fn State.would_meet(self, me: Str, them: Str) -> Bool { not @exclusions.has((me, them)) }
+fn State.would_meet(self, me: Str, them: Str, now: Moment) -> Bool {
+  not @exclusions.has((me, them)) and @fits_firm_wishes(them, me, now)
+}
 
-// The other rules would all hold if nobody were ever introduced.
-spec fn State.leaves_nobody_waiting(self) -> Bool {
+// This reads the profiles and not their cards, so that one slip can't change both it and the code.
+fn State.fits_firm_wishes(self, them: Str, me: Str, now: Moment) -> Bool {
+  (some(mine), some(theirs)) =
+    (@profiles.get(me)?.details, @profiles.get(them)?.details) else return true
+  years = age.years(theirs.born, now)
+  is_old_enough = if mine.ages.youngest is some(youngest) { youngest <= years } else { true }
+  is_young_enough = if mine.ages.oldest is some(oldest) { years <= oldest } else { true }
+  not mine.is_firm or (mine.seeking.has(theirs.gender) and is_old_enough and is_young_enough)
+}
+
+// The other rules would all hold if nobody were ever introduced. A birthday can leave a couple
+// waiting with no change at all, so this doesn't ask that nobody was waiting before.
+spec fn keeps_nobody_else_waiting(before: State, after: State, now: Moment) -> Bool {
   every couple: Couple {
     every one: Text {
-      every other: Text { not @is_owed(couple, one, other) }
+      every other: Text {
+        if after.is_owed(couple, one, other, now) { before.is_owed(couple, one, other, now) }
+      }
+    }
+  }
+}
+
+spec fn State.leaves_nobody_waiting(self, now: Moment) -> Bool {
+  every couple: Couple {
+    every one: Text {
+      every other: Text { not @is_owed(couple, one, other, now) }
     }
   }
 }
 
 // Whether these two matchmakers call for an introduction that hasn't been made.
-spec fn State.is_owed(self, couple: Couple, for_first: Str, for_second: Str) -> Bool {
+spec fn State.is_owed(self, couple: Couple, for_first: Str, for_second: Str, now: Moment) -> Bool {
   couple.0 < couple.1
     and @agree(couple, for_first, for_second)
     and @is_free_to_meet(couple.0)
     and @is_free_to_meet(couple.1)
-    and @would_meet_each_other(couple)
+    and @would_meet_each_other(couple, now)
     and not @introductions.has(couple)
 }
 
-pub proof fn new_state_leaves_nobody_waiting() { claim State {}.leaves_nobody_waiting() }
+pub proof fn new_state_leaves_nobody_waiting(now: Moment) {
+  claim State {}.leaves_nobody_waiting(now)
+}
 
 // A couple has only one possible key. The row under it is never removed or made afresh.
 fn offered_only_once(before: State, after: State) -> Bool {

@@ -142,7 +142,7 @@ pub State is saved_state.Stored {
 
     kept_willing = tx.keeps_rule(
       "nobody is introduced to someone whom they won't meet",
-      only_the_willing_meet(before, after),
+      only_the_willing_meet(before, after, tx),
     )
     proved require kept_willing
 
@@ -165,9 +165,7 @@ pub State is saved_state.Stored {
     if not tx.skips_proof {
       proved require nothing_reopens(before, after)
       proved require nobody_else_ends_one(before, after, tx.user_id)
-      proved require if before.is_valid() and before.leaves_nobody_waiting() {
-        after.leaves_nobody_waiting()
-      }
+      proved require if before.is_valid() { keeps_nobody_else_waiting(before, after, tx.now) }
     }
   }
 

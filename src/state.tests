@@ -1,6 +1,7 @@
 // These tests break each rule in `State.rules` and `State.invariants` on purpose. The mutations
 // never do, so nothing else would notice if a rule were weakened or removed.
 import ./circle { date, details_of }
+import ./profile { AgeRange, Gender }
 
 // Hal is the host, Wes is waiting, and the rest are members. Ann, Bo and Cy are single. Ann has
 // chosen Fay, Bo has chosen Gus, and both have chosen Mo.
@@ -219,6 +220,26 @@ test "nobody is introduced to someone whom either has ruled out" {
   force_exclusion(edit before, owner, other)
   expect broken_by("mo", before, db => force_introduction(edit db, "fay", "gus"))
     == "nobody is introduced to someone whom they won't meet"
+}
+
+test "nobody is introduced to someone who doesn't fit their firm wishes" {
+  (id, is_firm) = (each("ann", "bo"), each(true, false))
+  for (seeking, ages, is_fit) in [
+    (Gender.woman, AgeRange { youngest: 34, oldest: 34 }, true),
+    (Gender.woman, AgeRange { youngest: 35 }, false),
+    (Gender.woman, AgeRange { oldest: 33 }, false),
+    (Gender.man, AgeRange {}, false),
+  ] {
+    var before = suggested()
+    details = Details { ..details_of(id), seeking: [seeking], ages, is_firm }
+    before.profiles.put(id, Profile { details })
+    broken = broken_by("mo", before, db => force_introduction(edit db, "fay", "gus"))
+    if is_fit or not is_firm {
+      expect broken is none
+    } else {
+      expect broken == "nobody is introduced to someone whom they won't meet"
+    }
+  }
 }
 
 test "nobody has a matchmaker or an open introduction that they've ruled out" {
