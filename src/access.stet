@@ -181,6 +181,11 @@ pub fn State.could_suggest(self, member: Member, couple: Couple) -> Bool {
     and @appears_to(member.id, second)
 }
 
+// While a suggestion is on hold its author may not see both cards, so this says nothing of them.
+pub fn State.warns_of_clash(self, member: Member, couple: Couple, now: Moment) -> Bool {
+  @could_suggest(member, couple) and @cards_clash(couple, now)
+}
+
 // ## Introductions
 
 pub fn State.introduction_count(self, _host: Staff) -> Int { @introductions.size() }

@@ -7,7 +7,7 @@ import ./suggestion { couple_of }
 // `card` is none while they're on a break.
 pub data SingleFriend { key id: Text, name: Text, card: Card? }
 
-pub data Candidate { card: Card, is_suggested_by_me: Bool, fits_both: Bool }
+pub data Candidate { card: Card, is_suggested_by_me: Bool, fits_both: Bool, clashes: Bool }
 pub data Board { friend: Card, candidates: List<Candidate> }
 
 export query friends(user: User, db: State, now: Now) -> List<SingleFriend> {
@@ -36,6 +36,7 @@ export query board(user: User, db: State, now: Now, friend_id: Text) -> Board {
     card,
     is_suggested_by_me: db.own_suggestion(member, couple_of(friend_id, card.id)) is not none,
     fits_both: friend.seeks(card) and card.seeks(friend),
+    clashes: friend.clashes_with(card),
   })
 
   Board { friend, candidates }

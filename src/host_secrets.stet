@@ -104,7 +104,7 @@ pub fn queries_refuse_outsiders(
     refusal_of(() => matchmakers.list(user, db)),
     refusal_of(() => browsing.friends(user, db, now)),
     refusal_of(() => browsing.board(user, db, now, id)),
-    refusal_of(() => suggesting.mine(user, db)),
+    refusal_of(() => suggesting.mine(user, db, now)),
     refusal_of(() => introductions.mine(user, db, now)),
     refusal_of(() => photos.file_for(db, user, id)),
   ]

@@ -4,8 +4,10 @@ import server/scenarios
 import ./circle { Neighbors, details_of, member, neighbors, single }
 import ./introductions { number_made }
 import ./main { play }
+import ./matchmakers
 import ./my_profile
 import ./news { mail_to, once_mail_has_gone }
+import ./suggesting
 
 // ## Age ranges
 
@@ -139,5 +141,57 @@ test "the switch starts off, and the card says when it's on" with scenarios, tes
     tab.click(switch)
     tab.click("Save changes")
     expect tab.texts(css(".facts"))[1] == "Only wants introductions to people who fit"
+  })
+}
+
+// ## Warnings
+
+test "each side's matchmaker is warned of a clash, and can suggest anyway"
+    with scenarios, test_tabs {
+  play(() => {
+    Neighbors { ann, bo, fay, gus, .. } = neighbors()
+    ann.edit_profile(it => {
+      it.ages = AgeRange { youngest: 30, oldest: 35 }
+      it.is_firm = true
+    })
+
+    warning = "As things stand, this can't lead to an introduction"
+    for (matchmaker, friend, name) in [(fay, ann, "Bo"), (gus, bo, "Ann")] {
+      tab = matchmaker.client.open_tab("/friends/{friend.id}")
+      tab.click("Fits what both seek")
+      tab.click("Suggest {name}")
+      expect tab.has_text(css("dialog .alert"), warning)
+      tab.type("Your reason", "Jazz")
+      tab.click("Suggest them")
+      tab.click("Matchmaking")
+      expect tab.has_text(css(".suggestion .alert"), warning)
+    }
+
+    expect number_made() == 0
+  })
+}
+
+test "a warning goes by the two cards alone, and isn't sent while on hold" with scenarios {
+  play(() => {
+    Neighbors { ann, bo, fay, gus, .. } = neighbors()
+    listing = Server.suggesting.mine()
+    fay.suggest(ann, bo)
+    gus.suggest(bo, ann)
+    ann.rule_out(bo)
+    expect not gus.client.send(listing)[0].clashes
+
+    ann.edit_profile(it => {
+      it.seeking = [:woman]
+      it.is_firm = true
+    })
+
+    expect number_made() == 1 and gus.client.send(listing)[0].clashes
+    match each(0..3) {
+      0 => ann.client.send(Server.my_profile.set_break(true))
+      1 => ann.rule_out(gus)
+      else => bo.client.send(Server.matchmakers.dismiss(gus.id))
+    }
+
+    expect gus.client.send(listing).map(it => (it.is_on_hold, it.clashes)) == [(true, false)]
   })
 }

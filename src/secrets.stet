@@ -151,8 +151,8 @@ pub fn my_list_hides_secrets(one: State, other: State, user: User, now: Now) -> 
   prove identical(ones, others)
   proof cards_agree(one, other, user.id, now)
   prove every id: Text { one.acts_for(user.id, id) == other.acts_for(user.id, id) }
-  first = outcome(() => suggesting.mine(user, one))
-  second = outcome(() => suggesting.mine(user, other))
+  first = outcome(() => suggesting.mine(user, one, now))
+  second = outcome(() => suggesting.mine(user, other, now))
   proof_only(identical(first, second))
 }
 

@@ -1,7 +1,7 @@
 // A matchmaker's own suggestions. No reply or refusal here depends on anyone else's, or on whether
 // a couple has been introduced.
 import calls { Edit, Seen }
-import server/backend { Tx, User }
+import server/backend { Now, Tx, User }
 import ./person { Named }
 import ./state { Member, State }
 import ./suggestion { Couple, Reason, Suggestion, couple_of }
@@ -12,11 +12,12 @@ pub data OwnSuggestion {
   reason: Reason,
   made_at: Moment,
   is_on_hold: Bool,
+  clashes: Bool,           // with a firm wish on either card
   chosen_late_by: Named?,  // a friend for whom it doesn't count
 }
 
 // The newest comes first.
-export query mine(user: User, db: State) -> List<OwnSuggestion> {
+export query mine(user: User, db: State, now: Now) -> List<OwnSuggestion> {
   claim succeeds == db.has_member(user.id)
   claim if succeeds {
     every it in result {
@@ -26,11 +27,17 @@ export query mine(user: User, db: State) -> List<OwnSuggestion> {
 
   member = db.member(user)
   described =
-    db.own_suggestions(member).map(((couple, saved)) => describe(db, member, couple, saved))
+    db.own_suggestions(member).map(((couple, saved)) => describe(db, member, couple, saved, now))
   described.sorted_by(it => it.made_at).reversed()
 }
 
-fn describe(db: State, member: Member, couple: Couple, saved: Suggestion) -> OwnSuggestion {
+fn describe(
+  db: State,
+  member: Member,
+  couple: Couple,
+  saved: Suggestion,
+  now: Moment,
+) -> OwnSuggestion {
   (friend, other) = if db.was_chosen_by(member, couple.0) {
     (couple.0, couple.1)
   } else {
@@ -51,6 +58,7 @@ fn describe(db: State, member: Member, couple: Couple, saved: Suggestion) -> Own
     reason: saved.reason,
     made_at: saved.made_at,
     is_on_hold: not db.could_suggest(member, couple),
+    clashes: db.warns_of_clash(member, couple, now),
     chosen_late_by,
   }
 }

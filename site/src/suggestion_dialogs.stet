@@ -8,7 +8,7 @@ import ../../src/suggestion { Reason }
 import ./parts { first_name }
 import ./profile_card { Portrait }
 
-pub view SuggestDialog(friend: Card, other: Card, on.close) {
+pub view SuggestDialog(friend: Card, other: Card, clashes: Bool, on.close) {
   var reason = Draft<Reason>.blank()
 
   <dialog.Dialog aria-label="Suggest a couple" on.close={on.close()}>
@@ -23,6 +23,7 @@ pub view SuggestDialog(friend: Card, other: Card, on.close) {
         await on.close()
       }
     >
+      if clashes { <ClashWarning/> }
       <ReasonField reason={edit @reason}>
         "If they're introduced, they'll both read this. It won't have your name unless you sign it."
       </ReasonField>
@@ -56,6 +57,12 @@ pub view RewordDialog(own: OwnSuggestion, on.close) {
       </footer>
     </form>
   </dialog.Dialog>
+}
+
+pub view ClashWarning() {
+  <p class="alert warning">
+    "As things stand, this can't lead to an introduction: one of them doesn't fit the other's firm wishes."
+  </p>
 }
 
 view ReasonField(edit reason: Draft<Reason>, children: view()) {

@@ -3,7 +3,7 @@ import calls
 import widgets/dialog
 import widgets/relative_time { RelativeTime }
 import ../../src/suggesting { OwnSuggestion }
-import ./suggestion_dialogs { RewordDialog }
+import ./suggestion_dialogs { ClashWarning, RewordDialog }
 
 pub view SuggestionList(suggestions: [OwnSuggestion]) {
   <section>
@@ -41,6 +41,7 @@ view SuggestionNote(own: OwnSuggestion) {
           "This won't count for {friend.name} until you withdraw it and suggest it again, since you weren't their matchmaker when you made it."
         </p>
       }
+      if own.clashes { <ClashWarning/> }
       if own.is_on_hold {
         <p class="alert warning">
           "On hold: one of them isn't looking, or you no longer act for either."
