@@ -5,6 +5,18 @@ part of state
 // come due with no new suggestion, as when someone ends a break, lifts an entry or edits a profile.
 fn State.introduce_around(edit self, edit tx: Tx, person_id: Str) {
   due = @due_around(person_id, tx.now)
+  @introduce(edit tx, due)
+}
+
+// A birthday can bring a couple due with no change to any row, so birthdays.stet calls this.
+pub fn State.introduce_all_due(edit self, edit tx: Tx) {
+  claim if old @is_valid() { @leaves_nobody_waiting(old tx.now) }
+
+  due = @due_among(@suggestions.all().keys(), tx.now)
+  @introduce(edit tx, due)
+}
+
+fn State.introduce(edit self, edit tx: Tx, due: Map<Couple, Introduction>) {
   save_all(edit @introductions, due)
   for couple, _ in due {
     news.tell(edit tx, couple.0, :introduced)
@@ -35,7 +47,6 @@ fn State.due_around(self, person_id: Str, now: Moment) -> Map<Couple, Introducti
     }
   }
 
-  var due = Map<Couple, Introduction>()
   keys = @suggestions.all_with_key(it => it.involved, person_id).keys()
 
   // The index finds a suggestion by any of its three people.
@@ -45,6 +56,21 @@ fn State.due_around(self, person_id: Str, now: Moment) -> Map<Couple, Introducti
     }
   }
 
+  @due_among(keys, now)
+}
+
+// Looks at the couples of these suggestions.
+fn State.due_among(self, keys: [SuggestionKey], now: Moment) -> Map<Couple, Introduction> {
+  claim every couple, made in result { @is_due(couple, made, now) }
+  claim every key in keys {
+    every one: Text {
+      every other: Text {
+        if @is_owed((key.0, key.1), one, other, now) { result.has((key.0, key.1)) }
+      }
+    }
+  }
+
+  var due = Map<Couple, Introduction>()
   couples = Set.of(keys.map(key => (key.0, key.1)))
   for couple in couples {
     // All that it has found are due, and of the couples that it has looked at, it has missed none.

@@ -10,6 +10,7 @@ import ./ruling_out
 import ./browsing
 import ./suggesting
 import ./introductions
+import ./birthdays
 import ./news
 import ./photos
 import ./people
@@ -36,6 +37,7 @@ pub fn add(edit router: backend.Router) {
   router.background(() => account_mail.send_codes(database))
   router.background(() => account_mail.send_links(database))
   router.background(() => news.send_all())
+  router.background(() => birthdays.watch())
 }
 
 // Says who sent each request.
