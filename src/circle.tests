@@ -42,8 +42,9 @@ pub fn details_of(name: Str) -> Details {
 
 pub fn date(text: Str) -> time.Date { time.Date.parse(text) else panic("not a date") }
 
+// If they have no profile, the server refuses this.
 pub fn Friend.edit_profile(self, change: fn(edit Details)) {
-  saved = @client.send(Server.my_profile.get())?.details else panic("they have no profile")
+  saved = @client.send(Server.my_profile.get())?.details else details_of("nobody")
   var details = copy saved
   change(edit details)
   _ = @client.send(Server.my_profile.update(Edit.of(saved, details)))

@@ -5,16 +5,19 @@ import random
 import server/scenarios { TestClient, wait }
 import ./account { signed_in }
 import ./browsing
-import ./circle { Friend, details_of, single }
+import ./circle { Friend, date, details_of, single }
 import ./introduction { Answer, Stage }
 import ./introductions
 import ./main { play }
 import ./matchmakers
 import ./my_profile
 import ./people
+import ./profile { Age, AgeRange, Details, Gender }
+import ./ruling_out
 import ./suggesting
 
 const names: List<Text> = ["Ann", "Bo", "Cy", "Di", "Ed"]
+const numbers: List<Int> = [0, 1, 2, 3, 4]
 
 type Move =
   | choose
@@ -32,21 +35,48 @@ type Move =
   | write_profile
   | remove
   | let_in
+  | rule_out
+  | lift
+  | edit_profile
+  | next_day
 
 // Moves that undo things have to be rare, or few couples would ever come due.
 table odds(move: Move) -> Int {
-  :suggest                             => 20
-  :choose                              => 10
-  :resume or :write_profile or :let_in => 6
-  :reword or :withdraw or :say_yes     => 3
-  :rest or :remove                     => 2
-  else                                 => 1
+  :suggest                                   => 20
+  :choose or :lift                           => 10
+  :resume or :write_profile or :let_in       => 6
+  :reword or :withdraw or :say_yes or :edit_profile => 3
+  :rest or :remove or :rule_out or :next_day => 2
+  else                                       => 1
 }
 
 const moves: List<Move> = Move.all.flat_map(move => List.filled(odds(move), move))
 
 // People are numbered by their place in `names`. No two steps have the same reason.
-data Step { move: Move, who: Int, friend: Int, other: Int, reason: Text }
+data Step { move: Move, who: Int, friend: Int, other: Int, reason: Text, traits: Traits }
+
+// What wishes go by. They turn 34 on that day of March, and by default they already have.
+data Traits {
+  birthday: Int = 0,
+  gender: Gender = :woman,
+  seeking: List<Gender> = [:woman, :man],
+  youngest: Age? = none,
+  oldest: Age? = none,
+  is_firm: Bool = false,
+}
+
+const last_day = 20  // so that no session runs out
+
+fn random_traits(edit rng: random.Rng, day: Int) -> Traits {
+  Traits {
+    birthday: day + 1 + rng.below(2),
+    gender: if rng.below(2) == 0 { :woman } else { :man },
+    seeking: if rng.below(4) == 0 { [:woman] } else { [:woman, :man] },
+    youngest: if rng.below(2) == 0 { 34 } else { none },
+    oldest: if rng.below(3) == 0 { 34 } else { none },
+    is_firm: rng.below(2) == 0,
+  }
+}
 
 // ## The model
 
@@ -68,6 +98,23 @@ data Model {
   chosen: Set<(Int, Int)> = Set(),        // a single and their matchmaker
   notes: List<Note> = [],                 // the suggestions, oldest first
   halves: Map<(Int, Int), Half> = Map(),  // by the single, and whom they've met
+  ruled_out: Set<(Int, Int)> = Set(),     // by whom, and who
+  traits: List<Traits> = List.filled(names.size, Traits {}),
+  day: Int = 0,  // the last day of March whose noon has passed
+}
+
+fn Model.fits(self, them: Int, me: Int) -> Bool {
+  (mine, theirs) = (@traits[me], @traits[them])
+  age = if @day >= theirs.birthday { 34 } else { 33 }
+  mine.seeking.has(theirs.gender) and (mine.youngest else 0) <= age <= (mine.oldest else 999)
+}
+
+fn Model.clash(self, one: Int, two: Int) -> Bool {
+  [(one, two), (two, one)].any(((me, them)) => @traits[me].is_firm and not @fits(them, me))
+}
+
+fn Model.sees(self, viewer: Int, who: Int) -> Bool {
+  @is_looking(who) and not @ruled_out.has((who, viewer))
 }
 
 fn Model.is_single(self, who: Int) -> Bool {
@@ -81,7 +128,8 @@ fn Model.acts_for(self, matchmaker: Int, friend: Int) -> Bool {
 }
 
 fn Model.counts_for(self, note: Note, friend: Int) -> Bool {
-  note.made_for.has(friend) and @acts_for(note.author, friend)
+  is_on_hold = not @sees(note.author, note.couple.0) or not @sees(note.author, note.couple.1)
+  note.made_for.has(friend) and @acts_for(note.author, friend) and not is_on_hold
 }
 
 fn Step.concerns(self, note: Note) -> Bool {
@@ -90,12 +138,13 @@ fn Step.concerns(self, note: Note) -> Bool {
 
 fn Model.allows(self, step: Step) -> Bool {
   Step { move, who, friend, other, .. } = step
-  if @removed.has(who) { return move is :remove | :let_in }
+  if @removed.has(who) { return move is :remove | :let_in | :next_day }
   has_suggested = @notes.any(note => step.concerns(note))
   match move {
-    :choose => @is_single(who) and not @removed.has(friend)
+    :choose => @is_single(who) and not @removed.has(friend) and not @ruled_out.has((who, friend))
+    :rule_out => not @removed.has(other)
     :suggest =>
-      @acts_for(who, friend) and @is_looking(friend) and @is_looking(other) and not has_suggested
+      @acts_for(who, friend) and @sees(who, friend) and @sees(who, other) and not has_suggested
     :reword | :withdraw => has_suggested
     :say_yes | :say_no => @is_single(who)
       and @is_single(other)
@@ -103,14 +152,14 @@ fn Model.allows(self, step: Step) -> Bool {
       and half.answer is none
       and not half.is_over
     :end => @halves.has((who, other))
-    :rest | :resume => @is_single(who)
+    :rest | :resume | :edit_profile => @is_single(who)
     :write_profile => not @is_single(who)
-    :dismiss | :step_down | :delete_profile | :remove | :let_in => true
+    :dismiss | :step_down | :delete_profile | :remove | :let_in | :lift | :next_day => true
   }
 }
 
 fn Model.apply(edit self, step: Step) {
-  Step { move, who, friend, other, reason } = step
+  Step { move, who, friend, other, reason, traits } = step
   match move {
     :choose => _ = @chosen.add((who, friend))
     :dismiss => _ = @chosen.swap_remove((who, friend))
@@ -126,13 +175,20 @@ fn Model.apply(edit self, step: Step) {
     :say_yes | :say_no => if edit @halves.get((who, other)) is some(half) {
       half.answer = if move is :say_yes { :yes } else { :no }
     }
-    :end => for pair in [(who, other), (other, who)] {
-      if edit @halves.get(pair) is some(half) { half.is_over = true }
+    :end => @end(who, other)
+    :rule_out => {
+      _ = @ruled_out.add((who, other))
+      _ = @chosen.swap_remove((who, other))
+      @end(who, other)
     }
+    :lift => _ = @ruled_out.swap_remove((who, other))
+    :edit_profile => @traits[who] = traits
+    :next_day => @day += 1
     :rest => _ = @resting.add(who)
     :resume => _ = @resting.swap_remove(who)
     :delete_profile => {
       _ = @without_profile.add(who)
+      @traits[who] = Traits {}
       _ = @resting.swap_remove(who)
       for matchmaker in 0..names.size { _ = @chosen.swap_remove((who, matchmaker)) }
       @end_all_of(who)
@@ -154,6 +210,12 @@ fn Model.apply(edit self, step: Step) {
   }
 }
 
+fn Model.end(edit self, one: Int, two: Int) {
+  for pair in [(one, two), (two, one)] {
+    if edit @halves.get(pair) is some(half) { half.is_over = true }
+  }
+}
+
 fn Model.end_all_of(edit self, who: Int) {
   for (one, two), edit half in @halves {
     if one == who or two == who { half.is_over = true }
@@ -163,6 +225,7 @@ fn Model.end_all_of(edit self, who: Int) {
 // The reasons are those of the first two suggestions that are enough.
 fn Model.half_due(self, me: Int, them: Int) -> Half? {
   if not @is_looking(me) or not @is_looking(them) { return none }
+  if @ruled_out.has((me, them)) or @ruled_out.has((them, me)) or @clash(me, them) { return none }
   notes = @notes.filter(note => note.is_about(me, them))
   for count in 0..=notes.size {
     for mine in notes[..count] {
@@ -205,6 +268,14 @@ fn send(step: Step, edit everyone: List<Friend>, host: TestClient, model: Model)
     :say_yes => me.answer(other, :yes)
     :say_no => me.answer(other, :no)
     :end => me.end(other)
+    :rule_out => me.rule_out(other)
+    :lift => me.lift(other)
+    :edit_profile => me.edit_profile(it => {
+      Traits { birthday, gender, seeking, youngest, oldest, is_firm } = step.traits
+      born = date("1993-03-{birthday.zero_pad(2)}")
+      it = Details { ..it, born, gender, seeking, ages: AgeRange { youngest, oldest }, is_firm }
+    })
+    :next_day => wait(24h)
     :rest | :resume => me.client.send(Server.my_profile.set_break(step.move is :rest))
     :delete_profile => me.client.send(Server.my_profile.delete())
     :write_profile => me.client.send(Server.my_profile.create(details_of(names[step.who])))
@@ -223,7 +294,7 @@ test "the server shows just the introductions and suggestions that the brief cal
   play(() => {
     host = signed_in("host")
     var everyone = names.map(name => single(name)), model = Model {}
-    var rng = random.new(u64(seed)), order = [0, 1, 2, 3, 4], step_count = 0
+    var rng = random.new(u64(seed)), order = numbers, step_count = 0
 
     // This goes on until seven of the ten couples have met.
     while model.halves.size < 14 {
@@ -235,8 +306,10 @@ test "the server shows just the introductions and suggestions that the brief cal
         friend: order[1],
         other: order[2],
         reason: "Reason {step_count}",
+        traits: random_traits(edit rng, model.day),
       }
 
+      if step.move is :next_day and model.day == last_day { continue }
       wait(1s)
       expect (send(step, edit everyone, host, model) fails _) != model.allows(step)
       if not model.allows(step) { continue }
@@ -246,6 +319,10 @@ test "the server shows just the introductions and suggestions that the brief cal
         if model.removed.has(who) { continue }
         expect_same_introductions(model, who, friend)
         expect_same_suggestions(model, who, friend)
+        if who == step.who { expect_same_list(model, who, friend) }
+        if model.acts_for(who, step.friend) and model.sees(who, step.friend) {
+          expect_same_board(model, who, step.friend, everyone)
+        }
       }
     }
   })
@@ -283,11 +360,25 @@ fn expect_same_suggestions(model: Model, who: Int, friend: Friend) {
     expect shown == (names[one], names[two]) or shown == (names[two], names[one])
 
     is_chosen = model.acts_for(who, one) or model.acts_for(who, two)
-    expect listed[at].is_on_hold != (is_chosen and model.is_looking(one) and model.is_looking(two))
+    expect listed[at].is_on_hold != (is_chosen and model.sees(who, one) and model.sees(who, two))
+    expect listed[at].clashes == (not listed[at].is_on_hold and model.clash(one, two))
 
     for it in [one, two] {
       is_late = model.acts_for(who, it) and not note.made_for.has(it)
       expect (listed[at].chosen_late_by?.name == names[it]) == is_late
     }
   }
+}
+
+fn expect_same_list(model: Model, who: Int, friend: Friend) {
+  listed = friend.client.send(Server.ruling_out.list()).entries.map(it => it.name)
+  expect listed == numbers.filter(it => model.ruled_out.has((who, it))).map(it => names[it])
+}
+
+fn expect_same_board(model: Model, who: Int, friend: Int, everyone: [Friend]) {
+  board = everyone[who].client.send(Server.browsing.board(everyone[friend].id))
+  shown = numbers.filter(it => it != who and it != friend and model.sees(who, it))
+  expect board.candidates.map(it => (it.card.name, it.fits_both, it.clashes)) == shown.map(
+    it => (names[it], model.fits(it, friend) and model.fits(friend, it), model.clash(it, friend))
+  )
 }
