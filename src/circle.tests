@@ -106,5 +106,10 @@ pub fn neighbors() -> Neighbors {
 }
 
 fn man(name: Str, born: Str) -> Friend {
-  single_with(name, Details { ..details_of(name), born: date(born), gender: :man, seeking: [:woman] })
+  single_with(name, Details {
+    ..details_of(name),
+    born: date(born),
+    gender: :man,
+    seeking: [:woman],
+  })
 }

@@ -82,7 +82,12 @@ view CandidateCard(friend: Card, candidate: Candidate) {
       }
     </div>
     if @is_suggesting {
-      <SuggestDialog friend={friend} other={@card} clashes={candidate.clashes} on.close={@is_suggesting = false}/>
+      <SuggestDialog
+        friend={friend}
+        other={@card}
+        clashes={candidate.clashes}
+        on.close={@is_suggesting = false}
+      />
     }
   </li>
 }

@@ -87,7 +87,9 @@ view AccountMenu(name: Str, is_member: Bool) {
       <Avatar name={name}/>
       <span class="own-name">{name}</span>
     }
-    if is_member { <menus.MenuLink href="/ruled-out">"People I've ruled out"</menus.MenuLink> }
+    if is_member {
+      <menus.MenuLink href="/ruled-out">"People I've ruled out"</menus.MenuLink>
+    }
     <menus.MenuLink href="/account">"Name and password"</menus.MenuLink>
     <menus.MenuItem on.click={Server.sign_out("/")}>"Sign out"</menus.MenuItem>
   </menus.Menu>

@@ -19,6 +19,7 @@ pub view MemberPicker(label: Str, button: Str, members: [Named], on.pick: Named)
     class="field"
     data-never-store=""
     on.submit={
+      // allow(unchecked-edit): The form only adds someone to a list, and replaces nothing.
       await pick(form)
       form.reset()
       @typed = ""

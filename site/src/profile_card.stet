@@ -40,8 +40,12 @@ pub view ProfileCard(card: Card, compared_with: [Text] = []) {
       <Portrait card={card}/>
       <div>
         <h3>"{card.name}, {card.age}"</h3>
-        <p class="facts">"{card.place} · {one_of(card.gender)} seeking {sought(card)}{aged(card.ages)}"</p>
-        if card.is_firm { <p class="facts">"Only wants introductions to people who fit"</p> }
+        <p class="facts">
+          "{card.place} · {one_of(card.gender)} seeking {sought(card)}{aged(card.ages)}"
+        </p>
+        if card.is_firm {
+          <p class="facts">"Only wants introductions to people who fit"</p>
+        }
       </div>
     </div>
     <p class="about">{card.about}</p>

@@ -80,14 +80,27 @@ view ProfileFields(edit draft: Draft<Details>) {
     </div>
   </fieldset>
   <div class="pair">
-    <Field label="Youngest age" placeholder="Optional" inputmode="numeric" value={edit @draft.ages.youngest}/>
-    <Field label="Oldest age" placeholder="Optional" inputmode="numeric" value={edit @draft.ages.oldest}/>
+    <Field
+      label="Youngest age"
+      placeholder="Optional"
+      inputmode="numeric"
+      value={edit @draft.ages.youngest}
+    />
+    <Field
+      label="Oldest age"
+      placeholder="Optional"
+      inputmode="numeric"
+      value={edit @draft.ages.oldest}
+    />
   </div>
   <div class="field">
     <label>
-      <input type="checkbox" role="switch" checked={edit @draft.is_firm}/>"Only introduce me to people who fit"
+      <input type="checkbox" role="switch" checked={edit @draft.is_firm}/>
+      "Only introduce me to people who fit"
     </label>
-    <small class="muted">"While this is off, your genders and ages only guide the matchmakers."</small>
+    <small class="muted">
+      "While this is off, your genders and ages only guide the matchmakers."
+    </small>
   </div>
   <div>
     <label>

@@ -31,7 +31,10 @@ view ProfileScreen() at "/profile" in Shell {
       <NewProfileForm/>
       <aside class="tips">
         <h3>"Who reads this?"</h3>
-        <p>"The circle's matchmakers, and anyone whom you're introduced to. The host can't, and nor can anyone whom you've " <a href="/ruled-out">"ruled out"</a> "."</p>
+        <p>
+          "The circle's matchmakers, and anyone whom you're introduced to. The host can't, and nor can anyone whom you've "
+          <a href="/ruled-out">"ruled out"</a> "."
+        </p>
         <h3>"Not single?"</h3>
         <p>"You don't need a profile to be a friend's matchmaker."</p>
       </aside>

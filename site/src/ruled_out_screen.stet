@@ -55,7 +55,9 @@ view EntryRow(entry: Entry) {
       <p>{entry.name}</p>
       if not entry.is_in_circle { <small>"No longer in the circle"</small> }
     </div>
-    <button class="ghost" aria-label="Lift {entry.name}" on.click={await lift(entry)}>"Lift"</button>
+    <button class="ghost" aria-label="Lift {entry.name}" on.click={await lift(entry)}>
+      "Lift"
+    </button>
   </li>
 }
 
