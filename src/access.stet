@@ -50,6 +50,11 @@ pub fn State.is_fellow_member(self, _member: Member, id: Str) -> Bool { @is_memb
 // A member sees only their own list.
 
 pub fn State.own_exclusions(self, member: Member) -> List<Text> {
+  claim every id: Text { result.has(id) == @is_on_list_of(member.id, id) }
+  claim every j in 0..result.size {
+    every i in 0..j { result[i] < result[j] }
+  }
+
   @exclusions.all().under(member.id).keys().map(key => key.1)
 }
 

@@ -65,6 +65,8 @@ pub fn State.add_profile(edit self, tx: Tx, take details: Details) {
 }
 
 pub fn State.set_details(edit self, edit tx: Tx, take details: Details) {
+  claim @keeps_introductions_of(old self)
+
   profile = @profile_to_change(tx)
   check_age(details, tx.now)
   @profiles.put(tx.user_id, Profile { ..profile, details })
@@ -132,6 +134,10 @@ pub fn State.step_down(edit self, tx: Tx, friend_id: Str) {
 // ## Ruling out
 
 pub fn State.rule_out(edit self, tx: Tx, other_id: Str) {
+  claim succeeds == (old self).may_rule_out(tx.user_id, other_id)
+  claim if succeeds { @is_on_list_of(tx.user_id, other_id) }
+  claim @exclusions.differs_only_at(old @exclusions, (tx.user_id, other_id))
+
   @check_member(tx.user_id)
   if other_id == tx.user_id { fail calls.invalid("You can't rule yourself out.") }
   if not @is_member(other_id) { fail calls.not_found("They aren't in the circle.") }
@@ -142,6 +148,11 @@ pub fn State.rule_out(edit self, tx: Tx, other_id: Str) {
 }
 
 pub fn State.lift(edit self, edit tx: Tx, other_id: Str) {
+  spec me = old tx.user_id
+  claim succeeds == old @has_member(me)
+  claim if succeeds { not @is_on_list_of(me, other_id) }
+  claim @exclusions.differs_only_at(old @exclusions, (me, other_id))
+
   @check_member(tx.user_id)
   if not @exclusions.has((tx.user_id, other_id)) { return }
   @exclusions.remove((tx.user_id, other_id))

@@ -2,7 +2,7 @@
 // nothing. They work as those in secrets.stet do.
 part of state
 
-// Every profile, choice, suggestion and introduction may differ.
+// Every profile, choice, list, suggestion and introduction may differ.
 spec fn are_alike_to_host(one: State, other: State) -> Bool { identical(one.people, other.people) }
 
 pub fn host_sees_only_the_count(
@@ -102,6 +102,7 @@ pub fn queries_refuse_outsiders(
   refusals = [
     refusal_of(() => my_profile.get(user, db, now)),
     refusal_of(() => matchmakers.list(user, db)),
+    refusal_of(() => ruling_out.list(user, db)),
     refusal_of(() => browsing.friends(user, db, now)),
     refusal_of(() => browsing.board(user, db, now, id)),
     refusal_of(() => suggesting.mine(user, db, now)),
@@ -137,6 +138,25 @@ pub fn writes_refuse_outsiders(
     refusal_of(() => suggesting.withdraw(edit db, edit tx, id, other_id, seen)),
     refusal_of(() => introductions.answer(edit db, edit tx, id, given)),
     refusal_of(() => introductions.end(edit db, edit tx, id)),
+  ]
+
+  proof_only(refusal is not none and every it in refusals { identical(it, refusal) })
+}
+
+// These two name someone else too. With them in it, the proof above takes too long.
+pub fn ruling_out_refuses_outsiders(
+  edit db: State,
+  other: State,
+  edit tx: Tx,
+  id: Text,
+) -> ProofOnly<Bool> fails nothing {
+  proved require are_alike_to_host(db, other) and not db.has_member(tx.user_id)
+  claim result
+
+  refusal = refusal_of(() => other.check_member(tx.user_id))
+  refusals = [
+    refusal_of(() => ruling_out.add(edit db, edit tx, id)),
+    refusal_of(() => ruling_out.lift(edit db, edit tx, id)),
   ]
 
   proof_only(refusal is not none and every it in refusals { identical(it, refusal) })

@@ -12,6 +12,11 @@ export query mine(user: User, db: State, now: Now) -> List<Offer> {
 
   claim if succeeds { db.has_every_offer_for(user.id, result) }
   claim if succeeds and db.is_valid() { result.all_distinct(offer => offer.other.id) }
+  claim if succeeds and db.is_valid() {
+    every offer in result {
+      if db.is_on_list_of(offer.other.id, user.id) { offer.card is none and offer.contact is none }
+    }
+  }
 
   db.offers(db.member(user), now).sorted_by(it => it.made_at).reversed()
 }

@@ -62,17 +62,18 @@ fn couples_are_in_order(before: State, after: State) -> Bool {
 }
 
 fn ruling_out_cuts_ties(before: State, after: State) -> Bool {
-  new_entries_do = after.exclusions.all_changes(before.exclusions, (key, _, _) => {
-    after.has_no_ties_if_ruled_out(key.0, key.1)
+  new_entries_do = after.exclusions.all_changes(before.exclusions, (key, _, now) => {
+    now is none or after.has_no_ties_if_ruled_out(key.0, key.1)
   })
 
-  none_is_chosen = after.choices.all_changes(before.choices, (key, _, _) => {
-    after.has_no_ties_if_ruled_out(key.0, key.1)
+  none_is_chosen = after.choices.all_changes(before.choices, (key, _, now) => {
+    now is none or not after.exclusions.has(key)
   })
 
-  none_is_opened = after.introductions.all_changes(before.introductions, (couple, _, _) => {
-    after.has_no_ties_if_ruled_out(couple.0, couple.1)
-      and after.has_no_ties_if_ruled_out(couple.1, couple.0)
+  none_is_opened = after.introductions.all_changes(before.introductions, (couple, was, now) => {
+    is_opened = was?.is_ended != false and now?.is_ended == false
+    not is_opened
+      or not (after.exclusions.has(couple) or after.exclusions.has((couple.1, couple.0)))
   })
 
   new_entries_do and none_is_chosen and none_is_opened

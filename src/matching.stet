@@ -11,6 +11,7 @@ fn State.introduce_around(edit self, edit tx: Tx, person_id: Str) {
 // A birthday can bring a couple due with no change to any row, so birthdays.stet calls this.
 pub fn State.introduce_all_due(edit self, edit tx: Tx) {
   claim if old @is_valid() { @leaves_nobody_waiting(old tx.now) }
+  claim @keeps_introductions_of(old self)
 
   due = @due_among(@suggestions.all().keys(), tx.now)
   @introduce(edit tx, due)

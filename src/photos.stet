@@ -38,5 +38,7 @@ pub fn file_for(db: State, user: User, id: Str) -> SavedFile {
     db.photo_for(user.id, id) is some(photo) and identical(photo.file, result)
   }
 
+  claim if db.is_valid() and db.is_on_list_of(id, user.id) and id != user.id { fails }
+
   db.photo(db.member(user), id)?.file else fail calls.not_found()
 }

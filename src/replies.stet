@@ -12,6 +12,14 @@ spec fn State.may_choose(self, me: Str, friend: Str) -> Bool {
   @has_single(me) and @has_member(friend) and friend != me and not @exclusions.has((me, friend))
 }
 
+// ## Ruling out
+
+spec fn State.may_rule_out(self, me: Str, them: Str) -> Bool {
+  @has_member(me) and @has_member(them) and me != them
+}
+
+pub spec fn State.is_on_list_of(self, owner: Str, id: Str) -> Bool { @exclusions.has((owner, id)) }
+
 // ## Browsing
 
 pub spec fn State.may_browse_for(self, me: Str, friend: Str) -> Bool {
@@ -54,6 +62,16 @@ spec fn State.side_of(self, me: Str, them: Str) -> Side? {
 
 spec fn State.are_both_here(self, couple: Couple) -> Bool {
   @has_single(couple.0) and @has_single(couple.1) and not @is_over(couple)
+}
+
+// Whether each introduction that there was `before` is just as it was.
+spec fn State.keeps_introductions_of(self, before: State) -> Bool {
+  every couple: Couple {
+    if before.introductions.has(couple) {
+      identical(@introductions.row(couple), before.introductions.row(couple))
+        and @is_over(couple) == before.is_over(couple)
+    }
+  }
 }
 
 pub spec fn State.has_every_offer_for(self, me: Str, offers: [Offer]) -> Bool {

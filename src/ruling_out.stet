@@ -11,6 +11,13 @@ pub data Entry { key id: Text, name: Text, is_in_circle: Bool }
 pub data RuledOut { entries: List<Entry>, others: List<Named> }
 
 export query list(user: User, db: State) -> RuledOut {
+  claim succeeds == db.has_member(user.id)
+  claim if succeeds {
+    every id: Text {
+      result.entries.any(it => it.id == id) == db.is_on_list_of(user.id, id)
+    }
+  }
+
   member = db.member(user)
   entries = db.own_exclusions(member).map(id => Entry {
     id,

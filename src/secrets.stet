@@ -10,13 +10,19 @@ fn outcome<T, E>(call: fn() -> T fails E) -> Outcome<T, E> {
   :replied(call() catch refusal { return :refused(refusal) })
 }
 
-// ## Suggestions, choices and private details
+// ## Suggestions, choices, lists and private details
 
-// Everyone else's suggestions and private details may differ, and so may all the introductions, and
-// any choice of a matchmaker that I'm no part of.
+// Everyone else's suggestions, lists and private details may differ, and so may all the
+// introductions, and any choice of a matchmaker that I'm no part of. Someone who has ruled me out
+// in one may be on a break in the other.
 spec fn are_alike_to_matchmaker(one: State, other: State, me: Str, now: Moment) -> Bool {
   same_cards = every id: Text {
     have_same_card(one.profiles.row(id), other.profiles.row(id), now)
+  }
+
+  same_absences = every id: Text { seems_to_rest(one, id, me) == seems_to_rest(other, id, me) }
+  same_list = every id: Text {
+    one.exclusions.has((me, id)) == other.exclusions.has((me, id))
   }
 
   same_choices = every key: ChoiceKey {
@@ -32,16 +38,24 @@ spec fn are_alike_to_matchmaker(one: State, other: State, me: Str, now: Moment) 
   identical(one.people, other.people)
     and identical(one.profiles.row(me), other.profiles.row(me))
     and same_cards
+    and same_absences
+    and same_list
     and same_choices
     and same_suggestions
 }
 
-// The contact details may differ, and so may the date of birth, if it gives the same age.
+spec fn seems_to_rest(db: State, id: Str, me: Str) -> Bool {
+  db.profiles.row(id) is some(profile) and (profile.is_on_break or db.exclusions.has((id, me)))
+}
+
+// The contact details and a break may differ, and so may the date of birth, if it gives the same
+// age.
 spec fn have_same_card(one: Profile?, other: Profile?, now: Moment) -> Bool {
   first = one else return other is none
   second = other else return false
   Details { born, contact, .. } = second.details
-  identical(Profile { ..first, details: Details { ..first.details, born, contact } }, second)
+  details = Details { ..first.details, born, contact }
+  identical(Profile { ..first, details, is_on_break: second.is_on_break }, second)
     and age.years(first.details.born, now) == age.years(born, now)
 }
 
@@ -66,7 +80,7 @@ pub fn own_screens_hide_secrets(one: State, other: State, user: User, now: Now) 
 proof fn cards_agree(one: State, other: State, me: Str, now: Moment) {
   require are_alike_to_matchmaker(one, other, me, now)
   claim every id: Text { identical(one.card(id, now), other.card(id, now)) }
-  claim every id: Text { one.is_looking(id) == other.is_looking(id) }
+  claim every id: Text { one.appears_to(me, id) == other.appears_to(me, id) }
   claim every id: Text { one.is_single(id) == other.is_single(id) }
 }
 
@@ -118,13 +132,13 @@ pub fn browsing_hides_secrets(
   prove identical(everyone, other.other_members(member))
   proof filter_same(
     everyone,
-    it => it.id != friend_id and one.is_looking(it.id),
-    it => it.id != friend_id and other.is_looking(it.id),
+    it => it.id != friend_id and one.appears_to(user.id, it.id),
+    it => it.id != friend_id and other.appears_to(user.id, it.id),
   )
   proof card_lists_agree(
     one,
     other,
-    everyone.filter(it => it.id != friend_id and one.is_looking(it.id)),
+    everyone.filter(it => it.id != friend_id and one.appears_to(user.id, it.id)),
     now,
   )
   ones = outcome(() => one.cards_to_browse(member, friend_id, now))
@@ -151,8 +165,41 @@ pub fn my_list_hides_secrets(one: State, other: State, user: User, now: Now) -> 
   prove identical(ones, others)
   proof cards_agree(one, other, user.id, now)
   prove every id: Text { one.acts_for(user.id, id) == other.acts_for(user.id, id) }
+  prove every couple: Couple {
+    one.could_suggest(member, couple) == other.could_suggest(member, couple)
+  }
+
+  prove every couple: Couple {
+    one.warns_of_clash(member, couple, now) == other.warns_of_clash(member, couple, now)
+  }
+
   first = outcome(() => suggesting.mine(user, one, now))
   second = outcome(() => suggesting.mine(user, other, now))
+  proof_only(identical(first, second))
+}
+
+pub fn my_exclusions_hide_secrets(one: State, other: State, user: User, now: Now) -> ProofOnly<Bool>
+    fails nothing {
+  proved require are_alike_to_matchmaker(one, other, user.id, now)
+  claim result
+
+  member = Member { id: user.id }
+  (ones, others) = (one.own_exclusions(member), other.own_exclusions(member))
+  proof same_members_sorted(ones, others, (a, b) => a < b)
+  prove identical(ones, others)
+  everyone = one.other_members(member)
+  prove identical(everyone, other.other_members(member))
+  proof filter_same(
+    everyone,
+    it => not one.has_ruled_out(member, it.id),
+    it => not other.has_ruled_out(member, it.id),
+  )
+  prove every id: Text {
+    one.is_fellow_member(member, id) == other.is_fellow_member(member, id)
+  }
+
+  first = outcome(() => ruling_out.list(user, one))
+  second = outcome(() => ruling_out.list(user, other))
   proof_only(identical(first, second))
 }
 
@@ -223,6 +270,42 @@ pub fn choosing_hides_secrets(
 
   first = outcome(() => matchmakers.choose(edit one, edit one_tx, friend_id))
   second = outcome(() => matchmakers.choose(edit other, edit other_tx, friend_id))
+  proof_only(
+    identical(first, second) and are_alike_to_matchmaker(one, other, one_tx.user_id, one_tx.now)
+  )
+}
+
+pub fn editing_hides_secrets(
+  edit one: State,
+  edit other: State,
+  edit one_tx: Tx,
+  edit other_tx: Tx,
+  change: calls.Edit<Details>,
+) -> ProofOnly<Bool> fails nothing {
+  proved require identical(one_tx, other_tx)
+    and are_alike_to_matchmaker(one, other, one_tx.user_id, one_tx.now)
+  claim result
+
+  first = outcome(() => my_profile.update(edit one, edit one_tx, change))
+  second = outcome(() => my_profile.update(edit other, edit other_tx, change))
+  proof_only(
+    identical(first, second) and are_alike_to_matchmaker(one, other, one_tx.user_id, one_tx.now)
+  )
+}
+
+pub fn lifting_hides_secrets(
+  edit one: State,
+  edit other: State,
+  edit one_tx: Tx,
+  edit other_tx: Tx,
+  other_id: Text,
+) -> ProofOnly<Bool> fails nothing {
+  proved require identical(one_tx, other_tx)
+    and are_alike_to_matchmaker(one, other, one_tx.user_id, one_tx.now)
+  claim result
+
+  first = outcome(() => ruling_out.lift(edit one, edit one_tx, other_id))
+  second = outcome(() => ruling_out.lift(edit other, edit other_tx, other_id))
   proof_only(
     identical(first, second) and are_alike_to_matchmaker(one, other, one_tx.user_id, one_tx.now)
   )
@@ -385,5 +468,81 @@ pub fn ending_shows_others_nothing(
     are_alike_to_single(db, before, viewer, tx.now)
       and are_alike_to_host(db, before)
       and introductions.count(host, db) == introductions.count(host, before)
+  )
+}
+
+// ## Ruling out
+
+// Whoever rules someone out can tell the two apart no better afterward.
+pub fn ruling_out_hides_secrets(
+  edit one: State,
+  edit other: State,
+  edit tx: Tx,
+  other_id: Text,
+) -> ProofOnly<Bool> fails nothing {
+  proved require are_alike_to_single(one, other, tx.user_id, tx.now)
+  claim result
+
+  couple = couple_of(tx.user_id, other_id)
+  prove identical(known_part(one, couple, tx.user_id), known_part(other, couple, tx.user_id))
+  first = outcome(() => ruling_out.add(edit one, edit tx, other_id))
+  second = outcome(() => ruling_out.add(edit other, edit tx, other_id))
+  proof_only(identical(first, second) and are_alike_to_single(one, other, tx.user_id, tx.now))
+}
+
+// Whoever is ruled out in `one` can't tell it from the `other`, where they're dismissed, their
+// introduction is ended, and the caller's profile is put on a break.
+pub fn ruling_out_looks_like_a_break(
+  edit one: State,
+  edit other: State,
+  edit tx: Tx,
+  viewer: Text,
+) -> ProofOnly<Bool> fails nothing {
+  proved require identical(one, other) and one.is_valid() and one.may_rule_out(tx.user_id, viewer)
+  claim result
+
+  _ = outcome(() => ruling_out.add(edit one, edit tx, viewer))
+  _ = outcome(() => matchmakers.dismiss(edit other, edit tx, viewer))
+  _ = outcome(() => introductions.end(edit other, edit tx, viewer))
+  _ = other.profiles.update(tx.user_id, profile => { profile.is_on_break = true })
+  proof_only(are_alike_to_single(one, other, viewer, tx.now))
+}
+
+// Nobody but the two can tell the State from what it was `before`.
+pub fn ruling_out_shows_others_nothing(
+  edit db: State,
+  before: State,
+  edit tx: Tx,
+  other_id: Text,
+  viewer: Text,
+  host: Staff,
+) -> ProofOnly<Bool> fails nothing {
+  proved require identical(db, before) and viewer != tx.user_id and viewer != other_id
+  claim result
+
+  _ = outcome(() => ruling_out.add(edit db, edit tx, other_id))
+  proof_only(
+    are_alike_to_single(db, before, viewer, tx.now)
+      and are_alike_to_host(db, before)
+      and introductions.count(host, db) == introductions.count(host, before)
+  )
+}
+
+// Anyone else can only tell by an introduction that's new.
+pub fn lifting_shows_others_only_introductions(
+  edit db: State,
+  before: State,
+  edit tx: Tx,
+  other_id: Text,
+  viewer: Text,
+) -> ProofOnly<Bool> fails nothing {
+  proved require identical(db, before) and viewer != tx.user_id and viewer != other_id
+  claim result
+
+  _ = outcome(() => ruling_out.lift(edit db, edit tx, other_id))
+  proof_only(
+    are_alike_to_matchmaker(db, before, viewer, tx.now)
+      and are_alike_to_host(db, before)
+      and db.keeps_introductions_of(before)
   )
 }

@@ -30,6 +30,7 @@ import ./person { Name, Named, Person, PersonIndexes, Standing, check_new_name, 
 import ./photos
 import ./profile { Card, Details, Photo, Profile }
 import ./roles { Role }
+import ./ruling_out
 import ./suggesting
 import ./suggestion {
   Couple, Reason, Suggestion, SuggestionIndexes, SuggestionKey, couple_of, key_of,
