@@ -1,6 +1,6 @@
 import tasks
 import test_tabs { css }
-import server/scenarios { kill, start }
+import server/scenarios { kill, start, wait }
 import ./account { joined, signed_in }
 import ./browsing { names_on_board }
 import ./circle { Cast, Friend, Neighbors, cast, details_of, member, neighbors, single }
@@ -263,5 +263,18 @@ test "a member rules out two people after confirming, and lifts one" with scenar
     signed_in("host").send(Server.people.remove(gus.id))
     tab.reload()
     expect tab.texts(css(".list small")) == ["No longer in the circle"]
+  })
+}
+
+test "someone who is removed after being picked can't be ruled out" with scenarios, test_tabs {
+  play(() => {
+    (di, bo) = (member("Di"), member("Bo"))
+    tab = di.client.open_tab("/ruled-out")
+    tab.type(css("#friend"), "B")
+    tab.click(css("[role=option]", text: "Bo"))
+    signed_in("host").send(Server.people.remove(bo.id))
+    wait(5s)
+    tab.click("Rule out")
+    expect tab.is_visible("Choose a name from the list.") and tab.count(css("dialog")) == 0
   })
 }

@@ -1,4 +1,5 @@
 // A form that picks one member by name.
+import calls
 import text_search
 import widgets/combobox { Option, SearchableSelect }
 import ../../src/person { Named }
@@ -10,7 +11,8 @@ pub view MemberPicker(label: Str, button: Str, members: [Named], on.pick: Named)
     .map(it => Option { value: it.id, label: it.name })
 
   fn pick(member_id: Text) {
-    picked = members.first_where(it => it.id == member_id) else panic("the field offers only these")
+    picked = members.first_where(it => it.id == member_id) 
+      else fail calls.invalid("Choose a name from the list.")
     await on.pick(copy picked)
   }
 

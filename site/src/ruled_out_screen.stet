@@ -41,7 +41,7 @@ view RuledOutScreen() at "/ruled-out" in Shell {
 }
 
 fn rule_out(other: Named) {
-  detail = "You won't be introduced to each other, and any introduction that you have ends for good. They won't see your profile or be able to suggest you, as if you were on a break. If they're your matchmaker, they're dismissed. Nobody is emailed."
+  detail = "You won't be introduced to each other, and any introduction between you ends for good. They won't see your profile or be able to suggest you, as if you were on a break. If they're your matchmaker, they're dismissed. Nobody is emailed."
   title = "Rule out {other.name}?"
   if await dialog.confirm(title, detail, accept: "Rule them out", is_destructive: true) {
     await Server.ruling_out.add(other.id)
