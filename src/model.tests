@@ -42,12 +42,12 @@ type Move =
 
 // Moves that undo things have to be rare, or few couples would ever come due.
 table odds(move: Move) -> Int {
-  :suggest                                   => 20
-  :choose or :lift                           => 10
-  :resume or :write_profile or :let_in       => 6
-  :reword or :withdraw or :say_yes or :edit_profile => 3
-  :rest or :remove or :rule_out or :next_day => 2
-  else                                       => 1
+  :suggest                             => 20
+  :choose or :lift                     => 10
+  :resume or :write_profile or :let_in => 6
+  :reword or :withdraw or :say_yes or :edit_profile or :next_day => 3
+  :rest or :remove or :rule_out        => 2
+  else                                 => 1
 }
 
 const moves: List<Move> = Move.all.flat_map(move => List.filled(odds(move), move))
@@ -69,12 +69,12 @@ const last_day = 20  // so that no session runs out
 
 fn random_traits(edit rng: random.Rng, day: Int) -> Traits {
   Traits {
-    birthday: day + 1 + rng.below(2),
+    birthday: min(day + 1 + rng.below(3), last_day),
     gender: if rng.below(2) == 0 { :woman } else { :man },
     seeking: if rng.below(4) == 0 { [:woman] } else { [:woman, :man] },
-    youngest: if rng.below(2) == 0 { 34 } else { none },
+    youngest: if rng.below(4) > 0 { 34 } else { none },
     oldest: if rng.below(3) == 0 { 34 } else { none },
-    is_firm: rng.below(2) == 0,
+    is_firm: rng.below(4) > 0,
   }
 }
 
