@@ -51,7 +51,7 @@ test "ending a break takes no more work for each suggestion when there are more"
 
 test "no search for couples who are due grows faster than the suggestions" {
   friend = each("ann", "zoe")  // the first of each couple, or the second
-  (is_one_couple, kind) = (each(true, false), each(0..4))
+  (is_one_couple, kind) = (each(true, false), each(0..7))
   work = [10, 30].map(size => {
     crowd = crowd_around(friend, size, if is_one_couple { 1 } else { size })
     match kind {
@@ -63,6 +63,16 @@ test "no search for couples who are due grows faster than the suggestions" {
       2 => work_per_suggestion(crowd, "m1", (db, tx) => {
         db.add_suggestion(edit tx, friend, "newcomer", "A hunch.")
       })
+      3 => work_per_suggestion(crowd, friend, (db, tx) => {
+        db.rule_out(tx, "m1")
+        db.lift(edit tx, "m1")
+      })
+      4 => work_per_suggestion(
+        crowd,
+        friend,
+        (db, tx) => db.set_details(edit tx, details_of(friend)),
+      )
+      5 => work_per_suggestion(crowd, "", (db, tx) => db.introduce_all_due(edit tx))
       else => work_per_suggestion(crowd, "host", (db, tx) => db.introduce_around(edit tx, "m1"))
     }
   })

@@ -36,6 +36,20 @@ test "the server refuses a range that the page wouldn't send" with scenarios {
   })
 }
 
+// saved/ holds the store to these same defaults, for rows that an earlier release wrote.
+test "a profile with the fields of an earlier release has no range, and isn't firm" with scenarios {
+  play(() => {
+    ann = member("Ann").client
+    old_fields = """
+      \{"details": \{"born": "1992-07-04", "gender": "woman", "seeking": ["man"], "place": "Leith",
+      "about": "Hello.", "hoping_for": "", "interests": [], "contact": "555 0100"\}\}
+      """
+    expect ann.post("/_calls/my_profile/create", old_fields).status() == 200
+    card = ann.send(Server.my_profile.get())?.card else panic("it was saved")
+    expect card.ages.youngest is none and card.ages.oldest is none and not card.is_firm
+  })
+}
+
 test "the form explains a bad range, and the card shows a good one" with scenarios, test_tabs {
   play(() => {
     tab = single("Ann").client.open_tab("/profile")
