@@ -49,7 +49,7 @@ None.
 - "Fits what both seek" goes by both people's genders and ranges, and a matchmaker can turn it off. Wishes do no more than that until their owner turns on "Only introduce me to people who fit", which starts off and shows on the card.
 - A couple whose cards clash with a firm wish can still be suggested. The matchmaker is warned before sending it, and in their list unless it's on hold. The warning goes by the two cards alone, so it also shows for a couple who have already been introduced.
 - A change of wishes or age never ends an introduction.
-- Any member can rule out another, by name and after confirming, but not themselves, a host or anyone outside the circle. They can lift any entry, also after confirming. Repeating either changes nothing, and nobody is mailed about either.
+- Any member can rule out another, by name and after confirming, but not themselves, a host or anyone outside the circle. They can lift any entry, also after confirming. The list is in the account menu, and My profile links to it. Repeating either changes nothing, and nobody is mailed about either.
 - The list outlasts a break, a deleted profile and either person's removal. It marks anyone who is no longer in the circle.
 - Ruling someone out ends any introduction to them for good, and dismisses them as a matchmaker. They aren't offered as one, and can't be chosen, until it's lifted. Lifting doesn't choose them again.
 - To someone whom I've ruled out I look as if I were on a break, and their suggestions of me are on hold and count for neither side. I can still browse their profile and be their matchmaker, and other matchmakers can still suggest us.

@@ -20,4 +20,5 @@ pub fn is_adult(born: time.Date, now: Moment) -> Bool {
 spec fn as_number(date: time.Date) -> Int { date.year * 10_000 + date.month * 100 + date.day }
 
 // The server doesn't know anyone's time zone. It goes by the last one, so nobody turns 18 early.
+// birthdays.stet relies on the hour at which this changes.
 fn date_everywhere(now: Moment) -> time.Date { time.date(now - 12h) }

@@ -11,7 +11,7 @@ pub view MemberPicker(label: Str, button: Str, members: [Named], on.pick: Named)
     .map(it => Option { value: it.id, label: it.name })
 
   fn pick(member_id: Text) {
-    picked = members.first_where(it => it.id == member_id) 
+    picked = members.first_where(it => it.id == member_id)
       else fail calls.invalid("Choose a name from the list.")
     await on.pick(copy picked)
   }
