@@ -1,7 +1,7 @@
 # Notes
 
 ## Open questions
-None.
+- **Is it right to remind someone whom the other has already declined?** The ticket wants a reminder only while two yeses are still possible. But a single who got none for an introduction that still looks open would know that the other had said no, which rule 5 forbids. So they're reminded, whatever the other has answered. Sparing them would mean giving up that part of rule 5.
 
 ## Rules that must always hold
 
@@ -33,6 +33,11 @@ None.
 12. Someone whom I've ruled out is sent no card, photo or contact details of mine.
 13. Only I can see or change my list. Someone on it sees only what a break, an ending and a dismissal would show them. Anyone else, including the host, sees only that an introduction is made or isn't.
 
+### Reminders
+14. I'm reminded of an introduction at most once, and not in its first week.
+15. I'm never reminded of an introduction that I've answered, or that has ended.
+16. A reminder names nobody.
+
 ## Other rules that a user would notice
 - The host sees each account's name and email address, and not who is single.
 - Singles aren't told who gave each reason, so each is from "a friend of yours" or "a friend of Sam's". A matchmaker may sign theirs.
@@ -62,6 +67,8 @@ None.
 - Removing a member ends all their introductions. The host is warned first, in the same words for every member. Their profile, choices and suggestions come back if they're let back in.
 - A birthday counts from noon UTC, when it has begun everywhere. February 29 counts as March 1 in other years.
 - People are mailed when they're let in, chosen or introduced, and when their yes is returned. No mail names anyone, and none is sent for a no. Being let in or chosen again by the same person within a day sends no second mail.
+- A single who hasn't answered an introduction a week after it was made is mailed "An introduction is waiting for your answer", with the usual link. That's within a day, or within a day of the server's next start, however old the introduction is. Each introduction has its own reminder, and stays open after it. A break makes no difference, and nor does the other's answer.
+- A reminder that the mail relay can't take yet is tried again for three days, as other mail is, but is dropped if it's answered or ended meanwhile. One that may have gone, as when the server is killed while handing it over, isn't sent again, so it can be lost.
 - The page redraws a photo before sending it, which drops any record of where it was taken. One that's sent by another program is served as it came.
 - A profile that's half written stays on that device until it's saved, or its owner signs out.
 
