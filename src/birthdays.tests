@@ -1,5 +1,5 @@
-import server/scenarios { checkpoint, kill, move_clock, start, wait }
-import ./circle { Friend, Neighbors, date, neighbors }
+import server/scenarios { kill, move_clock, start, wait }
+import ./circle { Friend, Neighbors, date, neighbors, wait_until }
 import ./introductions { number_made }
 import ./main { play }
 import ./news { mail_to, once_mail_has_gone }
@@ -17,10 +17,6 @@ fn suggested_with(ages: AgeRange) -> Neighbors {
   all.fay.suggest(all.ann, all.bo)
   all.gus.suggest(all.bo, all.ann)
   all
-}
-
-fn wait_until(day: Str, time: Duration) {
-  wait(date(day).start_of_day() + time - Moment.from_ms(checkpoint().at))
 }
 
 test "a birthday brings an introduction, though nobody does anything" with scenarios {

@@ -1,7 +1,7 @@
 // Helpers that give a scene its people.
 import calls { Edit }
 import time
-import server/scenarios { TestClient }
+import server/scenarios { TestClient, checkpoint, wait }
 import ./introduction { Answer, Offer }
 import ./introductions
 import ./matchmakers
@@ -41,6 +41,10 @@ pub fn details_of(name: Str) -> Details {
 }
 
 pub fn date(text: Str) -> time.Date { time.Date.parse(text) else panic("not a date") }
+
+pub fn wait_until(day: Str, time: Duration) {
+  wait(date(day).start_of_day() + time - Moment.from_ms(checkpoint().at))
+}
 
 // If they have no profile, the server refuses this.
 pub fn Friend.edit_profile(self, change: fn(edit Details)) {

@@ -12,16 +12,25 @@ pub data Side { matchmaker: Text, reason: Text, answer: Answer? = none }
 
 // The sides are in the order of the couple's ids. An introduction is also over while either of them
 // is removed or has no profile, and is marked `is_ended` when they come back.
-pub data Introduction { first: Side, second: Side, made_at: Moment, is_ended: Bool = false }
+pub data Introduction {
+  first: Side,
+  second: Side,
+  made_at: Moment,
+  is_ended: Bool = false,
+  are_reminders_queued: Bool = false,
+}
+
+pub fn Introduction.reminders_due_at(self) -> Moment { @made_at + 24h * 7 }
 
 pub Introduction is store.Row { is_ended as "is_outdated" }
 
-pub data IntroductionIndexes { single: store.Index<Text> }
+pub data IntroductionIndexes { single: store.Index<Text>, reminders: store.Due }
 
 pub IntroductionIndexes is store.Indexes<Couple, Introduction> {
-  fn add_keys(edit self, couple: Couple, _introduction: Introduction) {
+  fn add_keys(edit self, couple: Couple, made: Introduction) {
     @single.add(couple.0)
     @single.add(couple.1)
+    if not made.are_reminders_queued { @reminders.add(made.reminders_due_at()) }
   }
 }
 

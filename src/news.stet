@@ -43,16 +43,20 @@ pub fn send_all() {
 // If this fails, it's called again later.
 fn send(mailer: Mailer, site_url: Href, job: jobs.Job<Letter>) {
   Letter { person_id, news } = job.value
-  account = database.members().get(person_id) else return
-  if account.disabled { return }
+  message = compose(mailer, site_url, person_id, headline(news)) else return
+  jobs.require_sent(mail.try_send_smtp(mailer.relay, job.idempotency_key, message))
+}
+
+// Returns none if their account is gone or disabled.
+pub fn compose(mailer: Mailer, site_url: Href, person_id: Str, subject: Str) -> smtp.Mail? {
+  account = try database.members().get(person_id)
+  if account.disabled { return none }
   address = smtp.Address.parse_international(account.name)
     else fail jobs.give_up(error.other("bad address"))
-  message = smtp.Mail {
+  smtp.Mail {
     sender: smtp.Mailbox { name: "Two Friends Thought So", address: mailer.sender },
     to: [smtp.Mailbox { name: "", address }],
-    subject: headline(news),
-    text: "{headline(news)}.\n\nTake a look: {site_url}\n",
+    subject,
+    text: "{subject}.\n\nTake a look: {site_url}\n",
   }
-
-  jobs.require_sent(mail.try_send_smtp(mailer.relay, job.idempotency_key, message))
 }

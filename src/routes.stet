@@ -12,6 +12,7 @@ import ./suggesting
 import ./introductions
 import ./birthdays
 import ./news
+import ./reminders
 import ./photos
 import ./people
 import ./reset
@@ -38,6 +39,8 @@ pub fn add(edit router: backend.Router) {
   router.background(() => account_mail.send_links(database))
   router.background(() => news.send_all())
   router.background(() => birthdays.watch())
+  router.background(() => reminders.watch())
+  router.background(() => reminders.send_all())
 }
 
 // Says who sent each request.

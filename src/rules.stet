@@ -205,6 +205,7 @@ fn as_first_made(made: Introduction) -> Introduction {
     first: Side { ..made.first, answer: none },
     second: Side { ..made.second, answer: none },
     is_ended: false,
+    are_reminders_queued: false,
   }
 }
 

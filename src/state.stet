@@ -3,6 +3,7 @@
 part access        // who may see what
 part changes       // how rows are changed
 part matching      // when suggestions become an introduction
+part reminding     // who is reminded of an introduction, and when
 part rules         // what every change has to keep true
 part invariants    // what is true of the rows at all times
 part replies       // what the claims say that each call has to give
@@ -29,6 +30,7 @@ import ./people
 import ./person { Name, Named, Person, PersonIndexes, Standing, check_new_name, likeness }
 import ./photos
 import ./profile { Card, Details, Photo, Profile }
+import ./reminders
 import ./roles { Role }
 import ./ruling_out
 import ./suggesting

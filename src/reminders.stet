@@ -1,0 +1,48 @@
+// Mails one reminder to a single who has left an introduction unanswered for a week.
+import json { Json }
+import server/jobs
+import server/mail
+import server/saved_state { Tx }
+import ./mail_settings { Mailer }
+import ./news
+import ./state { database }
+
+const headline = "An introduction is waiting for your answer"
+
+data Reminder { single_id: Text, other_id: Text }
+Reminder is Json { is_saved = true }
+
+data Outbox {}
+
+Outbox is jobs.Queue {
+  name = "reminders"
+  Value = Reminder
+}
+
+// If the server is off when an introduction is a week old, this catches up as it starts.
+pub fn watch() {
+  jobs.when_due(
+    database,
+    db => db.reminder_times(),
+    (db, tx, couple) => db.queue_reminders(edit tx, couple),
+  )
+}
+
+pub fn queue(edit tx: Tx, single_id: Str, other_id: Str) {
+  Outbox {}.add(edit tx, single_id, Reminder { single_id, other_id })
+}
+
+// Sends the mail until the server stops. account_mail.stet logs what's wrong with the settings.
+pub fn send_all() {
+  mailer = mail_settings.mailer() catch _ { return }
+  site_url = mail_settings.site_url() catch _ { return }
+  Outbox {}.run_calls(database, :one_peer, job => send(mailer, site_url, job))
+}
+
+// If this fails, it's called again later.
+fn send(mailer: Mailer, site_url: Href, job: jobs.Job<Reminder>) {
+  Reminder { single_id, other_id } = job.value
+  if not database.state().needs_reminder(single_id, other_id) { return }
+  message = news.compose(mailer, site_url, single_id, headline) else return
+  jobs.require_sent(mail.try_send_smtp(mailer.relay, job.idempotency_key, message))
+}

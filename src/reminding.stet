@@ -1,0 +1,23 @@
+// Who is reminded of an introduction, and when. reminders.stet sends the mail.
+part of state
+
+pub fn State.reminder_times(self) -> store.Times<Couple> {
+  @introductions.times(it => it.reminders)
+}
+
+// Whether each is still wanted is judged as it's sent, since a mail can wait in the queue.
+pub fn State.queue_reminders(edit self, edit tx: Tx, couple: Couple) {
+  made = @introductions.get(couple) else panic("an introduction is never deleted")
+  @introductions.put(couple, Introduction { ..made, are_reminders_queued: true })
+  reminders.queue(edit tx, couple.0, couple.1)
+  reminders.queue(edit tx, couple.1, couple.0)
+}
+
+// This mustn't look at the other's answer. If their no spared me a reminder, I could tell that
+// they'd said it.
+pub fn State.needs_reminder(self, me: Str, them: Str) -> Bool {
+  couple = couple_of(me, them)
+  made = @introductions.get(couple) else return false
+  mine = if couple.0 == me { made.first } else { made.second }
+  mine.answer is none and not made.is_ended and @is_single(me) and @is_single(them)
+}
