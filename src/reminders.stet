@@ -2,6 +2,7 @@
 import json { Json }
 import server/jobs
 import server/mail
+import server/rules
 import server/saved_state { Tx }
 import ./mail_settings { Mailer }
 import ./news
@@ -44,5 +45,23 @@ fn send(mailer: Mailer, site_url: Href, job: jobs.Job<Reminder>) {
   Reminder { single_id, other_id } = job.value
   if not database.state().needs_reminder(single_id, other_id) { return }
   message = news.compose(mailer, site_url, single_id, headline) else return
-  jobs.require_sent(mail.try_send_smtp(mailer.relay, job.idempotency_key, message))
+
+  // It's marked just before the relay gets its last line, so that a crash or a lost reply can lose
+  // it but not repeat it.
+  var is_marked = false
+  verdict = mail.try_send_smtp_if(mailer.relay, job.idempotency_key, message, () => {
+    is_marked = mark(single_id, other_id)
+    is_marked
+  })
+
+  if is_marked and verdict is :retry(_) | :busy(_) { unmark(single_id, other_id) }
+  jobs.require_sent(verdict)
+}
+
+fn mark(single_id: Str, other_id: Str) -> Bool {
+  database.change(rules.no_caller(), (db, tx) => db.mark_reminded(tx, single_id, other_id))
+}
+
+fn unmark(single_id: Str, other_id: Str) {
+  database.change(rules.no_caller(), (db, _) => db.unmark_reminded(single_id, other_id))
 }

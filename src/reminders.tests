@@ -1,4 +1,7 @@
-import server/scenarios { Checkpoint, kill, last_as_reply, start, wait }
+import server/scenarios {
+  Checkpoint, checkpoint, close, kill, last_as_reply, listen_at, mail_relay_address, move_clock,
+  power_loss, send_sigterm, set_peer, start, wait, write_bytes,
+}
 import ./account { address_of, signed_in }
 import ./circle { Cast, Friend, cast, details_of, single, wait_until }
 import ./introduction { Answer }
@@ -157,5 +160,140 @@ test "a reminder that the server slept through goes after its start, and only th
     start([])
     wait_until("2027-04-01", 10h)
     expect reminded(both, since) == [1, 1]
+  })
+}
+
+// ## When the relay or the server fails
+
+// The reminders are due in a second or so.
+fn about_to_fall_due() -> (Cast, Checkpoint) {
+  (all, since) = introduced()
+  wait_until("2027-03-08", 10h - 1s)
+  (all, since)
+}
+
+test "a reminder waits for a relay that's down, even over a restart" with scenarios {
+  play(() => {
+    (_, since) = about_to_fall_due()
+    set_peer("smtp", :down)
+    wait(1h)
+    kill()
+    start([])
+    set_peer("smtp", :ok)
+    wait(1h)
+    expect reminded(both, since) == [1, 1]
+  })
+}
+
+test "a reminder that the relay puts off is sent again" with scenarios {
+  play(() => {
+    (_, since) = about_to_fall_due()
+    set_peer("smtp", :status(451))
+    wait(1h)
+    set_peer("smtp", :ok)
+    wait(24h)
+    expect reminded(both, since) == [1, 1]
+  })
+}
+
+test "a reminder that's waiting for the relay is dropped by an answer or an ending" with scenarios {
+  is_ended = each(true, false)
+  play(() => {
+    (Cast { ann, bo, .. }, since) = about_to_fall_due()
+    set_peer("smtp", :down)
+    wait(1h)
+    if is_ended { ann.end(bo) } else { ann.answer(bo, :no) }
+    set_peer("smtp", :ok)
+    wait(24h)
+    expect reminded(both, since) == if is_ended { [0, 0] } else { [0, 1] }
+  })
+}
+
+test "a restart doesn't repeat a reminder that the relay has yet to confirm" with scenarios {
+  play(() => {
+    (_, since) = about_to_fall_due()
+    set_peer("smtp", :slow(1m))
+    wait(10s)
+    match each(0..3) {
+      0 => kill()
+      1 => power_loss()
+      else => send_sigterm()
+    }
+
+    set_peer("smtp", :ok)
+    start([])
+    wait(24h)
+    expect reminded(both, since) == [1, 1]
+  })
+}
+
+// The test plays the relay from here on, and Bo's reminder is about to reach it.
+fn relay_by_hand() -> Cast {
+  (all, _) = about_to_fall_due()
+  all.ann.answer(all.bo, :yes)
+  kill()
+  listen_at("relay", 2525)
+  start(["SMTP=127.0.0.1:2525"])
+  wait(5s)
+  all
+}
+
+// Plays the relay up to its last reply, and returns whether it was then given a whole mail.
+fn takes_mail() -> Bool {
+  for line in ["220 hello", "250 hello", "250 sender", "250 recipient"] { _ = say(line) }
+  say("354 go on").ends_with("\r\n.\r\n")
+}
+
+fn say(line: Str) -> List<u8> { write_bytes("relay", "{line}\r\n", 2s).bytes() }
+
+test "an answer or an ending stops a reminder that's already on its way to the relay"
+    with scenarios {
+  step = each(0..3)
+  play(() => {
+    Cast { ann, bo, .. } = relay_by_hand()
+    if step == 1 { bo.answer(ann, :yes) }
+    if step == 2 { ann.end(bo) }
+    expect takes_mail() == (step == 0)
+  })
+}
+
+test "a reminder that the relay has read is only sent again if the relay put it off"
+    with scenarios {
+  last_reply = each("451 try later", "421 closing", "250 sent", "")
+  play(() => {
+    _ = relay_by_hand()
+    expect takes_mail()
+    if last_reply != "" { _ = say(last_reply) }
+    close("relay")
+    wait(1s)
+    kill()
+    since = checkpoint()
+    start(["SMTP={mail_relay_address("smtp")}"])
+    wait(24h)
+    expect reminded(both, since) == [0, if last_reply.starts_with("4") { 1 } else { 0 }]
+  })
+}
+
+test "a reminder waits out its week if the clock is put back once it's queued" with scenarios {
+  play(() => {
+    (_, since) = about_to_fall_due()
+    set_peer("smtp", :down)
+    wait(1m)
+    move_clock(-24h)
+    set_peer("smtp", :ok)
+    wait_until("2027-03-08", 9h + 59m)
+    expect reminded(both, since) == [0, 0]
+    wait_until("2027-03-09", 10h)
+    expect reminded(both, since) == [1, 1]
+  })
+}
+
+test "whatever fails, nobody is reminded twice" with scenarios {
+  set_time_limit(5m)
+  play(() => {
+    (_, since) = about_to_fall_due()
+    simulate(() => wait(5s))
+    wait(1h)
+    expect reminded(both, since).all(count => count <= 1)
   })
 }

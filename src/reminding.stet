@@ -19,5 +19,16 @@ pub fn State.needs_reminder(self, me: Str, them: Str) -> Bool {
   couple = couple_of(me, them)
   made = @introductions.get(couple) else return false
   mine = if couple.0 == me { made.first } else { made.second }
-  mine.answer is none and not made.is_ended and @is_single(me) and @is_single(them)
+  is_open = not made.is_ended and @is_single(me) and @is_single(them)
+  is_open and mine.answer is none and not @reminded.has((me, them))
 }
+
+// Returns whether the mail may go. The clock may have been put back since it was queued.
+pub fn State.mark_reminded(edit self, tx: Tx, me: Str, them: Str) -> Bool {
+  made = @introductions.get(couple_of(me, them)) else return false
+  if tx.now < made.reminders_due_at() or not @needs_reminder(me, them) { return false }
+  @reminded.insert((me, them), tx.now)
+  true
+}
+
+pub fn State.unmark_reminded(edit self, me: Str, them: Str) { @reminded.remove((me, them)) }

@@ -258,3 +258,21 @@ fn only_own_answer(before: State, after: State, tx: Tx) -> Bool {
 fn may_become(was: Answer?, now: Answer?, is_own: Bool) -> Bool {
   now == was or (was is none and is_own)
 }
+
+// ## Reminders
+
+// A mark comes off if the relay didn't take the mail, which reminders.stet has a claim about.
+fn only_the_silent_are_reminded(before: State, after: State, tx: Tx) -> Bool {
+  after.reminded.all_changes(before.reminded, (key, was, now) => {
+    now is none or (was is none and after.has_left_unanswered(key.0, key.1, tx.now))
+  })
+}
+
+// This doesn't call `needs_reminder`, so that one slip can't change both the rule and the code.
+fn State.has_left_unanswered(self, me: Str, them: Str, now: Moment) -> Bool {
+  couple: Couple = if me <= them { (me, them) } else { (them, me) }
+  made = @introductions.get(couple) else return false
+  (if me <= them { made.first.answer } else { made.second.answer }) is none
+    and now >= made.made_at + 168h
+    and not (made.is_ended or @lacks_a_profile(couple) or @has_one_removed(couple))
+}

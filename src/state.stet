@@ -56,6 +56,9 @@ pub type State {
 
   // By who caused the mail, and then who was sent it.
   last_mailed: store.Table<(Text, Text), Moment> = store.Table(),
+
+  // When a reminder went, or may have. By who was reminded, and then whom they were introduced to.
+  reminded: store.Table<(Text, Text), Moment> = store.Table(),
 }
 
 pub State is store.Tables
@@ -89,6 +92,7 @@ pub State is saved_state.Stored {
       suggestions: _,
       introductions: _,
       last_mailed: _,
+      reminded: _,
     } = after
 
     kept_standings = tx.keeps_rule(
@@ -163,6 +167,12 @@ pub State is saved_state.Stored {
       only_own_answer(before, after, tx),
     )
     proved require kept_answers
+
+    kept_reminders = tx.keeps_rule(
+      "a reminder is of an open introduction that's gone unanswered for a week, and isn't repeated",
+      only_the_silent_are_reminded(before, after, tx),
+    )
+    proved require kept_reminders
 
     // These are only proved, since checking them would mean searching again at every save.
     if not tx.skips_proof {

@@ -320,3 +320,37 @@ test "only a single gives their answer, and it never changes" {
   expect broken_by("ann", declined, db => force_answers(edit db, :yes, none)) == rule
   expect broken_by("ann", declined, db => force_answers(edit db, none, none)) == rule
 }
+
+const reminders_rule =
+  "a reminder is of an open introduction that's gone unanswered for a week, and isn't repeated"
+
+// `broken_by` makes its change at the start of March 1.
+fn introduced_for(time: Duration) -> State {
+  var db = introduced()
+  made_at = date("2027-03-01").start_of_day() - time
+  _ = db.introductions.update(("ann", "bo"), made => { made.made_at = made_at })
+  db
+}
+
+fn force_reminder(edit db: State, me: Str, them: Str) {
+  db.reminded.put((me, them), date("2027-03-01").start_of_day())
+}
+
+test "a reminder is of an open introduction that's gone unanswered for a week, and isn't repeated" {
+  (me, them) = each(("ann", "bo"), ("bo", "ann"))
+  var before = introduced_for(168h)
+  expect broken_by("", before, db => force_reminder(edit db, me, them)) is none
+
+  match each(0..7) {
+    0 => before = introduced_for(168h - 1ms)
+    1 => before = suggested()
+    2 if me == "ann" => force_answers(edit before, :yes, none)
+    2 => force_answers(edit before, none, :no)
+    3 => force_ended(edit before, true)
+    4 => force_person(edit before, "bo", :removed)
+    5 => before.profiles.remove("ann")
+    else => before.reminded.put((me, them), Moment.epoch())
+  }
+
+  expect broken_by("", before, db => force_reminder(edit db, me, them)) == reminders_rule
+}
