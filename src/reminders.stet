@@ -42,6 +42,21 @@ pub fn send_all() {
 
 // If this fails, it's called again later.
 fn send(mailer: Mailer, site_url: Href, job: jobs.Job<Reminder>) {
+  // A reminder names nobody.
+  claim before mail.try_send_smtp_if(m: message) {
+    message.subject == "An introduction is waiting for your answer"
+      and message.text == "{message.subject}.\n\nTake a look: {site_url}\n"
+      and message.html is none
+      and every mailbox in message.to { mailbox.name == "" }
+  }
+
+  // It only becomes due again if this try marked it, and the relay then didn't take it.
+  claim before unmark(me, them) {
+    mark(me, them) returned true and last mail.try_send_smtp_if returned :retry(_) | :busy(_)
+  }
+
+  claim never uses network except [mail.try_send_smtp_if]
+
   Reminder { single_id, other_id } = job.value
   if not database.state().needs_reminder(single_id, other_id) { return }
   message = news.compose(mailer, site_url, single_id, headline) else return
@@ -50,6 +65,8 @@ fn send(mailer: Mailer, site_url: Href, job: jobs.Job<Reminder>) {
   // it but not repeat it.
   var is_marked = false
   verdict = mail.try_send_smtp_if(mailer.relay, job.idempotency_key, message, () => {
+    claim if succeeds and result { mark(single_id, other_id) returned true }
+
     is_marked = mark(single_id, other_id)
     is_marked
   })

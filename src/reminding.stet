@@ -16,6 +16,10 @@ pub fn State.queue_reminders(edit self, edit tx: Tx, couple: Couple) {
 // This mustn't look at the other's answer. If their no spared me a reminder, I could tell that
 // they'd said it.
 pub fn State.needs_reminder(self, me: Str, them: Str) -> Bool {
+  claim every now: Moment {
+    if @is_valid() and @is_owed_reminder(me, them, now) { result }
+  }
+
   couple = couple_of(me, them)
   made = @introductions.get(couple) else return false
   mine = if couple.0 == me { made.first } else { made.second }
@@ -25,6 +29,13 @@ pub fn State.needs_reminder(self, me: Str, them: Str) -> Bool {
 
 // Returns whether the mail may go. The clock may have been put back since it was queued.
 pub fn State.mark_reminded(edit self, tx: Tx, me: Str, them: Str) -> Bool {
+  claim if result {
+    (old self).is_owed_reminder(me, them, tx.now) and @reminded.has((me, them))
+  }
+
+  claim if old (@is_valid() and @is_owed_reminder(me, them, tx.now)) { result }
+  claim @reminded.differs_only_at(old @reminded, (me, them))
+
   made = @introductions.get(couple_of(me, them)) else return false
   if tx.now < made.reminders_due_at() or not @needs_reminder(me, them) { return false }
   @reminded.insert((me, them), tx.now)

@@ -120,6 +120,12 @@ spec fn State.shows(self, offer: Offer, couple: Couple, mine: Side, theirs: Side
     })
 }
 
+// ## Reminders
+
+spec fn State.is_owed_reminder(self, me: Str, them: Str, now: Moment) -> Bool {
+  @has_left_unanswered(me, them, now) and not @reminded.has((me, them))
+}
+
 // ## Photos
 
 // Their photo, if they have one and I may see it.

@@ -428,6 +428,26 @@ pub fn answering_hides_secrets(
   )
 }
 
+// Nor does whether I'm reminded.
+pub fn reminding_hides_answers(
+  edit one: State,
+  edit other: State,
+  edit tx: Tx,
+  me: Text,
+  them: Text,
+) -> ProofOnly<Bool> fails nothing {
+  proved require are_alike_to_single(one, other, me, tx.now)
+    and one.reminded.has((me, them)) == other.reminded.has((me, them))
+  claim result
+
+  couple = couple_of(me, them)
+  prove identical(known_part(one, couple, me), known_part(other, couple, me))
+  are_needed_alike = one.needs_reminder(me, them) == other.needs_reminder(me, them)
+  first = one.mark_reminded(tx, me, them)
+  second = other.mark_reminded(tx, me, them)
+  proof_only(are_needed_alike and first == second)
+}
+
 // ## Endings
 
 // The viewer may be either single, or anyone else. They can tell the two apart no better afterward.
