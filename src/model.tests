@@ -2,7 +2,7 @@
 // of the brief says, which looks at every couple and every pair of suggestions.
 import calls { Edit, Seen }
 import random
-import server/scenarios { TestClient, wait }
+import server/scenarios { Checkpoint, TestClient, checkpoint, wait }
 import ./account { signed_in }
 import ./browsing
 import ./circle { Friend, date, details_of, single }
@@ -13,6 +13,7 @@ import ./matchmakers
 import ./my_profile
 import ./people
 import ./profile { Age, AgeRange, Details, Gender }
+import ./reminders { reminded }
 import ./ruling_out
 import ./suggesting
 
@@ -89,7 +90,14 @@ fn Note.is_about(self, one: Int, two: Int) -> Bool {
 
 // One single's half of an introduction. If both matchmakers are friends of both singles, either
 // reason may be given as that of their own friend.
-data Half { reasons: (Text, Text), may_swap: Bool, answer: Answer? = none, is_over: Bool = false }
+data Half {
+  reasons: (Text, Text),
+  may_swap: Bool,
+  made_on: Int,
+  answer: Answer? = none,
+  is_over: Bool = false,
+  is_reminded: Bool = false,
+}
 
 data Model {
   removed: Set<Int> = Set(),
@@ -183,7 +191,7 @@ fn Model.apply(edit self, step: Step) {
     }
     :lift => _ = @ruled_out.swap_remove((who, other))
     :edit_profile => @traits[who] = traits
-    :next_day => @day += 1
+    :next_day => @pass_day()
     :rest => _ = @resting.add(who)
     :resume => _ = @resting.swap_remove(who)
     :delete_profile => {
@@ -210,6 +218,15 @@ fn Model.apply(edit self, step: Step) {
   }
 }
 
+fn Model.pass_day(edit self) {
+  @day += 1
+  for _, edit half in @halves {
+    if @day == half.made_on + 7 and half.answer is none and not half.is_over {
+      half.is_reminded = true
+    }
+  }
+}
+
 fn Model.end(edit self, one: Int, two: Int) {
   for pair in [(one, two), (two, one)] {
     if edit @halves.get(pair) is some(half) { half.is_over = true }
@@ -232,7 +249,7 @@ fn Model.half_due(self, me: Int, them: Int) -> Half? {
       for theirs in notes[..count] {
         if mine.author != theirs.author and @counts_for(mine, me) and @counts_for(theirs, them) {
           may_swap = @counts_for(mine, them) and @counts_for(theirs, me)
-          return Half { reasons: (mine.reason, theirs.reason), may_swap }
+          return Half { reasons: (mine.reason, theirs.reason), may_swap, made_on: @day }
         }
       }
     }
@@ -275,7 +292,7 @@ fn send(step: Step, edit everyone: List<Friend>, host: TestClient, model: Model)
       born = date("1993-03-{birthday.zero_pad(2)}")
       it = Details { ..it, born, gender, seeking, ages: AgeRange { youngest, oldest }, is_firm }
     })
-    :next_day => wait(24h)
+    :next_day => wait(24h + 1m)  // The minute is for any reminders to go.
     :rest | :resume => me.client.send(Server.my_profile.set_break(step.move is :rest))
     :delete_profile => me.client.send(Server.my_profile.delete())
     :write_profile => me.client.send(Server.my_profile.create(details_of(names[step.who])))
@@ -292,7 +309,7 @@ test "the server shows just the introductions and suggestions that the brief cal
   set_time_limit(5m)
   seed = each(0..20)
   play(() => {
-    host = signed_in("host")
+    (host, since) = (signed_in("host"), checkpoint())
     var everyone = names.map(name => single(name)), model = Model {}
     var rng = random.new(u64(seed)), order = numbers, step_count = 0
 
@@ -315,6 +332,7 @@ test "the server shows just the introductions and suggestions that the brief cal
       if not model.allows(step) { continue }
       model.apply(step)
       expect host.send(Server.introductions.count()) * 2 == model.halves.size
+      if step.move is :next_day { expect_same_reminders(model, since) }
       for who, friend in everyone {
         if model.removed.has(who) { continue }
         expect_same_introductions(model, who, friend)
@@ -325,7 +343,18 @@ test "the server shows just the introductions and suggestions that the brief cal
         }
       }
     }
+
+
+    // After another week, every reminder has fallen due.
+    wait(24h * 7 + 1m)
+    for _ in 0..7 { model.pass_day() }
+    expect_same_reminders(model, since)
   })
+}
+
+fn expect_same_reminders(model: Model, since: Checkpoint) {
+  expect reminded(names, since)
+    == numbers.map(who => model.halves.count((key, half) => key.0 == who and half.is_reminded))
 }
 
 fn expect_same_introductions(model: Model, who: Int, friend: Friend) {

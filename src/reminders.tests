@@ -20,7 +20,7 @@ fn introduced() -> (Cast, Checkpoint) {
 }
 
 // How many reminders each has had.
-fn reminded(names: [Text], since: Checkpoint) -> List<Int> {
+pub fn reminded(names: [Text], since: Checkpoint) -> List<Int> {
   names.map(name => {
     since.outgoing_calls("MAIL {address_of(name)}").count(it => it.header("subject") == headline)
   })
