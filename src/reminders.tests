@@ -5,7 +5,7 @@ import server/scenarios {
 import ./account { address_of, signed_in }
 import ./circle { Cast, Friend, cast, details_of, single, wait_until }
 import ./introduction { Answer }
-import ./main { play }
+import ./main { play, play_with_files }
 import ./my_profile
 import ./news { mail_to, once_mail_has_gone }
 import ./people
@@ -159,6 +159,23 @@ test "a reminder that the server slept through goes after its start, and only th
     kill()
     start([])
     wait_until("2027-04-01", 10h)
+    expect reminded(both, since) == [1, 1]
+  })
+}
+
+// The last build that had no reminders saved this store. In it, Ann and Bo were introduced on
+// January 8, and neither has answered.
+const old_snapshot: [u8] = embed "fixtures/before_reminders/state.0"
+const old_log: [u8] = embed "fixtures/before_reminders/state.1"
+
+test "an introduction that was saved before there were reminders gets them too" with scenarios {
+  play_with_files([("data/state.0", old_snapshot), ("data/state.1", old_log)], () => {
+    since = Checkpoint {}
+    wait(24h)
+    expect reminded(both, since) == [1, 1] and since.outgoing_calls("MAIL").size == 2
+    kill()
+    start([])
+    wait(24h * 8)
     expect reminded(both, since) == [1, 1]
   })
 }
