@@ -81,4 +81,5 @@
 - Someone who is ruled out can guess it by comparing boards with a friend.
 - An introduction that follows a lifting hints at who had a part in it.
 - It's an account that's ruled out. Someone who is let in under a new one has to be ruled out again.
+- Restoring a backup forgets the reminders that were sent since, so those can go again.
 - An invitation whose sender wasn't saved works until a host is next removed, even if its sender is removed already. It can be uninvited under People.

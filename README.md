@@ -1,6 +1,6 @@
 # Two Friends Thought So
 
-A matchmaking circle for adults. Singles write a short profile and choose friends as their matchmakers, who browse and suggest couples in secret. When a matchmaker from each side has suggested the same two people, both get the introduction and the two reasons. If both say yes, they get each other's contact details. Either can end it for good. Any member can privately rule out another, and a single can make the genders and ages that they seek firm. The host lets people in, and sees only how many introductions have been made.
+A matchmaking circle for adults. Singles write a short profile and choose friends as their matchmakers, who browse and suggest couples in secret. When a matchmaker from each side has suggested the same two people, both get the introduction and the two reasons. If both say yes, they get each other's contact details. Either can end it for good, and one who hasn't answered after a week is mailed one reminder. Any member can privately rule out another, and a single can make the genders and ages that they seek firm. The host lets people in, and sees only how many introductions have been made.
 
     ADMIN_EMAIL=you@example.com ADMIN_PASSWORD=… stet run --watch
 
@@ -17,6 +17,7 @@ NOTES.md has the rules. In the code, start at src/state.stet, whose parts hold t
 - A new suggestion only counts for a single who had chosen its author when it was made, and rewording doesn't change that.
 - A couple is introduced at most once. Only a single gives their own answer, and it never changes, so a no is for good.
 - An introduction is only marked as ended by one of the two, or after one of them has been removed, and the mark never comes off.
+- A reminder is only marked as sent if the introduction is at least a week old and hasn't ended, that single hasn't answered it, and it isn't marked already.
 - Only a matchmaker of one of the two suggests a couple, never with themselves in it, and nobody else changes that suggestion.
 - Only its owner changes a profile or chooses matchmakers, and the date of birth that they give makes them 18 or older.
 - Only a host lets someone in or removes them, and a host never becomes a member.
@@ -28,6 +29,8 @@ It shows that the app does its job. These aren't checked again at run time:
 - A choice of matchmaker, a suggestion, an answer, an ending, a ruling out or a lifting is accepted just when the rules allow it, and is saved as it was given. This stops at the functions in src/changes.stet, to which those exports pass their arguments.
 - I'm sent all of my introductions, each once, and nobody else's. Each has the two reasons the right way round and its true stage, and has the other's contact details just when we've both said yes and are both still taking part. That its card has the words of the right profile is only tested.
 - Once either of us has ended our introduction, deleted their profile or been removed, no change brings it back. It can't be answered, and gives no card, photo or contact details. A no that I knew of still shows. Nobody else can end it, except by removing one of us.
+- A reminder that meets those conditions is marked when its turn comes, and the relay is only given its last line once it's marked. The sender only takes the mark off if the relay didn't take the mail. That a turn comes, on time and to the right address, is only tested.
+- A reminder's subject and text are the one fixed sentence and the site's link, and its recipient has no name.
 - I can browse for a friend just when they've chosen me and are looking. My friends and their boards show no card of anyone who is on a break, has been removed or has ruled me out.
 - If someone has ruled me out, my introductions have no card or contact details of theirs, and their photo is refused.
 - My list of suggestions has only my own, and my list of people ruled out has just those whom I've ruled out.
@@ -37,19 +40,21 @@ It shows that secrets are kept, by comparing one call's reply or refusal in any 
 - No query of a member's, and no request for a photo, depends on anyone else's suggestions, introductions or date of birth, or on whom else a single has chosen. Nor does it depend on who gave the reasons for my introductions, on the other's answer until I've said yes, or on their contact details until we both have. It does depend on people's ages.
 - Nor does one depend on anyone else's list of people ruled out, except that someone who has ruled me out can't be told from someone who is on a break.
 - The same goes for the replies to suggesting, rewording, withdrawing, choosing, editing a profile, ruling out, lifting and answering. None but the last makes a secret show in my browsing or my list of suggestions, and saying no never shows me the other's answer.
+- Whether a reminder of mine may go doesn't depend on the other's answer. So I'm reminded even if they've said no. That it's queued and sent alike is only tested.
 - Ending an introduction shows neither of the two an answer that they didn't know. It changes nothing that any other member's queries depend on, nor the host's list or count.
 - Ruling someone out leaves their queries just as a dismissal, an ending and a break would. It changes nothing that any other member's queries depend on, nor the host's list or count. Lifting shows those others nothing but any introductions that it makes.
 - The host's count is the number of introductions. Their list of people doesn't depend on any profile, choice, ruling out, suggestion or introduction, and nor does the result of inviting, letting in or removing. This stops at the four functions by which src/people.stet's exports reach the tables.
 - A host, or someone who is waiting or removed, is refused every member's query but their own account, every photo, and every member's write that names another person. The refusal says nothing of the circle.
 
-Those proofs list today's calls by hand, so a new call isn't covered until it's added. They take the cards to be the same in both circles, so it's only tested that a member's other queries don't show who is single. They say nothing of timing or mail, or of a write that would copy its own caller's secret to where others may read it. NOTES.md has what can be guessed from what people are meant to see.
+Those proofs list today's calls by hand, so a new call isn't covered until it's added. They take the cards to be the same in both circles, so it's only tested that a member's other queries don't show who is single. They say nothing of timing or of any other mail, or of a write that would copy its own caller's secret to where others may read it. NOTES.md has what can be guessed from what people are meant to see.
 
-All the proofs take Stet's store and accounts on trust, and say nothing of a call that panics.
+All the proofs take Stet's store, accounts and mail library on trust, and say nothing of a call that panics.
 
 ## What's only tested
-Everything else, by `stet test --scripts`. That includes the page, the mail and its daily limit, telling names apart, withdrawing a removed host's invitations, telling a matchmaker that they were chosen late, that a board leaves nobody out, "Fits what both seek" and the warnings of a clash, that a list of people ruled out outlasts its owner's break or deleted profile, the hour at which a birthday counts, which two reasons are given when there are more, and that my list has all of my suggestions.
-- src/model.tests has five members choose, suggest, reword, answer, end introductions, rule out, lift, change their wishes, grow older, rest, leave and come back at random. After each step it compares a plain model of the brief with their introductions, reasons, stages, contact details and suggestions, with some of their boards and lists, and with the host's count.
+Everything else, by `stet test --scripts`. That includes the page, the rest of the mail and its daily limit, telling names apart, withdrawing a removed host's invitations, telling a matchmaker that they were chosen late, that a board leaves nobody out, "Fits what both seek" and the warnings of a clash, that a list of people ruled out outlasts its owner's break or deleted profile, the hour at which a birthday counts, which two reasons are given when there are more, and that my list has all of my suggestions.
+- src/model.tests has five members choose, suggest, reword, answer, end introductions, rule out, lift, change their wishes, grow older, rest, leave and come back at random. After each step it compares a plain model of the brief with their introductions, reasons, stages, contact details and suggestions, with some of their boards and lists, and with the host's count. It counts their reminders each day, and again a week after the last step, when most fall due.
 - src/birthdays.tests has a birthday bring an introduction, which the model's runs don't reach. It also stops the server over one, and moves the clock.
+- src/reminders.tests has reminders meet restarts, crashes, a failing relay, an answer that comes while one is being sent, and a store that was saved before there were any.
 - src/matching.tests has the search for due couples grow no faster than the suggestions.
 - src/access.tests plays scenes that differ in one secret on the whole server, and compares what outsiders are sent, including photos. The secrets are an email address, a suggestion, an answer, an ending, private details, who is single, which couple was introduced, whom a single chose and whom they ruled out. It doesn't try every write in every scene, and the gate lists those that it leaves out.
 
