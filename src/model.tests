@@ -344,7 +344,6 @@ test "the server shows just the introductions and suggestions that the brief cal
       }
     }
 
-
     // After another week, every reminder has fallen due.
     wait(24h * 7 + 1m)
     for _ in 0..7 { model.pass_day() }
