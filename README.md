@@ -9,6 +9,8 @@ That serves it at http://127.0.0.1:8081 with you as the host, and prints any mai
 NOTES.md has the rules. In the code, start at src/state.stet, whose parts hold those rules, who may see what, and the matching. The page starts in site/src/app.stet.
 
 ## What's proved
+These rules go by account, so someone who is given a new one counts as a new person. A *card* is a profile as others see it, a *board* is the cards that a matchmaker browses for a friend, and a single is *looking* unless they're on a break or removed.
+
 `stet prove` shows that no mutation can break these, and the server checks them again at every save:
 - A couple is only introduced when two different members, one chosen by each single, have both suggested them, and neither single has ruled out either of those two. The saved reasons are theirs.
 - Nobody is introduced while either of the two has ruled out the other, or doesn't fit the other's firm wishes at that moment.
@@ -16,37 +18,40 @@ NOTES.md has the rules. In the code, start at src/state.stet, whose parts hold t
 - Nobody has a matchmaker whom they've ruled out, or an introduction to such a person that hasn't ended. A new release also checks this of the rows that it starts on.
 - A new suggestion only counts for a single who had chosen its author when it was made, and rewording doesn't change that.
 - A couple is introduced at most once. Only a single gives their own answer, and it never changes, so a no is for good.
-- An introduction is only marked as ended by one of the two, or after one of them has been removed, and the mark never comes off.
-- A reminder is only marked as sent if the introduction is at least a week old and hasn't ended, that single hasn't answered it, and it isn't marked already.
+- An introduction is only recorded as ended by one of the two, or after one of them has been removed, and that record stays.
+- A reminder is only recorded as sent if the introduction is at least a week old and hasn't ended, that single hasn't answered it, and none is recorded already.
 - Only a matchmaker of one of the two suggests a couple, never with themselves in it, and nobody else changes that suggestion.
 - Only its owner changes a profile or chooses matchmakers, and the date of birth that they give makes them 18 or older.
 - Only a host lets someone in or removes them, and a host never becomes a member.
-- Every single and matchmaker was let in, and none is a host. Only a single has matchmakers, and a couple is only saved one way round. A new release also checks these of the rows that it starts on. That only hosts' accounts are given a host's powers is only tested.
+- Every single and matchmaker was let in, and none is a host. Only a single has matchmakers. A new release also checks these of the rows that it starts on. That only hosts' accounts are given a host's powers is only tested.
 
 It shows that the app does its job. These aren't checked again at run time:
-- A couple is due when two matchmakers agree, both singles are looking, and no ruling out or firm wish is in the way. Any change that brings a couple due introduces them. A birthday isn't a change, so a daily search follows those, and it leaves nobody who is due waiting. When that search runs is only tested.
+- A couple is due when two matchmakers agree, both singles are looking, and no ruling out or firm wish is in the way. Whatever anyone does that makes a couple due introduces them at once. A birthday can make them due too, so a daily search introduces everyone who is. When that search runs is only tested.
 - Neither that search nor editing a profile changes an introduction that's been made.
-- A choice of matchmaker, a suggestion, an answer, an ending, a ruling out or a lifting is accepted just when the rules allow it, and is saved as it was given. This stops at the functions in src/changes.stet, to which those exports pass their arguments.
-- I'm sent all of my introductions, each once, and nobody else's. Each has the two reasons the right way round and its true stage, and has the other's contact details just when we've both said yes and are both still taking part. That its card has the words of the right profile is only tested.
+- A choice of matchmaker, a suggestion, an answer, an ending, a ruling out or a lifting is accepted just when the rules allow it, and is saved as it was given. That's proved of src/changes.stet, and passing each request on to it is only tested.
+- I'm sent all of my introductions, each once, and nobody else's. Each has the two reasons the right way round, and says truly how things stand. It has the other's contact details just when we've both said yes and it hasn't ended.
 - Once either of us has ended our introduction, deleted their profile or been removed, no change brings it back. It can't be answered, and gives no card, photo or contact details. A no that I knew of still shows. Nobody else can end it, except by removing one of us.
-- A reminder that meets those conditions is marked when its turn comes, and the relay is only given its last line once it's marked. The sender only takes the mark off if the relay didn't take the mail. That a turn comes, on time and to the right address, is only tested.
-- A reminder's subject and text are the one fixed sentence and the site's link, and its recipient has no name.
+- I'm reminded at most once, after a week, of an open introduction that I haven't answered. Only the record of that is proved: a reminder is recorded just when one is owed, and the sender only erases it if the mail relay didn't take the mail. It's only tested that the mail follows the record, that nothing else erases it, and that the mail goes on time and to the right address.
+- A reminder names nobody. It has one fixed sentence and the site's link.
 - I can browse for a friend just when they've chosen me and are looking. My friends and their boards show no card of anyone who is on a break, has been removed or has ruled me out.
 - If someone has ruled me out, my introductions have no card or contact details of theirs, and their photo is refused.
 - My list of suggestions has only my own, and my list of people ruled out has just those whom I've ruled out.
-- A photo goes to just its owner, a matchmaker who could browse their profile, and a single who has been introduced to them and doesn't know it to be over. This stops at the function that picks the route's file.
+- A photo goes to just its owner, a matchmaker who could browse their profile, and a single who has been introduced to them and doesn't know it to be over. That's proved of picking the file, and sending it is only tested.
 
-It shows that secrets are kept, by comparing one call's reply or refusal in any two circles that differ only in them (src/secrets.stet and src/host_secrets.stet):
-- No query of a member's, and no request for a photo, depends on anyone else's suggestions, introductions or date of birth, or on whom else a single has chosen. Nor does it depend on who gave the reasons for my introductions, on the other's answer until I've said yes, or on their contact details until we both have. It does depend on people's ages.
-- Nor does one depend on anyone else's list of people ruled out, except that someone who has ruled me out can't be told from someone who is on a break.
-- The same goes for the replies to suggesting, rewording, withdrawing, choosing, editing a profile, ruling out, lifting and answering. None but the last makes a secret show in my browsing or my list of suggestions, and saying no never shows me the other's answer.
+All the rules above go by what's saved. **It's only tested that these get saved:** a profile as it was written, with its firm wishes; a break; deleting a profile; removing a member; dismissing a matchmaker; stepping down; and withdrawing a suggestion. It's also only tested that a card has the words of the right profile.
+
+It shows that secrets are kept: a call gets the same reply or refusal in any two circles that differ only in a secret (src/secrets.stet and src/host_secrets.stet):
+- Nothing that I can look up, including photos, depends on anyone else's suggestions or introductions, on whom else a single has chosen, or on a date of birth beyond the age that it gives.
+- Nor does it depend on who gave the reasons for my introductions, on the other's answer until I've said yes, or on their contact details until we both have.
+- Nor does it depend on anyone else's list of people ruled out, except that someone who has ruled me out looks as if they were on a break.
+- The same goes for the replies to suggesting, rewording, withdrawing, choosing, editing a profile, ruling out, lifting and answering. Apart from answering, none of those makes a secret show later in my browsing or my list of suggestions. Saying no never shows me the other's answer.
 - Whether a reminder of mine may go doesn't depend on the other's answer. So I'm reminded even if they've said no. That it's queued and sent alike is only tested.
-- Ending an introduction shows neither of the two an answer that they didn't know. It changes nothing that any other member's queries depend on, nor the host's list or count.
-- Ruling someone out leaves their queries just as a dismissal, an ending and a break would. It changes nothing that any other member's queries depend on, nor the host's list or count. Lifting shows those others nothing but any introductions that it makes.
-- The host's count is the number of introductions. Their list of people doesn't depend on any profile, choice, ruling out, suggestion or introduction, and nor does the result of inviting, letting in or removing. This stops at the four functions by which src/people.stet's exports reach the tables.
-- A host, or someone who is waiting or removed, is refused every member's query but their own account, every photo, and every member's write that names another person. The refusal says nothing of the circle.
+- Ending an introduction shows neither of the two an answer that they didn't know. It changes nothing that any other member or the host can look up.
+- Someone whom I rule out sees just what they would if I'd dismissed them, ended our introduction and taken a break. Other members and the host see no change. Lifting it shows those others nothing but any introductions that it makes.
+- The host's count is the number of introductions. Their list of people doesn't depend on any profile, choice, ruling out, suggestion or introduction, and nor does the result of inviting, letting in or removing. That's proved of the four functions by which src/people.stet reaches the tables, and the rest of that file is only tested.
+- A host, or someone who is waiting or removed, can look up nothing of a member's but their own account, gets no photo, and is refused any action of a member's that names another person. The refusal says nothing of the circle.
 
-Those proofs list today's calls by hand, so a new call isn't covered until it's added. They take the cards to be the same in both circles, so it's only tested that a member's other queries don't show who is single. They say nothing of timing or of any other mail, or of a write that would copy its own caller's secret to where others may read it. NOTES.md has what can be guessed from what people are meant to see.
+Those proofs list their calls by hand, so a new call isn't covered until it's added. They leave out the replies to creating or deleting a profile, changing a photo or a name, taking or ending a break, dismissing and stepping down. It's only tested that a member who isn't a matchmaker can't tell who is single. They say nothing of timing, of any mail but reminders, or of an action that would copy its own caller's secret to where others may read it. NOTES.md has what can be guessed from what people are meant to see.
 
 All the proofs take Stet's store, accounts and mail library on trust, and say nothing of a call that panics.
 
