@@ -31,3 +31,30 @@ I saw each of these. They follow from NOTES.md or README.md, but could hurt some
 6. **A relay that's down for four days loses the reminders that fell due on the first,** and so does a single 550. Only the log says so.
 7. **Declining and ending don't hide a profile.** After Ann had done both, Bo still saw her card as Cy's matchmaker. Only ruling him out or a break stops that.
 8. **A host who invites two addresses of their own can browse every profile,** though the profile screen tells singles that "The host can't".
+
+## 2027-01-08, a second look, at 7a6da86
+One small bug. I found no leak, wrong introduction or loss of saved data. The code is as it was for the review above, and I didn't retry its findings.
+
+### What I tried
+- **A release build, on stores that 12d828b and e63ccaf saved,** with answers, removals, deleted profiles, a photo and an open invitation. All came through. A tab left open over the upgrade couldn't overwrite firm wishes, and going back to the old build was refused. So were a store cut short and a second server on the same folder.
+- **Accounts:** joining or inviting with an address that's taken, invited, removed or oddly spelled, and an ADMIN_EMAIL that's a member's.
+- **The page, in Chromium:** picking people with odd names, Back after signing out, a session that ends under a dialog, a new introduction that arrives while another is being answered, markup in a profile, and a zoomed crop of a tall photo. A board of 599 cards and a list of 2,380 suggestions each loaded within 3 seconds.
+- **Photos after a ruling out or a deletion:** the browser's cache, an ETag and a range request give nothing, and a deleted profile's file leaves the disk.
+- **Timing:** a suggestion that makes an introduction took 3.75 ms and one that doesn't 3.66 ms (medians of 100), which is well inside the noise.
+- **Jobs:** one address that's put off, refused or stalls doesn't hold up others' mail. Reminders and birthdays survive a full disk, and birthdays a restart at noon.
+- **Not tried:** a backup and its restore, since this copy of Stet can't write out/backup.
+
+### Bug
+1. **Typing a member's name as it's shown can answer "Nobody by that name".**
+   - Input, in Chromium: Bo saves his name as "Bo", two spaces, "Li". The page shows it as "Bo Li". Ann types `Bo Li` under Ruled out, or under My matchmakers.
+   - Right answer: he's offered. Any member can be ruled out by name, and NOTES.md treats names that differ only in spacing as the same.
+   - What it did: it said "Nobody by that name", so Ann could think that he isn't in the circle, and not rule him out. She does find him by one word, or by scrolling the whole list.
+   - He can also hide on purpose. "𝐁𝐨 𝐋𝐢", in mathematical bold, is accepted as a name, and under Ruled out `Bo Li`, `Bo`, `Li` and `b` all fail to find it.
+
+### For the owner to decide
+I saw each of these, and none breaks a rule in NOTES.md.
+1. **A single can still fish for an introduction, by choosing first.** Ann chooses Fay and Gus, and Cy chooses Gus, who isn't asked. Fay and Gus each suggest Ann and Cy, for Ann. They're introduced, and Cy reads Gus's reason as from "a friend of yours". Nothing stops Cy choosing every member, and then any two of Ann's matchmakers are enough. Should a matchmaker have to accept?
+2. **A tap outside the dialog throws away a half-written reason,** when suggesting or rewording. Nothing asks first, and the dialog reopens without it. Should it be kept, as a profile's draft is?
+3. **Someone who never accepted their invitation can be chosen.** Rex's link had expired when Ann chose him. She was told "You have 1 matchmaker" and to leave it to her friends, though he can't sign in. Should invitees be marked, or left out until they accept?
+4. **A member can keep a removed one out by taking their name.** While Fay is removed, Gus renames himself "Fay", and the host can't let her back in. She can't sign in to change her name, and the host can't change either, short of removing Gus. Should a removed member's name be held?
+5. **Suggestions outlast a deleted profile.** Fay suggests Ann and Bo. Ann deletes her profile, writes another and chooses Fay again. Once Gus suggests them, Bo is sent what Fay wrote about the old profile. Should deleting a profile drop them?
