@@ -1,13 +1,15 @@
 // An entry in a list of people ruled out follows the address of someone whose invitation is
 // withdrawn.
-import server/scenarios { TestClient, anonymous, checkpoint }
+import random
+import unicode
+import server/scenarios { TestClient, anonymous, checkpoint, kill, start, wait }
 import ./account { code_sent_to, signed_in }
 import ./browsing { names_on_board }
-import ./circle { Cast, Friend, cast, details_of }
+import ./circle { Cast, Friend, cast, details_of, member, single }
 import ./introductions { number_made }
 import ./main { play }
 import ./my_profile
-import ./people
+import ./people { invited, remove_and_let_in }
 import ./photos { add_photo }
 import ./reset
 import ./ruling_out
@@ -53,5 +55,119 @@ test "someone who is uninvited and invited again is still ruled out" with scenar
 
     ann.lift(rex)
     expect ann.offers().map(it => it.other.name) == ["Rex Hall"]
+  })
+}
+
+// Returns the id of someone who then waits to be let in.
+fn ask_to_join(host: TestClient, name: Str, address: Str) -> Text {
+  since = checkpoint()
+  anonymous().send(Server.account.join(name, address, "a-password", true, none))
+  code = code_sent_to(unicode.lower(address), since)
+  anonymous().send(Server.account.join(name, address, "a-password", true, code))
+  id_named(host, name)
+}
+
+// ## Whatever happens at an address
+
+type Move =
+  | invite
+  | invite_as_host
+  | uninvite
+  | remove_sender
+  | join
+  | let_in
+  | remove
+  | rule_out
+  | lift
+  | restart
+
+table odds(move: Move) -> Int {
+  :invite or :rule_out                         => 6
+  :uninvite or :let_in                         => 4
+  :invite_as_host or :remove_sender or :remove => 2
+  else                                         => 1
+}
+
+const moves: List<Move> = Move.all.flat_map(move => List.filled(odds(move), move))
+
+data Account { id: Text, name: Text, is_invited: Bool, is_host: Bool = false, is_in: Bool = true }
+
+// This model knows people only by their address. The owners of lists are numbered.
+data Address {
+  account: Account? = none,
+  last_member: Account? = none,
+  ruled_out_by: Set<Int> = Set(),
+}
+
+fn Address.has_member(self) -> Bool { @account is some(it) and it.is_in and not it.is_host }
+
+fn Address.entry_for(self, owner: Int) -> (Text, Bool)? {
+  last = try @last_member
+  if @ruled_out_by.has(owner) { (last.name, @has_member()) } else { none }
+}
+
+test "a list has one entry for each address that its owner has ruled out and not lifted"
+    with scenarios {
+  set_time_limit(3m)
+  seed = each(0..6)
+  play(() => {
+    (owners, host) = ([single("Ann"), member("Di")], signed_in("host"))
+    hal_id = invited("Hal", :host).1
+    var rng = random.new(u64(seed)), addresses: List<Address> = [Address {}]
+    for step in 0..300 {
+      // Someone who joins keeps their address for good, so only the newest two are in play.
+      if step % 75 == 0 { addresses.push(Address {}) }
+      (move, who) = (moves[rng.below(moves.size)], rng.below(owners.size))
+      at = addresses.size - 1 - rng.below(2)
+      name: Text = "Guest {step.zero_pad(3)}"
+      email: Text = "{["rex", "REX", "Rex"][rng.below(3)]}{at}@example.com"
+      match (move, copy addresses[at].account) {
+        (:invite | :invite_as_host, none) => {
+          is_host = move is :invite_as_host
+          inviting = Server.people.invite(name, email, if is_host { :host } else { :member })
+          signed_in("Hal").send(inviting)
+          id = id_named(host, name)
+          addresses[at].account = Account { id, name, is_invited: true, is_host }
+        }
+        (:uninvite, some(it)) if it.is_invited => {
+          host.send(Server.people.withdraw(it.id))
+          addresses[at].account = none
+        }
+        (:remove_sender, some(it)) if it.is_invited => {
+          remove_and_let_in(host, hal_id)
+          for edit address in addresses {
+            if address.account?.is_invited == true { address.account = none }
+          }
+        }
+        (:join, none) => {
+          id = ask_to_join(host, name, email)
+          addresses[at].account = Account { id, name, is_invited: false, is_in: false }
+        }
+        (:let_in | :remove, some(it)) => {
+          is_in = move is :let_in
+          host.send(if is_in { Server.people.let_in(it.id) } else { Server.people.remove(it.id) })
+          addresses[at].account = Account { ..it, is_in }
+        }
+        (:rule_out, some(it)) if addresses[at].has_member() => {
+          owners[who].client.send(Server.ruling_out.add(it.id))
+          _ = addresses[at].ruled_out_by.add(who)
+        }
+        (:lift, _) if addresses[at].last_member is some(it) => {
+          owners[who].client.send(Server.ruling_out.lift(it.id))
+          _ = addresses[at].ruled_out_by.swap_remove(who)
+        }
+        (:restart, _) => {
+          kill()
+          start([])
+        }
+        else => continue
+      }
+
+      if addresses[at].has_member() { addresses[at].last_member = addresses[at].account }
+      wait(1m)
+      for number, owner in owners {
+        expect list_of(owner) == addresses.filter_map(it => it.entry_for(number)).sorted()
+      }
+    }
   })
 }
