@@ -32,11 +32,12 @@
 11. I'm never introduced to someone while either of us has ruled out the other, or doesn't fit the other's firm wishes.
 12. Someone whom I've ruled out is sent no card, photo or contact details of mine.
 13. Only I can see or change my list. Someone on it sees only what a break, an ending and a dismissal would show them. Anyone else, including the host, sees only that an introduction is made or isn't.
+14. Withdrawing an invitation never undoes my ruling out of the person at that address.
 
 ### Reminders
-14. I'm reminded of an introduction at most once, and not in its first week.
-15. I'm never reminded of an introduction that I've answered, or that has ended.
-16. A reminder names nobody.
+15. I'm reminded of an introduction at most once, and not in its first week.
+16. I'm never reminded of an introduction that I've answered, or that has ended.
+17. A reminder names nobody.
 
 ## Other rules that a user would notice
 - The host sees each account's name and email address, and not who is single.
@@ -56,6 +57,7 @@
 - A change of wishes or age never ends an introduction.
 - Any member can rule out another, by name and after confirming, but not themselves, a host or anyone outside the circle. They can lift any entry, also after confirming. The list is in the account menu, and My profile links to it. Repeating either changes nothing, and nobody is mailed about either.
 - The list outlasts a break, a deleted profile and either person's removal. It marks anyone who is no longer in the circle.
+- If an invitation is withdrawn, by uninviting or by removing its sender, the next member at that address takes the invitee's place on every list, whatever their name or the address's capitals. Until they're invited or let in, the entry keeps the old name and is marked. It can be lifted at any time, and neither they nor the host learns of it.
 - Ruling someone out ends any introduction to them for good, and dismisses them as a matchmaker. They aren't offered as one, and can't be chosen, until it's lifted. Lifting doesn't choose them again.
 - To someone whom I've ruled out I look as if I were on a break, and their suggestions of me are on hold and count for neither side. I can still browse their profile and be their matchmaker, and other matchmakers can still suggest us.
 - Suggestions are kept while something is in the way. If lifting an entry or editing a profile clears it, the couple are introduced at once.
@@ -80,6 +82,7 @@
 - Ending an introduction doesn't block anyone. If the other single is also a matchmaker, they can still browse the profile, unless they're ruled out or its owner is on a break.
 - Someone who is ruled out can guess it by comparing boards with a friend.
 - An introduction that follows a lifting hints at who had a part in it.
-- It's an account that's ruled out. Someone who is let in under a new one has to be ruled out again.
+- Another address is another person, who has to be ruled out again. So is the next member at an address whose invitation was withdrawn before entries followed addresses.
+- Whoever has ruled out an invitee can tell that a later member has the same address.
 - Restoring a backup forgets the reminders that were sent since, so those can go again.
 - An invitation whose sender wasn't saved works until a host is next removed, even if its sender is removed already. It can be uninvited under People.

@@ -1,6 +1,6 @@
 import calls { Edit, Seen }
 import server/access_test { Customer }
-import server/scenarios { TestClient, anonymous }
+import server/scenarios { TestClient, anonymous, wait }
 import server/two_worlds
 import ./account { joined, signed_in }
 import ./browsing
@@ -8,7 +8,7 @@ import ./circle {
   Cast, Friend, Neighbors, cast, date, details_of, introduced_cast, member, neighbors, single,
 }
 import ./main { play }
-import ./people { invited }
+import ./people { id_of, invited }
 import ./photos { add_photo, upload_of }
 import ./profile { Details }
 import ./introductions
@@ -260,6 +260,26 @@ test "matchmakers can't tell that a ruling out stopped their introduction" with 
     fay.suggest(ann, bo)
     gus.suggest(bo, ann)
     try_photo_and_answer([fay.client, gus.client], ann)
+  })
+}
+
+test "neither the host nor someone who is invited again can tell that an entry followed them"
+    with scenarios {
+  set_time_limit(5m)
+  two_worlds.run(play, worlds => {
+    (ann, host) = (single("Ann"), signed_in("host"))
+    host.send(Server.people.invite("Rex", "rex@example.com", :member))
+    first_id = id_of(host, "Rex")
+    _ = worlds.secretly(
+      owner: ann.client,
+      outsiders: [copy host],
+      () => ann.client.post_call(Server.ruling_out.add(first_id)),
+    )
+    host.send(Server.people.withdraw(first_id))
+    wait(1m)
+    rex = single("Rex")
+    rex.choose(ann)
+    try_photo_and_answer([rex.client, host], ann)
   })
 }
 

@@ -6,7 +6,9 @@ part of state
 
 pub fn State.add_person(edit self, id: Str, take person: Person) { @people.insert(id, person) }
 
-pub fn State.add_invitee(edit self, host: Staff, id: Str, name: Name, role: Role) {
+pub fn State.add_invitee(edit self, host: Staff, id: Str, email: Str, name: Name, role: Role) {
+  claim if succeeds and role is :member { @has_entries_from(old self, email, id) }
+
   if @people.has(id) {
     fail calls.invalid("They're already invited. To start again, uninvite them.", field: "email")
   }
@@ -14,6 +16,17 @@ pub fn State.add_invitee(edit self, host: Staff, id: Str, name: Name, role: Role
   check_new_name(name)
   standing: Standing = if role is :host { :host } else { :member }
   @put_person(id, Person { name, standing, invited_by: host.id })
+  @take_over_entries(id, email)
+}
+
+pub fn State.uninvite(edit self, host: Staff, id: Str, email: Str) {
+  claim if succeeds { @listed_as.has(address_key(email)) }
+
+  @set_removed(host, id)
+
+  // If it's there already, they're the one that it's listed as, or they were invited as a host.
+  address = address_key(email)
+  if not @listed_as.has(address) { @listed_as.insert(address, id) }
 }
 
 pub fn State.rename(edit self, tx: Tx, name: Name) {
@@ -22,10 +35,15 @@ pub fn State.rename(edit self, tx: Tx, name: Name) {
   @put_person(tx.user_id, Person { ..person, name })
 }
 
-pub fn State.let_in(edit self, _host: Staff, edit tx: Tx, id: Str) {
+pub fn State.let_in(edit self, _host: Staff, edit tx: Tx, id: Str, email: Str) {
+  claim if succeeds and (old self).people.row(id)?.standing is some(:waiting | :removed) {
+    @has_entries_from(old self, email, id)
+  }
+
   person = @people.get(id) else fail calls.not_found("There's no such person.")
   if person.standing is :waiting | :removed {
     @put_person(id, Person { ..person, standing: :member })
+    @take_over_entries(id, email)
     @tell_once_a_day(edit tx, id, :let_in)
   }
 
@@ -149,13 +167,18 @@ pub fn State.rule_out(edit self, tx: Tx, other_id: Str) {
 
 pub fn State.lift(edit self, edit tx: Tx, other_id: Str) {
   spec me = old tx.user_id
+  spec entry = (old self).entry_for(me, other_id)
   claim succeeds == old @has_member(me)
-  claim if succeeds { not @is_on_list_of(me, other_id) }
-  claim @exclusions.differs_only_at(old @exclusions, (me, other_id))
+  claim if succeeds {
+    not @is_on_list_of(me, other_id) and not @exclusions.has(entry)
+  }
+
+  claim @exclusions.differs_only_at(old @exclusions, entry)
 
   @check_member(tx.user_id)
-  if not @exclusions.has((tx.user_id, other_id)) { return }
-  @exclusions.remove((tx.user_id, other_id))
+  key = @entry_for(tx.user_id, other_id)
+  if not @exclusions.has(key) { return }
+  @exclusions.remove(key)
   @introduce_around(edit tx, tx.user_id)
 }
 

@@ -3,7 +3,9 @@
 part of state
 
 // Every profile, choice, list, suggestion and introduction may differ.
-spec fn are_alike_to_host(one: State, other: State) -> Bool { identical(one.people, other.people) }
+spec fn are_alike_to_host(one: State, other: State) -> Bool {
+  identical(one.people, other.people) and identical(one.listed_as, other.listed_as)
+}
 
 pub fn host_sees_only_the_count(
   one: State,
@@ -30,28 +32,44 @@ pub fn letting_in_hides_secrets(
   edit other_tx: Tx,
   host: Staff,
   id: Text,
+  email: Text,
 ) -> ProofOnly<Bool> fails nothing {
   proved require identical(one_tx, other_tx) and are_alike_to_host(one, other)
   claim result
 
-  first = outcome(() => one.let_in(host, edit one_tx, id))
-  second = outcome(() => other.let_in(host, edit other_tx, id))
+  first = outcome(() => one.let_in(host, edit one_tx, id, email))
+  second = outcome(() => other.let_in(host, edit other_tx, id, email))
+  prove identical(first, second)
+  prove identical(one.listed_as, other.listed_as)
+  prove identical(one.people, other.people)
   proof_only(identical(first, second) and are_alike_to_host(one, other))
 }
 
-// `people.remove` and `people.withdraw` reach the tables by these two calls alone.
+// `people.remove` and `people.withdraw` reach the tables by these three calls alone.
 pub fn removing_hides_secrets(
   edit one: State,
   edit other: State,
   host: Staff,
   id: Text,
+  email: Text,
+  is_invited: Bool,
 ) -> ProofOnly<Bool> fails nothing {
   proved require are_alike_to_host(one, other)
   claim result
 
   are_read_alike = one.person_for_host(host, id) == other.person_for_host(host, id)
-  first = outcome(() => one.set_removed(host, id))
-  second = outcome(() => other.set_removed(host, id))
+  first = outcome(() => if is_invited {
+    one.uninvite(host, id, email)
+  } else {
+    one.set_removed(host, id)
+  })
+
+  second = outcome(() => if is_invited {
+    other.uninvite(host, id, email)
+  } else {
+    other.set_removed(host, id)
+  })
+
   proof_only(are_read_alike and identical(first, second) and are_alike_to_host(one, other))
 }
 
@@ -60,14 +78,18 @@ pub fn inviting_hides_secrets(
   edit other: State,
   host: Staff,
   id: Text,
+  email: Text,
   name: Name,
   role: Role,
 ) -> ProofOnly<Bool> fails nothing {
   proved require are_alike_to_host(one, other)
   claim result
 
-  first = outcome(() => one.add_invitee(host, id, name, role))
-  second = outcome(() => other.add_invitee(host, id, name, role))
+  first = outcome(() => one.add_invitee(host, id, email, name, role))
+  second = outcome(() => other.add_invitee(host, id, email, name, role))
+  prove identical(first, second)
+  prove identical(one.listed_as, other.listed_as)
+  prove identical(one.people, other.people)
   proof_only(identical(first, second) and are_alike_to_host(one, other))
 }
 

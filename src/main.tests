@@ -1,7 +1,7 @@
 // Scenes run the real main on a simulated network, disk and clock.
 import calls { Edit }
 import test_tabs { css }
-import server/scenarios { anonymous }
+import server/scenarios { anonymous, wait }
 import ./account { joined, signed_in }
 import ./circle { Cast, Friend, cast, details_of, member, single }
 import ./my_profile
@@ -20,6 +20,19 @@ pub fn play_with_files(files: [(Str, [u8])], scene: fn()) {
   ]
 
   scenarios.run(main, settings: settings, files: files, scene)
+}
+
+// The last build whose entries didn't follow addresses saved this store. In it, Ann is single, and
+// has ruled out Rex, who hasn't accepted. Cy's name is "Cy", a line break and "Ng".
+const old_snapshot: [u8] = embed "fixtures/before_addresses/state.0"
+const old_log: [u8] = embed "fixtures/before_addresses/state.1"
+
+pub fn play_before_addresses(scene: fn()) {
+  play_with_files([("data/state.0", old_snapshot), ("data/state.1", old_log)], () => {
+    // Every scene's calls have the same idempotency keys, so those in the store have to expire.
+    wait(48h)
+    scene()
+  })
 }
 
 test "the server starts with no settings and no data" with scenarios {

@@ -3,6 +3,7 @@
 //
 // Nothing here sets a password or an address, since whoever can do that can sign in as anyone, and
 // read what's private to them. People choose their own passwords, by a link that's mailed to them.
+import error
 import fields
 import server/backend { After, Staff, Tx }
 import server/members
@@ -67,7 +68,7 @@ data Invitation { name: Name, email: Text, role: Role }
 Invitation is backend.Change {
   fn save(self, host: Staff, edit db: State, edit tx: Tx) {
     account = password_reset.invite(edit tx, @email, members.as_staff(host), database)
-    db.add_invitee(host, account.id, @name, @role)
+    db.add_invitee(host, account.id, account.name, @name, @role)
     members.set_role(edit tx, account.id, @role.rank(), members.as_staff(host), database)
   }
 }
@@ -78,14 +79,15 @@ export mutation withdraw(host: Staff, edit db: State, edit tx: Tx, id: Text) {
 }
 
 fn uninvite(host: Staff, edit db: State, edit tx: Tx, id: Str) {
+  account = tx.members.get(id)  // Withdrawing deletes this.
   members.withdraw_invitation(edit tx, id, members.as_staff(host), database)
-  db.set_removed(host, id)
+  db.uninvite(host, id, error.found(account).name)
 }
 
 // For someone who is waiting, or who was removed.
 export mutation let_in(host: Staff, edit db: State, edit tx: Tx, id: Text) {
   members.enable(edit tx, id, members.as_staff(host), database)
-  db.let_in(host, edit tx, id)
+  db.let_in(host, edit tx, id, error.found(tx.members.get(id)).name)
 }
 
 // They're signed out and can't sign in, and their introductions end for good. Their other rows

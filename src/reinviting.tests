@@ -1,18 +1,21 @@
 // An entry in a list of people ruled out follows the address of someone whose invitation is
 // withdrawn.
 import random
+import tasks
+import test_tabs
 import unicode
 import server/scenarios { TestClient, anonymous, checkpoint, kill, start, wait }
 import ./account { code_sent_to, signed_in }
 import ./browsing { names_on_board }
 import ./circle { Cast, Friend, cast, details_of, member, single }
 import ./introductions { number_made }
-import ./main { play }
+import ./main { play, play_before_addresses }
 import ./my_profile
 import ./people { invited, remove_and_let_in }
 import ./photos { add_photo }
 import ./reset
 import ./ruling_out
+import ./matchmakers
 
 // Each name on their list, and whether that person is in the circle.
 fn list_of(owner: Friend) -> List<(Text, Bool)> {
@@ -65,6 +68,105 @@ fn ask_to_join(host: TestClient, name: Str, address: Str) -> Text {
   code = code_sent_to(unicode.lower(address), since)
   anonymous().send(Server.account.join(name, address, "a-password", true, code))
   id_named(host, name)
+}
+
+test "an entry waits for someone who asks to join, unless it's lifted or their address is another"
+    with scenarios {
+  (is_lifted, email) =
+    each((false, "rex@example.com"), (true, "rex@example.com"), (false, "hall@example.com"))
+  play(() => {
+    (ann, (hal, hal_id), host) = (single("Ann"), invited("Hal", :host), signed_in("host"))
+    first_id = invite_rex_to_be_ruled_out(hal, ann)
+    host.send(Server.people.remove(hal_id))
+    id = ask_to_join(host, "Rex Hall", email)
+    expect list_of(ann) == [("Rex", false)]
+    if is_lifted { ann.client.send(Server.ruling_out.lift(first_id)) }
+
+    host.send(Server.people.let_in(id))
+    choosing = Server.matchmakers.choose(id)
+    if is_lifted or email != "rex@example.com" {
+      expect list_of(ann) == if is_lifted { [] } else { [("Rex", false)] }
+      ann.client.send(choosing)
+    } else {
+      expect list_of(ann) == [("Rex Hall", true)]
+      expect ann.client.send(choosing) fails e and e.message.contains("You've ruled them out.")
+    }
+  })
+}
+
+test "an entry can be lifted from a screen that was drawn before it passed on"
+    with scenarios, test_tabs {
+  play(() => {
+    (ann, host) = (single("Ann"), signed_in("host"))
+    var id = invite_rex_to_be_ruled_out(host, ann)
+    tab = ann.client.open_tab("/ruled-out")
+    tab.click("Lift Rex")
+    for name in ["Rex Hall", "R. Hall"] {
+      host.send(Server.people.withdraw(id))
+      host.send(Server.people.invite(name, "rex@example.com", :member))
+      id = id_named(host, name)
+    }
+
+    tab.click("Lift it")
+    expect list_of(ann).is_empty() and tab.is_visible("You haven't ruled anyone out.")
+  })
+}
+
+test "a lifting isn't lost if the host invites them again just then" with scenarios {
+  set_time_limit(2m)
+  play(() => {
+    (ann, host) = (single("Ann"), signed_in("host"))
+    first_id = invite_rex_to_be_ruled_out(host, ann)
+    host.send(Server.people.withdraw(first_id))
+    simulate(only: [], () => {
+      _ = tasks.map_index(2, i => if i == 0 {
+        ann.client.send(Server.ruling_out.lift(first_id))
+      } else {
+        host.send(Server.people.invite("Rex Hall", "rex@example.com", :member))
+      })
+    })
+
+    expect list_of(ann).is_empty()
+  })
+}
+
+test "an entry passes on even while its owner is removed" with scenarios {
+  play(() => {
+    (ann, host) = (single("Ann"), signed_in("host"))
+    host.send(Server.people.withdraw(invite_rex_to_be_ruled_out(host, ann)))
+    host.send(Server.people.remove(ann.id))
+    host.send(Server.people.invite("Rex Hall", "rex@example.com", :member))
+    host.send(Server.people.let_in(ann.id))
+    expect list_of(Friend { ..ann, client: signed_in("Ann") }) == [("Rex Hall", true)]
+  })
+}
+
+test "an entry takes two addresses for the same one just when accounts do" with scenarios {
+  (one, other) =
+    each(("é", "É"), ("σ", "ς"), ("k", "\u{212a}"), ("s", "ſ"), ("ss", "ß"), ("i", "İ"), ("e", "é"))
+  play(() => {
+    (ann, host) = (single("Ann"), signed_in("host"))
+    host.send(Server.people.invite("Rex", "r{one}@example.com", :member))
+    ann.client.send(Server.ruling_out.add(id_named(host, "Rex")))
+    inviting = Server.people.invite("Rex Hall", "r{other}@example.com", :member)
+    is_same = host.send(inviting) fails _
+    if not is_same {
+      host.send(Server.people.withdraw(id_named(host, "Rex Hall")))
+    }
+
+    host.send(Server.people.withdraw(id_named(host, "Rex")))
+    host.send(inviting)
+    expect list_of(ann) == [if is_same { ("Rex Hall", true) } else { ("Rex", false) }]
+  })
+}
+
+test "an entry that was saved before entries followed addresses does so too" with scenarios {
+  play_before_addresses(() => {
+    (ann, host) = (signed_in("Ann"), signed_in("host"))
+    host.send(Server.people.withdraw(id_named(host, "Rex")))
+    host.send(Server.people.invite("Rex Hall", "rex@example.com", :member))
+    expect ann.send(Server.ruling_out.list()).entries.map(it => it.name) == ["Rex Hall"]
+  })
 }
 
 // ## Whatever happens at an address

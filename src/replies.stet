@@ -20,6 +20,16 @@ spec fn State.may_rule_out(self, me: Str, them: Str) -> Bool {
 
 pub spec fn State.is_on_list_of(self, owner: Str, id: Str) -> Bool { @exclusions.has((owner, id)) }
 
+// Whether each list that had someone who was uninvited at this address now has `id` in their place.
+spec fn State.has_entries_from(self, before: State, email: Str, id: Str) -> Bool {
+  earlier = before.listed_as.row(address_key(email)) else return true
+  before.has_member(earlier) or every owner: Text {
+    if before.is_on_list_of(owner, earlier) {
+      @is_on_list_of(owner, id) and (earlier == id or not @is_on_list_of(owner, earlier))
+    }
+  }
+}
+
 // ## Browsing
 
 pub spec fn State.may_browse_for(self, me: Str, friend: Str) -> Bool {

@@ -53,10 +53,37 @@ fn only_singles_choose(before: State, after: State, tx: Tx) -> Bool {
 fn only_own_exclusions(before: State, after: State, tx: Tx) -> Bool {
   after.exclusions.all_changes(before.exclusions, (key, _, now) => {
     (owner, other) = key
-    tx.user_id == owner
+    is_owners_doing = tx.user_id == owner
       and after.is_member(owner)
       and (now is none or (other != owner and after.is_member(other)))
+    is_owners_doing or follows_its_address(before, after, key)
   })
+}
+
+// Whether this is either half of an entry's passing to the next member at the same address.
+fn follows_its_address(before: State, after: State, key: ExclusionKey) -> Bool {
+  (owner, other) = key
+  address = after.people.get(other)?.shared_address else return false
+  (some(earlier), some(later)) =
+    (before.listed_as.get(address), after.listed_as.get(address)) else return false
+  (other == earlier or other == later)
+    and not after.is_member(earlier)
+    and after.is_member(later)
+    and before.exclusions.has((owner, earlier))
+    and after.exclusions.has((owner, later))
+}
+
+// Otherwise an entry could stay with an account that's gone, and the next one would miss it.
+spec fn leaves_no_entry_behind(before: State, after: State) -> Bool {
+  every address: Text {
+    if before.listed_as.row(address) is some(earlier) {
+      after.listed_as.row(address) is some(later) and every owner: Text {
+        if later != earlier and before.is_on_list_of(owner, earlier) {
+          after.is_on_list_of(owner, later)
+        }
+      }
+    }
+  }
 }
 
 // ## Suggestions

@@ -36,6 +36,7 @@ spec fn are_alike_to_matchmaker(one: State, other: State, me: Str, now: Moment) 
   }
 
   identical(one.people, other.people)
+    and identical(one.listed_as, other.listed_as)
     and identical(one.profiles.row(me), other.profiles.row(me))
     and same_cards
     and same_absences
@@ -556,7 +557,9 @@ pub fn lifting_shows_others_only_introductions(
   other_id: Text,
   viewer: Text,
 ) -> ProofOnly<Bool> fails nothing {
-  proved require identical(db, before) and viewer != tx.user_id and viewer != other_id
+  proved require identical(db, before)
+    and viewer != tx.user_id
+    and viewer != db.entry_for(tx.user_id, other_id).1
   claim result
 
   _ = outcome(() => ruling_out.lift(edit db, edit tx, other_id))

@@ -2,6 +2,7 @@
 // are private, and only this module's parts can touch them.
 part access        // who may see what
 part changes       // how rows are changed
+part addresses     // how a ruling out passes to the next member at an address
 part matching      // when suggestions become an introduction
 part reminding     // who is reminded of an introduction, and when
 part rules         // what every change has to keep true
@@ -20,14 +21,16 @@ import ./account
 import ./age
 import ./browsing
 import ./choice { Choice, ChoiceIndexes, ChoiceKey }
-import ./exclusion { Exclusion, ExclusionKey }
+import ./exclusion { Exclusion, ExclusionKey, Exclusions }
 import ./introduction { Answer, Introduction, IntroductionIndexes, Offer, Side, stage_for }
 import ./introductions
 import ./matchmakers
 import ./my_profile
 import ./news
 import ./people
-import ./person { Name, Named, Person, PersonIndexes, Standing, check_new_name, likeness }
+import ./person {
+  Name, Named, Person, PersonIndexes, Standing, address_key, check_new_name, likeness,
+}
 import ./photos
 import ./profile { Card, Details, Photo, Profile }
 import ./reminders
@@ -46,7 +49,11 @@ pub type State {
 
   choices: store.Table<ChoiceKey, Choice, store.InMemory, ChoiceIndexes> = store.Table(),
 
-  exclusions: store.Table<ExclusionKey, Exclusion> = store.Table(),
+  exclusions: Exclusions = store.Table(),
+
+  // For each address that has had an invitation withdrawn, the account that lists know it by.
+  // That's the last member there, if there has been one. By `address_key`.
+  listed_as: store.Table<Text, Text> = store.Table(),
 
   suggestions: store.Table<SuggestionKey, Suggestion, store.InMemory, SuggestionIndexes> =
     store.Table(),
@@ -89,6 +96,7 @@ pub State is saved_state.Stored {
       profiles: _,
       choices: _,
       exclusions: _,
+      listed_as: _,
       suggestions: _,
       introductions: _,
       last_mailed: _,
@@ -176,6 +184,7 @@ pub State is saved_state.Stored {
 
     // These are only proved, since checking them would mean searching again at every save.
     if not tx.skips_proof {
+      proved require leaves_no_entry_behind(before, after)
       proved require nothing_reopens(before, after)
       proved require nobody_else_ends_one(before, after, tx.user_id)
       proved require if before.is_valid() { keeps_nobody_else_waiting(before, after, tx.now) }

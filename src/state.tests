@@ -114,6 +114,37 @@ test "only its owner changes a list of people ruled out, and only adds another m
   expect broken_by(each("bo", "hal"), before, db => db.exclusions.remove(("fay", "bo"))) == rule
 }
 
+// Fay's entry for Rex, who was uninvited, passes to Wes, who is let in at the same address.
+fn force_passing(edit db: State) {
+  db.people.put("rex", Person { name: "Rex", standing: :removed, shared_address: "r@x" })
+  db.people.put("wes", Person { name: "Wes", standing: :member, shared_address: "r@x" })
+  db.listed_as.put("r@x", "wes")
+  db.exclusions.remove(("fay", "rex"))
+  force_exclusion(edit db, "fay", "wes")
+}
+
+test "anyone else can only pass an entry to the next member at its address" {
+  rule = "only its owner changes a list of people ruled out, and only adds another member"
+  var before = sample()
+  force_person(edit before, "rex", :removed)
+  force_exclusion(edit before, "fay", "rex")
+  before.listed_as.put("r@x", "rex")
+  expect broken_by("hal", before, db => force_passing(edit db)) is none
+
+  slip = each(0..6)
+  expect broken_by("hal", before, db => {
+    force_passing(edit db)
+    match slip {
+      0 => db.exclusions.remove(("fay", "wes"))
+      1 => force_exclusion(edit db, "gus", "wes")
+      2 => force_exclusion(edit db, "fay", "bo")
+      3 => db.listed_as.put("r@x", "rex")
+      4 => _ = db.people.update("wes", it => { it.standing = :waiting })
+      else => _ = db.people.update("rex", it => { it.standing = :member })
+    }
+  }) == rule
+}
+
 fn force_suggestion(edit db: State, couple: Couple, matchmaker: Str) {
   saved = Suggestion {
     reason: "So says {matchmaker}.",
