@@ -87,6 +87,28 @@ test "choosing and dismissing a friend over and over mails them once" with scena
   })
 }
 
+test "someone whom I've ruled out can choose me, but can't have me mailed" with scenarios {
+  play(() => {
+    Cast { ann, bo, .. } = cast()
+    since = once_mail_has_gone()
+    ann.rule_out(bo)
+    for _ in 0..2 {
+      ann.client.send(Server.browsing.step_down(bo.id))
+      wait(48h)
+      bo.choose(ann)
+      expect bo.client.send(Server.matchmakers.list()).chosen.any(it => it.name == "Ann")
+      expect ann.client.send(Server.browsing.friends()).map(it => it.name) == ["Bo"]
+    }
+
+    ann.lift(bo)
+    ann.client.send(Server.browsing.step_down(bo.id))
+    wait(48h)
+    expect mail_to("Ann", since).is_empty()
+    bo.choose(ann)
+    expect mail_to("Ann", since) == ["A friend has chosen you as their matchmaker."]
+  })
+}
+
 // Each of these can be undone by another, and so done any number of times.
 type Toggle =
   | choose
