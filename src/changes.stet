@@ -125,6 +125,7 @@ pub fn State.add_choice(edit self, edit tx: Tx, friend_id: Str) {
   spec me = old tx.user_id
   claim succeeds == (old self).may_choose(me, friend_id)
   claim if succeeds { @choices.has((me, friend_id)) }
+  claim if (old self).is_on_list_of(friend_id, me) { news.tell(news: :chosen) never called }
 
   _ = @profile_to_change(tx)
   if friend_id == tx.user_id { fail calls.invalid("You can't be your own matchmaker.") }

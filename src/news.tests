@@ -7,6 +7,7 @@ import ./main { play }
 import ./matchmakers
 import ./my_profile
 import ./people { id_of }
+import ./ruling_out
 
 // The first line of each mail that they've been sent.
 pub fn mail_to(name: Str, since: Checkpoint) -> List<Text> {
@@ -115,6 +116,8 @@ type Toggle =
   | dismiss
   | step_down
   | rule_out_and_lift
+  | be_ruled_out
+  | be_lifted
   | start_afresh
   | rest_and_resume
   | remove_and_let_in
@@ -129,6 +132,8 @@ fn toggle(step: Toggle, friend: Friend, fay: Friend) {
       friend.rule_out(fay)
       friend.lift(fay)
     }
+    :be_ruled_out => signed_in("Fay").send(Server.ruling_out.add(friend.id))
+    :be_lifted => signed_in("Fay").send(Server.ruling_out.lift(friend.id))
     :start_afresh => {
       friend.client.send(Server.my_profile.delete())
       friend.client.send(Server.my_profile.create(details_of("someone")))
@@ -148,22 +153,28 @@ fn toggle(step: Toggle, friend: Friend, fay: Friend) {
   }
 }
 
-test "a member is mailed once a day by each person who chooses them or lets them in"
+test "a member is mailed once a day by each who lets them in, or chooses them and isn't ruled out"
     with scenarios {
   set_time_limit(2m)
   seed = each(0..6)
   play(() => {
     (singles, fay) = ([single("Ann"), single("Bo")], member("Fay"))
-    var rng = random.new(u64(seed))
+    var rng = random.new(u64(seed)), ruled_out = Set<Text>()
     for _ in 0..2 {
       for it in singles { toggle(:dismiss, it, fay) }
       wait(24h)
       since = checkpoint()
       var senders = Set<Text>()
-      for _ in 0..25 {
+      for _ in 0..40 {
         (step, friend) = (Toggle.all[rng.below(Toggle.all.size)], singles[rng.below(2)])
+        is_new = friend.client.send(Server.matchmakers.list()).chosen.is_empty()
         toggle(step, friend, fay)
-        if step is :choose { _ = senders.add(friend.id) }
+        if step is :be_ruled_out { _ = ruled_out.add(friend.id) }
+        if step is :be_lifted { _ = ruled_out.swap_remove(friend.id) }
+        if step is :choose and is_new and not ruled_out.has(friend.id) {
+          _ = senders.add(friend.id)
+        }
+
         if step is :remove_and_let_in { _ = senders.add("the host") }
         expect mail_to("Fay", since).size == senders.size
       }
