@@ -33,11 +33,12 @@
 12. Someone whom I've ruled out is sent no card, photo or contact details of mine.
 13. Only I can see or change my list. Someone on it sees only what a break, an ending and a dismissal would show them. Anyone else, including the host, sees only that an introduction is made or isn't.
 14. Withdrawing an invitation never undoes my ruling out of the person at that address.
+15. Someone whom I've ruled out can't have me mailed by choosing me, and can't tell.
 
 ### Reminders
-15. I'm reminded of an introduction at most once, and not in its first week.
-16. I'm never reminded of an introduction that I've answered, or that has ended.
-17. A reminder names nobody.
+16. I'm reminded of an introduction at most once, and not in its first week.
+17. I'm never reminded of an introduction that I've answered, or that has ended.
+18. A reminder names nobody.
 
 ## Other rules that a user would notice
 - The host sees each account's name and email address, and not who is single.
@@ -60,6 +61,7 @@
 - If an invitation is withdrawn, by uninviting or by removing its sender, the next member at that address takes the invitee's place on every list, whatever their name or the address's capitals. Until they're invited or let in, the entry keeps the old name and is marked. It can be lifted at any time, and neither they nor the host learns of it.
 - Ruling someone out ends any introduction to them for good, and dismisses them as a matchmaker. They aren't offered as one, and can't be chosen, until it's lifted. Lifting doesn't choose them again.
 - To someone whom I've ruled out I look as if I were on a break, and their suggestions of me are on hold and count for neither side. I can still browse their profile and be their matchmaker, and other matchmakers can still suggest us.
+- If someone chooses me as their matchmaker while I've ruled them out, the choice stands and shows on my Matchmaking screen. I'm not mailed, then or when I lift it. Mail for a choice that they made before I ruled them out still goes.
 - Suggestions are kept while something is in the way. If lifting an entry or editing a profile clears it, the couple are introduced at once.
 - A break hides a profile from matchmakers and holds new introductions. Those already made can still be answered.
 - If one says no, the other's introduction stays open until they answer too, or it's ended.

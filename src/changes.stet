@@ -136,7 +136,9 @@ pub fn State.add_choice(edit self, edit tx: Tx, friend_id: Str) {
 
   if @choices.has((tx.user_id, friend_id)) { return }
   @choices.insert((tx.user_id, friend_id), Choice { made_at: tx.now })
-  @tell_once_a_day(edit tx, friend_id, :chosen)
+
+  // If they've ruled the single out, the choice still stands, since a refusal would tell.
+  if not @exclusions.has((friend_id, tx.user_id)) { @tell_once_a_day(edit tx, friend_id, :chosen) }
   @introduce_around(edit tx, friend_id)
 }
 
