@@ -7,7 +7,7 @@ import ./circle { Cast, Friend, cast, details_of, single, wait_until }
 import ./introduction { Answer }
 import ./main { play, play_with_files }
 import ./my_profile
-import ./news { mail_to, once_mail_has_gone }
+import ./news { mail_to, once_mail_has_gone, stop_and_start_before_the_relay }
 import ./people
 
 // Ann and Bo are introduced on March 1 at 10:00, and the checkpoint follows the mail about that.
@@ -199,6 +199,36 @@ test "a reminder waits for a relay that's down, even over a restart" with scenar
     set_peer("smtp", :ok)
     wait(1h)
     expect reminded(both, since) == [1, 1]
+  })
+}
+
+test "a reminder outlasts a long stop that has no relay on either side of it" with scenarios {
+  days = each(4, 40)
+  play(() => {
+    (_, since) = about_to_fall_due()
+    set_peer("smtp", :down)
+    wait(2s)
+    stop_and_start_before_the_relay(24h * days)
+    for time in [24h, 24h * 31] {
+      wait(time)
+      expect reminded(both, since) == [1, 1]
+    }
+  })
+}
+
+test "a reminder waits ten days for the relay, unless it's answered meanwhile" with scenarios {
+  ann_answers = each(false, true)
+  play(() => {
+    (Cast { ann, bo, .. }, since) = about_to_fall_due()
+    set_peer("smtp", :down)
+    wait(24h * 5)
+    if ann_answers { ann.answer(bo, :yes) }
+    wait(24h * 5)
+    set_peer("smtp", :ok)
+    for time in [24h, 24h * 31] {
+      wait(time)
+      expect reminded(both, since) == [if ann_answers { 0 } else { 1 }, 1]
+    }
   })
 }
 
