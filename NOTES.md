@@ -35,10 +35,11 @@
 14. Withdrawing an invitation never undoes my ruling out of the person at that address.
 15. Someone whom I've ruled out can't have me mailed by choosing me, and can't tell.
 
-### Reminders
+### Reminders and other mail
 16. I'm reminded of an introduction at most once, and not in its first week.
 17. I'm never reminded of an introduction that I've answered, or that has ended.
 18. A reminder names nobody.
+19. No outage loses mail that's still waiting for the relay, or has me reminded twice.
 
 ## Other rules that a user would notice
 - The host sees each account's name and email address, and not who is single.
@@ -72,7 +73,9 @@
 - A birthday counts from noon UTC, when it has begun everywhere. February 29 counts as March 1 in other years.
 - People are mailed when they're let in, chosen or introduced, and when their yes is returned. No mail names anyone, and none is sent for a no. Being let in or chosen again by the same person within a day sends no second mail.
 - A single who hasn't answered an introduction a week after it was made is mailed "An introduction is waiting for your answer", with the usual link. That's within a day, or within a day of the server's next start, however old the introduction is. Each introduction has its own reminder, and stays open after it. A break makes no difference, and nor does the other's answer.
-- A reminder that the mail relay can't take yet is tried again for three days, as other mail is, but is dropped if it's answered or ended meanwhile. One that may have gone, as when the server is killed while handing it over, isn't sent again, so it can be lost.
+- Reminders, and the mail for being let in, chosen, introduced or having a yes returned, wait for the relay however long that takes, and go within a day of it and the server both being up. Codes and password links don't wait like that.
+- A mail is dropped at once if the relay says that its address or the message is bad, as with 550. A refusal that may only mean a sending limit or a wrong setting, such as 554, drops it once it's three days old.
+- A reminder that's waiting for the relay is dropped if it's answered or ended meanwhile. One that may have gone, as when the server is killed while handing it over, isn't sent again, so it can be lost.
 - The page redraws a photo before sending it, which drops any record of where it was taken. One that's sent by another program is served as it came.
 - A profile that's half written stays on that device until it's saved, or its owner signs out.
 

@@ -37,15 +37,37 @@ pub fn tell(edit tx: Tx, person_id: Str, news: News) {
 pub fn send_all() {
   mailer = mail_settings.mailer() catch _ { return }
   site_url = mail_settings.site_url() catch _ { return }
-  Outbox {}.run_calls(database, :one_peer, job => send(mailer, site_url, job))
+  Outbox {}.run_calls(
+    database,
+    :one_peer,
+    job => send(mailer, site_url, job),
+    options: wait_for_relay,
+  )
 }
 
 // If this fails, it's called again later.
 fn send(mailer: Mailer, site_url: Href, job: jobs.Job<Letter>) {
   Letter { person_id, news } = job.value
   message = compose(mailer, site_url, person_id, headline(news)) else return
-  jobs.require_sent(mail.try_send_smtp(mailer.relay, job.idempotency_key, message))
+  require_sent(mail.try_send_smtp(mailer.relay, job.idempotency_key, message), job.added_at)
 }
+
+// By default a queue gives up three days after a first failure, even if the server was off since.
+pub const wait_for_relay = jobs.Options { give_up: :not_ever }
+
+// Such a queue would also go on trying a mail that's been refused, so this drops those.
+pub fn require_sent(verdict: error.Verdict<Text>, queued_at: Moment) {
+  match verdict {
+    :give_up(e, _) => fail jobs.give_up(e)
+
+    // A refusal such as 554 may only mean a sending limit or a wrong setting, so it gets some time.
+    :retry(e) if is_refusal(e) and Clock.now() >= queued_at + 72h => fail jobs.give_up(e)
+    else => jobs.require_sent(verdict)
+  }
+}
+
+// Only its words tell such a refusal from a mail that's been put off.
+fn is_refusal(e: error.Error) -> Bool { e.reason.text().starts_with("the mail was refused") }
 
 // Returns none if their account is gone or disabled.
 pub fn compose(mailer: Mailer, site_url: Href, person_id: Str, subject: Str) -> smtp.Mail? {

@@ -67,7 +67,9 @@ test "whatever outages there have been, each mail goes once, within a day of the
         0 => kill()
         1 => power_loss()
         2 => send_sigterm()
-        else => set_peer("smtp", outages[rng.below(outages.size)])
+
+        // A short one may fall between two tries.
+        else => set_peer("smtp", outages[rng.below(outages.size)], optional: true)
       }
 
       wait(lengths[rng.below(lengths.size)])

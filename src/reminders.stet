@@ -37,7 +37,12 @@ pub fn queue(edit tx: Tx, single_id: Str, other_id: Str) {
 pub fn send_all() {
   mailer = mail_settings.mailer() catch _ { return }
   site_url = mail_settings.site_url() catch _ { return }
-  Outbox {}.run_calls(database, :one_peer, job => send(mailer, site_url, job))
+  Outbox {}.run_calls(
+    database,
+    :one_peer,
+    job => send(mailer, site_url, job),
+    options: news.wait_for_relay,
+  )
 }
 
 // If this fails, it's called again later.
@@ -72,7 +77,7 @@ fn send(mailer: Mailer, site_url: Href, job: jobs.Job<Reminder>) {
   })
 
   if is_marked and verdict is :retry(_) | :busy(_) { unmark(single_id, other_id) }
-  jobs.require_sent(verdict)
+  news.require_sent(verdict, job.added_at)
 }
 
 fn mark(single_id: Str, other_id: Str) -> Bool {
