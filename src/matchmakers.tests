@@ -1,4 +1,5 @@
-import test_tabs { css }
+import calls { Edit }
+import test_tabs { BrowserTab, css }
 import server/scenarios
 import ./account { joined, signed_in }
 import ./circle { member, single }
@@ -46,5 +47,24 @@ test "a single chooses two matchmakers, and removes one" with scenarios, test_ta
     tab.click("Remove Fay")
     tab.click(css("dialog button", text: "Remove"))
     expect tab.texts(css(".list p")) == ["Mo"]
+  })
+}
+
+// ## Finding someone by name, here and under Ruled out
+
+const pickers: List<Text> = ["/matchmakers", "/ruled-out"]
+
+fn offered_for(tab: BrowserTab, typed: Str) -> Int {
+  tab.type(css("#friend"), typed)
+  tab.count(css("[role=option]"))
+}
+
+test "a member is found by their name as it's shown" with scenarios, test_tabs {
+  (name, path) = (each("Bo  Li", "BoLi", "𝐁𝐨 𝐋𝐢"), each(pickers))
+  play(() => {
+    _ = member("Bo").client.send(Server.account.rename(Edit.of("Bo", name)))
+    tab = single("Ann").client.open_tab(path)
+    for typed in ["Bo Li", "bo", "Li"] { expect offered_for(tab, typed) == 1 }
+    expect offered_for(tab, "Zed") == 0 and tab.is_visible("Nobody by that name")
   })
 }
