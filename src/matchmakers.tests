@@ -3,7 +3,7 @@ import test_tabs { BrowserTab, css }
 import server/scenarios
 import ./account { joined, signed_in }
 import ./circle { member, single }
-import ./main { play }
+import ./main { play, play_before_addresses }
 import ./my_profile
 import ./people { id_of }
 
@@ -66,5 +66,55 @@ test "a member is found by their name as it's shown" with scenarios, test_tabs {
     tab = single("Ann").client.open_tab(path)
     for typed in ["Bo Li", "bo", "Li"] { expect offered_for(tab, typed) == 1 }
     expect offered_for(tab, "Zed") == 0 and tab.is_visible("Nobody by that name")
+  })
+}
+
+// The server takes each of these for the same name.
+const spellings: List<Text> = [
+  "Fay Cole",
+  "FAYCOLE",
+  " f a y  cole ",
+  "Fay\u{a0}Cole",
+  "Fay\u{200a}Co\u{3000}le",
+  "Fay\u{feff}Cole",
+  "𝐅𝐚𝐲 𝘊𝘰𝘭𝘦",
+  "Ｆａｙ Ｃｏｌｅ",
+  "Ⓕⓐⓨ Cole",
+]
+
+test "any spelling of a name finds any other, and no other name" with scenarios, test_tabs {
+  set_time_limit(3m)
+  play(() => {
+    (fay, _, tab) = (member("Fay").client, member("Fay Coal"), single("Ann").client.open_tab("/"))
+
+    // An accent makes it another name, but a search ignores those too.
+    for at, name in spellings + ["𝐅𝐚𝐲  Côle"] {
+      _ = fay.send(Server.account.rename(Edit.of(fay.send(Server.account.me()).name, name)))
+      tab.visit(pickers[at % 2])
+      for typed in spellings + ["y col"] { expect offered_for(tab, typed) == 1 }
+    }
+  })
+}
+
+test "a search still finds a name by letters that its spacing keeps apart"
+    with scenarios, test_tabs {
+  // With no space between them, these two Hangul letters would join into one.
+  play(() => {
+    _ = member("Bo").client.send(Server.account.rename(Edit.of("Bo", "\u{3131} \u{314f}")))
+    expect offered_for(single("Ann").client.open_tab("/ruled-out"), "\u{314f}") == 1
+  })
+}
+
+test "a name that was saved with a line break stays, and can be found and picked"
+    with scenarios, test_tabs {
+  (path, button) = each(("/matchmakers", "Choose"), ("/ruled-out", "Rule out"))
+  play_before_addresses(() => {
+    tab = signed_in("Ann").open_tab(path)
+    expect offered_for(tab, "Cy Ng") == 1
+    tab.click(css("[role=option]"))
+    tab.click(button)
+    if path == "/ruled-out" { tab.click("Rule them out") }
+    expect tab.texts(css(".list p")).has("Cy Ng")
+    expect signed_in("Cy").send(Server.account.me()).name == "Cy\nNg"
   })
 }
