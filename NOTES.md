@@ -49,6 +49,7 @@
 - Removing a host withdraws each unaccepted invitation that they sent, of either role, and any whose sender wasn't saved. Letting them back in restores none.
 - No two members share a name, whatever its capitals or spacing, and a name with a hidden character is refused. The host can't let in a namesake until one of the two has changed theirs.
 - On joining, inviting and renaming, a name is refused if one word, between spaces, mixes Latin letters with Greek or Cyrillic ones. Saved names stay.
+- Under Ruled out and My matchmakers, a search for a name ignores capitals, accents, spacing and typeface.
 - A matchmaker isn't asked first, but can step down.
 - A suggestion only counts for a side while its author is that single's matchmaker, and is in the circle. It counts again if they come back.
 - Rewording a suggestion doesn't change whom it counts for. Someone who is chosen late is told, beside their suggestion, to withdraw it and suggest it again. One that was saved with no record of who had chosen its author counts for a late choice too.

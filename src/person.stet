@@ -3,6 +3,7 @@ import calls
 import unicode
 import server/account
 import server/store
+import ../share/names { likeness }
 
 // A form shows the message that follows each `where`.
 pub type Name = Text
@@ -31,17 +32,6 @@ fn mixes_alphabets(word: Str) -> Bool {
   var scripts = List<unicode.Script>()
   for letter in plain.chars { scripts.push(unicode.script(letter)) }
   scripts.has(:latin) and (scripts.has(:greek) or scripts.has(:cyrillic))
-}
-
-// Two names have the same likeness if they differ only in capitals, spacing, typeface or characters
-// that can't be seen.
-pub fn likeness(name: Str) -> Text {
-  unicode.name_key(unicode.split_where(unicode.nfkc(name), is_unseen).join(""))
-}
-
-fn is_unseen(c: Char) -> Bool {
-  blank_braille = '\u{2800}'
-  c == ' ' or c == blank_braille or not unicode.is_printable(c) or unicode.is_default_ignorable(c)
 }
 
 // Only a member takes part in the matchmaking.

@@ -2,12 +2,13 @@
 import calls
 import text_search
 import widgets/combobox { Option, SearchableSelect }
+import ../../share/names { likeness }
 import ../../src/person { Named }
 
 pub view MemberPicker(label: Str, button: Str, members: [Named], on.pick: Named) {
   var typed = ""
   live options = members
-    .filter(it => text_search.contains(it.name, @typed))
+    .filter(it => is_found_by(it.name, @typed))
     .map(it => Option { value: it.id, label: it.name })
 
   fn pick(member_id: Text) {
@@ -44,4 +45,9 @@ pub view MemberPicker(label: Str, button: Str, members: [Named], on.pick: Named)
       <button class="primary">{button}</button>
     </div>
   </form>
+}
+
+// The name is also searched as it's written, since its likeness can join two letters into one.
+fn is_found_by(name: Str, typed: Str) -> Bool {
+  text_search.contains(name, typed) or text_search.contains(likeness(name), likeness(typed))
 }
