@@ -156,6 +156,23 @@ test "a name that only differs by what can't be seen gets into the circle by no 
   })
 }
 
+fn expect_hidden_character(name: Str, gus: TestClient, host: TestClient) {
+  message = "That name has a hidden character. Try typing it afresh."
+  joining = Server.account.join(name, "new@example.com", "a-password", true, none)
+  expect anonymous().send(joining) fails e and e.message == message
+  inviting = Server.people.invite(name, "new@example.com", :member)
+  expect host.send(inviting) fails e and e.message == message
+  expect gus.send(Server.account.rename(Edit.of("Gus", name))) fails e and e.message == message
+}
+
+test "a new name can't have a line break or a tab in place of a space" with scenarios {
+  play(() => {
+    ((gus, _), host) = (invited("Gus"), signed_in("host"))
+    for name in ["Cy\nNg", "Cy\tNg", "Cy\u{2028}Ng"] { expect_hidden_character(name, gus, host) }
+    expect gus.send(Server.account.rename(Edit.of("Gus", "Cy Ng"))) == "Cy Ng"
+  })
+}
+
 test "names that can be told apart are all accepted, in any script" with scenarios {
   play(() => {
     (_, (bo, _)) = (invited("Fay Cole"), invited("Bo"))
