@@ -47,7 +47,7 @@
 - A matchmaker never learns what came of a suggestion. One of a couple who have already been introduced is taken like any other, and leads to nothing.
 - Whoever asks to join has to say that they're 18 or older. The host vouches for anyone whom they invite.
 - Removing a host withdraws each unaccepted invitation that they sent, of either role, and any whose sender wasn't saved. Letting them back in restores none.
-- No two members share a name, whatever its capitals or spacing, and a name with a hidden character is refused. The host can't let in a namesake until one of the two has changed theirs.
+- No two members share a name, whatever its capitals or spacing, and a new name with a hidden character, such as a line break or a tab, is refused. The host can't let in a namesake until one of the two has changed theirs.
 - On joining, inviting and renaming, a name is refused if one word, between spaces, mixes Latin letters with Greek or Cyrillic ones. Saved names stay.
 - Under Ruled out and My matchmakers, a search for a name ignores capitals, accents, spacing and typeface.
 - A matchmaker isn't asked first, but can step down.

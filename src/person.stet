@@ -11,7 +11,8 @@ pub type Name = Text
 
 // This isn't part of the type, so that a name that's already saved can still be read.
 pub fn check_new_name(name: Name) {
-  if not unicode.words(name).all(word => account.is_visible_name(word)) {
+  if has_line_break_or_tab(name)
+      or not unicode.words(name).all(word => account.is_visible_name(word)) {
     fail calls.invalid("That name has a hidden character. Try typing it afresh.")
   }
 
@@ -22,6 +23,14 @@ pub fn check_new_name(name: Name) {
       "A word in that name mixes Latin letters with Greek or Cyrillic ones. Write each word in one alphabet."
     )
   }
+}
+
+fn has_line_break_or_tab(name: Str) -> Bool {
+  for c in name.chars {
+    if c.is_space() and unicode.category(c) is not :space_separator { return true }
+  }
+
+  false
 }
 
 fn mixes_alphabets(word: Str) -> Bool {
