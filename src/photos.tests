@@ -65,3 +65,26 @@ test "a photo loses where it was taken, and can be removed" with scenarios, test
     expect tab.count(photo) == 0
   })
 }
+
+// These are as large as a saved photo, so that scaling doesn't blur them.
+const disc_on_nothing: [u8] = embed "fixtures/red_disc_on_nothing.png"
+const disc_on_white: [u8] = embed "fixtures/red_disc_on_white.png"
+
+fn saved_from(name: Str, png: [u8]) -> List<u8> {
+  owner = single(name)
+  tab = owner.client.open_tab("/profile", browser: name)
+  tab.add_file("me.png", "image/png", png)
+  tab.drop_files(css(".drop-zone"), ["me.png"])
+  tab.click("Use this photo")
+  expect becomes_true(10s, () => tab.count(css("img.portrait")) == 1)
+  owner.client.get("/photos/{owner.id}").bytes()
+}
+
+// A test can't decode a JPEG, so this compares one with another.
+test "a photo's transparent background is saved as white" with scenarios, test_tabs {
+  play(() => {
+    on_white = saved_from("Bo", disc_on_white)
+    expect saved_from("Ann", disc_on_nothing) == on_white
+    expect saved_from("Cy", picture) != on_white
+  })
+}
