@@ -77,7 +77,7 @@
 - Reminders, and the mail for being let in, chosen, introduced or having a yes returned, wait for the relay however long that takes, and go within a day of it and the server both being up. Codes and password links don't wait like that.
 - A mail is dropped at once if the relay says that its address or the message is bad, as with 550. A refusal that may only mean a sending limit or a wrong setting, such as 554, drops it once it's three days old.
 - A reminder that's waiting for the relay is dropped if it's answered or ended meanwhile. One that may have gone, as when the server is killed while handing it over, isn't sent again, so it can be lost.
-- The page redraws a photo before sending it, which drops any record of where it was taken. One that's sent by another program is served as it came.
+- The page redraws a photo before sending it, which drops any record of where it was taken, and puts it on white if it's transparent. One that's sent by another program is served as it came.
 - A profile that's half written stays on that device until it's saved, or its owner signs out.
 
 ### Known limits

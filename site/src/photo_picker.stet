@@ -55,6 +55,10 @@ fn cropped(file: File, part: Rect) -> File {
   (width, height) = (F64(picture.width), F64(picture.height))
   canvas = OffscreenCanvas(side, side)
   pen = canvas.get_context("2d") else panic("a new canvas has a 2D context")
+
+  // A JPEG has no transparency, and would have black there.
+  pen.fill_style = "white"
+  pen.fill_rect(0, 0, side, side)
   pen.draw_image(
     picture,
     part.x * width,
