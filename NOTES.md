@@ -1,7 +1,7 @@
 # Notes
 
 ## Open questions
-- **Is it right to remind someone whom the other has already declined?** The ticket wants a reminder only while two yeses are still possible. But a single who got none for an introduction that still looks open would know that the other had said no, which rule 5 forbids. So they're reminded, whatever the other has answered. Sparing them would mean giving up that part of rule 5.
+- **Is a 554 a refusal for good?** A relay gives it for spam, but also for a sending limit or a wrong setting, and the same goes for a 550 that isn't about the recipient's address. Such a mail is tried until it's three days old, so after a longer outage one such reply drops it. Waiting instead would mean trying a mail that's taken for spam every few minutes, for ever.
 
 ## Rules that must always hold
 
@@ -73,7 +73,7 @@
 - Removing a member ends all their introductions. The host is warned first, in the same words for every member. Their profile, choices and suggestions come back if they're let back in.
 - A birthday counts from noon UTC, when it has begun everywhere. February 29 counts as March 1 in other years.
 - People are mailed when they're let in, chosen or introduced, and when their yes is returned. No mail names anyone, and none is sent for a no. Being let in or chosen again by the same person within a day sends no second mail.
-- A single who hasn't answered an introduction a week after it was made is mailed "An introduction is waiting for your answer", with the usual link. That's within a day, or within a day of the server's next start, however old the introduction is. Each introduction has its own reminder, and stays open after it. A break makes no difference, and nor does the other's answer.
+- A single who hasn't answered an introduction a week after it was made is mailed "An introduction is waiting for your answer", with the usual link. That's within a day, or within a day of the server's next start, however old the introduction is. Each introduction has its own reminder, and stays open after it. A break makes no difference, and nor does the other's answer, even a no.
 - Reminders, and the mail for being let in, chosen, introduced or having a yes returned, wait for the relay however long that takes, and go within a day of it and the server both being up. Codes and password links don't wait like that.
 - A mail is dropped at once if the relay says that its address or the message is bad, as with 550. A refusal that may only mean a sending limit or a wrong setting, such as 554, drops it once it's three days old.
 - A reminder that's waiting for the relay is dropped if it's answered or ended meanwhile. One that may have gone, as when the server is killed while handing it over, isn't sent again, so it can be lost.
@@ -85,10 +85,18 @@
 - Whoever runs the machine can read every suggestion, answer and list of people ruled out, and nothing stops that being the host.
 - Ages are exact, so whoever reads a profile every day can work out the birthday. An introduction that comes at noon UTC hints at one too.
 - Introductions and the count are immediate. If the count goes up just as the host lets someone back in, that person probably had a part in it. A single who has only one matchmaker knows whose reason it is.
-- Ending an introduction doesn't block anyone. If the other single is also a matchmaker, they can still browse the profile, unless they're ruled out or its owner is on a break.
+- Declining or ending an introduction doesn't block anyone. If the other single is also a matchmaker, they can still browse the profile, unless they're ruled out or its owner is on a break.
 - Someone who is ruled out can guess it by comparing boards with a friend.
 - An introduction that follows a lifting hints at who had a part in it.
 - Another address is another person, who has to be ruled out again. So is the next member at an address whose invitation was withdrawn before entries followed addresses.
 - Whoever has ruled out an invitee can tell that a later member has the same address.
+- Nobody can rule out or dismiss someone who has been removed, or is told of their return. Once they're let back in, they can browse and their old suggestions count at once.
+- A member can take a name that others trust, such as that of someone who is waiting, or a look-alike in another alphabet. The host doesn't approve new names.
+- A member can keep a removed one out by taking their name. The host can't change either name, short of removing that member.
+- A matchmaker doesn't have to accept, so a single who chooses every member in advance can be introduced on the word of two of the other person's friends.
+- Someone who hasn't accepted their invitation can be chosen as a matchmaker, even once their link has expired, and isn't marked.
+- Suggestions outlast a deleted profile, so a reason that was written about the old one can come with an introduction to the new.
+- A tap outside the dialog throws away a half-written reason, without asking.
+- Only the log says that the relay refused a mail.
 - Restoring a backup forgets the reminders that were sent since, so those can go again.
 - An invitation whose sender wasn't saved works until a host is next removed, even if its sender is removed already. It can be uninvited under People.
