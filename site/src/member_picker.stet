@@ -7,9 +7,13 @@ import ../../src/person { Named }
 
 pub view MemberPicker(label: Str, button: Str, members: [Named], on.pick: Named) {
   var typed = ""
-  live options = members
-    .filter(it => is_found_by(it.name, @typed))
-    .map(it => Option { value: it.id, label: it.name })
+  live wanted = text_search.fold(likeness(@typed))
+  live searchable = members.map(it => (copy it, text_search.fold(likeness(it.name))))
+
+  // A name is also searched as it's written, since its likeness can join two letters into one.
+  live options = @searchable
+    .filter(((it, plain)) => plain.contains(@wanted) or text_search.contains(it.name, @typed))
+    .map(((it, _)) => Option { value: it.id, label: it.name })
 
   fn pick(member_id: Text) {
     picked = members.first_where(it => it.id == member_id)
@@ -45,9 +49,4 @@ pub view MemberPicker(label: Str, button: Str, members: [Named], on.pick: Named)
       <button class="primary">{button}</button>
     </div>
   </form>
-}
-
-// The name is also searched as it's written, since its likeness can join two letters into one.
-fn is_found_by(name: Str, typed: Str) -> Bool {
-  text_search.contains(name, typed) or text_search.contains(likeness(name), likeness(typed))
 }
