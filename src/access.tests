@@ -2,18 +2,19 @@ import calls { Edit, Seen }
 import server/access_test { Customer }
 import server/scenarios { TestClient, anonymous, wait }
 import server/two_worlds
-import ./account { joined, signed_in }
 import ./browsing
-import ./circle {
-  Cast, Friend, Neighbors, cast, date, details_of, introduced_cast, member, neighbors, single,
+import ./helpers/accounts { id_of, invited, joined, signed_in }
+import ./helpers/circle {
+  Cast, Friend, Neighbors, add_photo, cast, details_of, introduced_cast, member, neighbors, single,
+  upload_of,
 }
-import ./main { play }
-import ./people { id_of, invited }
-import ./photos { add_photo, upload_of }
-import ./profile { Details }
+import ./helpers/scene { date, play }
 import ./introductions
 import ./matchmakers
 import ./my_profile
+import ./people
+import ./photos
+import ./profile { Details }
 import ./ruling_out
 
 // This fails if someone can see or change what's another's, or use what's only for a host. It finds

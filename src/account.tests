@@ -2,54 +2,9 @@ import test_tabs { BrowserTab, open_tab }
 import server/scenarios {
   Checkpoint, Reply, TestClient, anonymous, as_user, becomes_true, checkpoint, last_as_reply,
 }
-import ./main { play }
-
-// Returns someone who has made an account, and is waiting to be let in.
-pub fn joined(name: Str) -> TestClient {
-  since = checkpoint()
-  _ = post_join(name, none)
-  as_user(name).with_login(post_join(name, mailed_code(name, since)))
-}
-
-pub fn address_of(name: Str) -> Text { "{name.lower_ascii().replace(" ", ".")}@example.com" }
-
-fn post_join(name: Str, code: Text?) -> Reply {
-  anonymous().post_call(Server.account.join(name, address_of(name), "a-password", true, code))
-}
-
-pub fn mailed_code(name: Str, since: Checkpoint) -> Text { code_sent_to(address_of(name), since) }
-
-// Returns the code in the newest mail there, which starts with that or with a link that ends in it.
-pub fn code_sent_to(address: Str, since: Checkpoint) -> Text {
-  to_them: Text = "MAIL {address}"
-  expect becomes_true(20s, () => not since.outgoing_calls(to_them).is_empty())
-  line = copy last_as_reply(since.outgoing_calls(to_them)).body.lines()[0]
-  Text(line.cut('#').1 else line)
-}
-
-// The settings in `play` add a host, who is `signed_in("host")`.
-pub fn signed_in(name: Str) -> TestClient {
-  signing_in = Server.account.sign_in(address_of(name), "a-password")
-  as_user(name).with_login(anonymous().post_call(signing_in))
-}
-
-pub fn join_by_form(tab: BrowserTab, name: Str) {
-  tab.click("Ask to join")
-  tab.type("Email", address_of(name))
-  tab.type("Full name", name)
-  tab.type("Password", "a-password")
-  tab.click("I'm 18 or older")
-  since = checkpoint()
-  tab.click("Join")
-  tab.type("Code", mailed_code(name, since))
-  tab.click("Join")
-}
-
-pub fn sign_in_by_form(tab: BrowserTab, name: Str, password: Str) {
-  tab.type("Email", address_of(name))
-  tab.type("Password", password)
-  tab.click("Sign in")
-}
+import ./helpers/accounts { joined, post_join, sign_in_by_form }
+import ./helpers/mailbox { mailed_code }
+import ./helpers/scene { play }
 
 test "signing in takes the right password, which its owner can change" with scenarios, test_tabs {
   play(() => {

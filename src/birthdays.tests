@@ -1,8 +1,8 @@
 import server/scenarios { kill, move_clock, start, wait }
-import ./circle { Friend, Neighbors, date, neighbors, wait_until }
-import ./introductions { number_made }
-import ./main { play }
-import ./news { mail_to, once_mail_has_gone }
+import ./helpers/accounts { number_made }
+import ./helpers/circle { Neighbors, neighbors }
+import ./helpers/mailbox { mail_to, once_mail_has_gone }
+import ./helpers/scene { date, play, wait_until }
 import ./profile { AgeRange }
 
 // Bo turns 30 on March 3, and Fay and Gus have suggested him to Ann, who is firm about these ages.

@@ -1,16 +1,12 @@
 import test_tabs { css }
 import server/scenarios
-import ./account { signed_in }
-import ./circle { Friend, details_of, member, single, single_with }
-import ./main { play }
+import ./helpers/accounts { signed_in }
+import ./helpers/circle { details_of, member, names_on_board, single, single_with }
+import ./helpers/scene { play }
 import ./matchmakers
 import ./my_profile
 import ./people
 import ./profile { Details }
-
-pub fn names_on_board(matchmaker: Friend, friend: Friend) -> List<Text> {
-  matchmaker.client.send(Server.browsing.board(friend.id)).candidates.map(it => it.card.name)
-}
 
 test "only someone's current matchmaker can browse for them" with scenarios {
   play(() => {

@@ -2,18 +2,15 @@ import calls { Edit, Seen }
 import tasks
 import test_tabs { BrowserTab, css }
 import server/scenarios { becomes_true, kill, start, wait }
-import ./account { signed_in }
 import ./browsing
-import ./circle { Cast, cast, details_of, introduced_cast, member, single }
+import ./helpers/accounts { number_made, remove_and_let_in, signed_in }
+import ./helpers/circle { Cast, add_photo, cast, details_of, introduced_cast, member, single }
+import ./helpers/scene { play }
 import ./introduction { Stage }
-import ./main { play }
 import ./matchmakers
 import ./my_profile
-import ./people { remove_and_let_in }
-import ./photos { add_photo }
+import ./people
 import ./suggesting
-
-pub fn number_made() -> Int { signed_in("host").send(Server.introductions.count()) }
 
 // ## When one is made
 

@@ -1,39 +1,13 @@
-// Scenes run the real main on a simulated network, disk and clock.
+// What holds for the server as a whole, and for every screen.
 import calls { Edit }
 import test_tabs { css }
 import server/scenarios { anonymous, wait }
-import ./account { joined, signed_in }
-import ./circle { Cast, Friend, cast, details_of, member, single }
+import ./account
+import ./helpers/accounts { joined, signed_in }
+import ./helpers/circle { Cast, Friend, cast, details_of, member, single }
+import ./helpers/scene { play }
 import ./my_profile
 import ./profile { Details }
-
-// Starts the server and runs a scene.
-pub fn play(scene: fn()) { play_with_files([], scene) }
-
-pub fn play_with_files(files: [(Str, [u8])], scene: fn()) {
-  settings: [Str] = [
-    "ADMIN_EMAIL=host@example.com",
-    "ADMIN_PASSWORD=a-password",
-    "SMTP={scenarios.mail_relay_address("smtp")}",
-    "MAIL_FROM=app@example.com",
-    "SITE_URL=https://app.example",
-  ]
-
-  scenarios.run(main, settings: settings, files: files, scene)
-}
-
-// The last build whose entries didn't follow addresses saved this store. In it, Ann is single, and
-// has ruled out Rex, who hasn't accepted. Cy's name is "Cy", a line break and "Ng".
-const old_snapshot: [u8] = embed "fixtures/before_addresses/state.0"
-const old_log: [u8] = embed "fixtures/before_addresses/state.1"
-
-pub fn play_before_addresses(scene: fn()) {
-  play_with_files([("data/state.0", old_snapshot), ("data/state.1", old_log)], () => {
-    // Every scene's calls have the same idempotency keys, so those in the store have to expire.
-    wait(48h)
-    scene()
-  })
-}
 
 test "the server starts with no settings and no data" with scenarios {
   scenarios.run(main, () => { expect anonymous().get("/healthz").status() == 200 })

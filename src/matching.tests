@@ -2,7 +2,8 @@
 // work by the memory that it asks for, which is the same on every machine, and goes up with each
 // row that it looks up.
 import sim
-import ./circle { date, details_of }
+import ./helpers/circle { details_of }
+import ./helpers/scene { date }
 
 // The friend has chosen everyone, and each has suggested them to the first few of the rest. Nobody
 // is due, since nobody else has a matchmaker. The newcomer has no part in it yet.

@@ -1,11 +1,11 @@
 import calls { Edit }
 import test_tabs { BrowserTab, css }
 import server/scenarios
-import ./account { joined, signed_in }
-import ./circle { member, single }
-import ./main { play, play_before_addresses }
+import ./account
+import ./helpers/accounts { id_of, joined, signed_in }
+import ./helpers/circle { member, single }
+import ./helpers/scene { play, play_before_addresses }
 import ./my_profile
-import ./people { id_of }
 
 test "a single can only choose another member" with scenarios {
   play(() => {

@@ -3,17 +3,17 @@
 import calls { Edit, Seen }
 import random
 import server/scenarios { Checkpoint, TestClient, checkpoint, wait }
-import ./account { signed_in }
 import ./browsing
-import ./circle { Friend, date, details_of, single }
+import ./helpers/accounts { signed_in }
+import ./helpers/circle { Friend, details_of, single }
+import ./helpers/mailbox { reminded }
+import ./helpers/scene { date, play }
 import ./introduction { Answer, Stage }
 import ./introductions
-import ./main { play }
 import ./matchmakers
 import ./my_profile
 import ./people
 import ./profile { Age, AgeRange, Details, Gender }
-import ./reminders { reminded }
 import ./ruling_out
 import ./suggesting
 

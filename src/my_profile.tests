@@ -1,8 +1,8 @@
 import test_tabs { BrowserTab, css }
 import server/scenarios { wait }
-import ./account { joined, sign_in_by_form, signed_in }
-import ./circle { date, details_of, member, single }
-import ./main { play }
+import ./helpers/accounts { joined, sign_in_by_form, signed_in }
+import ./helpers/circle { details_of, member, single }
+import ./helpers/scene { date, play }
 
 test "nobody has a profile before their 18th birthday" with scenarios {
   play(() => {

@@ -1,25 +1,14 @@
 import random
 import server/scenarios { Checkpoint, checkpoint, kill, last_as_reply, set_peer, start, wait }
-import ./account { address_of, joined, signed_in }
 import ./browsing
-import ./circle { Cast, Friend, cast, details_of, introduced_cast, member, single }
-import ./main { play }
+import ./helpers/accounts { id_of, joined, signed_in }
+import ./helpers/circle { Cast, Friend, cast, details_of, introduced_cast, member, single }
+import ./helpers/mailbox { mail_to, once_mail_has_gone, stop_and_start_before_the_relay }
+import ./helpers/scene { play }
 import ./matchmakers
 import ./my_profile
-import ./people { id_of }
+import ./people
 import ./ruling_out
-
-// The first line of each mail that they've been sent.
-pub fn mail_to(name: Str, since: Checkpoint) -> List<Text> {
-  wait(1m)
-  since.outgoing_calls("MAIL {address_of(name)}")
-    .map(sent => Text(last_as_reply([copy sent]).body.lines()[0]))
-}
-
-pub fn once_mail_has_gone() -> Checkpoint {
-  wait(1m)
-  checkpoint()
-}
 
 test "only the couple hear of an introduction, and then of two yeses" with scenarios {
   play(() => {
@@ -183,14 +172,6 @@ test "a member is mailed once a day by each who lets them in, or chooses them an
 }
 
 // ## When the relay or the server fails
-
-pub fn stop_and_start_before_the_relay(time: Duration) {
-  kill()
-  wait(time)
-  start([])
-  wait(5s)
-  set_peer("smtp", :ok)
-}
 
 test "mail about an introduction outlasts a long stop, but not a refusal" with scenarios {
   is_refused = each(false, true)

@@ -3,11 +3,11 @@ import random
 import server/scenarios {
   Checkpoint, PeerResponse, checkpoint, kill, power_loss, send_sigterm, set_peer, start, wait,
 }
-import ./account { address_of, joined, signed_in }
-import ./circle { Cast, introduced_cast, single }
-import ./main { play }
-import ./news { once_mail_has_gone }
-import ./people { id_of }
+import ./helpers/accounts { id_of, joined, signed_in }
+import ./helpers/circle { Cast, introduced_cast, single }
+import ./helpers/mailbox { address_of, once_mail_has_gone }
+import ./helpers/scene { play }
+import ./people
 
 // Who is owed a mail, and its subject.
 const owed: List<(Text, Text)> = [

@@ -3,32 +3,13 @@ import random
 import tasks
 import test_tabs { BrowserTab, css, open_tab }
 import server/scenarios { TestClient, anonymous, becomes_true, checkpoint }
-import ./account { address_of, join_by_form, joined, mailed_code, signed_in }
-import ./main { play }
+import ./account
+import ./helpers/accounts {
+  accept, id_of, invited, join_by_form, joined, remove_and_let_in, send_invitation, signed_in,
+}
+import ./helpers/mailbox { address_of, mailed_code }
+import ./helpers/scene { play }
 import ./reset
-
-// Returns someone whom the host has invited, and their account's id.
-pub fn invited(name: Str, role: Role = :member) -> (TestClient, Text) {
-  host = signed_in("host")
-  accept(send_invitation(host, name, role))
-  (signed_in(name), id_of(host, name))
-}
-
-// Returns the code in their link.
-fn send_invitation(host: TestClient, name: Str, role: Role = :member) -> Text {
-  since = checkpoint()
-  host.send(Server.people.invite(name, address_of(name), role))
-  mailed_code(name, since)
-}
-
-fn accept(code: Str) {
-  anonymous().send(Server.reset.set_password(code, "a-password"))
-}
-
-pub fn id_of(host: TestClient, name: Str) -> Text {
-  accounts = host.send(Server.people.list())
-  copy (accounts.first_where(it => it.email == address_of(name)) else panic("not listed")).id
-}
 
 test "a newcomer waits until the host lets them in" with scenarios, test_tabs {
   play(() => {
@@ -341,11 +322,6 @@ test "an invitation stands just until its own sender is removed" with scenarios 
       expect (accept(link.code) fails _) == (link.fate is not :open)
     }
   })
-}
-
-pub fn remove_and_let_in(host: TestClient, id: Str) {
-  host.send(Server.people.remove(id))
-  host.send(Server.people.let_in(id))
 }
 
 test "an invitation that's sent just as its sender is removed doesn't stand" with scenarios {

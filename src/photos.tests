@@ -1,20 +1,9 @@
 import test_tabs { css }
 import server/scenarios { TestClient, anonymous, becomes_true, count_files_containing }
-import ./account { signed_in }
-import ./circle { Cast, Friend, cast, single }
-import ./main { play }
+import ./helpers/accounts { signed_in }
+import ./helpers/circle { Cast, Friend, add_photo, cast, picture, single }
+import ./helpers/scene { play }
 import ./my_profile
-
-// A comment inside this says that it was taken at 12 Elm Row.
-const picture: [u8] = embed "fixtures/photo.png"
-
-pub fn add_photo(friend: Friend, bytes: [u8] = picture) {
-  friend.client.send(Server.photos.set(upload_of(bytes)))
-}
-
-pub fn upload_of(bytes: [u8] = picture) -> calls.Upload<1_000_000> {
-  calls.Upload<1_000_000> { client_file_name: "me.png", client_content_type: "image/png", bytes }
-}
 
 fn status_for(viewer: TestClient, owner: Friend) -> Int {
   viewer.get("/photos/{owner.id}").status()

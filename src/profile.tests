@@ -1,12 +1,12 @@
 // A single's wishes.
 import test_tabs { css }
 import server/scenarios
-import ./circle { Neighbors, details_of, member, neighbors, single }
-import ./introductions { number_made }
-import ./main { play }
+import ./helpers/accounts { number_made }
+import ./helpers/circle { Neighbors, details_of, member, neighbors, single }
+import ./helpers/mailbox { mail_to, once_mail_has_gone }
+import ./helpers/scene { play }
 import ./matchmakers
 import ./my_profile
-import ./news { mail_to, once_mail_has_gone }
 import ./suggesting
 
 // ## Age ranges

@@ -5,17 +5,18 @@ import tasks
 import test_tabs
 import unicode
 import server/scenarios { TestClient, anonymous, checkpoint, kill, start, wait }
-import ./account { code_sent_to, signed_in }
-import ./browsing { names_on_board }
-import ./circle { Cast, Friend, cast, details_of, member, single }
-import ./introductions { number_made }
-import ./main { play, play_before_addresses }
+import ./account
+import ./helpers/accounts { invited, number_made, remove_and_let_in, signed_in }
+import ./helpers/circle {
+  Cast, Friend, add_photo, cast, details_of, member, names_on_board, single,
+}
+import ./helpers/mailbox { code_sent_to }
+import ./helpers/scene { play, play_before_addresses }
+import ./matchmakers
 import ./my_profile
-import ./people { invited, remove_and_let_in }
-import ./photos { add_photo }
+import ./people
 import ./reset
 import ./ruling_out
-import ./matchmakers
 
 // Each name on their list, and whether that person is in the circle.
 fn list_of(owner: Friend) -> List<(Text, Bool)> {

@@ -2,12 +2,14 @@ import server/scenarios {
   Checkpoint, checkpoint, close, kill, last_as_reply, listen_at, mail_relay_address, move_clock,
   power_loss, send_sigterm, set_peer, start, wait, write_bytes,
 }
-import ./account { address_of, signed_in }
-import ./circle { Cast, Friend, cast, details_of, single, wait_until }
+import ./helpers/accounts { signed_in }
+import ./helpers/circle { Cast, Friend, cast, details_of, single }
+import ./helpers/mailbox {
+  address_of, mail_to, once_mail_has_gone, reminded, stop_and_start_before_the_relay,
+}
+import ./helpers/scene { play, play_with_files, wait_until }
 import ./introduction { Answer }
-import ./main { play, play_with_files }
 import ./my_profile
-import ./news { mail_to, once_mail_has_gone, stop_and_start_before_the_relay }
 import ./people
 
 // Ann and Bo are introduced on March 1 at 10:00, and the checkpoint follows the mail about that.
@@ -17,13 +19,6 @@ fn introduced() -> (Cast, Checkpoint) {
   wait_until("2027-03-01", 10h)
   all.gus.suggest(all.bo, all.ann)
   (all, once_mail_has_gone())
-}
-
-// How many reminders each has had.
-pub fn reminded(names: [Text], since: Checkpoint) -> List<Int> {
-  names.map(name => {
-    since.outgoing_calls("MAIL {address_of(name)}").count(it => it.header("subject") == headline)
-  })
 }
 
 const both: List<Text> = ["Ann", "Bo"]

@@ -1,17 +1,16 @@
 import tasks
 import test_tabs { css }
 import server/scenarios { kill, start, wait }
-import ./account { joined, signed_in }
-import ./browsing { names_on_board }
-import ./circle { Cast, Friend, Neighbors, cast, details_of, member, neighbors, single }
+import ./helpers/accounts { id_of, joined, number_made, remove_and_let_in, signed_in }
+import ./helpers/circle {
+  Cast, Friend, Neighbors, add_photo, cast, details_of, member, names_on_board, neighbors, single,
+}
+import ./helpers/mailbox { mail_to, once_mail_has_gone }
+import ./helpers/scene { play }
 import ./introduction { Offer }
-import ./introductions { number_made }
-import ./main { play }
 import ./matchmakers
 import ./my_profile
-import ./news { mail_to, once_mail_has_gone }
-import ./people { id_of, remove_and_let_in }
-import ./photos { add_photo }
+import ./people
 import ./suggesting
 
 fn names_ruled_out_by(owner: Friend) -> List<Text> {

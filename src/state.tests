@@ -1,6 +1,7 @@
 // These tests break each rule in `State.rules` and `State.invariants` on purpose. The mutations
 // never do, so nothing else would notice if a rule were weakened or removed.
-import ./circle { date, details_of }
+import ./helpers/circle { details_of }
+import ./helpers/scene { date }
 import ./profile { AgeRange, Gender }
 
 // Hal is the host, Wes is waiting, and the rest are members. Ann, Bo and Cy are single. Ann has

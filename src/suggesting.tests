@@ -1,9 +1,9 @@
 import test_tabs { css }
 import server/scenarios { kill, start, wait }
-import ./circle { Cast, Friend, cast, single }
-import ./main { play }
-import ./my_profile
+import ./helpers/circle { Cast, Friend, cast, single }
+import ./helpers/scene { play }
 import ./matchmakers
+import ./my_profile
 
 fn reasons_of(matchmaker: Friend) -> List<Text> {
   matchmaker.client.send(Server.suggesting.mine()).map(it => Text(it.reason))

@@ -1,15 +1,17 @@
 // Helpers that give a scene its people.
 import calls { Edit }
-import time
 import server/scenarios { TestClient, checkpoint, wait }
-import ./introduction { Answer, Offer }
-import ./introductions
-import ./matchmakers
-import ./my_profile
-import ./people { invited }
-import ./profile { Details }
-import ./ruling_out
-import ./suggesting
+import ../browsing
+import ../introduction { Answer, Offer }
+import ../introductions
+import ../matchmakers
+import ../my_profile
+import ../photos
+import ../profile { Details }
+import ../ruling_out
+import ../suggesting
+import ./accounts { invited }
+import ./scene { date }
 
 pub data Friend { client: TestClient, id: Text }
 
@@ -40,12 +42,6 @@ pub fn details_of(name: Str) -> Details {
   }
 }
 
-pub fn date(text: Str) -> time.Date { time.Date.parse(text) else panic("not a date") }
-
-pub fn wait_until(day: Str, time: Duration) {
-  wait(date(day).start_of_day() + time - Moment.from_ms(checkpoint().at))
-}
-
 // If they have no profile, the server refuses this.
 pub fn Friend.edit_profile(self, change: fn(edit Details)) {
   saved = @client.send(Server.my_profile.get())?.details else details_of("nobody")
@@ -73,6 +69,21 @@ pub fn Friend.answer(self, other: Friend, given: Answer) {
 }
 
 pub fn Friend.end(self, other: Friend) { @client.send(Server.introductions.end(other.id)) }
+
+pub fn names_on_board(matchmaker: Friend, friend: Friend) -> List<Text> {
+  matchmaker.client.send(Server.browsing.board(friend.id)).candidates.map(it => it.card.name)
+}
+
+// A comment inside this says that it was taken at 12 Elm Row.
+pub const picture: [u8] = embed "../fixtures/photo.png"
+
+pub fn add_photo(friend: Friend, bytes: [u8] = picture) {
+  friend.client.send(Server.photos.set(upload_of(bytes)))
+}
+
+pub fn upload_of(bytes: [u8] = picture) -> calls.Upload<1_000_000> {
+  calls.Upload<1_000_000> { client_file_name: "me.png", client_content_type: "image/png", bytes }
+}
 
 // Ann and Bo are single. Ann has chosen Fay, Bo has chosen Gus, and both have chosen Mo.
 pub data Cast { ann: Friend, bo: Friend, fay: Friend, gus: Friend, mo: Friend }

@@ -1,0 +1,44 @@
+// Reading the mail that a scene's people have been sent.
+import server/scenarios {
+  Checkpoint, becomes_true, checkpoint, kill, last_as_reply, set_peer, start, wait,
+}
+
+pub fn address_of(name: Str) -> Text { "{name.lower_ascii().replace(" ", ".")}@example.com" }
+
+pub fn mailed_code(name: Str, since: Checkpoint) -> Text { code_sent_to(address_of(name), since) }
+
+// Returns the code in the newest mail there, which starts with that or with a link that ends in it.
+pub fn code_sent_to(address: Str, since: Checkpoint) -> Text {
+  to_them: Text = "MAIL {address}"
+  expect becomes_true(20s, () => not since.outgoing_calls(to_them).is_empty())
+  line = copy last_as_reply(since.outgoing_calls(to_them)).body.lines()[0]
+  Text(line.cut('#').1 else line)
+}
+
+// The first line of each mail that they've been sent.
+pub fn mail_to(name: Str, since: Checkpoint) -> List<Text> {
+  wait(1m)
+  since.outgoing_calls("MAIL {address_of(name)}")
+    .map(sent => Text(last_as_reply([copy sent]).body.lines()[0]))
+}
+
+pub fn once_mail_has_gone() -> Checkpoint {
+  wait(1m)
+  checkpoint()
+}
+
+// How many reminders each has had.
+pub fn reminded(names: [Text], since: Checkpoint) -> List<Int> {
+  names.map(name => {
+    since.outgoing_calls("MAIL {address_of(name)}")
+      .count(it => it.header("subject") == "An introduction is waiting for your answer")
+  })
+}
+
+pub fn stop_and_start_before_the_relay(time: Duration) {
+  kill()
+  wait(time)
+  start([])
+  wait(5s)
+  set_peer("smtp", :ok)
+}
