@@ -23,8 +23,9 @@ test "signing in takes the right password, which its owner can change" with scen
 test "nobody joins without the code that was mailed to their address" with scenarios {
   play(() => {
     since = checkpoint()
-    _ = post_join("ann", none)
-    expect post_join("bo", mailed_code("ann", since)).contains("That code is wrong")
+    _ = post_join("ann", "ann@example.com", none)
+    expect post_join("bo", "bo@example.com", mailed_code("ann", since))
+      .contains("That code is wrong")
     expect anonymous().send(Server.account.sign_in("bo@example.com", "a-password")) fails _
   })
 }

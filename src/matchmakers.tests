@@ -4,14 +4,14 @@ import server/scenarios
 import ./account
 import ./helpers/accounts { id_of, joined, signed_in }
 import ./helpers/circle { member, single }
-import ./helpers/scene { play, play_before_addresses }
+import ./helpers/scene { before_addresses, play, play_on }
 import ./my_profile
 
 test "a single can only choose another member" with scenarios {
   play(() => {
     (ann, fay, _, host) = (single("Ann"), member("Fay"), joined("Wes"), signed_in("host"))
     expect ann.client.send(Server.matchmakers.list()).others.map(it => it.name) == ["Fay"]
-    for id in [id_of(host, "Wes"), id_of(host, "host"), "nobody"] {
+    for id in [id_of(host, "Wes"), id_of(host, "Host"), "nobody"] {
       expect ann.client.send(Server.matchmakers.choose(id)) fails e
         and e.message == "They aren't in the circle."
     }
@@ -108,7 +108,7 @@ test "a search still finds a name by letters that its spacing keeps apart"
 test "a name that was saved with a line break stays, and can be found and picked"
     with scenarios, test_tabs {
   (path, button) = each(("/matchmakers", "Choose"), ("/ruled-out", "Rule out"))
-  play_before_addresses(() => {
+  play_on(before_addresses, () => {
     tab = signed_in("Ann").open_tab(path)
     expect offered_for(tab, "Cy Ng") == 1
     tab.click(css("[role=option]"))

@@ -14,7 +14,6 @@ import ./matchmakers
 import ./my_profile
 import ./people
 import ./profile { Age, AgeRange, Details, Gender }
-import ./ruling_out
 import ./suggesting
 
 const names: List<Text> = ["Ann", "Bo", "Cy", "Di", "Ed"]
@@ -399,7 +398,7 @@ fn expect_same_suggestions(model: Model, who: Int, friend: Friend) {
 }
 
 fn expect_same_list(model: Model, who: Int, friend: Friend) {
-  listed = friend.client.send(Server.ruling_out.list()).entries.map(it => it.name)
+  listed = friend.ruled_out().map(((name, _)) => name)
   expect listed == numbers.filter(it => model.ruled_out.has((who, it))).map(it => names[it])
 }
 

@@ -5,7 +5,7 @@ import server/scenarios {
 }
 import ./helpers/accounts { id_of, joined, signed_in }
 import ./helpers/circle { Cast, introduced_cast, single }
-import ./helpers/mailbox { address_of, once_mail_has_gone }
+import ./helpers/mailbox { once_mail_has_gone, subjects_to }
 import ./helpers/scene { play }
 import ./people
 
@@ -43,11 +43,7 @@ fn leave_mail_waiting(response: PeerResponse) -> Checkpoint {
 
 fn delivered(since: Checkpoint) -> List<(Text, Text)> {
   names: List<Text> = ["Ann", "Bo", "Cy", "Di", "Fay", "Gus", "Mo", "Wes", "host"]
-  sent = names.flat_map(name => {
-    since.outgoing_calls("MAIL {address_of(name)}").map(it => (copy name, it.header("subject")))
-  })
-
-  sent.sorted()
+  names.flat_map(name => subjects_to(name, since).map(it => (copy name, copy it))).sorted()
 }
 
 // None of these takes a mail, or refuses one for good. 530 asks for a login.

@@ -52,7 +52,7 @@ test "withdrawing an invitation ends its link, and frees its name" with scenario
     (host, since) = (signed_in("host"), checkpoint())
     host.send(Server.people.invite("Ann", "typo@example.com", :member))
     code = mailed_code("typo", since)
-    host.send(Server.people.withdraw(id_of(host, "typo")))
+    host.send(Server.people.withdraw(id_of(host, "Ann")))
     expect anonymous().send(Server.reset.set_password(code, "a-password")) fails _
     expect invited("Ann").0.send(Server.account.me()).standing is :member
   })
@@ -77,8 +77,8 @@ test "no two members share a name" with scenarios, test_tabs {
     expect tab.has_text(css("main"), "Another member is already called")
 
     // Someone who is waiting isn't told, and the host is.
-    _ = cy.send(Server.account.rename(Edit.of("Cy", "Ann")))
     letting_in = Server.people.let_in(id_of(host, "Cy"))
+    _ = cy.send(Server.account.rename(Edit.of("Cy", "Ann")))
     expect host.send(letting_in) fails e and e.message.contains("already called Ann")
     _ = cy.send(Server.account.rename(Edit.of("Ann", "Ann Cole")))
     host.send(letting_in)
@@ -120,6 +120,7 @@ test "a name that only differs by what can't be seen gets into the circle by no 
   play(() => {
     (_, (mal, _), wes, host) =
       (invited("Fay Cole"), invited("Mal"), joined("Wes"), signed_in("host"))
+    letting_in = Server.people.let_in(id_of(host, "Wes"))
     for name in disguises_of_fay() {
       expect mal.send(Server.account.rename(Edit.of("Mal", name))) fails e and e.kind is :invalid
       expect host.send(Server.people.invite(name, "new@example.com", :member)) fails e
@@ -127,7 +128,7 @@ test "a name that only differs by what can't be seen gets into the circle by no 
 
       renaming = Server.account.rename(Edit.of(wes.send(Server.account.me()).name, name))
       if wes.post_call(renaming).status() == 200 {
-        expect host.send(Server.people.let_in(id_of(host, "Wes"))) fails e and e.kind is :invalid
+        expect host.send(letting_in) fails e and e.kind is :invalid
       }
     }
 
@@ -205,7 +206,7 @@ test "a name whose words each keep to Latin or leave it out is accepted by every
     ((gus, _), host) = (invited("Gus"), signed_in("host"))
     anonymous().send(Server.account.join(name, "wes@example.com", "a-password", true, none))
     host.send(Server.people.invite(name, "new@example.com", :member))
-    host.send(Server.people.withdraw(id_of(host, "new")))
+    host.send(Server.people.withdraw(id_of(host, name)))
     expect gus.send(Server.account.rename(Edit.of("Gus", name))) == name
   })
 }
@@ -213,10 +214,10 @@ test "a name whose words each keep to Latin or leave it out is accepted by every
 test "a host can remove another, but not themselves, and stays a host" with scenarios {
   play(() => {
     ((ann, ann_id), first) = (invited("Ann", :host), signed_in("host"))
-    ann.send(Server.people.remove(id_of(ann, "host")))
+    ann.send(Server.people.remove(id_of(ann, "Host")))
     expect first.send(Server.people.list()) fails e and e.kind is :signed_out
     expect ann.send(Server.people.remove(ann_id)) fails e and e.kind is :forbidden
-    ann.send(Server.people.let_in(id_of(ann, "host")))
+    ann.send(Server.people.let_in(id_of(ann, "Host")))
     expect signed_in("host").send(Server.account.me()).standing is :host
   })
 }

@@ -3,37 +3,25 @@
 import random
 import tasks
 import test_tabs
-import unicode
 import server/scenarios { TestClient, anonymous, checkpoint, kill, start, wait }
-import ./account
-import ./helpers/accounts { invited, number_made, remove_and_let_in, signed_in }
+import ./helpers/accounts { id_of, invited, joined, number_made, remove_and_let_in, signed_in }
 import ./helpers/circle {
   Cast, Friend, add_photo, cast, details_of, member, names_on_board, single,
 }
 import ./helpers/mailbox { code_sent_to }
-import ./helpers/scene { play, play_before_addresses }
+import ./helpers/scene { before_addresses, play, play_on }
 import ./matchmakers
 import ./my_profile
 import ./people
 import ./reset
 import ./ruling_out
 
-// Each name on their list, and whether that person is in the circle.
-fn list_of(owner: Friend) -> List<(Text, Bool)> {
-  owner.client.send(Server.ruling_out.list()).entries.map(it => (it.name, it.is_in_circle))
-}
-
 // Returns the id of Rex, who hasn't accepted.
 fn invite_rex_to_be_ruled_out(host: TestClient, owner: Friend) -> Text {
   host.send(Server.people.invite("Rex", "rex@example.com", :member))
-  id = id_named(host, "Rex")
+  id = id_of(host, "Rex")
   owner.client.send(Server.ruling_out.add(id))
   id
-}
-
-fn id_named(host: TestClient, name: Str) -> Text {
-  accounts = host.send(Server.people.list())
-  copy (accounts.first_where(it => it.name == name) else panic("not listed")).id
 }
 
 test "someone who is uninvited and invited again is still ruled out" with scenarios {
@@ -45,13 +33,13 @@ test "someone who is uninvited and invited again is still ruled out" with scenar
     host.send(Server.people.invite("Rex Hall", "REX@example.com", :member))
     code = code_sent_to("REX@example.com", since)
     anonymous().send(Server.reset.set_password(code, "a-password"))
-    rex = Friend { client: signed_in("rex"), id: id_named(host, "Rex Hall") }
+    rex = Friend { client: signed_in("rex"), id: id_of(host, "Rex Hall") }
     rex.client.send(Server.my_profile.create(details_of("Rex")))
     rex.choose(gus)
     fay.suggest(ann, rex)
     gus.suggest(rex, ann)
     expect number_made() == 0 and rex.offers().is_empty()
-    expect list_of(ann) == [("Rex Hall", true)]
+    expect ann.ruled_out() == [("Rex Hall", true)]
 
     bo.choose(rex)
     expect names_on_board(rex, bo).is_empty()
@@ -62,15 +50,6 @@ test "someone who is uninvited and invited again is still ruled out" with scenar
   })
 }
 
-// Returns the id of someone who then waits to be let in.
-fn ask_to_join(host: TestClient, name: Str, address: Str) -> Text {
-  since = checkpoint()
-  anonymous().send(Server.account.join(name, address, "a-password", true, none))
-  code = code_sent_to(unicode.lower(address), since)
-  anonymous().send(Server.account.join(name, address, "a-password", true, code))
-  id_named(host, name)
-}
-
 test "an entry waits for someone who asks to join, unless it's lifted or their address is another"
     with scenarios {
   (is_lifted, email) =
@@ -79,17 +58,18 @@ test "an entry waits for someone who asks to join, unless it's lifted or their a
     (ann, (hal, hal_id), host) = (single("Ann"), invited("Hal", :host), signed_in("host"))
     first_id = invite_rex_to_be_ruled_out(hal, ann)
     host.send(Server.people.remove(hal_id))
-    id = ask_to_join(host, "Rex Hall", email)
-    expect list_of(ann) == [("Rex", false)]
+    _ = joined("Rex Hall", email: email)
+    id = id_of(host, "Rex Hall")
+    expect ann.ruled_out() == [("Rex", false)]
     if is_lifted { ann.client.send(Server.ruling_out.lift(first_id)) }
 
     host.send(Server.people.let_in(id))
     choosing = Server.matchmakers.choose(id)
     if is_lifted or email != "rex@example.com" {
-      expect list_of(ann) == if is_lifted { [] } else { [("Rex", false)] }
+      expect ann.ruled_out() == if is_lifted { [] } else { [("Rex", false)] }
       ann.client.send(choosing)
     } else {
-      expect list_of(ann) == [("Rex Hall", true)]
+      expect ann.ruled_out() == [("Rex Hall", true)]
       expect ann.client.send(choosing) fails e and e.message.contains("You've ruled them out.")
     }
   })
@@ -105,11 +85,11 @@ test "an entry can be lifted from a screen that was drawn before it passed on"
     for name in ["Rex Hall", "R. Hall"] {
       host.send(Server.people.withdraw(id))
       host.send(Server.people.invite(name, "rex@example.com", :member))
-      id = id_named(host, name)
+      id = id_of(host, name)
     }
 
     tab.click("Lift it")
-    expect list_of(ann).is_empty() and tab.is_visible("You haven't ruled anyone out.")
+    expect ann.ruled_out().is_empty() and tab.is_visible("You haven't ruled anyone out.")
   })
 }
 
@@ -127,7 +107,7 @@ test "a lifting isn't lost if the host invites them again just then" with scenar
       })
     })
 
-    expect list_of(ann).is_empty()
+    expect ann.ruled_out().is_empty()
   })
 }
 
@@ -138,7 +118,7 @@ test "an entry passes on even while its owner is removed" with scenarios {
     host.send(Server.people.remove(ann.id))
     host.send(Server.people.invite("Rex Hall", "rex@example.com", :member))
     host.send(Server.people.let_in(ann.id))
-    expect list_of(Friend { ..ann, client: signed_in("Ann") }) == [("Rex Hall", true)]
+    expect Friend { ..ann, client: signed_in("Ann") }.ruled_out() == [("Rex Hall", true)]
   })
 }
 
@@ -148,23 +128,21 @@ test "an entry takes two addresses for the same one just when accounts do" with 
   play(() => {
     (ann, host) = (single("Ann"), signed_in("host"))
     host.send(Server.people.invite("Rex", "r{one}@example.com", :member))
-    ann.client.send(Server.ruling_out.add(id_named(host, "Rex")))
+    ann.client.send(Server.ruling_out.add(id_of(host, "Rex")))
     inviting = Server.people.invite("Rex Hall", "r{other}@example.com", :member)
     is_same = host.send(inviting) fails _
-    if not is_same {
-      host.send(Server.people.withdraw(id_named(host, "Rex Hall")))
-    }
+    if not is_same { host.send(Server.people.withdraw(id_of(host, "Rex Hall"))) }
 
-    host.send(Server.people.withdraw(id_named(host, "Rex")))
+    host.send(Server.people.withdraw(id_of(host, "Rex")))
     host.send(inviting)
-    expect list_of(ann) == [if is_same { ("Rex Hall", true) } else { ("Rex", false) }]
+    expect ann.ruled_out() == [if is_same { ("Rex Hall", true) } else { ("Rex", false) }]
   })
 }
 
 test "an entry that was saved before entries followed addresses does so too" with scenarios {
-  play_before_addresses(() => {
+  play_on(before_addresses, () => {
     (ann, host) = (signed_in("Ann"), signed_in("host"))
-    host.send(Server.people.withdraw(id_named(host, "Rex")))
+    host.send(Server.people.withdraw(id_of(host, "Rex")))
     host.send(Server.people.invite("Rex Hall", "rex@example.com", :member))
     expect ann.send(Server.ruling_out.list()).entries.map(it => it.name) == ["Rex Hall"]
   })
@@ -229,7 +207,7 @@ test "a list has one entry for each address that its owner has ruled out and not
           is_host = move is :invite_as_host
           inviting = Server.people.invite(name, email, if is_host { :host } else { :member })
           signed_in("Hal").send(inviting)
-          id = id_named(host, name)
+          id = id_of(host, name)
           addresses[at].account = Account { id, name, is_invited: true, is_host }
         }
         (:uninvite, some(it)) if it.is_invited => {
@@ -243,7 +221,8 @@ test "a list has one entry for each address that its owner has ruled out and not
           }
         }
         (:join, none) => {
-          id = ask_to_join(host, name, email)
+          _ = joined(name, email: email)
+          id = id_of(host, name)
           addresses[at].account = Account { id, name, is_invited: false, is_in: false }
         }
         (:let_in | :remove, some(it)) => {
@@ -269,7 +248,7 @@ test "a list has one entry for each address that its owner has ruled out and not
       if addresses[at].has_member() { addresses[at].last_member = addresses[at].account }
       wait(1m)
       for number, owner in owners {
-        expect list_of(owner) == addresses.filter_map(it => it.entry_for(number)).sorted()
+        expect owner.ruled_out() == addresses.filter_map(it => it.entry_for(number)).sorted()
       }
     }
   })

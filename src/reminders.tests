@@ -7,7 +7,7 @@ import ./helpers/circle { Cast, Friend, cast, details_of, single }
 import ./helpers/mailbox {
   address_of, mail_to, once_mail_has_gone, reminded, stop_and_start_before_the_relay,
 }
-import ./helpers/scene { play, play_with_files, wait_until }
+import ./helpers/scene { before_reminders, date, play, play_on, wait_until }
 import ./introduction { Answer }
 import ./my_profile
 import ./people
@@ -158,16 +158,11 @@ test "a reminder that the server slept through goes after its start, and only th
   })
 }
 
-// The last build that had no reminders saved this store. In it, Ann and Bo were introduced on
-// January 8, and neither has answered.
-const old_snapshot: [u8] = embed "fixtures/before_reminders/state.0"
-const old_log: [u8] = embed "fixtures/before_reminders/state.1"
-
 test "an introduction that was saved before there were reminders gets them too" with scenarios {
-  play_with_files([("data/state.0", old_snapshot), ("data/state.1", old_log)], () => {
-    since = Checkpoint {}
-    wait(24h)
+  play_on(before_reminders, () => {
+    (since, end_of_first_day) = (Checkpoint {}, date("2027-03-02").start_of_day() + 9h)
     expect reminded(both, since) == [1, 1] and since.outgoing_calls("MAIL").size == 2
+    expect since.outgoing_calls("MAIL").all(sent => Moment.from_ms(sent.at) <= end_of_first_day)
     kill()
     start([])
     wait(24h * 8)

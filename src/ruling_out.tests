@@ -13,10 +13,6 @@ import ./my_profile
 import ./people
 import ./suggesting
 
-fn names_ruled_out_by(owner: Friend) -> List<Text> {
-  owner.client.send(Server.ruling_out.list()).entries.map(it => it.name)
-}
-
 // ## The list
 
 test "a member rules out two people, and repeating that or a lifting changes nothing"
@@ -24,13 +20,13 @@ test "a member rules out two people, and repeating that or a lifting changes not
   play(() => {
     (di, gus, bo, _) = (member("Di"), member("Gus"), single("Bo"), single("Cy"))
     for other in [copy bo, copy bo, copy gus] { di.rule_out(other) }
-    expect names_ruled_out_by(di) == ["Bo", "Gus"] and names_ruled_out_by(bo).is_empty()
+    expect di.ruled_out() == [("Bo", true), ("Gus", true)] and bo.ruled_out().is_empty()
     expect di.client.send(Server.ruling_out.list()).others.map(it => it.name) == ["Cy"]
 
     bo.lift(di)
-    expect names_ruled_out_by(di) == ["Bo", "Gus"]
+    expect di.ruled_out() == [("Bo", true), ("Gus", true)]
     for _ in 0..2 { di.lift(bo) }
-    expect names_ruled_out_by(di) == ["Gus"]
+    expect di.ruled_out() == [("Gus", true)]
   })
 }
 
@@ -38,14 +34,14 @@ test "nobody can rule out themselves, a host or anyone outside the circle" with 
   play(() => {
     (di, bo, _, host) = (member("Di"), member("Bo"), joined("Wes"), signed_in("host"))
     host.send(Server.people.remove(bo.id))
-    for id in [id_of(host, "host"), id_of(host, "Wes"), copy bo.id, "nobody"] {
+    for id in [id_of(host, "Host"), id_of(host, "Wes"), copy bo.id, "nobody"] {
       expect di.client.send(Server.ruling_out.add(id)) fails e
         and e.message == "They aren't in the circle."
     }
 
     expect di.rule_out(di) fails e and e.message == "You can't rule yourself out."
     expect host.send(Server.ruling_out.add(di.id)) fails e and e.kind is :forbidden
-    expect names_ruled_out_by(di).is_empty()
+    expect di.ruled_out().is_empty()
   })
 }
 
@@ -54,10 +50,9 @@ test "the entry for someone who has been removed is marked, and can be lifted" w
     (di, bo, cy) = (member("Di"), member("Bo"), member("Cy"))
     for other in [copy bo, cy] { di.rule_out(other) }
     signed_in("host").send(Server.people.remove(bo.id))
-    expect di.client.send(Server.ruling_out.list()).entries.map(it => (it.name, it.is_in_circle))
-      == [("Bo", false), ("Cy", true)]
+    expect di.ruled_out() == [("Bo", false), ("Cy", true)]
     di.lift(bo)
-    expect names_ruled_out_by(di) == ["Cy"]
+    expect di.ruled_out() == [("Cy", true)]
   })
 }
 
@@ -74,7 +69,7 @@ test "the list outlasts a break, a deleted profile, either's removal and a resta
 
     kill()
     start([])
-    expect names_ruled_out_by(Friend { ..di, client: signed_in("Di") }) == ["Bo"]
+    expect Friend { ..di, client: signed_in("Di") }.ruled_out() == [("Bo", true)]
   })
 }
 
@@ -257,7 +252,7 @@ test "a member rules out two people after confirming, and lifts one" with scenar
     expect tab.texts(css(".list p")) == ["Bo", "Gus"] and tab.count(css(".list small")) == 0
     tab.click("Lift Bo")
     tab.click("Lift it")
-    expect tab.texts(css(".list p")) == ["Gus"] and names_ruled_out_by(di) == ["Gus"]
+    expect tab.texts(css(".list p")) == ["Gus"] and di.ruled_out() == [("Gus", true)]
 
     signed_in("host").send(Server.people.remove(gus.id))
     tab.reload()

@@ -6,7 +6,7 @@ import ../introductions
 import ../people
 import ../reset
 import ../roles { Role }
-import ./mailbox { address_of, mailed_code }
+import ./mailbox { address_of, code_sent_to, mailed_code }
 
 // The settings in `play` add a host, who is `signed_in("host")`.
 pub fn signed_in(name: Str) -> TestClient {
@@ -15,14 +15,16 @@ pub fn signed_in(name: Str) -> TestClient {
 }
 
 // Returns someone who has made an account, and is waiting to be let in.
-pub fn joined(name: Str) -> TestClient {
-  since = checkpoint()
-  _ = post_join(name, none)
-  as_user(name).with_login(post_join(name, mailed_code(name, since)))
+pub fn joined(name: Str, email: Text? = none) -> TestClient {
+  (address, since) = (email else address_of(name), checkpoint())
+  expect post_join(name, address, none).status() == 200
+  reply = post_join(name, address, code_sent_to(address.lower_ascii(), since))
+  expect reply.status() == 200
+  as_user(name).with_login(reply)
 }
 
-pub fn post_join(name: Str, code: Text?) -> Reply {
-  anonymous().post_call(Server.account.join(name, address_of(name), "a-password", true, code))
+pub fn post_join(name: Str, address: Str, code: Text?) -> Reply {
+  anonymous().post_call(Server.account.join(name, address, "a-password", true, code))
 }
 
 // ## The host
@@ -46,8 +48,9 @@ pub fn accept(code: Str) {
 }
 
 pub fn id_of(host: TestClient, name: Str) -> Text {
-  accounts = host.send(Server.people.list())
-  copy (accounts.first_where(it => it.email == address_of(name)) else panic("not listed")).id
+  named = host.send(Server.people.list()).filter(it => it.name == name)
+  expect named.size == 1
+  copy named[0].id
 }
 
 pub fn remove_and_let_in(host: TestClient, id: Str) {

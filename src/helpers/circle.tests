@@ -58,6 +58,11 @@ pub fn Friend.rule_out(self, other: Friend) { @client.send(Server.ruling_out.add
 
 pub fn Friend.lift(self, other: Friend) { @client.send(Server.ruling_out.lift(other.id)) }
 
+// Each name on their list, and whether that person is in the circle.
+pub fn Friend.ruled_out(self) -> List<(Text, Bool)> {
+  @client.send(Server.ruling_out.list()).entries.map(it => (it.name, it.is_in_circle))
+}
+
 pub fn Friend.suggest(self, friend: Friend, other: Friend, reason: Str = "A hunch.") {
   @client.send(Server.suggesting.suggest(friend.id, other.id, reason))
 }

@@ -27,12 +27,15 @@ pub fn once_mail_has_gone() -> Checkpoint {
   checkpoint()
 }
 
+// The subject of each mail that they've had so far. Unlike `mail_to`, this lets no time pass.
+pub fn subjects_to(name: Str, since: Checkpoint) -> List<Text> {
+  since.outgoing_calls("MAIL {address_of(name)}").map(sent => sent.header("subject"))
+}
+
 // How many reminders each has had.
 pub fn reminded(names: [Text], since: Checkpoint) -> List<Int> {
-  names.map(name => {
-    since.outgoing_calls("MAIL {address_of(name)}")
-      .count(it => it.header("subject") == "An introduction is waiting for your answer")
-  })
+  subject = "An introduction is waiting for your answer"
+  names.map(name => subjects_to(name, since).count(it => it == subject))
 }
 
 pub fn stop_and_start_before_the_relay(time: Duration) {

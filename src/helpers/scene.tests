@@ -7,7 +7,7 @@ import ../main
 // Starts the server and runs a scene.
 pub fn play(scene: fn()) { play_with_files([], scene) }
 
-pub fn play_with_files(files: [(Str, [u8])], scene: fn()) {
+fn play_with_files(files: [(Str, [u8])], scene: fn()) {
   settings: [Str] = [
     "ADMIN_EMAIL=host@example.com",
     "ADMIN_PASSWORD=a-password",
@@ -19,14 +19,20 @@ pub fn play_with_files(files: [(Str, [u8])], scene: fn()) {
   scenarios.run(main.main, settings: settings, files: files, scene)
 }
 
-// The last build whose entries didn't follow addresses saved this store. In it, Ann is single, and
-// has ruled out Rex, who hasn't accepted. Cy's name is "Cy", a line break and "Ng".
-const old_snapshot: [u8] = embed "../fixtures/before_addresses/state.0"
-const old_log: [u8] = embed "../fixtures/before_addresses/state.1"
+// Stores that earlier builds saved on January 8, each just before the change that it's named for.
 
-pub fn play_before_addresses(scene: fn()) {
-  play_with_files([("data/state.0", old_snapshot), ("data/state.1", old_log)], () => {
-    // Every scene's calls have the same idempotency keys, so those in the store have to expire.
+// Ann and Bo have been introduced, and neither has answered.
+pub const before_reminders = embed "../fixtures/before_reminders/"
+
+// Ann is single, and has ruled out Rex, who hasn't accepted. Cy's name is "Cy", a line break and
+// "Ng".
+pub const before_addresses = embed "../fixtures/before_addresses/"
+
+// Runs a scene once the server has been up for two days on one of those. Every scene's calls have
+// the same idempotency keys, so those in the store have to expire first.
+pub fn play_on(store: [(Str, [u8])], scene: fn()) {
+  paths = store.map(((name, _)) => "data/{name}")
+  play_with_files(List.filled_by(store.size, i => (paths[i][..], store[i].1)), () => {
     wait(48h)
     scene()
   })
