@@ -91,8 +91,8 @@ test "a matchmaker can't tell that their suggestion met another's" with scenario
       () => fay.client.post_call(Server.suggesting.suggest(ann.id, bo.id, "Jazz")),
     )
     gus.suggest(bo, ann, "Blues")
-    _ = gus.client.send(Server.suggesting.reword(bo.id, ann.id, Edit.of("Blues", "Soul")))
-    gus.client.send(Server.suggesting.withdraw(bo.id, ann.id, Seen.of("Soul")))
+    gus.reword(bo, ann, "Blues", "Soul")
+    gus.withdraw(bo, ann, "Soul")
     gus.suggest(bo, ann, "Funk")
   })
 }
@@ -204,8 +204,8 @@ test "neither the host nor a matchmaker can tell which couple was introduced" wi
       () => gus.client.post_call(Server.suggesting.suggest(bo.id, ann.id, "Jazz")),
       () => gus.client.post_call(Server.suggesting.suggest(cy.id, ann.id, "Jazz")),
     )
-    _ = fay.client.send(Server.suggesting.reword(ann.id, bo.id, Edit.of("A hunch.", "Soul")))
-    fay.client.send(Server.suggesting.withdraw(ann.id, cy.id, Seen.of("A hunch.")))
+    fay.reword(ann, bo, "A hunch.", "Soul")
+    fay.withdraw(ann, cy)
     try_photo_and_answer([fay.client, copy host], bo)
 
     // If the count left out those that have lapsed, removing someone would tell.
@@ -333,7 +333,7 @@ fn set_up_users(name: Str) -> Customer {
   // A couple can only be suggested once, so this leaves the test one that it can suggest again.
   spare = single("spare-{name}")
   user.suggest(friend, spare, "Perhaps.")
-  user.client.send(Server.suggesting.withdraw(friend.id, spare.id, Seen.of("Perhaps.")))
+  user.withdraw(friend, spare, "Perhaps.")
 
   add_photo(spare)
   expect user.client.get("/photos/{spare.id}").status() == 200

@@ -3,8 +3,6 @@ import server/scenarios
 import ./helpers/accounts { signed_in }
 import ./helpers/circle { details_of, member, names_on_board, single, single_with }
 import ./helpers/scene { play }
-import ./matchmakers
-import ./my_profile
 import ./people
 import ./profile { Details }
 
@@ -17,7 +15,7 @@ test "only someone's current matchmaker can browse for them" with scenarios {
     expect names_on_board(ann, ann) fails e and e.kind is :forbidden
     expect signed_in("host").send(Server.browsing.board(ann.id)) fails e and e.kind is :forbidden
 
-    ann.client.send(Server.matchmakers.dismiss(fay.id))
+    ann.dismiss(fay)
     expect names_on_board(fay, ann) fails e and e.kind is :forbidden
   })
 }
@@ -27,11 +25,11 @@ test "a board leaves out the matchmaker, and anyone who's on a break or removed"
     (ann, bo, cy, _, fay) = (single("Ann"), single("Bo"), single("Cy"), single("Di"), single("Fay"))
     ann.choose(fay)
     expect names_on_board(fay, ann) == ["Bo", "Cy", "Di"]
-    bo.client.send(Server.my_profile.set_break(true))
+    bo.take_break()
     signed_in("host").send(Server.people.remove(cy.id))
     expect names_on_board(fay, ann) == ["Di"]
 
-    ann.client.send(Server.my_profile.set_break(true))
+    ann.take_break()
     expect names_on_board(fay, ann) fails e
       and e.message == "Your friend isn't looking at the moment."
     expect fay.client.send(Server.browsing.friends())

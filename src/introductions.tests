@@ -2,7 +2,6 @@ import calls { Edit, Seen }
 import tasks
 import test_tabs { BrowserTab, css }
 import server/scenarios { becomes_true, kill, start, wait }
-import ./browsing
 import ./helpers/accounts { number_made, remove_and_let_in, signed_in }
 import ./helpers/circle { Cast, add_photo, cast, details_of, introduced_cast, member, single }
 import ./helpers/scene { play }
@@ -10,7 +9,6 @@ import ./introduction { Stage }
 import ./matchmakers
 import ./my_profile
 import ./people
-import ./suggesting
 
 // ## When one is made
 
@@ -31,7 +29,7 @@ test "two from the same side aren't enough, until one suggests them for the othe
     mo.suggest(ann, cy)
     expect number_made() == 0
     cy.choose(mo)
-    mo.client.send(Server.suggesting.withdraw(ann.id, cy.id, Seen.of("A hunch.")))
+    mo.withdraw(ann, cy)
     mo.suggest(cy, ann)
     expect number_made() == 1
   })
@@ -45,10 +43,10 @@ test "a single can't get an introduction by choosing someone who has already sug
     fay.suggest(ann, cy, "Fay's reason")
     gus.suggest(ann, cy, "First")
     cy.choose(gus)
-    _ = gus.client.send(Server.suggesting.reword(cy.id, ann.id, Edit.of("First", "Second")))
+    gus.reword(cy, ann, "First", "Second")
     expect number_made() == 0
 
-    gus.client.send(Server.suggesting.withdraw(ann.id, cy.id, Seen.of("Second")))
+    gus.withdraw(ann, cy, "Second")
     gus.suggest(ann, cy, "Newest")
     expect cy.offers().map(it => (it.my_friends_reason, it.their_friends_reason))
       == [("Newest", "Fay's reason")]
@@ -60,7 +58,7 @@ test "a suggestion counts again once its author is chosen again" with scenarios 
     (Cast { ann, fay, gus, .. }, cy) = (cast(), single("Cy"))
     cy.choose(gus)
     gus.suggest(cy, ann)
-    cy.client.send(Server.matchmakers.dismiss(gus.id))
+    cy.dismiss(gus)
     fay.suggest(ann, cy)
     expect number_made() == 0
     wait(1h)
@@ -74,9 +72,9 @@ test "a suggestion stops counting once it's withdrawn, or its matchmaker has gon
     Cast { ann, bo, fay, gus, .. } = cast()
     fay.suggest(ann, bo, "Jazz")
     match each(0..4) {
-      0 => fay.client.send(Server.suggesting.withdraw(ann.id, bo.id, Seen.of("Jazz")))
-      1 => fay.client.send(Server.browsing.step_down(ann.id))
-      2 => ann.client.send(Server.matchmakers.dismiss(fay.id))
+      0 => fay.withdraw(ann, bo, "Jazz")
+      1 => fay.step_down(ann)
+      2 => ann.dismiss(fay)
       else => signed_in("host").send(Server.people.remove(fay.id))
     }
 
@@ -90,12 +88,12 @@ test "an introduction waits for a break to end" with scenarios {
     (Cast { ann, fay, mo, .. }, cy) = (cast(), single("Cy"))
     cy.choose(mo)
     mo.suggest(ann, cy)
-    cy.client.send(Server.matchmakers.dismiss(mo.id))
+    cy.dismiss(mo)
     fay.suggest(ann, cy)
-    ann.client.send(Server.my_profile.set_break(true))
+    ann.take_break()
     cy.choose(mo)
     expect number_made() == 0
-    ann.client.send(Server.my_profile.set_break(false))
+    ann.end_break()
     expect number_made() == 1
   })
 }
@@ -120,7 +118,7 @@ test "both singles get the two reasons as they were, and nobody else does" with 
   play(() => {
     Cast { ann, bo, fay, mo, .. } = introduced_cast()
     mo.suggest(ann, bo, "A third reason")
-    _ = fay.client.send(Server.suggesting.reword(ann.id, bo.id, Edit.of("Fay's reason", "Oops")))
+    fay.reword(ann, bo, "Fay's reason", "Oops")
     expect ann.offers().map(it => (it.other.name, it.my_friends_reason, it.their_friends_reason))
       == [("Bo", "Fay's reason", "Gus's reason")]
     expect bo.offers().map(it => (it.other.name, it.my_friends_reason, it.their_friends_reason))
@@ -138,20 +136,18 @@ test "of three suggestions, the two earliest give the reasons, whoever joined fi
       one.choose(matchmaker)
       other.choose(matchmaker)
       matchmaker.suggest(one, other, reason)
-      for friend in [copy one, copy other] {
-        friend.client.send(Server.matchmakers.dismiss(matchmaker.id))
-      }
+      for friend in [copy one, copy other] { friend.dismiss(matchmaker) }
 
       wait(1s)
     }
 
     // During a break, Fay and Gus are each chosen again by one of them, and Mo by both.
-    one.client.send(Server.my_profile.set_break(true))
+    one.take_break()
     one.choose(fay)
     one.choose(mo)
     other.choose(gus)
     other.choose(mo)
-    one.client.send(Server.my_profile.set_break(false))
+    one.end_break()
     expect one.offers().map(it => (it.my_friends_reason, it.their_friends_reason))
       == [("Second", "First")]
   })
@@ -176,9 +172,9 @@ test "a declined couple isn't offered again, whatever starts afresh" with scenar
     ann.answer(bo, :no)
     kill()
     start([])
-    ann.client.send(Server.my_profile.delete())
-    ann.client.send(Server.my_profile.create(details_of("Ann")))
-    fay.client.send(Server.suggesting.withdraw(ann.id, bo.id, Seen.of("Fay's reason")))
+    ann.delete_profile()
+    ann.write_profile(details_of("Ann"))
+    fay.withdraw(ann, bo, "Fay's reason")
     for matchmaker in [fay, mo] {
       ann.choose(matchmaker)
       matchmaker.suggest(ann, bo)
@@ -195,8 +191,8 @@ test "a new profile isn't offered to someone whom its owner declined" with scena
   play(() => {
     Cast { ann, bo, .. } = introduced_cast()
     ann.answer(bo, :no)
-    ann.client.send(Server.my_profile.delete())
-    ann.client.send(Server.my_profile.create(details_of("the new Ann")))
+    ann.delete_profile()
+    ann.write_profile(details_of("the new Ann"))
     expect bo.offers()[0] is Offer { stage: :lapsed, card: none, .. }
   })
 }
@@ -206,8 +202,8 @@ test "a new profile's contact details don't go to an old match" with scenarios {
     Cast { ann, bo, .. } = introduced_cast()
     ann.answer(bo, :yes)
     bo.answer(ann, :yes)
-    ann.client.send(Server.my_profile.delete())
-    ann.client.send(Server.my_profile.create(details_of("the new Ann")))
+    ann.delete_profile()
+    ann.write_profile(details_of("the new Ann"))
     expect bo.offers()[0] is Offer { stage: :lapsed, card: none, contact: none, .. }
   })
 }
@@ -217,7 +213,7 @@ test "nobody answers an introduction that isn't theirs, or that has lapsed" with
     Cast { ann, bo, .. } = introduced_cast()
     expect single("Cy").answer(bo, :no) fails e and e.message == "You haven't been introduced."
     if each(true, false) {
-      bo.client.send(Server.my_profile.delete())
+      bo.delete_profile()
     } else {
       signed_in("host").send(Server.people.remove(bo.id))
     }
@@ -392,7 +388,7 @@ test "with no introductions, the first screen says what to do next" with scenari
     ann.choose(fay)
     expect becomes_true(5s, () => anns.has_text(css("main"), "You have 1 matchmaker."))
     expect becomes_true(5s, () => fays.is_visible("1 friend has chosen you as their matchmaker."))
-    ann.client.send(Server.my_profile.set_break(true))
+    ann.take_break()
     expect becomes_true(5s, () => anns.is_visible("You're on a break"))
   })
 }
@@ -444,7 +440,7 @@ test "someone who has said no ends the introduction during a break, and nothing 
     Cast { ann, bo, fay, gus, .. } = introduced_cast()
     add_photo(ann)
     ann.answer(bo, :no)
-    ann.client.send(Server.my_profile.set_break(true))
+    ann.take_break()
     anns = ann.client.open_tab("/")
     anns.click("End introduction to Bo")
     anns.click("Cancel")
@@ -458,9 +454,9 @@ test "someone who has said no ends the introduction during a break, and nothing 
     anns.close()
 
     as_ended = (ann.offers(), bo.offers())
-    ann.client.send(Server.my_profile.set_break(false))
-    fay.client.send(Server.suggesting.withdraw(ann.id, bo.id, Seen.of("Fay's reason")))
-    gus.client.send(Server.suggesting.withdraw(bo.id, ann.id, Seen.of("Gus's reason")))
+    ann.end_break()
+    fay.withdraw(ann, bo, "Fay's reason")
+    gus.withdraw(bo, ann, "Gus's reason")
     fay.suggest(ann, bo)
     gus.suggest(bo, ann)
     expect (ann.offers(), bo.offers()) == as_ended

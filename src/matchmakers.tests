@@ -5,7 +5,6 @@ import ./account
 import ./helpers/accounts { id_of, joined, signed_in }
 import ./helpers/circle { member, single }
 import ./helpers/scene { before_addresses, play, play_on }
-import ./my_profile
 
 test "a single can only choose another member" with scenarios {
   play(() => {
@@ -26,7 +25,7 @@ test "deleting a profile lets its matchmakers go, and nobody else's" with scenar
     (ann, bo) = (single("Ann"), single("Bo"))
     ann.choose(bo)
     bo.choose(ann)
-    ann.client.send(Server.my_profile.delete())
+    ann.delete_profile()
     expect ann.client.send(Server.matchmakers.list()).chosen.is_empty()
     expect bo.client.send(Server.matchmakers.list()).chosen.map(it => it.name) == ["Ann"]
   })

@@ -10,8 +10,6 @@ import ./helpers/mailbox { reminded }
 import ./helpers/scene { date, play }
 import ./introduction { Answer, Stage }
 import ./introductions
-import ./matchmakers
-import ./my_profile
 import ./people
 import ./profile { Age, AgeRange, Details, Gender }
 import ./suggesting
@@ -275,12 +273,11 @@ fn send(step: Step, edit everyone: List<Friend>, host: TestClient, model: Model)
   seen = model.notes.first_where(note => step.concerns(note))?.reason else "A guess"
   match step.move {
     :choose => me.choose(friend)
-    :dismiss => me.client.send(Server.matchmakers.dismiss(friend.id))
-    :step_down => me.client.send(Server.browsing.step_down(friend.id))
+    :dismiss => me.dismiss(friend)
+    :step_down => me.step_down(friend)
     :suggest => me.suggest(friend, other, step.reason)
-    :reword =>
-      _ = me.client.send(Server.suggesting.reword(friend.id, other.id, Edit.of(seen, step.reason)))
-    :withdraw => me.client.send(Server.suggesting.withdraw(friend.id, other.id, Seen.of(seen)))
+    :reword => me.reword(friend, other, seen, step.reason)
+    :withdraw => me.withdraw(friend, other, seen)
     :say_yes => me.answer(other, :yes)
     :say_no => me.answer(other, :no)
     :end => me.end(other)
@@ -292,9 +289,10 @@ fn send(step: Step, edit everyone: List<Friend>, host: TestClient, model: Model)
       it = Details { ..it, born, gender, seeking, ages: AgeRange { youngest, oldest }, is_firm }
     })
     :next_day => wait(24h + 1m)  // The minute is for any reminders to go.
-    :rest | :resume => me.client.send(Server.my_profile.set_break(step.move is :rest))
-    :delete_profile => me.client.send(Server.my_profile.delete())
-    :write_profile => me.client.send(Server.my_profile.create(details_of(names[step.who])))
+    :rest => me.take_break()
+    :resume => me.end_break()
+    :delete_profile => me.delete_profile()
+    :write_profile => me.write_profile(details_of(names[step.who]))
     :remove => host.send(Server.people.remove(me.id))
     :let_in => {
       host.send(Server.people.let_in(me.id))

@@ -32,15 +32,15 @@ test "an edit can't make someone a child, or impossibly old" with scenarios {
 
 test "a page that's behind can't overwrite a profile, or bring a deleted one back" with scenarios {
   play(() => {
-    (ann, first) = (single("Ann").client, details_of("Ann"))
-    _ = ann.send(Server.my_profile.update(Edit.of(first, Details { ..first, place: "Oban" })))
+    (ann, first) = (single("Ann"), details_of("Ann"))
+    ann.edit_profile(it => { it.place = "Oban" })
     late_edit = Server.my_profile.update(Edit.of(first, Details { ..first, place: "Perth" }))
-    expect ann.send(late_edit) fails e and e.code == "changed_elsewhere"
-    expect ann.send(Server.my_profile.create(first)) fails e and e.message.contains("already have")
-    expect ann.send(Server.my_profile.get())?.card.place == "Oban"
+    expect ann.client.send(late_edit) fails e and e.code == "changed_elsewhere"
+    expect ann.write_profile(first) fails e and e.message.contains("already have")
+    expect ann.client.send(Server.my_profile.get())?.card.place == "Oban"
 
-    ann.send(Server.my_profile.delete())
-    expect ann.send(late_edit) fails e and e.message == "You need to write a profile first."
+    ann.delete_profile()
+    expect ann.client.send(late_edit) fails e and e.message == "You need to write a profile first."
   })
 }
 

@@ -1,14 +1,12 @@
 import random
 import server/scenarios { Checkpoint, checkpoint, kill, last_as_reply, set_peer, start, wait }
 import ./browsing
-import ./helpers/accounts { id_of, joined, signed_in }
+import ./helpers/accounts { id_of, joined, remove_and_let_in, signed_in }
 import ./helpers/circle { Cast, Friend, cast, details_of, introduced_cast, member, single }
 import ./helpers/mailbox { mail_to, once_mail_has_gone, stop_and_start_before_the_relay }
 import ./helpers/scene { play }
 import ./matchmakers
-import ./my_profile
 import ./people
-import ./ruling_out
 
 test "only the couple hear of an introduction, and then of two yeses" with scenarios {
   play(() => {
@@ -70,7 +68,7 @@ test "choosing and dismissing a friend over and over mails them once" with scena
     since = once_mail_has_gone()
     for _ in 0..20 {
       ann.choose(fay)
-      ann.client.send(Server.matchmakers.dismiss(fay.id))
+      ann.dismiss(fay)
     }
 
     expect mail_to("Fay", since).size == 1
@@ -83,7 +81,7 @@ test "someone whom I've ruled out can choose me, but can't have me mailed" with 
     since = once_mail_has_gone()
     ann.rule_out(bo)
     for _ in 0..2 {
-      ann.client.send(Server.browsing.step_down(bo.id))
+      ann.step_down(bo)
       wait(48h)
       bo.choose(ann)
       expect bo.client.send(Server.matchmakers.list()).chosen.any(it => it.name == "Ann")
@@ -91,7 +89,7 @@ test "someone whom I've ruled out can choose me, but can't have me mailed" with 
     }
 
     ann.lift(bo)
-    ann.client.send(Server.browsing.step_down(bo.id))
+    ann.step_down(bo)
     wait(48h)
     expect mail_to("Ann", since).is_empty()
     bo.choose(ann)
@@ -115,26 +113,23 @@ type Toggle =
 fn toggle(step: Toggle, friend: Friend, fay: Friend) {
   match step {
     :choose => friend.choose(fay)
-    :dismiss => friend.client.send(Server.matchmakers.dismiss(fay.id))
-    :step_down => signed_in("Fay").send(Server.browsing.step_down(friend.id))
+    :dismiss => friend.dismiss(fay)
+    :step_down => fay.signed_in_again("Fay").step_down(friend)
     :rule_out_and_lift => {
       friend.rule_out(fay)
       friend.lift(fay)
     }
-    :be_ruled_out => signed_in("Fay").send(Server.ruling_out.add(friend.id))
-    :be_lifted => signed_in("Fay").send(Server.ruling_out.lift(friend.id))
+    :be_ruled_out => fay.signed_in_again("Fay").rule_out(friend)
+    :be_lifted => fay.signed_in_again("Fay").lift(friend)
     :start_afresh => {
-      friend.client.send(Server.my_profile.delete())
-      friend.client.send(Server.my_profile.create(details_of("someone")))
+      friend.delete_profile()
+      friend.write_profile(details_of("someone"))
     }
-    :rest_and_resume => for is_on_break in [true, false] {
-      friend.client.send(Server.my_profile.set_break(is_on_break))
+    :rest_and_resume => {
+      friend.take_break()
+      friend.end_break()
     }
-    :remove_and_let_in => {
-      host = signed_in("host")
-      host.send(Server.people.remove(fay.id))
-      host.send(Server.people.let_in(fay.id))
-    }
+    :remove_and_let_in => remove_and_let_in(signed_in("host"), fay.id)
     :restart => {
       kill()
       start([])

@@ -3,7 +3,6 @@ import server/scenarios { TestClient, anonymous, becomes_true, count_files_conta
 import ./helpers/accounts { signed_in }
 import ./helpers/circle { Cast, Friend, add_photo, cast, picture, single }
 import ./helpers/scene { play }
-import ./my_profile
 
 fn status_for(viewer: TestClient, owner: Friend) -> Int {
   viewer.get("/photos/{owner.id}").status()
@@ -20,7 +19,7 @@ test "a photo is only sent to someone who may read its profile" with scenarios {
 
     fay.suggest(ann, bo)
     gus.suggest(bo, ann)
-    ann.client.send(Server.my_profile.set_break(true))
+    ann.take_break()
     expect status_for(bo.client, ann) == 200 and status_for(gus.client, ann) == 404
 
     // If her photo went as soon as Ann said no, that would tell Bo her answer.

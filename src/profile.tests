@@ -5,7 +5,6 @@ import ./helpers/accounts { number_made }
 import ./helpers/circle { Neighbors, details_of, member, neighbors, single }
 import ./helpers/mailbox { mail_to, once_mail_has_gone }
 import ./helpers/scene { play }
-import ./matchmakers
 import ./my_profile
 import ./suggesting
 
@@ -201,9 +200,9 @@ test "a warning goes by the two cards alone, and isn't sent while on hold" with 
 
     expect number_made() == 1 and gus.client.send(listing)[0].clashes
     match each(0..3) {
-      0 => ann.client.send(Server.my_profile.set_break(true))
+      0 => ann.take_break()
       1 => ann.rule_out(gus)
-      else => bo.client.send(Server.matchmakers.dismiss(gus.id))
+      else => bo.dismiss(gus)
     }
 
     expect gus.client.send(listing).map(it => (it.is_on_hold, it.clashes)) == [(true, false)]

@@ -11,7 +11,6 @@ import ./helpers/circle {
 import ./helpers/mailbox { code_sent_to }
 import ./helpers/scene { before_addresses, play, play_on }
 import ./matchmakers
-import ./my_profile
 import ./people
 import ./reset
 import ./ruling_out
@@ -34,7 +33,7 @@ test "someone who is uninvited and invited again is still ruled out" with scenar
     code = code_sent_to("REX@example.com", since)
     anonymous().send(Server.reset.set_password(code, "a-password"))
     rex = Friend { client: signed_in("rex"), id: id_of(host, "Rex Hall") }
-    rex.client.send(Server.my_profile.create(details_of("Rex")))
+    rex.write_profile(details_of("Rex"))
     rex.choose(gus)
     fay.suggest(ann, rex)
     gus.suggest(rex, ann)
@@ -118,7 +117,7 @@ test "an entry passes on even while its owner is removed" with scenarios {
     host.send(Server.people.remove(ann.id))
     host.send(Server.people.invite("Rex Hall", "rex@example.com", :member))
     host.send(Server.people.let_in(ann.id))
-    expect Friend { ..ann, client: signed_in("Ann") }.ruled_out() == [("Rex Hall", true)]
+    expect ann.signed_in_again("Ann").ruled_out() == [("Rex Hall", true)]
   })
 }
 

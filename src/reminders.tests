@@ -9,7 +9,6 @@ import ./helpers/mailbox {
 }
 import ./helpers/scene { before_reminders, date, play, play_on, wait_until }
 import ./introduction { Answer }
-import ./my_profile
 import ./people
 
 // Ann and Bo are introduced on March 1 at 10:00, and the checkpoint follows the mail about that.
@@ -33,8 +32,8 @@ test "each single is reminded once after a week, and can still answer" with scen
       expect reminded(both, since) == [1, 1] and since.outgoing_calls("MAIL").size == 2
     }
 
-    Friend { client: signed_in("Ann"), id: ann.id }.answer(bo, :yes)
-    bo_again = Friend { client: signed_in("Bo"), id: bo.id }
+    ann.signed_in_again("Ann").answer(bo, :yes)
+    bo_again = bo.signed_in_again("Bo")
     bo_again.answer(ann, :yes)
     expect bo_again.offers()[0].stage is :both_said_yes
   })
@@ -93,11 +92,11 @@ fn bring_about(ending: Ending, ann: Friend, bo: Friend) {
   match ending {
     :end => ann.end(bo)
     :rule_out => ann.rule_out(bo)
-    :delete | :delete_and_rewrite => ann.client.send(Server.my_profile.delete())
+    :delete | :delete_and_rewrite => ann.delete_profile()
     :remove | :remove_and_let_in => signed_in("host").send(Server.people.remove(ann.id))
   }
 
-  if ending is :delete_and_rewrite { ann.client.send(Server.my_profile.create(details_of("Ann"))) }
+  if ending is :delete_and_rewrite { ann.write_profile(details_of("Ann")) }
   if ending is :remove_and_let_in { signed_in("host").send(Server.people.let_in(ann.id)) }
 }
 
@@ -116,7 +115,7 @@ test "a break makes no difference to a reminder" with scenarios {
   play(() => {
     (Cast { ann, .. }, since) = introduced()
     wait_until("2027-03-03", 10h)
-    ann.client.send(Server.my_profile.set_break(true))
+    ann.take_break()
     wait_until("2027-03-09", 10h)
     expect reminded(both, since) == [1, 1]
   })

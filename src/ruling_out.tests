@@ -3,13 +3,12 @@ import test_tabs { css }
 import server/scenarios { kill, start, wait }
 import ./helpers/accounts { id_of, joined, number_made, remove_and_let_in, signed_in }
 import ./helpers/circle {
-  Cast, Friend, Neighbors, add_photo, cast, details_of, member, names_on_board, neighbors, single,
+  Cast, Neighbors, add_photo, cast, details_of, member, names_on_board, neighbors, single,
 }
 import ./helpers/mailbox { mail_to, once_mail_has_gone }
 import ./helpers/scene { play }
 import ./introduction { Offer }
 import ./matchmakers
-import ./my_profile
 import ./people
 import ./suggesting
 
@@ -61,15 +60,15 @@ test "the list outlasts a break, a deleted profile, either's removal and a resta
     (di, bo, host) = (single("Di"), single("Bo"), signed_in("host"))
     di.rule_out(bo)
     for friend in [copy di, copy bo] {
-      friend.client.send(Server.my_profile.set_break(true))
-      friend.client.send(Server.my_profile.delete())
-      friend.client.send(Server.my_profile.create(details_of("someone")))
+      friend.take_break()
+      friend.delete_profile()
+      friend.write_profile(details_of("someone"))
       remove_and_let_in(host, friend.id)
     }
 
     kill()
     start([])
-    expect Friend { ..di, client: signed_in("Di") }.ruled_out() == [("Bo", true)]
+    expect di.signed_in_again("Di").ruled_out() == [("Bo", true)]
   })
 }
 
@@ -107,11 +106,11 @@ test "ruling someone out ends an introduction for good, even during a break" wit
     bo.answer(ann, if both_agree { :yes } else { :no })
     if both_agree { ann.answer(bo, :yes) }
     since = once_mail_has_gone()
-    ann.client.send(Server.my_profile.set_break(true))
+    ann.take_break()
     ann.rule_out(bo)
     expect bo.client.get("/photos/{ann.id}").status() == 404
     ann.lift(bo)
-    ann.client.send(Server.my_profile.set_break(false))
+    ann.end_break()
 
     for friend in [copy ann, copy bo] {
       expect friend.offers()[0] is Offer { has_ended: true, card: none, contact: none, .. }
@@ -216,8 +215,8 @@ test "a profile that's written later is hidden from those already ruled out" wit
     for stage in 0..4 {
       match stage {
         0 | 1 => {
-          di.client.send(Server.my_profile.delete())
-          di.client.send(Server.my_profile.create(details_of("Di")))
+          di.delete_profile()
+          di.write_profile(details_of("Di"))
         }
         2 => for id in [copy di.id, copy bo.id] { remove_and_let_in(host, id) }
         else => {
@@ -227,7 +226,7 @@ test "a profile that's written later is hidden from those already ruled out" wit
       }
 
       expect names_on_board(fay, ann) == ["Bo", "Cy", "Di"]
-      expect names_on_board(Friend { ..bo, client: signed_in("Bo") }, cy) == ["Ann"]
+      expect names_on_board(bo.signed_in_again("Bo"), cy) == ["Ann"]
       expect names_on_board(gus, bo) == ["Ann", "Cy"]
     }
   })

@@ -2,8 +2,6 @@ import test_tabs { css }
 import server/scenarios { kill, start, wait }
 import ./helpers/circle { Cast, Friend, cast, single }
 import ./helpers/scene { play }
-import ./matchmakers
-import ./my_profile
 
 fn reasons_of(matchmaker: Friend) -> List<Text> {
   matchmaker.client.send(Server.suggesting.mine()).map(it => Text(it.reason))
@@ -17,7 +15,7 @@ test "only a matchmaker of one of them can suggest a couple" with scenarios {
     expect fay.suggest(ann, ann) fails e and e.message == "A couple takes two people."
     ann.choose(cy)
     expect cy.suggest(ann, cy) fails e and e.message == "You can't suggest yourself."
-    bo.client.send(Server.my_profile.set_break(true))
+    bo.take_break()
     expect fay.suggest(ann, bo) fails e and e.message == "They aren't looking at the moment."
     expect reasons_of(fay).is_empty()
   })
@@ -55,7 +53,7 @@ test "a suggestion names the friend first, and is on hold once they let go" with
     listing = Server.suggesting.mine()
     expect gus.client.send(listing).map(it => (it.friend.name, it.other.name, it.is_on_hold))
       == [("Bo", "Ann", false)]
-    bo.client.send(Server.matchmakers.dismiss(gus.id))
+    bo.dismiss(gus)
     expect gus.client.send(listing)[0].is_on_hold
   })
 }
@@ -88,7 +86,7 @@ test "a matchmaker suggests two couples, rewords one and withdraws it" with scen
       wait(1s)
     }
 
-    cy.client.send(Server.my_profile.set_break(true))
+    cy.take_break()
     tab.click("Matchmaking")
     expect tab.texts(css(".suggestion h3")) == ["Ann and Cy", "Ann and Bo"]
     expect tab.texts(css(".suggestion:has(.alert) h3")) == ["Ann and Cy"]
@@ -135,13 +133,11 @@ test "someone who is chosen late is told to suggest again" with scenarios, test_
     expect tab.count(notice) == 0
 
     late.choose(author)
-    _ = author.client.send(
-      Server.suggesting.reword(friend.id, late.id, Edit.of("A hunch.", "Jazz"))
-    )
+    author.reword(friend, late, "A hunch.", "Jazz")
     tab.reload()
     expect tab.has_text(notice, "won't count for {name} until you withdraw it and suggest it again")
 
-    author.client.send(Server.suggesting.withdraw(friend.id, late.id, Seen.of("Jazz")))
+    author.withdraw(friend, late, "Jazz")
     author.suggest(friend, late)
     tab.reload()
     expect tab.count(css(".suggestion")) == 1 and tab.count(notice) == 0

@@ -1,5 +1,5 @@
-// Helpers that give a scene its people.
-import calls { Edit }
+// A scene's members, what each can do in a word, and some casts to start from.
+import calls { Edit, Seen }
 import server/scenarios { TestClient, checkpoint, wait }
 import ../browsing
 import ../introduction { Answer, Offer }
@@ -10,7 +10,7 @@ import ../photos
 import ../profile { Details }
 import ../ruling_out
 import ../suggesting
-import ./accounts { invited }
+import ./accounts { invited, signed_in }
 import ./scene { date }
 
 pub data Friend { client: TestClient, id: Text }
@@ -24,7 +24,7 @@ pub fn single(name: Str) -> Friend { single_with(name, details_of(name)) }
 
 pub fn single_with(name: Str, details: Details) -> Friend {
   friend = member(name)
-  friend.client.send(Server.my_profile.create(details))
+  friend.write_profile(details)
   friend
 }
 
@@ -42,6 +42,17 @@ pub fn details_of(name: Str) -> Details {
   }
 }
 
+// A removal ends their session, and so does a long wait.
+pub fn Friend.signed_in_again(self, name: Str) -> Friend {
+  Friend { ..self, client: signed_in(name) }
+}
+
+// ## Their profile
+
+pub fn Friend.write_profile(self, details: Details) {
+  @client.send(Server.my_profile.create(details))
+}
+
 // If they have no profile, the server refuses this.
 pub fn Friend.edit_profile(self, change: fn(edit Details)) {
   saved = @client.send(Server.my_profile.get())?.details else details_of("nobody")
@@ -50,34 +61,11 @@ pub fn Friend.edit_profile(self, change: fn(edit Details)) {
   _ = @client.send(Server.my_profile.update(Edit.of(saved, details)))
 }
 
-pub fn Friend.choose(self, matchmaker: Friend) {
-  @client.send(Server.matchmakers.choose(matchmaker.id))
-}
+pub fn Friend.take_break(self) { @client.send(Server.my_profile.set_break(true)) }
 
-pub fn Friend.rule_out(self, other: Friend) { @client.send(Server.ruling_out.add(other.id)) }
+pub fn Friend.end_break(self) { @client.send(Server.my_profile.set_break(false)) }
 
-pub fn Friend.lift(self, other: Friend) { @client.send(Server.ruling_out.lift(other.id)) }
-
-// Each name on their list, and whether that person is in the circle.
-pub fn Friend.ruled_out(self) -> List<(Text, Bool)> {
-  @client.send(Server.ruling_out.list()).entries.map(it => (it.name, it.is_in_circle))
-}
-
-pub fn Friend.suggest(self, friend: Friend, other: Friend, reason: Str = "A hunch.") {
-  @client.send(Server.suggesting.suggest(friend.id, other.id, reason))
-}
-
-pub fn Friend.offers(self) -> List<Offer> { @client.send(Server.introductions.mine()) }
-
-pub fn Friend.answer(self, other: Friend, given: Answer) {
-  @client.send(Server.introductions.answer(other.id, given))
-}
-
-pub fn Friend.end(self, other: Friend) { @client.send(Server.introductions.end(other.id)) }
-
-pub fn names_on_board(matchmaker: Friend, friend: Friend) -> List<Text> {
-  matchmaker.client.send(Server.browsing.board(friend.id)).candidates.map(it => it.card.name)
-}
+pub fn Friend.delete_profile(self) { @client.send(Server.my_profile.delete()) }
 
 // A comment inside this says that it was taken at 12 Elm Row.
 pub const picture: [u8] = embed "../fixtures/photo.png"
@@ -89,6 +77,59 @@ pub fn add_photo(friend: Friend, bytes: [u8] = picture) {
 pub fn upload_of(bytes: [u8] = picture) -> calls.Upload<1_000_000> {
   calls.Upload<1_000_000> { client_file_name: "me.png", client_content_type: "image/png", bytes }
 }
+
+// ## Matchmakers
+
+pub fn Friend.choose(self, matchmaker: Friend) {
+  @client.send(Server.matchmakers.choose(matchmaker.id))
+}
+
+pub fn Friend.dismiss(self, matchmaker: Friend) {
+  @client.send(Server.matchmakers.dismiss(matchmaker.id))
+}
+
+pub fn Friend.step_down(self, friend: Friend) { @client.send(Server.browsing.step_down(friend.id)) }
+
+pub fn names_on_board(matchmaker: Friend, friend: Friend) -> List<Text> {
+  matchmaker.client.send(Server.browsing.board(friend.id)).candidates.map(it => it.card.name)
+}
+
+// ## Ruling out
+
+pub fn Friend.rule_out(self, other: Friend) { @client.send(Server.ruling_out.add(other.id)) }
+
+pub fn Friend.lift(self, other: Friend) { @client.send(Server.ruling_out.lift(other.id)) }
+
+// Each name on their list, and whether that person is in the circle.
+pub fn Friend.ruled_out(self) -> List<(Text, Bool)> {
+  @client.send(Server.ruling_out.list()).entries.map(it => (it.name, it.is_in_circle))
+}
+
+// ## Suggestions
+
+pub fn Friend.suggest(self, friend: Friend, other: Friend, reason: Str = "A hunch.") {
+  @client.send(Server.suggesting.suggest(friend.id, other.id, reason))
+}
+
+pub fn Friend.reword(self, friend: Friend, other: Friend, seen: Str, reason: Str) {
+  _ = @client.send(Server.suggesting.reword(friend.id, other.id, Edit.of(seen, reason)))
+}
+
+pub fn Friend.withdraw(self, friend: Friend, other: Friend, seen: Str = "A hunch.") {
+  @client.send(Server.suggesting.withdraw(friend.id, other.id, Seen.of(seen)))
+}
+
+// ## Introductions
+
+pub fn Friend.offers(self) -> List<Offer> { @client.send(Server.introductions.mine()) }
+
+pub fn Friend.answer(self, other: Friend, given: Answer) {
+  @client.send(Server.introductions.answer(other.id, given))
+}
+
+pub fn Friend.end(self, other: Friend) { @client.send(Server.introductions.end(other.id)) }
+
+// ## Casts
 
 // Ann and Bo are single. Ann has chosen Fay, Bo has chosen Gus, and both have chosen Mo.
 pub data Cast { ann: Friend, bo: Friend, fay: Friend, gus: Friend, mo: Friend }
