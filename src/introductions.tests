@@ -1,4 +1,4 @@
-import calls { Edit, Seen }
+import calls
 import tasks
 import test_tabs { BrowserTab, css }
 import server/scenarios { becomes_true, kill, start, wait }

@@ -1,7 +1,7 @@
 // What holds for the server as a whole, and for every screen.
 import calls { Edit }
 import test_tabs { css }
-import server/scenarios { anonymous, wait }
+import server/scenarios { anonymous }
 import ./account
 import ./helpers/accounts { joined, signed_in }
 import ./helpers/circle { Cast, Friend, cast, details_of, member, single }

@@ -1,6 +1,6 @@
 // Five members act at random. After each step, what they're shown has to be just what a plain model
 // of the brief says, which looks at every couple and every pair of suggestions.
-import calls { Edit, Seen }
+import calls
 import random
 import server/scenarios { Checkpoint, TestClient, checkpoint, wait }
 import ./browsing

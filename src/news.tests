@@ -1,9 +1,10 @@
+// Who is mailed news, and when. A relay that fails is in outages.tests.
 import random
-import server/scenarios { Checkpoint, checkpoint, kill, last_as_reply, set_peer, start, wait }
+import server/scenarios { checkpoint, kill, start, wait }
 import ./browsing
 import ./helpers/accounts { id_of, joined, remove_and_let_in, signed_in }
 import ./helpers/circle { Cast, Friend, cast, details_of, introduced_cast, member, single }
-import ./helpers/mailbox { mail_to, once_mail_has_gone, stop_and_start_before_the_relay }
+import ./helpers/mailbox { mail_to, once_mail_has_gone }
 import ./helpers/scene { play }
 import ./matchmakers
 import ./people
@@ -162,27 +163,6 @@ test "a member is mailed once a day by each who lets them in, or chooses them an
         if step is :remove_and_let_in { _ = senders.add("the host") }
         expect mail_to("Fay", since).size == senders.size
       }
-    }
-  })
-}
-
-// ## When the relay or the server fails
-
-test "mail about an introduction outlasts a long stop, but not a refusal" with scenarios {
-  is_refused = each(false, true)
-  play(() => {
-    Cast { ann, bo, fay, gus, .. } = cast()
-    fay.suggest(ann, bo)
-    _ = once_mail_has_gone()
-    set_peer("smtp", if is_refused { :status(550) } else { :down })
-    gus.suggest(bo, ann)
-    wait(if is_refused { 1m } else { 2s })
-    since = checkpoint()
-    if is_refused { set_peer("smtp", :ok) } else { stop_and_start_before_the_relay(96h) }
-    wait(24h)
-    for name in ["Ann", "Bo"] {
-      expect mail_to(name, since)
-        == if is_refused { [] } else { ["Two friends think you should meet someone."] }
     }
   })
 }

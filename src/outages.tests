@@ -1,13 +1,25 @@
-// Every kind of mail is left waiting, and then the relay and the server fail in various ways.
+// What becomes of mail when the relay fails, or the server stops while some is waiting. Every test
+// of that goes here. news.tests and reminders.tests have who is mailed and when.
 import random
 import server/scenarios {
-  Checkpoint, PeerResponse, checkpoint, kill, power_loss, send_sigterm, set_peer, start, wait,
+  Checkpoint, PeerResponse, checkpoint, close, kill, listen_at, mail_relay_address, move_clock,
+  power_loss, send_sigterm, set_peer, start, wait, write_bytes,
 }
 import ./helpers/accounts { id_of, joined, signed_in }
-import ./helpers/circle { Cast, introduced_cast, single }
-import ./helpers/mailbox { once_mail_has_gone, subjects_to }
-import ./helpers/scene { play }
+import ./helpers/circle { Cast, cast, introduced_at_ten, introduced_cast, single }
+import ./helpers/mailbox { mail_to, once_mail_has_gone, reminded, subjects_to }
+import ./helpers/scene { play, wait_until }
 import ./people
+
+fn stop_and_start_before_the_relay(time: Duration) {
+  kill()
+  wait(time)
+  start([])
+  wait(5s)
+  set_peer("smtp", :ok)
+}
+
+// ## Every kind of mail at once
 
 // Who is owed a mail, and its subject.
 const owed: List<(Text, Text)> = [
@@ -93,5 +105,193 @@ test "a mail that the relay refuses for good is dropped" with scenarios {
     start([])
     wait(24h)
     expect delivered(since) == if is_dropped { [] } else { owed }
+  })
+}
+
+// ## News
+
+test "mail about an introduction outlasts a long stop, but not a refusal" with scenarios {
+  is_refused = each(false, true)
+  play(() => {
+    Cast { ann, bo, fay, gus, .. } = cast()
+    fay.suggest(ann, bo)
+    _ = once_mail_has_gone()
+    set_peer("smtp", if is_refused { :status(550) } else { :down })
+    gus.suggest(bo, ann)
+    wait(if is_refused { 1m } else { 2s })
+    since = checkpoint()
+    if is_refused { set_peer("smtp", :ok) } else { stop_and_start_before_the_relay(96h) }
+    wait(24h)
+    for name in ["Ann", "Bo"] {
+      expect mail_to(name, since)
+        == if is_refused { [] } else { ["Two friends think you should meet someone."] }
+    }
+  })
+}
+
+// ## Reminders
+
+const both: List<Text> = ["Ann", "Bo"]
+
+// The reminders are due in a second or so.
+fn about_to_fall_due() -> (Cast, Checkpoint) {
+  (all, since) = introduced_at_ten()
+  wait_until("2027-03-08", 10h - 1s)
+  (all, since)
+}
+
+test "a reminder waits for a relay that's down, even over a restart" with scenarios {
+  play(() => {
+    (_, since) = about_to_fall_due()
+    set_peer("smtp", :down)
+    wait(1h)
+    kill()
+    start([])
+    set_peer("smtp", :ok)
+    wait(1h)
+    expect reminded(both, since) == [1, 1]
+  })
+}
+
+test "a reminder outlasts a long stop that has no relay on either side of it" with scenarios {
+  days = each(4, 40)
+  play(() => {
+    (_, since) = about_to_fall_due()
+    set_peer("smtp", :down)
+    wait(2s)
+    stop_and_start_before_the_relay(24h * days)
+    for time in [24h, 24h * 31] {
+      wait(time)
+      expect reminded(both, since) == [1, 1]
+    }
+  })
+}
+
+test "a reminder waits ten days for the relay, unless it's answered meanwhile" with scenarios {
+  ann_answers = each(false, true)
+  play(() => {
+    (Cast { ann, bo, .. }, since) = about_to_fall_due()
+    set_peer("smtp", :down)
+    wait(24h * 5)
+    if ann_answers { ann.answer(bo, :yes) }
+    wait(24h * 5)
+    set_peer("smtp", :ok)
+    for time in [24h, 24h * 31] {
+      wait(time)
+      expect reminded(both, since) == [if ann_answers { 0 } else { 1 }, 1]
+    }
+  })
+}
+
+test "a reminder that the relay puts off is sent again" with scenarios {
+  play(() => {
+    (_, since) = about_to_fall_due()
+    set_peer("smtp", :status(451))
+    wait(1h)
+    set_peer("smtp", :ok)
+    wait(24h)
+    expect reminded(both, since) == [1, 1]
+  })
+}
+
+test "a reminder that's waiting for the relay is dropped by an answer or an ending" with scenarios {
+  is_ended = each(true, false)
+  play(() => {
+    (Cast { ann, bo, .. }, since) = about_to_fall_due()
+    set_peer("smtp", :down)
+    wait(1h)
+    if is_ended { ann.end(bo) } else { ann.answer(bo, :no) }
+    set_peer("smtp", :ok)
+    wait(24h)
+    expect reminded(both, since) == if is_ended { [0, 0] } else { [0, 1] }
+  })
+}
+
+test "a restart doesn't repeat a reminder that the relay has yet to confirm" with scenarios {
+  play(() => {
+    (_, since) = about_to_fall_due()
+    set_peer("smtp", :slow(1m))
+    wait(10s)
+    match each(0..3) {
+      0 => kill()
+      1 => power_loss()
+      else => send_sigterm()
+    }
+
+    set_peer("smtp", :ok)
+    start([])
+    wait(24h)
+    expect reminded(both, since) == [1, 1]
+  })
+}
+
+// The test plays the relay from here on, and Bo's reminder is about to reach it.
+fn relay_by_hand() -> Cast {
+  (all, _) = about_to_fall_due()
+  all.ann.answer(all.bo, :yes)
+  kill()
+  listen_at("relay", 2525)
+  start(["SMTP=127.0.0.1:2525"])
+  wait(5s)
+  all
+}
+
+// Plays the relay up to its last reply, and returns whether it was then given a whole mail.
+fn takes_mail() -> Bool {
+  for line in ["220 hello", "250 hello", "250 sender", "250 recipient"] { _ = say(line) }
+  say("354 go on").ends_with("\r\n.\r\n")
+}
+
+fn say(line: Str) -> List<u8> { write_bytes("relay", "{line}\r\n", 2s).bytes() }
+
+test "an answer or an ending stops a reminder that's already on its way to the relay"
+    with scenarios {
+  step = each(0..3)
+  play(() => {
+    Cast { ann, bo, .. } = relay_by_hand()
+    if step == 1 { bo.answer(ann, :yes) }
+    if step == 2 { ann.end(bo) }
+    expect takes_mail() == (step == 0)
+  })
+}
+
+test "a reminder that the relay has read is only sent again if the relay put it off"
+    with scenarios {
+  last_reply = each("451 try later", "421 closing", "250 sent", "")
+  play(() => {
+    _ = relay_by_hand()
+    expect takes_mail()
+    if last_reply != "" { _ = say(last_reply) }
+    close("relay")
+    wait(1s)
+    kill()
+    since = checkpoint()
+    start(["SMTP={mail_relay_address("smtp")}"])
+    wait(24h)
+    expect reminded(both, since) == [0, if last_reply.starts_with("4") { 1 } else { 0 }]
+  })
+}
+
+test "a reminder waits out its week if the clock is put back once it's queued" with scenarios {
+  play(() => {
+    (_, since) = about_to_fall_due()
+    set_peer("smtp", :down)
+    wait(1m)
+    move_clock(-24h)
+    set_peer("smtp", :ok)
+    wait_until("2027-03-08", 9h + 59m)
+    expect reminded(both, since) == [0, 0]
+    wait_until("2027-03-09", 10h)
+    expect reminded(both, since) == [1, 1]
+  })
+}
+
+test "whatever fails, nobody is reminded twice" with scenarios {
+  set_time_limit(5m)
+  play(() => {
+    (_, since) = about_to_fall_due()
+    simulate(() => wait(5s))
+    wait(1h)
+    expect reminded(both, since).all(count => count <= 1)
   })
 }

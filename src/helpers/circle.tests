@@ -1,6 +1,6 @@
 // A scene's members, what each can do in a word, and some casts to start from.
 import calls { Edit, Seen }
-import server/scenarios { TestClient, checkpoint, wait }
+import server/scenarios { Checkpoint, TestClient }
 import ../browsing
 import ../introduction { Answer, Offer }
 import ../introductions
@@ -11,7 +11,8 @@ import ../profile { Details }
 import ../ruling_out
 import ../suggesting
 import ./accounts { invited, signed_in }
-import ./scene { date }
+import ./mailbox { once_mail_has_gone }
+import ./scene { date, wait_until }
 
 pub data Friend { client: TestClient, id: Text }
 
@@ -150,6 +151,15 @@ pub fn introduced_cast() -> Cast {
   all.fay.suggest(all.ann, all.bo, "Fay's reason")
   all.gus.suggest(all.bo, all.ann, "Gus's reason")
   all
+}
+
+// Ann and Bo are introduced on March 1 at 10:00, and the checkpoint follows the mail about that.
+pub fn introduced_at_ten() -> (Cast, Checkpoint) {
+  all = cast()
+  all.fay.suggest(all.ann, all.bo)
+  wait_until("2027-03-01", 10h)
+  all.gus.suggest(all.bo, all.ann)
+  (all, once_mail_has_gone())
 }
 
 // Ann is a woman of 34 who seeks men. Bo, 36, and Cy, 40, are men who seek women. Ann has chosen

@@ -1,7 +1,5 @@
 // Reading the mail that a scene's people have been sent.
-import server/scenarios {
-  Checkpoint, becomes_true, checkpoint, kill, last_as_reply, set_peer, start, wait,
-}
+import server/scenarios { Checkpoint, becomes_true, checkpoint, last_as_reply, wait }
 
 pub fn address_of(name: Str) -> Text { "{name.lower_ascii().replace(" ", ".")}@example.com" }
 
@@ -36,12 +34,4 @@ pub fn subjects_to(name: Str, since: Checkpoint) -> List<Text> {
 pub fn reminded(names: [Text], since: Checkpoint) -> List<Int> {
   subject = "An introduction is waiting for your answer"
   names.map(name => subjects_to(name, since).count(it => it == subject))
-}
-
-pub fn stop_and_start_before_the_relay(time: Duration) {
-  kill()
-  wait(time)
-  start([])
-  wait(5s)
-  set_peer("smtp", :ok)
 }
