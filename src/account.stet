@@ -1,8 +1,9 @@
 // Joining, signing in, and a user's own account.
 import calls { Edit }
 import server/backend { Password, Session, Tx, User }
+import ../share/names { Name, check_new_name }
 import ./account_mail
-import ./person { Name, Person, Standing }
+import ./person { Person, Standing }
 import ./state { database, State }
 
 pub data Me { name: Name, standing: Standing }
@@ -34,7 +35,7 @@ export mutation join(
     fail calls.invalid("The circle is only for adults.", field: "is_adult")
   }
 
-  person.check_new_name(name)
+  check_new_name(name)
   account_mail.check_can_send()
   backend.sign_up_with_code(edit session, email, password, code, database, (draft, user) => {
     draft.state.add_person(user.id, Person { name, standing: :waiting })

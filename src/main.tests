@@ -2,7 +2,6 @@
 import calls { Edit }
 import test_tabs { css }
 import server/scenarios { anonymous }
-import ./account
 import ./helpers/accounts { joined, signed_in }
 import ./helpers/circle { Cast, Friend, cast, details_of, member, single }
 import ./helpers/scene { play }
@@ -49,7 +48,7 @@ test "each of a member's screens fits a phone, with every text at its longest"
       contact: "W".repeat(150),
     }
 
-    _ = bo.client.send(Server.account.rename(Edit.of("Bo", "W".repeat(60))))
+    bo.rename("W".repeat(60))
     _ = bo.client.send(Server.my_profile.update(Edit.of(details_of("Bo"), longest)))
     fay.suggest(ann, bo, "W".repeat(400))
     gus.suggest(bo, ann, "W".repeat(400))

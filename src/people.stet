@@ -8,8 +8,9 @@ import fields
 import server/backend { After, Staff, Tx }
 import server/members
 import server/password_reset
+import ../share/names { Name }
 import ./account_mail
-import ./person { Name, Person, Standing }
+import ./person { Person, Standing }
 import ./roles { Role }
 import ./state { database, State }
 

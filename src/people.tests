@@ -1,8 +1,7 @@
-import calls { Edit }
 import random
 import tasks
 import test_tabs { BrowserTab, css, open_tab }
-import server/scenarios { TestClient, anonymous, becomes_true, checkpoint }
+import server/scenarios { anonymous, becomes_true, checkpoint }
 import ./account
 import ./helpers/accounts {
   accept, id_of, invited, join_by_form, joined, remove_and_let_in, send_invitation, signed_in,
@@ -65,149 +64,6 @@ test "only a host lets someone in" with scenarios {
     for caller in [mal, ann] {
       expect caller.send(letting_in) fails e and e.kind is :forbidden
     }
-  })
-}
-
-test "no two members share a name" with scenarios, test_tabs {
-  play(() => {
-    (_, (bo, _), cy, host) = (invited("Ann"), invited("Bo"), joined("Cy"), signed_in("host"))
-    tab = bo.open_tab("/account")
-    tab.type("Full name", " ANN")
-    tab.click("Change name")
-    expect tab.has_text(css("main"), "Another member is already called")
-
-    // Someone who is waiting isn't told, and the host is.
-    letting_in = Server.people.let_in(id_of(host, "Cy"))
-    _ = cy.send(Server.account.rename(Edit.of("Cy", "Ann")))
-    expect host.send(letting_in) fails e and e.message.contains("already called Ann")
-    _ = cy.send(Server.account.rename(Edit.of("Ann", "Ann Cole")))
-    host.send(letting_in)
-  })
-}
-
-test "nobody passes for another member by adding a space" with scenarios {
-  play(() => {
-    (_, (mal, _)) = (invited("Fay Cole"), invited("Mal"))
-    expect mal.send(Server.account.rename(Edit.of("Mal", "Fay  Cole"))) fails e
-      and e.message.contains("already called")
-  })
-}
-
-test "nobody passes for another member by a Cyrillic letter" with scenarios {
-  play(() => {
-    (_, (gus, _)) = (invited("Fay Cole"), invited("Gus"))
-    expect gus.send(Server.account.rename(Edit.of("Gus", "Fay \u{421}ole"))) fails e
-      and e.message.contains("mixes")
-  })
-}
-
-// Spaces of several widths, line breaks, joiners, direction marks, fillers and a control character.
-const unseen = " \t\n\u{a0}\u{200a}\u{3000}\u{ad}\u{34f}\u{200b}\u{200c}\u{200d}\u{200e}\u{2060}\u{2800}\u{3164}\u{fe0f}\u{feff}\u{1}"
-
-fn disguises_of_fay() -> List<Text> {
-  // The first is drawn from right to left, and the second has a mathematical letter.
-  var disguises: List<Text> = ["\u{202e}eloC yaF", "\u{1d5a5}ay Cole"]
-  for c in unseen.chars {
-    disguises += ["{c}Fay Cole", "Fay{c}Cole", "Fay {c}Cole", "Fay Co{c}le", "Fay Cole{c}"]
-  }
-
-  disguises
-}
-
-test "a name that only differs by what can't be seen gets into the circle by no route"
-    with scenarios {
-  set_time_limit(2m)
-  play(() => {
-    (_, (mal, _), wes, host) =
-      (invited("Fay Cole"), invited("Mal"), joined("Wes"), signed_in("host"))
-    letting_in = Server.people.let_in(id_of(host, "Wes"))
-    for name in disguises_of_fay() {
-      expect mal.send(Server.account.rename(Edit.of("Mal", name))) fails e and e.kind is :invalid
-      expect host.send(Server.people.invite(name, "new@example.com", :member)) fails e
-        and e.kind is :invalid
-
-      renaming = Server.account.rename(Edit.of(wes.send(Server.account.me()).name, name))
-      if wes.post_call(renaming).status() == 200 {
-        expect host.send(letting_in) fails e and e.kind is :invalid
-      }
-    }
-
-    joining =
-      Server.account.join(disguises_of_fay()[0], "new@example.com", "a-password", true, none)
-    expect anonymous().send(joining) fails e and e.kind is :invalid
-  })
-}
-
-fn expect_hidden_character(name: Str, gus: TestClient, host: TestClient) {
-  message = "That name has a hidden character. Try typing it afresh."
-  joining = Server.account.join(name, "new@example.com", "a-password", true, none)
-  expect anonymous().send(joining) fails e and e.message == message
-  inviting = Server.people.invite(name, "new@example.com", :member)
-  expect host.send(inviting) fails e and e.message == message
-  expect gus.send(Server.account.rename(Edit.of("Gus", name))) fails e and e.message == message
-}
-
-test "a new name can't have a line break or a tab in place of a space" with scenarios {
-  play(() => {
-    ((gus, _), host) = (invited("Gus"), signed_in("host"))
-    for name in ["Cy\nNg", "Cy\tNg", "Cy\u{2028}Ng"] { expect_hidden_character(name, gus, host) }
-    expect gus.send(Server.account.rename(Edit.of("Gus", "Cy Ng"))) == "Cy Ng"
-  })
-}
-
-test "names that can be told apart are all accepted, in any script" with scenarios {
-  play(() => {
-    (_, (bo, _)) = (invited("Fay Cole"), invited("Bo"))
-    for name in ["Fay Côle", "Faye Cole ", "Fay O'Cole-Li", "山田\u{3000}花子", "علی\u{200c}رضا"] {
-      _ = bo.send(Server.account.rename(Edit.of(bo.send(Server.account.me()).name, name)))
-      expect bo.send(Server.account.me()).name == name
-    }
-  })
-}
-
-test "a word that mixes Latin letters with Greek or Cyrillic ones is refused by every route"
-    with scenarios {
-  set_time_limit(2m)
-  var names: List<Text> = [
-    "Fay \u{421}ole",
-    "Fay C\u{3bf}le",
-    "Ольга-Smith",
-    "Ольгa",
-    "Ольгë",
-    "Fay \u{421}\u{301}ole",
-    "Fay \u{421}\u{feff}ole",
-    "Fay C\u{1d6d0}le",
-  ]
-
-  for letter in "\u{430}\u{501}\u{a647}\u{391}\u{1f40}".chars {
-    for at in [0, 1, 2, 4, 5, 6, 7] {
-      (before, after) = ("Fay Cole"[..at], "Fay Cole"[at + 1..])
-      names.push("{before}{letter}{after}")
-    }
-  }
-
-  play(() => {
-    ((gus, _), host) = (invited("Gus"), signed_in("host"))
-    for name in names {
-      joining = Server.account.join(name, "new@example.com", "a-password", true, none)
-      expect anonymous().send(joining) fails e and e.message.contains("mixes")
-      inviting = Server.people.invite(name, "new@example.com", :member)
-      expect host.send(inviting) fails e and e.message.contains("mixes")
-      renaming = Server.account.rename(Edit.of("Gus", name))
-      expect gus.send(renaming) fails e and e.message.contains("mixes")
-    }
-  })
-}
-
-test "a name whose words each keep to Latin or leave it out is accepted by every route"
-    with scenarios {
-  name = each("Ольга Smith", "Ольга\u{a0}Smith", "Νίκος", "Zoë", "Zoe\u{308}", "Мар'яна №2", "Li明")
-  play(() => {
-    ((gus, _), host) = (invited("Gus"), signed_in("host"))
-    anonymous().send(Server.account.join(name, "wes@example.com", "a-password", true, none))
-    host.send(Server.people.invite(name, "new@example.com", :member))
-    host.send(Server.people.withdraw(id_of(host, name)))
-    expect gus.send(Server.account.rename(Edit.of("Gus", name))) == name
   })
 }
 

@@ -17,7 +17,7 @@ import server/backend { Now, Staff, User }
 import server/members
 import server/saved_state { Tx }
 import server/store
-import ../share/names { likeness }
+import ../share/names { Name, check_new_name, likeness }
 import ./account
 import ./age
 import ./browsing
@@ -29,7 +29,7 @@ import ./matchmakers
 import ./my_profile
 import ./news
 import ./people
-import ./person { Name, Named, Person, PersonIndexes, Standing, address_key, check_new_name }
+import ./person { Named, Person, PersonIndexes, Standing, address_key }
 import ./photos
 import ./profile { Card, Details, Photo, Profile }
 import ./reminders

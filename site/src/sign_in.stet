@@ -1,7 +1,7 @@
 // Signing in and joining. Either one loads the page afresh, at the same address.
 import calls
+import ../../share/names { Name }
 import ../../src/account
-import ../../src/person { Name }
 import ./parts { Field }
 
 pub view SignInForm() {

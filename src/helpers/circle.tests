@@ -1,6 +1,7 @@
 // A scene's members, what each can do in a word, and some casts to start from.
 import calls { Edit, Seen }
 import server/scenarios { Checkpoint, TestClient }
+import ../account
 import ../browsing
 import ../introduction { Answer, Offer }
 import ../introductions
@@ -46,6 +47,11 @@ pub fn details_of(name: Str) -> Details {
 // A removal ends their session, and so does a long wait.
 pub fn Friend.signed_in_again(self, name: Str) -> Friend {
   Friend { ..self, client: signed_in(name) }
+}
+
+pub fn Friend.rename(self, name: Str) {
+  saved = @client.send(Server.account.rename(Edit.of(@client.send(Server.account.me()).name, name)))
+  expect saved == name
 }
 
 // ## Their profile
