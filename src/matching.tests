@@ -38,22 +38,10 @@ fn work_per_suggestion(
   sim.bytes_allocated(() => change(edit db, edit tx)) / count
 }
 
-test "ending a break takes no more work for each suggestion when there are more" {
-  work = [10, 20].map(size => {
-    work_per_suggestion(
-      crowd_around("ann", size, size),
-      "ann",
-      (db, tx) => db.set_break(edit tx, false),
-    )
-  })
-
-  expect 0 < work[1] < work[0] * 5 / 4
-}
-
 test "no search for couples who are due grows faster than the suggestions" {
   friend = each("ann", "zoe")  // the first of each couple, or the second
   (is_one_couple, kind) = (each(true, false), each(0..7))
-  work = [10, 30].map(size => {
+  work = [10, 20, 30].map(size => {
     crowd = crowd_around(friend, size, if is_one_couple { 1 } else { size })
     match kind {
       0 => work_per_suggestion(crowd, friend, (db, tx) => db.set_break(edit tx, false))
@@ -78,5 +66,5 @@ test "no search for couples who are due grows faster than the suggestions" {
     }
   })
 
-  expect 0 < work[1] < work[0] * 5 / 4
+  for larger in work[1..] { expect 0 < larger < work[0] * 5 / 4 }
 }
