@@ -1,15 +1,55 @@
 // What holds for the server as a whole, and for every screen.
 import calls { Edit }
 import test_tabs { css }
-import server/scenarios { anonymous }
+import server/scenarios { Call, anonymous }
+import ./account
 import ./helpers/accounts { joined, signed_in }
 import ./helpers/circle { Cast, Friend, cast, details_of, member, single }
 import ./helpers/scene { play }
 import ./my_profile
 import ./profile { Details }
+import ./suggesting
 
 test "the server starts with no settings and no data" with scenarios {
   scenarios.run(main, () => { expect anonymous().get("/healthz").status() == 200 })
+}
+
+table Field  | limit: Int {
+  name       | 60
+  place      | 40
+  about      | 300
+  hoping_for | 150
+  contact    | 150
+  interest   | 24
+  reason     | 400
+}
+
+// A call with the text MARK in this field.
+fn marked_call(field: Field) -> Call {
+  Cast { ann, bo, fay, .. } = cast()
+  var details = details_of("Fay")
+  match field {
+    :name => return fay.client.new_call(Server.account.rename(Edit.of("Fay", "MARK")))
+    :reason => return fay.client.new_call(Server.suggesting.suggest(ann.id, bo.id, "MARK"))
+    :place => details.place = "MARK"
+    :about => details.about = "MARK"
+    :hoping_for => details.hoping_for = "MARK"
+    :contact => details.contact = "MARK"
+    :interest => details.interests = ["MARK"]
+  }
+
+  fay.client.new_call(Server.my_profile.create(details))
+}
+
+test "the server limits each text by its characters, and not its bytes" with scenarios {
+  field = each(Field.all)
+  play(() => {
+    call = marked_call(field)
+    for (size, status) in [(field.limit + 1, 400), (field.limit, 200)] {
+      body = call.body.replace("MARK", "\u{e9}".repeat(size))
+      expect Call { ..call, body }.send().status() == status
+    }
+  })
 }
 
 test "the top bar fits a phone, a tablet and a laptop" with scenarios, test_tabs {

@@ -2,14 +2,16 @@
 // of that goes here. news.tests and reminders.tests have who is mailed and when.
 import random
 import server/scenarios {
-  Checkpoint, PeerResponse, checkpoint, close, kill, listen_at, mail_relay_address, move_clock,
-  power_loss, send_sigterm, set_peer, start, wait, write_bytes,
+  Checkpoint, PeerResponse, anonymous, checkpoint, close, kill, listen_at, mail_relay_address,
+  move_clock, power_loss, send_sigterm, set_peer, start, wait, write_bytes,
 }
-import ./helpers/accounts { id_of, joined, signed_in }
+import ./account
+import ./helpers/accounts { id_of, joined, number_made, send_invitation, signed_in }
 import ./helpers/circle { Cast, cast, introduced_at_ten, introduced_cast, single }
 import ./helpers/mailbox { mail_to, once_mail_has_gone, reminded, subjects_to }
 import ./helpers/scene { play, wait_until }
 import ./people
+import ./reset
 
 fn stop_and_start_before_the_relay(time: Duration) {
   kill()
@@ -125,6 +127,66 @@ test "mail about an introduction outlasts a long stop, but not a refusal" with s
     for name in ["Ann", "Bo"] {
       expect mail_to(name, since)
         == if is_refused { [] } else { ["Two friends think you should meet someone."] }
+    }
+  })
+}
+
+test "mail for a choice still goes if its chooser is ruled out while it waits" with scenarios {
+  play(() => {
+    Cast { ann, bo, .. } = cast()
+    since = once_mail_has_gone()
+    set_peer("smtp", :down)
+    bo.choose(ann)
+    ann.rule_out(bo)
+    wait(1h)
+    set_peer("smtp", :ok)
+    wait(24h)
+    expect subjects_to("Ann", since) == ["A friend has chosen you as their matchmaker"]
+  })
+}
+
+test "someone who is removed while their mail waits doesn't get it, even once they're back"
+    with scenarios {
+  play(() => {
+    (Cast { ann, bo, fay, gus, .. }, host) = (cast(), signed_in("host"))
+    since = once_mail_has_gone()
+    set_peer("smtp", :down)
+    fay.suggest(ann, bo)
+    gus.suggest(bo, ann)
+    host.send(Server.people.remove(bo.id))
+    wait(1h)
+    set_peer("smtp", :ok)
+    wait(24h)
+    host.send(Server.people.let_in(bo.id))
+    wait(24h * 8)
+    expect subjects_to("Ann", since) == ["Two friends think you should meet someone"]
+    expect subjects_to("Bo", since) == ["The host has let you into the circle"]
+  })
+}
+
+test "while a mail setting is wrong, news waits, and no code or link is promised" with scenarios {
+  play(() => {
+    (Cast { ann, bo, fay, gus, .. }, host) = (cast(), signed_in("host"))
+    since = once_mail_has_gone()
+    start(["MAIL_FROM="])
+    refusal = "This site can't send email yet."
+    joining = Server.account.join("Wes", "wes@example.com", "a-password", true, none)
+    for call in [joining, Server.reset.send_link("ann@example.com")] {
+      expect anonymous().send(call) fails e and e.message == refusal
+    }
+
+    expect send_invitation(host, "Rex") fails e and e.message == refusal
+
+    fay.suggest(ann, bo)
+    gus.suggest(bo, ann)
+    wait(96h)
+    expect number_made() == 1 and since.outgoing_calls("MAIL").is_empty()
+    expect since.log_lines().count(line => line.contains("set MAIL_FROM")) == 1
+
+    start(["MAIL_FROM=app@example.com"])
+    wait(24h)
+    for name in ["Ann", "Bo"] {
+      expect subjects_to(name, since) == ["Two friends think you should meet someone"]
     }
   })
 }

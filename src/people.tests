@@ -1,7 +1,7 @@
 import random
 import tasks
 import test_tabs { BrowserTab, css, open_tab }
-import server/scenarios { anonymous, becomes_true, checkpoint }
+import server/scenarios { TestClient, anonymous, becomes_true, checkpoint, start, wait }
 import ./account
 import ./helpers/accounts {
   accept, id_of, invited, join_by_form, joined, remove_and_let_in, send_invitation, signed_in,
@@ -54,6 +54,40 @@ test "withdrawing an invitation ends its link, and frees its name" with scenario
     host.send(Server.people.withdraw(id_of(host, "Ann")))
     expect anonymous().send(Server.reset.set_password(code, "a-password")) fails _
     expect invited("Ann").0.send(Server.account.me()).standing is :member
+  })
+}
+
+test "an invitation's link works for a week, and the invitation outlasts it" with scenarios {
+  days = each(6, 8)
+  play(() => {
+    host = signed_in("host")
+    code = send_invitation(host, "Rex")
+    wait(24h * days)
+    if days == 6 {
+      accept(code)
+      expect signed_in("Rex").send(Server.account.me()).standing is :member
+    } else {
+      expect accept(code) fails e and e.message == "This link has been used or has expired."
+      expect statuses(host) == [("host@example.com", :host), ("rex@example.com", :invited)]
+      expect send_invitation(host, "Rex") fails e
+        and e.message == "They're already invited. To start again, uninvite them."
+    }
+  })
+}
+
+fn statuses(host: TestClient) -> List<(Text, Status)> {
+  host.send(Server.people.list()).sorted_by(it => it.email[..]).map(it => (it.email, it.status))
+}
+
+test "a new ADMIN_EMAIL adds a host once, who can remove the first for good" with scenarios {
+  play(() => {
+    first_id = id_of(signed_in("host"), "Host")
+    start(["ADMIN_EMAIL=hal@example.com"])
+    hal = signed_in("Hal")
+    expect statuses(hal) == [("hal@example.com", :host), ("host@example.com", :host)]
+    hal.send(Server.people.remove(first_id))
+    start([])
+    expect statuses(hal) == [("hal@example.com", :host), ("host@example.com", :removed)]
   })
 }
 

@@ -2,11 +2,18 @@
 import test_tabs { css }
 import server/scenarios
 import ./helpers/accounts { number_made }
-import ./helpers/circle { Neighbors, details_of, member, neighbors, single }
+import ./helpers/circle { Neighbors, details_of, member, neighbors, single, single_with }
 import ./helpers/mailbox { mail_to, once_mail_has_gone }
 import ./helpers/scene { play }
 import ./my_profile
 import ./suggesting
+
+test "the card of someone who seeks every gender says anyone" with scenarios, test_tabs {
+  play(() => {
+    ann = single_with("Ann", Details { ..details_of("Ann"), seeking: [:man, :nonbinary, :woman] })
+    expect ann.client.open_tab("/profile").texts(css(".facts")) == ["Leith · Woman seeking anyone"]
+  })
+}
 
 // ## Age ranges
 

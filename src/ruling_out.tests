@@ -29,6 +29,14 @@ test "a member rules out two people, and repeating that or a lifting changes not
   })
 }
 
+test "the list is in the order of its names, whatever their capitals" with scenarios {
+  play(() => {
+    ann = single("Ann")
+    for name in ["cy", "Di", "al"] { ann.rule_out(member(name)) }
+    expect ann.ruled_out() == [("al", true), ("cy", true), ("Di", true)]
+  })
+}
+
 test "nobody can rule out themselves, a host or anyone outside the circle" with scenarios {
   play(() => {
     (di, bo, _, host) = (member("Di"), member("Bo"), joined("Wes"), signed_in("host"))
