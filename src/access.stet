@@ -200,12 +200,8 @@ pub fn State.offers(self, member: Member, now: Moment) -> List<Offer> {
   claim @has_every_offer_for(member.id, result)
   claim if @is_valid() { result.all_distinct(offer => offer.other.id) }
 
-  rows = @own_introductions(member)
-  offers = rows.map(((couple, made)) => if couple.0 == member.id {
-    @offer(member, couple.1, made.first, made.second, made, now)
-  } else {
-    @offer(member, couple.0, made.second, made.first, made, now)
-  })
+  rows = @introductions_of(member.id)
+  offers = rows.map(((couple, made)) => @offer(member, couple, made, now))
 
   prove every i in 0..rows.size {
     rows[i].0 == (member.id, offers[i].other.id) or rows[i].0 == (offers[i].other.id, member.id)
@@ -214,14 +210,13 @@ pub fn State.offers(self, member: Member, now: Moment) -> List<Offer> {
   offers
 }
 
-fn State.own_introductions(self, member: Member) -> List<(Couple, Introduction)> {
+fn State.introductions_of(self, id: Str) -> List<(Couple, Introduction)> {
   claim every (couple, made) in result {
-    (couple.0 == member.id or couple.1 == member.id)
-      and identical(@introductions.row(couple), some(made))
+    (couple.0 == id or couple.1 == id) and identical(@introductions.row(couple), some(made))
   }
 
   claim every couple: Couple {
-    if (couple.0 == member.id or couple.1 == member.id) and @introductions.has(couple) {
+    if (couple.0 == id or couple.1 == id) and @introductions.has(couple) {
       any row in result { row.0 == couple }
     }
   }
@@ -230,32 +225,33 @@ fn State.own_introductions(self, member: Member) -> List<(Couple, Introduction)>
     every i in 0..j { result[i].0 < result[j].0 }
   }
 
-  @introductions.all_with_key(it => it.single, member.id).to_list()
+  @introductions.all_with_key(it => it.single, id).to_list()
 }
 
-fn State.offer(
-  self,
-  member: Member,
-  other_id: Str,
-  mine: Side,
-  theirs: Side,
-  made: Introduction,
-  now: Moment,
-) -> Offer {
-  claim if result.contact is not none { mine.answer == :yes and theirs.answer == :yes }
+fn State.offer(self, member: Member, couple: Couple, made: Introduction, now: Moment) -> Offer {
+  claim if result.contact is not none { made.first.answer == :yes and made.second.answer == :yes }
 
-  are_both_here = not made.is_ended and @is_single(member.id) and @is_single(other_id)
-  stage = stage_for(mine.answer, theirs.answer, are_both_here)
+  other_id = other_of(couple, member.id)
+  mine = made.own_side(couple, member.id)
+  theirs = made.other_side(couple, member.id)
+  has_ended = @has_ended(couple, made)
+  stage = stage_for(mine.answer, theirs.answer, has_ended)
   Offer {
     other: @named(member, other_id),
     stage,
-    has_ended: not are_both_here,
+    has_ended,
     card: if stage is :to_answer | :waiting | :both_said_yes { @card(other_id, now) } else { none },
     contact: if stage is :both_said_yes { @profiles.get(other_id)?.details.contact } else { none },
     my_friends_reason: mine.reason,
     their_friends_reason: theirs.reason,
     made_at: made.made_at,
   }
+}
+
+// Removing a member or deleting a profile ends their introductions without marking them. They're
+// marked if that person comes back, by `end_introductions_of`.
+fn State.has_ended(self, couple: Couple, made: Introduction) -> Bool {
+  made.is_ended or not @is_single(couple.0) or not @is_single(couple.1)
 }
 
 fn State.is_single(self, id: Str) -> Bool { @is_member(id) and @profiles.has(id) }

@@ -228,18 +228,18 @@ pub fn State.remove_suggestion(edit self, tx: Tx, couple: Couple) {
 
 pub fn State.answer(edit self, edit tx: Tx, other_id: Str, answer: Answer) {
   spec me = old tx.user_id
-  spec is_open = (old self).side_of(me, other_id) is some(side) and side.answer is none
-  claim succeeds == (is_open and (old self).are_both_here(couple_of(me, other_id)))
+  spec is_unanswered = (old self).side_of(me, other_id) is some(side) and side.answer is none
+  claim succeeds == (is_unanswered and (old self).is_ongoing(couple_of(me, other_id)))
   claim if succeeds { @side_of(me, other_id)?.answer == answer }
 
   _ = @profile_to_change(tx)
   couple = couple_of(tx.user_id, other_id)
   var made = @introductions.get(couple) else fail calls.not_found("You haven't been introduced.")
-  has_lapsed = made.is_ended or not @is_single(other_id)
+  has_ended = @has_ended(couple, made)
 
-  edit mine = if couple.0 == tx.user_id { made.first } else { made.second }
+  edit mine = made.own_side(couple, tx.user_id)
   if mine.answer is some(given) { fail calls.invalid("You've already said {given.name}.") }
-  if has_lapsed { fail calls.invalid("This introduction has ended.") }
+  if has_ended { fail calls.invalid("This introduction has ended.") }
   mine.answer = answer
   @introductions.put(couple, made)
   if made.first.answer == :yes and made.second.answer == :yes {
@@ -259,16 +259,25 @@ pub fn State.end_introduction(edit self, tx: Tx, other_id: Str) {
   @introductions.put(couple, Introduction { ..made, is_ended: true })
 }
 
+// Marks those that someone's absence has ended, so that their return doesn't reopen them.
 fn State.end_introductions_of(edit self, id: Str) {
-  ended = @ended_copies(Member { id })
-  save_all(edit @introductions, ended)
-}
-
-fn State.ended_copies(self, member: Member) -> Map<Couple, Introduction> {
-  Map.of(
-    @own_introductions(member),
+  ended = Map.of(
+    @introductions_of(id),
     ((couple, made)) => (couple, Introduction { ..made, is_ended: true }),
   )
+
+  put_all(edit @introductions, ended)
+}
+
+fn put_all(
+  edit saved: store.Table<Couple, Introduction, store.InMemory, IntroductionIndexes>,
+  rows: Map<Couple, Introduction>,
+) {
+  claim every couple: Couple {
+    saved.row(couple) == (if rows.has(couple) { rows.get(couple) } else { (old saved).row(couple) })
+  }
+
+  for couple, made in rows { saved.put(couple, made) }
 }
 
 // ## Mail

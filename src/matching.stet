@@ -18,22 +18,11 @@ pub fn State.introduce_all_due(edit self, edit tx: Tx) {
 }
 
 fn State.introduce(edit self, edit tx: Tx, due: Map<Couple, Introduction>) {
-  save_all(edit @introductions, due)
+  put_all(edit @introductions, due)
   for couple, _ in due {
     news.tell(edit tx, couple.0, :introduced)
     news.tell(edit tx, couple.1, :introduced)
   }
-}
-
-fn save_all(
-  edit saved: store.Table<Couple, Introduction, store.InMemory, IntroductionIndexes>,
-  due: Map<Couple, Introduction>,
-) {
-  claim every couple: Couple {
-    saved.row(couple) == (if due.has(couple) { due.get(couple) } else { (old saved).row(couple) })
-  }
-
-  for couple, made in due { saved.put(couple, made) }
 }
 
 fn State.due_around(self, person_id: Str, now: Moment) -> Map<Couple, Introduction> {

@@ -22,9 +22,9 @@ pub fn State.needs_reminder(self, me: Str, them: Str) -> Bool {
 
   couple = couple_of(me, them)
   made = @introductions.get(couple) else return false
-  mine = if couple.0 == me { made.first } else { made.second }
-  is_open = not made.is_ended and @is_single(me) and @is_single(them)
-  is_open and mine.answer is none and not @reminded.has((me, them))
+  not @has_ended(couple, made)
+    and made.own_side(couple, me).answer is none
+    and not @reminded.has((me, them))
 }
 
 // Returns whether the mail may go. The clock may have been put back since it was queued.

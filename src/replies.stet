@@ -70,7 +70,8 @@ spec fn State.side_of(self, me: Str, them: Str) -> Side? {
   }
 }
 
-spec fn State.are_both_here(self, couple: Couple) -> Bool {
+// Whether both are single, and nothing has ended an introduction of theirs.
+spec fn State.is_ongoing(self, couple: Couple) -> Bool {
   @has_single(couple.0) and @has_single(couple.1) and not @is_over(couple)
 }
 
@@ -102,19 +103,19 @@ pub spec fn State.is_offer_for(self, me: Str, offer: Offer) -> Bool {
 
 spec fn State.shows(self, offer: Offer, couple: Couple, mine: Side, theirs: Side) -> Bool {
   them = offer.other.id
-  are_both_here = @are_both_here(couple)
-  is_match = are_both_here and mine.answer == :yes and theirs.answer == :yes
+  is_ongoing = @is_ongoing(couple)
+  is_match = is_ongoing and mine.answer == :yes and theirs.answer == :yes
   is_stage_true = match offer.stage {
-    :to_answer => are_both_here and mine.answer is none
-    :waiting => are_both_here and mine.answer == :yes and theirs.answer is none
+    :to_answer => is_ongoing and mine.answer is none
+    :waiting => is_ongoing and mine.answer == :yes and theirs.answer is none
     :both_said_yes => is_match
     :you_said_no => mine.answer == :no
     :they_said_no => mine.answer == :yes and theirs.answer == :no
-    :lapsed => not are_both_here and is_open_for(mine, theirs)
+    :lapsed => not is_ongoing and knows_of_no_decline(mine, theirs)
   }
 
   is_stage_true
-    and offer.has_ended != are_both_here
+    and offer.has_ended != is_ongoing
     and @people.row(them)?.name == offer.other.name
     and offer.my_friends_reason == mine.reason
     and offer.their_friends_reason == theirs.reason
@@ -143,11 +144,11 @@ pub spec fn State.photo_for(self, me: Str, them: Str) -> Photo? {
   is_browsing = @may_be_shown(me, them)
     and any friend: Text { @choices.has((friend, me)) and @may_be_shown(me, friend) }
   is_offered = (@introductions.row((me, them)) is some(made)
-      and is_open_for(made.first, made.second)
-      and @are_both_here((me, them)))
+      and knows_of_no_decline(made.first, made.second)
+      and @is_ongoing((me, them)))
     or (@introductions.row((them, me)) is some(made)
-      and is_open_for(made.second, made.first)
-      and @are_both_here((them, me)))
+      and knows_of_no_decline(made.second, made.first)
+      and @is_ongoing((them, me)))
   if @has_member(me) and (me == them or is_browsing or is_offered) {
     @profiles.row(them)?.photo
   } else {
@@ -155,6 +156,6 @@ pub spec fn State.photo_for(self, me: Str, them: Str) -> Photo? {
   }
 }
 
-spec fn is_open_for(mine: Side, theirs: Side) -> Bool {
+spec fn knows_of_no_decline(mine: Side, theirs: Side) -> Bool {
   mine.answer is none or (mine.answer == :yes and theirs.answer != :no)
 }

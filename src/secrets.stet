@@ -366,7 +366,7 @@ pub fn my_introductions_hide_secrets(
 
   // The two walks find the same couples in the same order.
   member = Member { id: user.id }
-  (ones, others) = (one.own_introductions(member), other.own_introductions(member))
+  (ones, others) = (one.introductions_of(user.id), other.introductions_of(user.id))
   prove every row in ones { known_part(other, row.0, user.id) is not none }
   prove every row in others { known_part(one, row.0, user.id) is not none }
   proof same_members_sorted(ones.map(row => row.0), others.map(row => row.0), (a, b) => a < b)

@@ -37,7 +37,7 @@ import ./roles { Role }
 import ./ruling_out
 import ./suggesting
 import ./suggestion {
-  Couple, Reason, Suggestion, SuggestionIndexes, SuggestionKey, couple_of, key_of,
+  Couple, Reason, Suggestion, SuggestionIndexes, SuggestionKey, couple_of, key_of, other_of,
 }
 
 pub type State {

@@ -8,6 +8,10 @@ pub fn couple_of(one: Str, other: Str) -> Couple {
   if one < other { (one, other) } else { (other, one) }
 }
 
+pub fn other_of(couple: Couple, me: Str) -> Str {
+  if couple.0 == me { couple.1 } else { couple.0 }
+}
+
 // The couple, and then the matchmaker. So nobody can suggest a couple twice, even from both sides.
 pub type SuggestionKey = (Text, Text, Text)
 
