@@ -23,10 +23,7 @@ pub fn State.uninvite(edit self, host: Staff, id: Str, email: Str) {
   claim if succeeds { @listed_as.has(address_key(email)) }
 
   @set_removed(host, id)
-
-  // If it's there already, they're the one that it's listed as, or they were invited as a host.
-  address = address_key(email)
-  if not @listed_as.has(address) { @listed_as.insert(address, id) }
+  @record_address(id, email)
 }
 
 pub fn State.rename(edit self, tx: Tx, name: Name) {

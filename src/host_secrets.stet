@@ -45,32 +45,36 @@ pub fn letting_in_hides_secrets(
   proof_only(identical(first, second) and are_alike_to_host(one, other))
 }
 
-// `people.remove` and `people.withdraw` reach the tables by these three calls alone.
+// `people.remove` reaches the tables by these two calls, and by uninviting a host's invitees.
 pub fn removing_hides_secrets(
   edit one: State,
   edit other: State,
   host: Staff,
   id: Text,
-  email: Text,
-  is_invited: Bool,
 ) -> ProofOnly<Bool> fails nothing {
   proved require are_alike_to_host(one, other)
   claim result
 
   are_read_alike = one.person_for_host(host, id) == other.person_for_host(host, id)
-  first = outcome(() => if is_invited {
-    one.uninvite(host, id, email)
-  } else {
-    one.set_removed(host, id)
-  })
-
-  second = outcome(() => if is_invited {
-    other.uninvite(host, id, email)
-  } else {
-    other.set_removed(host, id)
-  })
-
+  first = outcome(() => one.set_removed(host, id))
+  second = outcome(() => other.set_removed(host, id))
   proof_only(are_read_alike and identical(first, second) and are_alike_to_host(one, other))
+}
+
+// `people.uninvite` reaches the tables by this call alone.
+pub fn uninviting_hides_secrets(
+  edit one: State,
+  edit other: State,
+  host: Staff,
+  id: Text,
+  email: Text,
+) -> ProofOnly<Bool> fails nothing {
+  proved require are_alike_to_host(one, other)
+  claim result
+
+  first = outcome(() => one.uninvite(host, id, email))
+  second = outcome(() => other.uninvite(host, id, email))
+  proof_only(identical(first, second) and are_alike_to_host(one, other))
 }
 
 pub fn inviting_hides_secrets(

@@ -7,17 +7,14 @@ import ../share/names { Name, likeness }
 pub type Standing = waiting | member | removed | host
 
 // `invited_by` is a host's id. It's none if they asked to join, or if their invitation was saved
-// with no sender. `shared_address` is the `address_key` of an address that another account has had
-// too, and is set as entries pass from one to the next.
+// with no sender. `shared_address` is an address that another account has had too, which
+// addresses.stet explains.
 pub data Person {
   name: Name,
   standing: Standing,
   invited_by: Text? = none,
   shared_address: Text? = none,
 }
-
-// Accounts take two addresses for the same one if they differ only in capitals.
-pub fn address_key(email: Str) -> Text { unicode.fold_simple(email) }
 
 pub fn Person.may_be_invitee_of(self, host_id: Str) -> Bool {
   @invited_by is none or @invited_by == host_id

@@ -50,7 +50,7 @@ fn only_singles_choose(before: State, after: State, tx: Tx) -> Bool {
 
 // ## Ruling out
 
-fn only_own_exclusions(before: State, after: State, tx: Tx) -> Bool {
+fn only_owner_or_address_changes_a_list(before: State, after: State, tx: Tx) -> Bool {
   after.exclusions.all_changes(before.exclusions, (key, _, now) => {
     (owner, other) = key
     is_owners_doing = tx.user_id == owner

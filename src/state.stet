@@ -13,6 +13,7 @@ part host_secrets  // the same for a host, and for anyone who isn't in the circl
 
 import calls
 import error
+import unicode
 import server/backend { Now, Staff, User }
 import server/members
 import server/saved_state { Tx }
@@ -29,7 +30,7 @@ import ./matchmakers
 import ./my_profile
 import ./news
 import ./people
-import ./person { Named, Person, PersonIndexes, Standing, address_key }
+import ./person { Named, Person, PersonIndexes, Standing }
 import ./photos
 import ./profile { Card, Details, Photo, Profile }
 import ./reminders
@@ -51,7 +52,7 @@ pub type State {
   exclusions: Exclusions = store.Table(),
 
   // For each address that has had an invitation withdrawn, the account that lists know it by.
-  // That's the last member there, if there has been one. By `address_key`.
+  // That's the last member there, if there has been one. By `address_key` (addresses.stet).
   listed_as: store.Table<Text, Text> = store.Table(),
 
   suggestions: store.Table<SuggestionKey, Suggestion, store.InMemory, SuggestionIndexes> =
@@ -127,8 +128,8 @@ pub State is saved_state.Stored {
     proved require kept_choices
 
     kept_lists = tx.keeps_rule(
-      "only its owner changes a list of people ruled out, and only adds another member",
-      only_own_exclusions(before, after, tx),
+      "a list changes only as its owner adds a member or lifts one, or as an entry follows its address",
+      only_owner_or_address_changes_a_list(before, after, tx),
     )
     proved require kept_lists
 

@@ -100,19 +100,23 @@ fn force_exclusion(edit db: State, owner: Str, other: Str) {
   db.exclusions.put((owner, other), Exclusion { made_at: Moment.epoch() })
 }
 
-test "only its owner changes a list of people ruled out, and only adds another member" {
-  rule = "only its owner changes a list of people ruled out, and only adds another member"
+const lists_rule =
+  "a list changes only as its owner adds a member or lifts one, or as an entry follows its address"
+
+test "its owner can add another member to a list or lift an entry, and nobody else can" {
   expect broken_by("fay", sample(), db => force_exclusion(edit db, "fay", "bo")) is none
-  expect broken_by(each("bo", "hal"), sample(), db => force_exclusion(edit db, "fay", "bo")) == rule
+  expect broken_by(each("bo", "hal"), sample(), db => force_exclusion(edit db, "fay", "bo"))
+    == lists_rule
   for id in ["fay", "hal", "wes"] {
-    expect broken_by("fay", sample(), db => force_exclusion(edit db, "fay", id)) == rule
-    expect broken_by(id, sample(), db => force_exclusion(edit db, id, "fay")) == rule
+    expect broken_by("fay", sample(), db => force_exclusion(edit db, "fay", id)) == lists_rule
+    expect broken_by(id, sample(), db => force_exclusion(edit db, id, "fay")) == lists_rule
   }
 
   var before = sample()
   force_exclusion(edit before, "fay", "bo")
   expect broken_by("fay", before, db => db.exclusions.remove(("fay", "bo"))) is none
-  expect broken_by(each("bo", "hal"), before, db => db.exclusions.remove(("fay", "bo"))) == rule
+  expect broken_by(each("bo", "hal"), before, db => db.exclusions.remove(("fay", "bo")))
+    == lists_rule
 }
 
 // Fay's entry for Rex, who was uninvited, passes to Wes, who is let in at the same address.
@@ -125,7 +129,6 @@ fn force_passing(edit db: State) {
 }
 
 test "anyone else can only pass an entry to the next member at its address" {
-  rule = "only its owner changes a list of people ruled out, and only adds another member"
   var before = sample()
   force_person(edit before, "rex", :removed)
   force_exclusion(edit before, "fay", "rex")
@@ -143,7 +146,7 @@ test "anyone else can only pass an entry to the next member at its address" {
       4 => _ = db.people.update("wes", it => { it.standing = :waiting })
       else => _ = db.people.update("rex", it => { it.standing = :member })
     }
-  }) == rule
+  }) == lists_rule
 }
 
 fn force_suggestion(edit db: State, couple: Couple, matchmaker: Str) {
