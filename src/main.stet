@@ -18,7 +18,7 @@ import ./state { database }
 
 // A reminder whose mark came off in any other way could be sent twice.
 claim never uses state.State.unmark_reminded except [reminders.unmark]
-claim never uses reminders.unmark except [reminders.send]
+claim never uses reminders.unmark except [reminders.try_send]
 
 fn main() {
   system.private_file_modes()  // so that this machine's other users can't read what it saves

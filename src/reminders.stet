@@ -1,11 +1,12 @@
 // Mails one reminder to a single who has left an introduction unanswered for a week.
+import error
 import json { Json }
 import server/jobs
 import server/mail
 import server/rules
 import server/saved_state { Tx }
 import ./mail_settings { Mailer }
-import ./news
+import ./member_mail
 import ./state { database }
 
 const headline = "An introduction is waiting for your answer"
@@ -33,24 +34,13 @@ pub fn queue(edit tx: Tx, single_id: Str, other_id: Str) {
   Outbox {}.add(edit tx, single_id, Reminder { single_id, other_id })
 }
 
-// Sends the mail until the server stops. account_mail.stet logs what's wrong with the settings.
-pub fn send_all() {
-  mailer = mail_settings.mailer() catch _ { return }
-  site_url = mail_settings.site_url() catch _ { return }
-  Outbox {}.run_calls(
-    database,
-    :one_peer,
-    job => send(mailer, site_url, job),
-    options: news.wait_for_relay,
-  )
-}
+pub fn send_all() { member_mail.send_all(Outbox {}, try_send) }
 
-// If this fails, it's called again later.
-fn send(mailer: Mailer, site_url: Href, job: jobs.Job<Reminder>) {
+fn try_send(mailer: Mailer, job: jobs.Job<Reminder>) -> error.Verdict<Text>? {
   // A reminder names nobody.
   claim before mail.try_send_smtp_if(m: message) {
     message.subject == "An introduction is waiting for your answer"
-      and message.text == "{message.subject}.\n\nTake a look: {site_url}\n"
+      and message.text == "{message.subject}.\n\nTake a look: {mailer.site_url}\n"
       and message.html is none
       and every mailbox in message.to { mailbox.name == "" }
   }
@@ -63,8 +53,8 @@ fn send(mailer: Mailer, site_url: Href, job: jobs.Job<Reminder>) {
   claim never uses network except [mail.try_send_smtp_if]
 
   Reminder { single_id, other_id } = job.value
-  if not database.state().needs_reminder(single_id, other_id) { return }
-  message = news.compose(mailer, site_url, single_id, headline) else return
+  if not database.state().needs_reminder(single_id, other_id) { return none }
+  message = try member_mail.compose(mailer, single_id, headline)
 
   // It's marked just before the relay gets its last line, so that a crash or a lost reply can lose
   // it but not repeat it.
@@ -77,7 +67,7 @@ fn send(mailer: Mailer, site_url: Href, job: jobs.Job<Reminder>) {
   })
 
   if is_marked and verdict is :retry(_) | :busy(_) { unmark(single_id, other_id) }
-  news.require_sent(verdict, job.added_at)
+  verdict
 }
 
 fn mark(single_id: Str, other_id: Str) -> Bool {

@@ -4,6 +4,7 @@ import server/http
 import server/verbs { Verbs }
 import ./account
 import ./account_mail
+import ./mail_settings
 import ./my_profile
 import ./matchmakers
 import ./ruling_out
@@ -35,6 +36,7 @@ pub fn add(edit router: backend.Router) {
   reset.add_routes(edit router)
   router.stream("GET /photos/:id", photos.send)
   backend.add_sign_out(edit router, database)
+  router.background(() => mail_settings.warn_if_wrong())
   router.background(() => account_mail.send_codes(database))
   router.background(() => account_mail.send_links(database))
   router.background(() => news.send_all())
