@@ -61,7 +61,7 @@ All the proofs take Stet's store, accounts and mail library on trust, and say no
 Everything else, by `stet test --scripts`. That includes the page, the rest of the mail, its daily limit and its waiting for the relay, telling names apart and searching for them, withdrawing a removed host's invitations, telling a matchmaker that they were chosen late, that a board leaves nobody out, "Fits what both seek" and the warnings of a clash, that a list of people ruled out outlasts its owner's break or deleted profile, the hour at which a birthday counts, which two reasons are given when there are more, and that my list has all of my suggestions.
 - src/model.tests has five members choose, suggest, reword, answer, end introductions, rule out, lift, change their wishes, grow older, rest, leave and come back at random. After each step it compares a plain model of the brief with their introductions, reasons, stages, contact details and suggestions, with some of their boards and lists, and with the host's count. It counts their reminders each day, and again a week after the last step, when most fall due.
 - src/birthdays.tests has a birthday bring an introduction, which the model's runs don't reach. It also stops the server over one, and moves the clock.
-- src/reminders.tests has reminders meet restarts, crashes, a failing relay, an answer that comes while one is being sent, and a store that was saved before there were any.
+- src/reminder_mail.tests has reminders meet restarts, crashes, a failing relay, an answer that comes while one is being sent, and a store that was saved before there were any.
 - src/outages.tests leaves every kind of news and a reminder waiting through random failures of the relay and the server, of up to 400 days each, and has the relay refuse them.
 - src/reinviting.tests has people invited, uninvited, let in and ruled out at random, and compares each list with a model that goes by address.
 - src/matching.tests has the search for due couples grow no faster than the suggestions.

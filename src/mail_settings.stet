@@ -21,7 +21,9 @@ pub type Mailer {
 }
 
 // Returns none if a setting is missing or wrong.
-pub fn mailer() -> Mailer? { read_all() catch _ { return none } }
+pub fn mailer() -> Mailer? {
+  read_all() catch _ { return none }
+}
 
 // The server calls this as it starts, so that nothing else has to say what's wrong.
 pub fn warn_if_wrong() {

@@ -12,13 +12,13 @@ import server/earlier_pages
 import server/http
 import server/saved_state
 import ./people
-import ./reminders
+import ./reminder_mail
 import ./routes
 import ./state { database }
 
 // A reminder whose mark came off in any other way could be sent twice.
-claim never uses state.State.unmark_reminded except [reminders.unmark]
-claim never uses reminders.unmark except [reminders.try_send]
+claim never uses state.State.unmark_reminded except [reminder_mail.unmark]
+claim never uses reminder_mail.unmark except [reminder_mail.try_send]
 
 fn main() {
   system.private_file_modes()  // so that this machine's other users can't read what it saves

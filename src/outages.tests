@@ -1,5 +1,5 @@
 // What becomes of mail when the relay fails, or the server stops while some is waiting. Every test
-// of that goes here. news.tests and reminders.tests have who is mailed and when.
+// of that goes here. news.tests and reminder_mail.tests have who is mailed and when.
 import random
 import server/scenarios {
   Checkpoint, PeerResponse, anonymous, checkpoint, close, kill, listen_at, mail_relay_address,

@@ -13,7 +13,7 @@ import ./suggesting
 import ./introductions
 import ./birthdays
 import ./news
-import ./reminders
+import ./reminder_mail
 import ./photos
 import ./people
 import ./reset
@@ -41,8 +41,8 @@ pub fn add(edit router: backend.Router) {
   router.background(() => account_mail.send_links(database))
   router.background(() => news.send_all())
   router.background(() => birthdays.watch())
-  router.background(() => reminders.watch())
-  router.background(() => reminders.send_all())
+  router.background(() => reminder_mail.watch())
+  router.background(() => reminder_mail.send_all())
 }
 
 // Says who sent each request.

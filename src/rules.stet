@@ -288,7 +288,7 @@ fn may_become(was: Answer?, now: Answer?, is_own: Bool) -> Bool {
 
 // ## Reminders
 
-// A mark comes off if the relay didn't take the mail, which reminders.stet has a claim about.
+// A mark comes off if the relay didn't take the mail, which reminder_mail.stet has a claim about.
 fn only_the_silent_are_reminded(before: State, after: State, tx: Tx) -> Bool {
   after.reminded.all_changes(before.reminded, (key, was, now) => {
     now is none or (was is none and after.has_left_unanswered(key.0, key.1, tx.now))

@@ -1,15 +1,15 @@
 // What the server saves. Who suggested whom can be read from a key alone, so the tables themselves
 // are private, and only this module's parts can touch them.
-part access        // who may see what
-part changes       // how rows are changed
-part addresses     // how a ruling out passes to the next member at an address
-part matching      // when suggestions become an introduction
-part reminding     // who is reminded of an introduction, and when
-part rules         // what every change has to keep true
-part invariants    // what is true of the rows at all times
-part replies       // what the claims say that each call has to give
-part secrets       // proofs that replies give nothing away to a member
-part host_secrets  // the same for a host, and for anyone who isn't in the circle
+part access          // who may see what
+part changes         // how rows are changed
+part addresses       // how a ruling out passes to the next member at an address
+part matching        // when suggestions become an introduction
+part reminders_owed  // who is owed a reminder, and when
+part rules           // what every change has to keep true
+part invariants      // what is true of the rows at all times
+part replies         // what the claims say that each call has to give
+part secrets         // proofs that replies give nothing away to a member
+part host_secrets    // the same for a host, and for anyone who isn't in the circle
 
 import calls
 import error
@@ -33,7 +33,7 @@ import ./people
 import ./person { Named, Person, PersonIndexes, Standing }
 import ./photos
 import ./profile { Card, Details, Photo, Profile }
-import ./reminders
+import ./reminder_mail
 import ./roles { Role }
 import ./ruling_out
 import ./suggesting

@@ -1,4 +1,5 @@
 // Mails one reminder to a single who has left an introduction unanswered for a week.
+// reminders_owed.stet says who is owed one.
 import error
 import json { Json }
 import server/jobs

@@ -1,4 +1,4 @@
-// Who is reminded of an introduction, and when. reminders.stet sends the mail.
+// Who is owed a reminder, and when. reminder_mail.stet sends the mail.
 part of state
 
 pub fn State.reminder_times(self) -> store.Times<Couple> {
@@ -9,8 +9,8 @@ pub fn State.reminder_times(self) -> store.Times<Couple> {
 pub fn State.queue_reminders(edit self, edit tx: Tx, couple: Couple) {
   made = @introductions.get(couple) else panic("an introduction is never deleted")
   @introductions.put(couple, Introduction { ..made, are_reminders_queued: true })
-  reminders.queue(edit tx, couple.0, couple.1)
-  reminders.queue(edit tx, couple.1, couple.0)
+  reminder_mail.queue(edit tx, couple.0, couple.1)
+  reminder_mail.queue(edit tx, couple.1, couple.0)
 }
 
 // This mustn't look at the other's answer. If their no spared me a reminder, I could tell that
