@@ -89,7 +89,8 @@ fn State.acts_for(self, matchmaker: Str, single: Str) -> Bool {
   @is_member(matchmaker) and @choices.has((single, matchmaker))
 }
 
-// Whether someone can be browsed, suggested and introduced.
+// Whether they're a single who isn't on a break. This doesn't know who has been ruled out, so it's
+// `appears_to` that decides who can be browsed and suggested.
 fn State.is_looking(self, id: Str) -> Bool {
   @is_member(id) and @profiles.get(id)?.is_on_break == false
 }

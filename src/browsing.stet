@@ -4,7 +4,8 @@ import ./profile { Card }
 import ./state { State }
 import ./suggestion { couple_of }
 
-// `card` is none while they're on a break.
+// `card` is none unless `appears_to` allows it, so a break or a ruling out hides it. A ruling out
+// is also a dismissal, though, so that friend isn't listed at all.
 pub data SingleFriend { key id: Text, name: Text, card: Card? }
 
 pub data Candidate { card: Card, is_suggested_by_me: Bool, fits_both: Bool, clashes: Bool }

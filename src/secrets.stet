@@ -10,12 +10,12 @@ fn outcome<T, E>(call: fn() -> T fails E) -> Outcome<T, E> {
   :replied(call() catch refusal { return :refused(refusal) })
 }
 
-// ## Suggestions, choices, lists and private details
+// ## Suggestions, choices and private details
 
 // Everyone else's suggestions, lists and private details may differ, and so may all the
 // introductions, and any choice of a matchmaker that I'm no part of. Someone who has ruled me out
 // in one may be on a break in the other.
-spec fn are_alike_to_matchmaker(one: State, other: State, me: Str, now: Moment) -> Bool {
+spec fn are_alike_to_member(one: State, other: State, me: Str, now: Moment) -> Bool {
   same_cards = every id: Text {
     have_same_card(one.profiles.row(id), other.profiles.row(id), now)
   }
@@ -62,7 +62,7 @@ spec fn have_same_card(one: Profile?, other: Profile?, now: Moment) -> Bool {
 
 pub fn own_screens_hide_secrets(one: State, other: State, user: User, now: Now) -> ProofOnly<Bool>
     fails nothing {
-  proved require are_alike_to_matchmaker(one, other, user.id, now)
+  proved require are_alike_to_member(one, other, user.id, now)
   claim result
 
   first = (
@@ -79,7 +79,7 @@ pub fn own_screens_hide_secrets(one: State, other: State, user: User, now: Now) 
 }
 
 proof fn cards_agree(one: State, other: State, me: Str, now: Moment) {
-  require are_alike_to_matchmaker(one, other, me, now)
+  require are_alike_to_member(one, other, me, now)
   claim every id: Text { identical(one.card(id, now), other.card(id, now)) }
   claim every id: Text { one.appears_to(me, id) == other.appears_to(me, id) }
   claim every id: Text { one.is_single(id) == other.is_single(id) }
@@ -97,7 +97,7 @@ proof fn card_lists_agree(one: State, other: State, people: [Named], now: Moment
 
 pub fn my_friends_hide_secrets(one: State, other: State, user: User, now: Now) -> ProofOnly<Bool>
     fails nothing {
-  proved require are_alike_to_matchmaker(one, other, user.id, now)
+  proved require are_alike_to_member(one, other, user.id, now)
   claim result
 
   member = Member { id: user.id }
@@ -124,7 +124,7 @@ pub fn browsing_hides_secrets(
   now: Now,
   friend_id: Text,
 ) -> ProofOnly<Bool> fails nothing {
-  proved require are_alike_to_matchmaker(one, other, user.id, now)
+  proved require are_alike_to_member(one, other, user.id, now)
   claim result
 
   proof cards_agree(one, other, user.id, now)
@@ -154,9 +154,13 @@ pub fn browsing_hides_secrets(
   proof_only(identical(first, second))
 }
 
-pub fn my_list_hides_secrets(one: State, other: State, user: User, now: Now) -> ProofOnly<Bool>
-    fails nothing {
-  proved require are_alike_to_matchmaker(one, other, user.id, now)
+pub fn my_suggestions_hide_secrets(
+  one: State,
+  other: State,
+  user: User,
+  now: Now,
+) -> ProofOnly<Bool> fails nothing {
+  proved require are_alike_to_member(one, other, user.id, now)
   claim result
 
   // Two walks of an index agree if they find the same rows, since each is in order.
@@ -179,33 +183,8 @@ pub fn my_list_hides_secrets(one: State, other: State, user: User, now: Now) -> 
   proof_only(identical(first, second))
 }
 
-pub fn my_exclusions_hide_secrets(one: State, other: State, user: User, now: Now) -> ProofOnly<Bool>
-    fails nothing {
-  proved require are_alike_to_matchmaker(one, other, user.id, now)
-  claim result
-
-  member = Member { id: user.id }
-  (ones, others) = (one.own_exclusions(member), other.own_exclusions(member))
-  proof same_members_sorted(ones, others, (a, b) => a < b)
-  prove identical(ones, others)
-  everyone = one.other_members(member)
-  prove identical(everyone, other.other_members(member))
-  proof filter_same(
-    everyone,
-    it => not one.has_ruled_out(member, it.id),
-    it => not other.has_ruled_out(member, it.id),
-  )
-  prove every id: Text {
-    one.is_fellow_member(member, id) == other.is_fellow_member(member, id)
-  }
-
-  first = outcome(() => ruling_out.list(user, one))
-  second = outcome(() => ruling_out.list(user, other))
-  proof_only(identical(first, second))
-}
-
-// Each write gets the same reply or refusal, and leaves the two still alike, so that none of the
-// queries above can tell them apart afterward.
+// Each write gets the same reply or refusal, and leaves the two still alike, so that no query
+// that only needs `are_alike_to_member` can tell them apart afterward.
 pub fn suggesting_hides_secrets(
   edit one: State,
   edit other: State,
@@ -216,13 +195,13 @@ pub fn suggesting_hides_secrets(
   reason: Reason,
 ) -> ProofOnly<Bool> fails nothing {
   proved require identical(one_tx, other_tx)
-    and are_alike_to_matchmaker(one, other, one_tx.user_id, one_tx.now)
+    and are_alike_to_member(one, other, one_tx.user_id, one_tx.now)
   claim result
 
   first = outcome(() => suggesting.suggest(edit one, edit one_tx, friend_id, other_id, reason))
   second = outcome(() => suggesting.suggest(edit other, edit other_tx, friend_id, other_id, reason))
   proof_only(
-    identical(first, second) and are_alike_to_matchmaker(one, other, one_tx.user_id, one_tx.now)
+    identical(first, second) and are_alike_to_member(one, other, one_tx.user_id, one_tx.now)
   )
 }
 
@@ -234,12 +213,12 @@ pub fn rewording_hides_secrets(
   other_id: Text,
   change: calls.Edit<Reason>,
 ) -> ProofOnly<Bool> fails nothing {
-  proved require are_alike_to_matchmaker(one, other, tx.user_id, tx.now)
+  proved require are_alike_to_member(one, other, tx.user_id, tx.now)
   claim result
 
   first = outcome(() => suggesting.reword(edit one, edit tx, friend_id, other_id, change))
   second = outcome(() => suggesting.reword(edit other, edit tx, friend_id, other_id, change))
-  proof_only(identical(first, second) and are_alike_to_matchmaker(one, other, tx.user_id, tx.now))
+  proof_only(identical(first, second) and are_alike_to_member(one, other, tx.user_id, tx.now))
 }
 
 pub fn withdrawing_hides_secrets(
@@ -250,12 +229,12 @@ pub fn withdrawing_hides_secrets(
   other_id: Text,
   seen: calls.Seen<Reason>,
 ) -> ProofOnly<Bool> fails nothing {
-  proved require are_alike_to_matchmaker(one, other, tx.user_id, tx.now)
+  proved require are_alike_to_member(one, other, tx.user_id, tx.now)
   claim result
 
   first = outcome(() => suggesting.withdraw(edit one, edit tx, friend_id, other_id, seen))
   second = outcome(() => suggesting.withdraw(edit other, edit tx, friend_id, other_id, seen))
-  proof_only(identical(first, second) and are_alike_to_matchmaker(one, other, tx.user_id, tx.now))
+  proof_only(identical(first, second) and are_alike_to_member(one, other, tx.user_id, tx.now))
 }
 
 pub fn choosing_hides_secrets(
@@ -266,13 +245,13 @@ pub fn choosing_hides_secrets(
   friend_id: Text,
 ) -> ProofOnly<Bool> fails nothing {
   proved require identical(one_tx, other_tx)
-    and are_alike_to_matchmaker(one, other, one_tx.user_id, one_tx.now)
+    and are_alike_to_member(one, other, one_tx.user_id, one_tx.now)
   claim result
 
   first = outcome(() => matchmakers.choose(edit one, edit one_tx, friend_id))
   second = outcome(() => matchmakers.choose(edit other, edit other_tx, friend_id))
   proof_only(
-    identical(first, second) and are_alike_to_matchmaker(one, other, one_tx.user_id, one_tx.now)
+    identical(first, second) and are_alike_to_member(one, other, one_tx.user_id, one_tx.now)
   )
 }
 
@@ -284,40 +263,22 @@ pub fn editing_hides_secrets(
   change: calls.Edit<Details>,
 ) -> ProofOnly<Bool> fails nothing {
   proved require identical(one_tx, other_tx)
-    and are_alike_to_matchmaker(one, other, one_tx.user_id, one_tx.now)
+    and are_alike_to_member(one, other, one_tx.user_id, one_tx.now)
   claim result
 
   first = outcome(() => my_profile.update(edit one, edit one_tx, change))
   second = outcome(() => my_profile.update(edit other, edit other_tx, change))
   proof_only(
-    identical(first, second) and are_alike_to_matchmaker(one, other, one_tx.user_id, one_tx.now)
-  )
-}
-
-pub fn lifting_hides_secrets(
-  edit one: State,
-  edit other: State,
-  edit one_tx: Tx,
-  edit other_tx: Tx,
-  other_id: Text,
-) -> ProofOnly<Bool> fails nothing {
-  proved require identical(one_tx, other_tx)
-    and are_alike_to_matchmaker(one, other, one_tx.user_id, one_tx.now)
-  claim result
-
-  first = outcome(() => ruling_out.lift(edit one, edit one_tx, other_id))
-  second = outcome(() => ruling_out.lift(edit other, edit other_tx, other_id))
-  proof_only(
-    identical(first, second) and are_alike_to_matchmaker(one, other, one_tx.user_id, one_tx.now)
+    identical(first, second) and are_alike_to_member(one, other, one_tx.user_id, one_tx.now)
   )
 }
 
 // ## Answers
 
-// The two have the same introductions of mine, but who made them may differ, and so may the other's
-// answer until I've said yes, and their contact details until we both have.
+// The two also have the same introductions of mine, but who made them may differ, and so may the
+// other's answer until I've said yes, and their contact details until we both have.
 spec fn are_alike_to_single(one: State, other: State, me: Str, now: Moment) -> Bool {
-  are_alike_to_matchmaker(one, other, me, now) and every couple: Couple {
+  are_alike_to_member(one, other, me, now) and every couple: Couple {
     identical(known_part(one, couple, me), known_part(other, couple, me))
   }
 }
@@ -494,6 +455,31 @@ pub fn ending_shows_others_nothing(
 
 // ## Ruling out
 
+pub fn my_exclusions_hide_secrets(one: State, other: State, user: User, now: Now) -> ProofOnly<Bool>
+    fails nothing {
+  proved require are_alike_to_member(one, other, user.id, now)
+  claim result
+
+  member = Member { id: user.id }
+  (ones, others) = (one.own_exclusions(member), other.own_exclusions(member))
+  proof same_members_sorted(ones, others, (a, b) => a < b)
+  prove identical(ones, others)
+  everyone = one.other_members(member)
+  prove identical(everyone, other.other_members(member))
+  proof filter_same(
+    everyone,
+    it => not one.has_ruled_out(member, it.id),
+    it => not other.has_ruled_out(member, it.id),
+  )
+  prove every id: Text {
+    one.is_fellow_member(member, id) == other.is_fellow_member(member, id)
+  }
+
+  first = outcome(() => ruling_out.list(user, one))
+  second = outcome(() => ruling_out.list(user, other))
+  proof_only(identical(first, second))
+}
+
 // Whoever rules someone out can tell the two apart no better afterward.
 pub fn ruling_out_hides_secrets(
   edit one: State,
@@ -549,6 +535,25 @@ pub fn ruling_out_shows_others_nothing(
   )
 }
 
+// Whoever lifts an entry can tell the two apart no better afterward, but for any introductions.
+pub fn lifting_hides_secrets(
+  edit one: State,
+  edit other: State,
+  edit one_tx: Tx,
+  edit other_tx: Tx,
+  other_id: Text,
+) -> ProofOnly<Bool> fails nothing {
+  proved require identical(one_tx, other_tx)
+    and are_alike_to_member(one, other, one_tx.user_id, one_tx.now)
+  claim result
+
+  first = outcome(() => ruling_out.lift(edit one, edit one_tx, other_id))
+  second = outcome(() => ruling_out.lift(edit other, edit other_tx, other_id))
+  proof_only(
+    identical(first, second) and are_alike_to_member(one, other, one_tx.user_id, one_tx.now)
+  )
+}
+
 // Anyone else can only tell by an introduction that's new.
 pub fn lifting_shows_others_only_introductions(
   edit db: State,
@@ -564,7 +569,7 @@ pub fn lifting_shows_others_only_introductions(
 
   _ = outcome(() => ruling_out.lift(edit db, edit tx, other_id))
   proof_only(
-    are_alike_to_matchmaker(db, before, viewer, tx.now)
+    are_alike_to_member(db, before, viewer, tx.now)
       and are_alike_to_host(db, before)
       and db.keeps_introductions_of(before)
   )
