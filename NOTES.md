@@ -80,7 +80,7 @@ There are no open questions about the spec.
 - People are mailed news when they're let in, chosen or introduced, and when their yes is returned. None is sent for a no, an ending, a ruling out or a lifting. Being let in or chosen again by the same person within a day sends no second mail.
 - A single who hasn't answered an introduction a week after it was made is mailed "An introduction is waiting for your answer", however old it is. Each introduction has its own reminder. A break makes no difference, and nor does the other's answer, even a no. A reminder that may have gone, as when the server is killed while handing it over, isn't sent again, so it can be lost.
 - News and reminders wait however long it takes, and go within a day of the server and the relay both being up, with the mail settings right. Codes and password links don't wait like that, and while the settings are wrong, asking for one is refused.
-- A mail is dropped at once if the relay says that its address or the message is bad, as with 550.
+- A mail is dropped if the relay says that its address or the message is bad, as with 550, or if its recipient is removed when it's tried.
 
 ## Known limits
 
